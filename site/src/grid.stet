@@ -1,0 +1,37 @@
+// The map's squares, which are numbered row by row from the top left corner.
+
+pub const columns = 18
+pub const rows = 12
+pub const size = columns * rows
+
+pub type Spot = Int where 0 <= it < size
+
+pub fn column(spot: Spot) -> Int { spot % columns }
+pub fn row(spot: Spot) -> Int { spot / columns }
+
+// Returns none for a square that's off the map.
+pub fn at(x: Int, y: Int) -> Spot? {
+  if 0 <= x < columns and 0 <= y < rows { y * columns + x } else { none }
+}
+
+pub fn shifted(spot: Spot, right: Int, down: Int) -> Spot? {
+  at(column(spot) + right, row(spot) + down)
+}
+
+// The squares that share a side with this one. Nobody walks diagonally.
+pub fn neighbors(spot: Spot) -> List<Spot> {
+  [(0, 1), (1, 0), (-1, 0), (0, -1)].filter_map(((right, down)) => shifted(spot, right, down))
+}
+
+// The squares after `from` on the way to `to`, each of which shares a side with the one before. A
+// quick drag skips squares, and this fills them in, so that a lane has no gaps.
+pub fn line(from: Spot, to: Spot) -> List<Spot> {
+  var spots = List<Spot>(), here = from
+  while here != to {
+    (right, down) = (column(to) - column(here), row(to) - row(here))
+    here += if right.abs() >= down.abs() { right.clamp(-1, 1) } else { down.clamp(-1, 1) * columns }
+    spots.push(here)
+  }
+
+  spots
+}
