@@ -6,7 +6,10 @@ import ./land { Land }
 // No walk crosses a square twice.
 pub type Steps = Int where 1 <= it <= grid.size
 
-pub type Walks { pub readonly homes: List<Spot>, from_storefront: Map<Spot, List<Steps?>> }
+// The walk to each square from one storefront.
+type Reach = [Steps?; grid.size]
+
+pub type Walks { pub readonly homes: List<Spot>, from_storefront: Map<Spot, Reach> }
 
 pub fn Walks.new(land: Land) -> Walks {
   Walks {
@@ -42,8 +45,9 @@ pub fn Walks.route(self, land: Land, home: Spot, storefront: Spot) -> List<Spot>
 
 // A breadth-first search. A lane counts its own square, and anything that stands beside a lane is
 // as far away as the nearest such lane.
-fn measure_from(land: Land, storefront: Spot) -> List<Steps?> {
-  var steps = List<Steps?>.filled(grid.size, none), queue = Deque<(Spot, Int)>()
+fn measure_from(land: Land, storefront: Spot) -> Reach {
+  var steps: Reach = [none; grid.size]
+  var queue = Deque<(Spot, Int)>()
   queue.push_back((storefront, 0))
   while queue.pop_front() is some((here, walked)) {
     for next in grid.neighbors(here) {
