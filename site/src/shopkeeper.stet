@@ -1,0 +1,49 @@
+// How shopkeepers think. Nothing here changes the town: these are only plans, and town.stet decides
+// which of them the rules allow.
+import ./grid { Spot }
+import ./market { Shop, Shops }
+import ./trade { Price, Trade }
+import ./walks { Walks }
+
+// What a shop could do in a storefront, if every rival kept today's price.
+pub data Plan { spot: Spot, trade: Trade, price: Price, customers: Int }
+
+pub fn Plan.takings(self) -> Int { @customers * @price }
+pub fn Plan.covers_rent(self) -> Bool { @takings() >= @trade.rent }
+pub fn Plan.shop(self, day: Int) -> Shop { Shop { trade: @trade, price: @price, opened_on: day } }
+
+// The price that would take the most, or the lowest such price. It's worked out for a shop that
+// opened on the given day, in place of whatever is in that storefront.
+pub fn best_plan(walks: Walks, shops: Shops, spot: Spot, trade: Trade, opened_on: Int) -> Plan {
+  limits = price_limits(walks, shops, spot, trade, opened_on)
+  var best = Plan { spot, trade, price: 1, customers: 0 }
+  for price in 1..=trade.pedlar_price {
+    plan = Plan { spot, trade, price, customers: limits.count(limit => price <= limit) }
+    if plan.takings() > best.takings() { best = plan }
+  }
+
+  best
+}
+
+// For each household in reach, the highest price at which it would come to this storefront.
+fn price_limits(walks: Walks, shops: Shops, spot: Spot, trade: Trade, opened_on: Int) -> List<Int> {
+  var rivals = copy shops
+  rivals.retain((other, shop) => other != spot and shop.trade == trade)
+  walks.homes.filter_map(home => {
+    walk = try walks.between(home, spot)
+    offer = market.best_offer(walks, rivals, trade, home)
+    loses_tie = offer.seller is :shop(other) and rivals[other].opened_on < opened_on
+    offer.total() - walk - (if loses_tie { 1 } else { 0 })
+  })
+}
+
+// Who opens today, if anyone does. A trade that the town lacks has the first pick, and the rarest
+// of those goes first. After that, it's whoever expects to cover the rent most times over.
+pub fn keenest(walks: Walks, shops: Shops, vacancies: [Spot], day: Int) -> Plan? {
+  plans =
+    vacancies.flat_map(spot => Trade.all.map(trade => best_plan(walks, shops, spot, trade, day)))
+  plans.filter(plan => plan.covers_rent()).max_by(plan => {
+    is_first = shops.all((_, shop) => shop.trade != plan.trade)
+    (if is_first { plan.trade.rent } else { 0 }, plan.takings() * 1000 / plan.trade.rent)
+  })
+}

@@ -1,0 +1,55 @@
+import ./land { Land }
+
+// Six cottages stand 2, 2, 3, 3, 4 and 4 steps from the storefront at 18. The one at 24 is at the
+// street's other end.
+fn street() -> Walks { Walks(Land.drawn_as("..hhh..\nS+++++S\n..hhh..")) }
+
+test "a monopolist charges all that the furthest customer will bear" {
+  expect best_plan(street(), Shops(), 18, :baker, 1)
+    == Plan { spot: 18, trade: :baker, price: 10, customers: 6 }
+}
+
+test "a newcomer has to undercut where an older shop need only match" {
+  var shops = Shops()
+  shops[24] = Shop { trade: :baker, price: 10, opened_on: 5 }
+  expect best_plan(street(), shops, 18, :baker, 1).price == 8
+  expect best_plan(street(), shops, 18, :baker, 9).price == 7
+}
+
+test "nobody opens without enough customers" {
+  expect keenest(Walks(Land.drawn_as("S++\n.hh")), Shops(), [0], 1) is none
+}
+
+test "a trade that the town lacks goes first, and then a rival" {
+  walks = Walks(Land.drawn_as(".hhhhh.\nS+++++S\n.hhhhh."))
+  expect keenest(walks, Shops(), [18], 1)?.trade == :barber
+  var shops = Shops()
+  shops[24] = Shop { trade: :barber, price: 10, opened_on: 1 }
+  expect keenest(walks, shops, [18], 2)?.trade == :baker
+}
+
+test "the better corner is chosen" {
+  walks = Walks(Land.drawn_as("....hhh\nS++++++S"))
+  expect keenest(walks, Shops(), [18, 25], 1)?.spot == 25
+}
+
+type SmallPrice = Int where 1 <= it <= 15
+
+test "a plan is what trying every price on real households finds" (
+  west: SmallPrice,
+  north: SmallPrice,
+) {
+  age = each(0, 2, 4)
+  walks = Walks(Land.drawn_as(".hhSh.hh.\nS+++++++S\n.hh+hhh..\n..h+h...h"))
+  var shops = Shops()
+  shops[18] = Shop { trade: :baker, price: west, opened_on: 1 }
+  shops[3] = Shop { trade: :baker, price: north, opened_on: 3 }
+  plan = best_plan(walks, shops, 26, :baker, age)
+
+  for price in 1..=20 {
+    shops[26] = Shop { trade: :baker, price, opened_on: age }
+    taken = market.takings(walks, shops, 26)
+    expect taken <= plan.takings()
+    if price == plan.price { expect taken == plan.takings() }
+  }
+}
