@@ -1,0 +1,125 @@
+// The town, and the only two things that change it: the player's work, and the passing of a day.
+import ./grid { Spot }
+import ./land { Land, Work }
+import ./market { Shops }
+import ./shopkeeper
+import ./trade { Price }
+import ./walks { Walks }
+
+// A shop closes when it has missed its rent on this many days in a row.
+pub const days_of_grace = 5
+
+pub type Town { pub readonly land: Land, pub readonly shops: Shops, pub readonly day: Int }
+  claim every spot, _ in @shops { @land.tiles[spot] == :storefront }
+
+pub fn Town.new(take land: Land) -> Town {
+  claim result.shops.size == 0
+
+  Town { land, shops: Shops(), day: 0 }
+}
+
+pub fn Town.vacancies(self) -> List<Spot> {
+  claim every spot in result { @land.tiles[spot] == :storefront and not @shops.has(spot) }
+
+  @land.spots_with(:storefront).filter(spot => not @shops.has(spot))
+}
+
+// Does nothing if that work can't be done there. Clearing a storefront turns its shop out.
+pub fn Town.build(edit self, work: Work, spot: Spot) {
+  // The player can't open a shop, choose its trade or set its price.
+  claim every place, shop in @shops { old @shops.get(place) == shop }
+  claim every place, shop in old @shops { place == spot or @shops.get(place) == shop }
+
+  tile = land.outcome(work, @land.at(spot)) else return
+  @shops.retain((place, _) => place != spot)
+  @land.tiles[spot] = tile
+}
+
+// One turn. Shops that can't go on close, the rest adjust their prices, and one more may open.
+pub fn Town.advance(edit self) {
+  claim @day == old @day + 1 and @land == old @land
+
+  // A storefront never changes trade overnight, and its price moves by one coin at most.
+  claim every spot, shop in @shops {
+    if old @shops.get(spot) is some(before) {
+      shop.trade == before.trade and before.price - 1 <= shop.price <= before.price + 1
+    }
+  }
+
+  // A shop opens only if the households that now choose it pay its whole rent.
+  claim every spot, shop in @shops {
+    if not old @shops.has(spot) {
+      market.customers(Walks(@land), @shops, shop.trade, :shop(spot)) * shop.price
+        >= shop.trade.rent
+    }
+  }
+
+  // A shop that's paying its way is never closed.
+  claim every spot, _ in old @shops {
+    if market.covers_rent(Walks(@land), old @shops, spot) { @shops.has(spot) }
+  }
+
+  walks = Walks(@land)
+
+  // These are listed first, so that a storefront stands empty for a day between two shops.
+  vacancies = @vacancies()
+  @day += 1
+  @shops = with_newcomer(walks, repriced(walks, survivors(walks, @shops)), vacancies, @day)
+}
+
+// Each shop counts the day's takings, and those that have run out of grace are left out.
+fn survivors(walks: Walks, shops: Shops) -> Shops {
+  claim every spot, shop in result {
+    shops.get(spot) is some(before) and shop.trade == before.trade and shop.price == before.price
+  }
+
+  claim every spot, _ in shops {
+    if market.covers_rent(walks, shops, spot) { result.has(spot) }
+  }
+
+  var open = Shops()
+  for spot, shop in shops {
+    lean_days = if market.covers_rent(walks, shops, spot) { 0 } else { shop.lean_days + 1 }
+    if lean_days < days_of_grace { open[spot] = market.Shop { ..shop, lean_days } }
+  }
+
+  open
+}
+
+// The shops take turns, oldest first, so each sees the prices that were changed before its own.
+fn repriced(walks: Walks, shops: Shops) -> Shops {
+  claim every spot, shop in result {
+    shops.get(spot) is some(before)
+      and shop.trade == before.trade
+      and before.price - 1 <= shop.price <= before.price + 1
+  }
+
+  claim every spot, _ in shops { result.has(spot) }
+
+  var latest = copy shops
+  for spot, shop in shops {
+    wanted = shopkeeper.best_plan(walks, latest, spot, shop.trade, shop.opened_on).price
+    latest[spot] = market.Shop { ..shop, price: one_coin_toward(shop.price, wanted) }
+  }
+
+  latest
+}
+
+fn one_coin_toward(price: Price, wanted: Price) -> Price { wanted.clamp(price - 1, price + 1) }
+
+// The keenest shopkeeper's plan is put to the households themselves before the shop may open.
+fn with_newcomer(walks: Walks, shops: Shops, vacancies: [Spot], day: Int) -> Shops {
+  claim every spot, shop in result {
+    shops.get(spot) == shop
+      or (vacancies.has(spot)
+        and market.customers(walks, result, shop.trade, :shop(spot)) * shop.price
+          >= shop.trade.rent)
+  }
+
+  claim every spot, _ in shops { result.has(spot) }
+
+  plan = shopkeeper.keenest(walks, shops, vacancies, day) else return shops
+  var proposed = copy shops
+  proposed[plan.spot] = plan.shop(day)
+  if market.covers_rent(walks, proposed, plan.spot) { proposed } else { shops }
+}

@@ -1,0 +1,74 @@
+import random
+
+// Two rows of cottages, each with its own storefront. The water at 40 parts them.
+fn two_hamlets() -> Town {
+  var town = Town(Land.drawn_as("....~....\nhhhS~Shh.\n++++~+++h\nhhhh~hh.."))
+  town.advance()
+  town.advance()
+  town
+}
+
+fn prices(town: Town) -> List<Int> { town.shops.values().map(shop => Int(shop.price)) }
+
+test "one shop opens each day, at the price that takes the most" {
+  var town = Town(two_hamlets().land)
+  town.advance()
+  expect town.shops.keys() == [21]
+  town.advance()
+  expect town.shops.keys() == [21, 23] and prices(town) == [10, 11]
+}
+
+test "two monopolists keep their prices until a bridge starts a price war" {
+  var town = two_hamlets()
+  for _ in 0..10 { town.advance() }
+  expect prices(town) == [10, 11]
+
+  town.build(:lane, 40)
+  town.advance()
+  expect prices(town) == [9, 10]
+  town.advance()
+  expect prices(town) == [8, 9]
+}
+
+test "a shop closes on its fifth lean day, and its storefront stays" {
+  var town = two_hamlets()
+  town.build(:clear, 41)
+  for _ in 0..4 { town.advance() }
+  expect town.shops[23].lean_days == 4
+  town.advance()
+  expect town.shops.keys() == [21] and town.vacancies() == [23]
+}
+
+test "one good day forgives the lean ones" {
+  var town = two_hamlets()
+  town.build(:clear, 41)
+  for _ in 0..4 { town.advance() }
+  town.build(:lane, 41)
+  town.advance()
+  expect town.shops[23].lean_days == 0
+}
+
+test "clearing a storefront closes its shop, and other work there does nothing" {
+  var town = two_hamlets()
+  town.build(:cottage, 21)
+  expect town == two_hamlets()
+  town.build(:clear, 21)
+  expect town.shops.keys() == [23] and town.land.at(21) == :grass
+}
+
+test "whatever is built, a shop opens on just those days when one could pay its rent" (seed: u64) {
+  var rng = random.new(seed), town = two_hamlets()
+  for _ in 0..8 {
+    for _ in 0..6 {
+      town.build(Work.all[rng.below(4)], rng.below(9) + 18 * rng.below(5))
+    }
+
+    vacancies = town.vacancies()
+    town.advance()
+
+    var older = copy town.shops
+    older.retain((_, shop) => shop.opened_on < town.day)
+    could_open = shopkeeper.keenest(Walks(town.land), older, vacancies, town.day) is not none
+    expect town.shops.size - older.size == if could_open { 1 } else { 0 }
+  }
+}
