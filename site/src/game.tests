@@ -1,0 +1,41 @@
+import ./trade { Trade }
+
+test "a cottage needs a settler, and clearing one frees them" {
+  var game = Game(:banks)
+  for spot in 9 * 18 + 1..9 * 18 + 6 { game.build(:cottage, spot) }
+  expect game.town.land.count(:cottage) == 14
+  expect game.refusal(:cottage, 9 * 18 + 6) == :no_settlers
+
+  game.build(:clear, 9 * 18 + 1)
+  expect game.settlers_waiting() == 1
+}
+
+test "the timber for bridges runs out, but lanes don't" {
+  var game = Game(:banks)
+  for y in 2..8 { game.build(:lane, y * 18 + 9) }
+  expect game.town.land.count(:bridge) == 3
+  expect game.refusal(:lane, valley.ford) == :no_timber
+  expect game.refusal(:lane, valley.ford + 19) is none
+}
+
+test "the meadow has no limits" {
+  var game = Game(:meadow)
+  for spot in 36..144 { game.build(:cottage, spot) }
+  expect game.town.land.count(:cottage) == 108 and game.settlers_waiting() is none
+}
+
+test "left alone, a valley sustains a baker and nothing else" {
+  var game = Game(each(Valley.banks, Valley.crag, Valley.isles))
+  for _ in 0..30 { game.advance() }
+  expect Trade.all.filter(trade => game.progress.has_earned(trade)) == [Trade.baker]
+}
+
+test "the first footbridge ruins a baker, and a barber takes the storefront" {
+  var game = Game(:banks)
+  expect game.town.shops.values().map(shop => shop.trade) == [Trade.baker, Trade.baker]
+
+  game.build(:lane, valley.ford)
+  for _ in 0..20 { game.advance() }
+  expect game.town.shops[98].trade == :barber and game.town.shops[100].trade == :baker
+  expect game.progress.sustained_count() == 2
+}

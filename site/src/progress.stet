@@ -1,0 +1,47 @@
+// The goal. A trade is sustained once it has paid its rent for a week, which brings settlers, and
+// sustaining every trade at once earns the town its market charter.
+import ./trade { Trade }
+
+pub const days_to_sustain = 7
+
+// How many cottages there may be, by the number of trades that have ever been sustained.
+const cottage_limits = [14, 16, 20, 26, 32, 40, 48, 58, 72]
+
+pub type Streak = Int where 0 <= it <= days_to_sustain
+
+// `streaks` has the days in a row on which some shop of each trade has covered its rent. A trade
+// stays in `earned` even if it's lost later.
+pub type Progress {
+  streaks: Map<Trade, Streak> = Map(),
+  earned: Set<Trade> = Set(),
+  pub readonly chartered_on: Int? = none,
+}
+
+pub fn Progress.new() -> Progress { Progress {} }
+
+pub fn Progress.streak(self, trade: Trade) -> Streak { @streaks.get(trade) else 0 }
+pub fn Progress.is_sustained(self, trade: Trade) -> Bool { @streak(trade) == days_to_sustain }
+pub fn Progress.has_earned(self, trade: Trade) -> Bool { @earned.has(trade) }
+pub fn Progress.sustained_count(self) -> Int { Trade.all.count(trade => @is_sustained(trade)) }
+pub fn Progress.cottage_limit(self) -> Int { cottage_limits[@earned.size] }
+
+pub fn Progress.rank(self) -> Str {
+  if @chartered_on is not none { return "Market town" }
+
+  match @earned.size {
+    0..=1 => "Hamlet"
+    2..=3 => "Village"
+    4..=5 => "Busy village"
+    else => "Small town"
+  }
+}
+
+// `paying` has the trades that covered their rent on the day that has just ended.
+pub fn Progress.record(edit self, paying: [Trade], today: Int) {
+  for trade in Trade.all {
+    @streaks[trade] = if paying.has(trade) { min(@streak(trade) + 1, days_to_sustain) } else { 0 }
+    if @is_sustained(trade) { @earned.add(trade) }
+  }
+
+  if @chartered_on is none and @sustained_count() == Trade.all.size { @chartered_on = today }
+}
