@@ -3,9 +3,9 @@ import ./grid { Spot }
 import ./trade { Price, Trade }
 import ./walks { Walks }
 
-// Only one shop opens in a day, so `opened_on` also tells shops apart. `lean_days` counts the days
-// in a row on which it hasn't covered its rent.
-pub data Shop { trade: Trade, price: Price, opened_on: Int, lean_days: Int = 0 }
+// Only one shop opens in a day, so `opened_on` also tells shops apart. `missed_on` has the recent
+// days on which it didn't cover its rent.
+pub data Shop { trade: Trade, price: Price, opened_on: Int, missed_on: List<Int> = [] }
 
 // Each shop is listed under its storefront.
 pub type Shops = Map<Spot, Shop>

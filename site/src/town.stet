@@ -6,8 +6,9 @@ import ./shopkeeper
 import ./trade { Price }
 import ./walks { Walks }
 
-// A shop closes when it has missed its rent on this many days in a row.
-pub const days_of_grace = 5
+// A shop closes when it has missed its rent this many times in the days that a landlord remembers.
+pub const fatal_misses = 5
+pub const days_remembered = 10
 
 pub type Town { pub readonly land: Land, pub readonly shops: Shops, pub readonly day: Int }
   claim every spot, _ in @shops { @land.tiles[spot] == :storefront }
@@ -63,12 +64,13 @@ pub fn Town.advance(edit self) {
 
   // These are listed first, so that a storefront stands empty for a day between two shops.
   vacancies = @vacancies()
+  still_open = survivors(walks, @shops, @day)
   @day += 1
-  @shops = with_newcomer(walks, repriced(walks, survivors(walks, @shops)), vacancies, @day)
+  @shops = with_newcomer(walks, repriced(walks, still_open), vacancies, @day)
 }
 
-// Each shop counts the day's takings, and those that have run out of grace are left out.
-fn survivors(walks: Walks, shops: Shops) -> Shops {
+// Each shop counts the day's takings, and those that have missed the rent too often are left out.
+fn survivors(walks: Walks, shops: Shops, today: Int) -> Shops {
   claim every spot, shop in result {
     shops.get(spot) is some(before) and shop.trade == before.trade and shop.price == before.price
   }
@@ -79,8 +81,10 @@ fn survivors(walks: Walks, shops: Shops) -> Shops {
 
   var open = Shops()
   for spot, shop in shops {
-    lean_days = if market.covers_rent(walks, shops, spot) { 0 } else { shop.lean_days + 1 }
-    if lean_days < days_of_grace { open[spot] = market.Shop { ..shop, lean_days } }
+    has_paid = market.covers_rent(walks, shops, spot)
+    var missed_on = shop.missed_on.filter(day => day > today - days_remembered)
+    if not has_paid { missed_on.push(today) }
+    if has_paid or missed_on.size < fatal_misses { open[spot] = market.Shop { ..shop, missed_on } }
   }
 
   open

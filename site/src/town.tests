@@ -30,22 +30,28 @@ test "two monopolists keep their prices until a bridge starts a price war" {
   expect prices(town) == [8, 9]
 }
 
-test "a shop closes on its fifth lean day, and its storefront stays" {
+test "a shop closes when it misses its rent a fifth time, and its storefront stays" {
   var town = two_hamlets()
   town.build(:clear, 41)
   for _ in 0..4 { town.advance() }
-  expect town.shops[23].lean_days == 4
+  expect town.shops[23].missed_on == [2, 3, 4, 5]
   town.advance()
   expect town.shops.keys() == [21] and town.vacancies() == [23]
 }
 
-test "one good day forgives the lean ones" {
+test "a missed rent is held against a shop for ten days" {
+  (good_days, is_forgiven) = each((5, false), (6, true))
   var town = two_hamlets()
+  for _ in 0..4 { cut_off_for_a_day(edit town) }
+  for _ in 0..good_days { town.advance() }
+  cut_off_for_a_day(edit town)
+  expect town.shops.has(23) == is_forgiven
+}
+
+fn cut_off_for_a_day(edit town: Town) {
   town.build(:clear, 41)
-  for _ in 0..4 { town.advance() }
-  town.build(:lane, 41)
   town.advance()
-  expect town.shops[23].lean_days == 0
+  town.build(:lane, 41)
 }
 
 test "clearing a storefront closes its shop, and other work there does nothing" {
