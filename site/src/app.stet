@@ -1,5 +1,11 @@
+import widgets/tooltips
 import ./views/map { TownMap }
+import ./views/masthead { Masthead }
 
 view Page() {
-  <main><TownMap/></main>
+  <div class="page">
+    <Masthead/>
+    <main><TownMap/></main>
+    <tooltips.Tooltips/>
+  </div>
 }
