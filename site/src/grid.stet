@@ -6,6 +6,8 @@ pub const size = columns * rows
 
 pub type Spot = Int where 0 <= it < size
 
+pub const middle: Spot = rows / 2 * columns + columns / 2
+
 pub fn column(spot: Spot) -> Int { spot % columns }
 pub fn row(spot: Spot) -> Int { spot / columns }
 

@@ -1,5 +1,7 @@
 // The game that's on the screen, and its clock.
 import ./game { Game }
+import ./grid { Spot }
+import ./land { Work }
 
 pub table Pace | label: Str | day_length: Duration {
   paused       | "Pause"    | 0s
@@ -30,3 +32,5 @@ pub fn step() {
   @pace = :paused
   @game.advance()
 }
+
+pub fn build(work: Work, spot: Spot) { @game.build(work, spot) }

@@ -1,0 +1,120 @@
+// The player's hand: the tool that it holds, and what the pointer and the keys do on the map.
+import widgets/toasts
+import ./game { Refusal }
+import ./grid { Spot }
+import ./land { Work }
+import ./session
+import ./shapes
+
+pub table Tool | label: Str   | work: Work?           | tip: Str {
+  lane         | "Lane"       | some(Work.lane)       | "Drag to lay a lane. Over water it's a footbridge."
+  cottage      | "Cottage"    | some(Work.cottage)    | "A home for one household. Put it beside a lane."
+  storefront   | "Storefront" | some(Work.storefront) | "Who moves in is not up to you."
+  clear        | "Clear"      | some(Work.clear)      | "Take away a lane, a bridge or a building."
+  look         | "Look"       | none                  | "See where a cottage shops, or how a shop is doing."
+}
+
+// One press of the pointer, and the drag that follows it. `last` is none while that's off the map.
+data Stroke { work: Work, pointer: Int, last: Spot? = none, has_complained: Bool = false }
+
+pub var tool = Tool.lane
+pub var cursor: Spot? = none
+var stroke: Stroke? = none
+
+pub fn pick(chosen: Tool) {
+  @tool = chosen
+  @stroke = none
+}
+
+pub fn press(event: PointerEvent) {
+  if event.button != 0 { return }
+  spot = shapes.spot_under(event) else return
+  @cursor = spot
+  begin_stroke(spot, event.id)
+}
+
+pub fn move(event: PointerEvent) {
+  @cursor = shapes.spot_under(event)
+  if edit @stroke is some(held) and held.pointer == event.id { drag(edit held, @cursor) }
+}
+
+pub fn lift(event: PointerEvent) {
+  if @stroke?.pointer == event.id { @stroke = none }
+}
+
+pub fn leave() { @cursor = none }
+
+// A button that's let go in another window is never reported.
+task drop_stroke {
+  loop {
+    await Window.wait_for(["blur"])
+    @stroke = none
+  }
+}
+
+pub fn press_key(event: KeyEvent) {
+  match event.key {
+    "ArrowLeft" => nudge(-1, 0)
+    "ArrowRight" => nudge(1, 0)
+    "ArrowUp" => nudge(0, -1)
+    "ArrowDown" => nudge(0, 1)
+    "Enter" | " " => use_at_cursor()
+    else => return
+  }
+
+  event.prevent_default()
+  event.stop_propagation()
+}
+
+// The first key only brings the cursor up, in the middle of the map.
+fn nudge(right: Int, down: Int) {
+  @cursor = if @cursor is some(spot) {
+    grid.shifted(spot, right, down) else spot
+  } else {
+    grid.middle
+  }
+}
+
+fn use_at_cursor() {
+  spot = @cursor else return nudge(0, 0)
+  begin_stroke(spot, 0)
+  @stroke = none
+}
+
+fn begin_stroke(spot: Spot, pointer: Int) {
+  work = @tool.work else return
+  var begun = Stroke { work, pointer }
+  drag(edit begun, spot)
+
+  // Storefronts go down one at a time, since a slip of the hand could start a price war.
+  @stroke = if work == :storefront { none } else { begun }
+}
+
+fn drag(edit held: Stroke, to: Spot?) {
+  from = replace(edit held.last, to)
+  end = to else return
+  for spot in if from is some(start) { grid.line(start, end) } else { [end] } {
+    if session.game.refusal(held.work, spot) is not some(refusal) {
+      session.build(held.work, spot)
+    } else if not held.has_complained
+        and complaint(held.work, refusal, from is none) is some(text) {
+      toasts.show(text, kind: :warning)
+      held.has_complained = true
+    }
+  }
+}
+
+// A drag passes over bad ground in silence, and only the square that was pressed is explained.
+fn complaint(work: Work, refusal: Refusal, was_pressed: Bool) -> Text? {
+  match refusal {
+    :no_settlers =>
+      "No settlers are waiting. Sustain a new trade to bring more, or clear a cottage to move it."
+    :no_timber => "There's no timber for another footbridge. Clear one to use it again."
+    :wrong_ground(_) if not was_pressed => none
+    :wrong_ground(:woods | :rocks) => "The woods and rocks are here to stay."
+    :wrong_ground(_) if work == :clear => none
+    :wrong_ground(:water) => "Only a lane can cross the water."
+    :wrong_ground(:lane | :bridge) if work != :lane => "Build beside a lane, and not on it."
+    :wrong_ground(_) => none
+  }
+}

@@ -1,0 +1,54 @@
+import test_tabs { css }
+import ./playing { bridge_the_ford, click_square, drag_over, open_paused, point_at_square, texts }
+
+with test_tabs
+
+test "the keyboard builds a bridge, and doing it twice costs no more timber" {
+  tab = open_paused()
+  bridge_the_ford(tab)
+  tab.press("enter")
+  expect tab.count(css(".bridge")) == 1 and texts(tab, ".stock-lane") == ["2 bridges"]
+
+  tab.click("Clear")
+  tab.press_in(playing.map, "space")
+  expect tab.count(css(".bridge")) == 0 and texts(tab, ".stock-lane") == ["3 bridges"]
+}
+
+test "a quick drag leaves no gaps, and stops building when the button is let go" {
+  tab = open_paused()
+  drag_over(tab, [(6, 2), (11, 2)])
+  point_at_square(tab, 8, 0)
+  expect tab.count(css(".bridge")) == 1
+  expect (tab.attribute(css(".lanes"), "d") else "").starts_with(
+    "M312 120h48M360 120h48M408 120h48M456 120h48M504 120h48M552 120h0M264 312"
+  )
+}
+
+test "a drag that outruns the settlers says so once" {
+  tab = open_paused()
+  tab.click("Cottage")
+  drag_over(tab, [(1, 9), (4, 9), (7, 9)])
+  expect tab.count(css(".map .cottage")) == 14 and texts(tab, ".stock-cottage") == ["0 to place"]
+  expect tab.count(css(".toast")) == 1 and tab.has_text(css(".toast"), "No settlers are waiting")
+}
+
+test "a cottage on the river is refused, with the reason" {
+  tab = open_paused()
+  tab.click("Cottage")
+  click_square(tab, 9, 3)
+  expect tab.count(css(".map .cottage")) == 11
+  expect tab.has_text(css(".toast"), "Only a lane can cross the water.")
+}
+
+test "a drag puts down only one storefront" {
+  tab = open_paused()
+  tab.click("Storefront")
+  drag_over(tab, [(1, 9), (5, 9)])
+  expect tab.count(css(".map .storefront")) == 3
+}
+
+test "a drag that leaves the map builds nothing on its way round" {
+  tab = open_paused()
+  drag_over(tab, [(6, 0), (6, -1), (11, -1), (11, 0)])
+  expect tab.count(css(".bridge")) == 0
+}

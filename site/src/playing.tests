@@ -1,0 +1,38 @@
+// What the page tests do on the map.
+import test_tabs { BrowserTab, css, open_tab }
+
+pub const map = "Map of the town"
+
+pub fn open_paused() -> BrowserTab {
+  tab = open_tab("/")
+  tab.click("Pause")
+  tab
+}
+
+pub fn point_at_square(tab: BrowserTab, column: Int, row: Int) {
+  tab.point_at(map, F64(column * 48 + 24), F64(row * 48 + 24))
+}
+
+// Presses on the first square, and lets go on the last.
+pub fn drag_over(tab: BrowserTab, squares: [(Int, Int)]) {
+  for i, (column, row) in squares {
+    point_at_square(tab, column, row)
+    if i == 0 { tab.pointer_down() }
+  }
+
+  tab.pointer_up()
+}
+
+pub fn click_square(tab: BrowserTab, column: Int, row: Int) { drag_over(tab, [(column, row)]) }
+
+// The cursor first appears on the ford in Two Banks, where the lane tool makes a bridge.
+pub fn bridge_the_ford(tab: BrowserTab) {
+  tab.press_in(map, "down")
+  tab.press("enter")
+}
+
+pub fn pass_days(tab: BrowserTab, days: Int) {
+  for _ in 0..days { tab.click("Next day") }
+}
+
+pub fn texts(tab: BrowserTab, selector: Str) -> List<Text> { tab.texts(css(selector)) }
