@@ -1,11 +1,12 @@
 import widgets/toasts
 import widgets/tooltips
+import ./commands
 import ./views/map { TownMap }
 import ./views/masthead { Masthead }
 import ./views/toolbox { Toolbox }
 
 view Page() {
-  <div class="page">
+  <div class="page" on.keydown={commands.press_key(event)}>
     <Masthead/>
     <main>
       <Toolbox/>

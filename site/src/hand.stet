@@ -15,7 +15,13 @@ pub table Tool | label: Str   | work: Work?           | tip: Str {
 }
 
 // One press of the pointer, and the drag that follows it. `last` is none while that's off the map.
-data Stroke { work: Work, pointer: Int, last: Spot? = none, has_complained: Bool = false }
+data Stroke {
+  work: Work,
+  pointer: Int,
+  last: Spot? = none,
+  has_built: Bool = false,
+  has_complained: Bool = false,
+}
 
 pub var tool = Tool.lane
 pub var cursor: Spot? = none
@@ -42,13 +48,15 @@ pub fn lift(event: PointerEvent) {
   if @stroke?.pointer == event.id { @stroke = none }
 }
 
+pub fn let_go() { @stroke = none }
+
 pub fn leave() { @cursor = none }
 
 // A button that's let go in another window is never reported.
 task drop_stroke {
   loop {
     await Window.wait_for(["blur"])
-    @stroke = none
+    let_go()
   }
 }
 
@@ -95,7 +103,8 @@ fn drag(edit held: Stroke, to: Spot?) {
   end = to else return
   for spot in if from is some(start) { grid.line(start, end) } else { [end] } {
     if session.game.refusal(held.work, spot) is not some(refusal) {
-      session.build(held.work, spot)
+      session.build(held.work, spot, held.has_built)
+      held.has_built = true
     } else if not held.has_complained
         and complaint(held.work, refusal, from is none) is some(text) {
       toasts.show(text, kind: :warning)

@@ -1,4 +1,5 @@
-// The game that's on the screen, and its clock.
+// The game that's on the screen, with its clock and its history.
+import extra/undo
 import ./game { Game }
 import ./grid { Spot }
 import ./land { Work }
@@ -11,7 +12,10 @@ pub table Pace | label: Str | day_length: Duration {
 
 pub var game = Game(:banks)
 pub var pace = Pace.steady
+var history = undo.History<Game>.new(max_steps: 200)
 
+pub live can_undo = @history.can_undo()
+pub live can_redo = @history.can_redo()
 pub live town = @game.town
 pub live land = @town.land
 
@@ -33,4 +37,13 @@ pub fn step() {
   @game.advance()
 }
 
-pub fn build(work: Work, spot: Spot) { @game.build(work, spot) }
+// Work that `continues` a drag is undone together with the rest of that drag.
+pub fn build(work: Work, spot: Spot, continues: Bool) {
+  if not continues { @history.record(@game) }
+  @game.build(work, spot)
+}
+
+// This turns back the calendar too, so it also undoes whatever the work led to.
+pub fn go_back() { @history.undo(edit @game) }
+
+pub fn go_forward() { @history.redo(edit @game) }

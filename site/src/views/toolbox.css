@@ -21,7 +21,10 @@
 .verge { stroke: #a98f5a; stroke-width: 15 }
 .paving { stroke: #f5e8c6; stroke-width: 12 }
 
+.history { display: flex; justify-content: center; gap: 0.2rem }
+
 @media (max-width: 60rem) {
   .toolbox { flex-direction: row; gap: 0.3rem }
   .tool { flex: 1; justify-content: start; font-size: 0.8rem }
+  .history { flex-direction: column }
 }

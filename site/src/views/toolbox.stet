@@ -1,5 +1,6 @@
 // The tools, with what's left to build with.
 import icons { Icon }
+import ../commands
 import ../hand { Tool }
 import ../session
 import ./buildings { Cottage, EmptyStorefront }
@@ -19,6 +20,26 @@ pub view Toolbox() {
         if stock(tool) is some(text) { <small class="stock-{tool.name}">{text}</small> }
       </button>
     }
+    <div class="history">
+      <button
+        class="icon ghost"
+        aria-label="Undo"
+        data-tip="Undo, and turn back the calendar"
+        disabled={not session.can_undo}
+        on.click={commands.run(:undo)}
+      >
+        <Icon name={icons.undo_2}/>
+      </button>
+      <button
+        class="icon ghost"
+        aria-label="Redo"
+        data-tip="Redo"
+        disabled={not session.can_redo}
+        on.click={commands.run(:redo)}
+      >
+        <Icon name={icons.redo_2}/>
+      </button>
+    </div>
   </div>
 }
 

@@ -1,0 +1,53 @@
+import test_tabs { css, wait }
+import ./playing {
+  bridge_the_ford, click_square, drag_over, open_paused, pass_days, point_at_square, texts,
+}
+
+with test_tabs
+
+test "Undo takes back a bridge and the days since, and Redo brings them back" {
+  tab = open_paused()
+  expect tab.is_disabled("Undo") and tab.is_disabled("Redo")
+  bridge_the_ford(tab)
+  pass_days(tab, 3)
+  tab.click("Undo")
+  expect tab.count(css(".bridge")) == 0 and texts(tab, ".day") == ["Day 2"]
+  tab.click("Redo")
+  expect tab.count(css(".bridge")) == 1 and texts(tab, ".day") == ["Day 5"]
+}
+
+test "a whole drag is one step to undo, and a refused click is none" {
+  tab = open_paused()
+  tab.press("c")
+  drag_over(tab, [(1, 3), (2, 3), (3, 3)])
+  click_square(tab, 9, 3)
+  expect texts(tab, ".stock-cottage") == ["0 to place"]
+  tab.press("ctrl+z")
+  expect texts(tab, ".stock-cottage") == ["3 to place"] and tab.is_disabled("Undo")
+}
+
+test "an undo in the middle of a drag ends the drag" {
+  tab = open_paused()
+  tab.press("c")
+  point_at_square(tab, 1, 3)
+  tab.pointer_down()
+  tab.press("ctrl+z")
+  point_at_square(tab, 3, 3)
+  tab.pointer_up()
+  expect texts(tab, ".stock-cottage") == ["3 to place"]
+}
+
+test "keys pick tools and work the clock" {
+  tab = open_paused()
+  for (key, tool) in [
+    ("c", "Cottage"), ("s", "Storefront"), ("x", "Clear"), ("v", "Look"), ("l", "Lane"),
+  ] {
+    tab.press(key)
+    expect tab.attribute(tool, "aria-pressed") == "true"
+  }
+
+  tab.press("n")
+  tab.press("p")
+  wait(1300ms)
+  expect texts(tab, ".day") == ["Day 4"]
+}
