@@ -7,10 +7,13 @@
   --font-size: 15px;
   --radius: 10px;
   --paper: light-dark(#f6efdf, #1f1b17);
+  --good: light-dark(#2f7040, #86cf94);
+  --bad: light-dark(#b3261e, #ff9a90);
+  --hopeful: light-dark(#8f5a00, #f0bd62);
 }
 
 body { background: var(--paper) }
 
-.page { display: grid; gap: 0.7rem; max-width: 100rem; margin-inline: auto; padding: 0.7rem 1rem 1rem }
+.page { display: grid; grid-template-columns: minmax(0, 1fr); gap: 0.7rem; max-width: 100rem; margin-inline: auto; padding: 0.7rem 1rem 1rem }
 
 main { display: grid; grid-template-columns: 5.4rem minmax(0, 1fr); gap: 0.7rem; align-items: start }

@@ -4,10 +4,12 @@ import ./commands
 import ./views/map { TownMap }
 import ./views/masthead { Masthead }
 import ./views/toolbox { Toolbox }
+import ./views/trade_strip { TradeStrip }
 
 view Page() {
   <div class="page" on.keydown={commands.press_key(event)}>
     <Masthead/>
+    <TradeStrip/>
     <main>
       <Toolbox/>
       <TownMap/>

@@ -3,6 +3,7 @@ import extra/undo
 import ./game { Game }
 import ./grid { Spot }
 import ./land { Work }
+import ./walks { Walks }
 
 pub table Pace | label: Str | day_length: Duration {
   paused       | "Pause"    | 0s
@@ -18,6 +19,7 @@ pub live can_undo = @history.can_undo()
 pub live can_redo = @history.can_redo()
 pub live town = @game.town
 pub live land = @town.land
+pub live walks = Walks(@land)
 
 task pass_time {
   run while @pace != :paused

@@ -3,7 +3,7 @@ import ./grid { Spot }
 import ./land { Land, Work }
 import ./market { Shops }
 import ./shopkeeper
-import ./trade { Price }
+import ./trade { Price, Trade }
 import ./walks { Walks }
 
 // A shop closes when it has missed its rent this many times in the days that a landlord remembers.
@@ -23,6 +23,11 @@ pub fn Town.vacancies(self) -> List<Spot> {
   claim every spot in result { @land.tiles[spot] == :storefront and not @shops.has(spot) }
 
   @land.spots_with(:storefront).filter(spot => not @shops.has(spot))
+}
+
+// The storefronts of a trade's shops, oldest first.
+pub fn Town.spots_of(self, trade: Trade) -> List<Spot> {
+  @shops.keys().filter(spot => @shops[spot].trade == trade)
 }
 
 // Does nothing if that work can't be done there. Clearing a storefront turns its shop out.

@@ -1,0 +1,72 @@
+// How each trade stands today, and what it's waiting for.
+import ./game { Game }
+import ./market
+import ./progress
+import ./shopkeeper { Plan }
+import ./town { Town }
+import ./trade { Trade }
+import ./walks { Walks }
+
+// In the first three cases the trade has a shop. In the next three it has none, and the Plan is the
+// best that one could do.
+pub type Outlook =
+  | sustained
+  | proving(days: Int)
+  | struggling(takings: Int)
+  | about_to_open(Plan)
+  | needs_storefront(Plan)
+  | needs_customers(Plan)
+  | no_prospects
+
+pub fn of(game: Game, walks: Walks, trade: Trade) -> Outlook {
+  shops = game.town.shops
+  best = game.town.spots_of(trade).map(spot => market.takings(walks, shops, spot)).max()
+  takings = best else return unopened(game.town, walks, trade)
+  if takings < trade.rent { return :struggling(takings) }
+  if game.progress.is_sustained(trade) { :sustained } else { :proving(game.progress.streak(trade)) }
+}
+
+fn unopened(town: Town, walks: Walks, trade: Trade) -> Outlook {
+  plans = town.land.spots_with(:storefront)
+    .map(spot => shopkeeper.best_plan(walks, town.shops, spot, trade, town.day + 1))
+  vacant = plans.filter(plan => not town.shops.has(plan.spot))
+  if vacant.max_by(plan => plan.takings()) is some(plan) and plan.covers_rent() {
+    return :about_to_open(plan)
+  }
+
+  match plans.max_by(plan => plan.takings()) {
+    some(plan) if plan.covers_rent() => :needs_storefront(plan)
+    some(plan) if plan.customers > 0 => :needs_customers(plan)
+    else => :no_prospects
+  }
+}
+
+pub fn Outlook.plan(self) -> Plan? {
+  match self {
+    :about_to_open(plan) | :needs_storefront(plan) | :needs_customers(plan) => plan
+    else => none
+  }
+}
+
+pub fn Outlook.summary(self) -> Text {
+  match self {
+    :sustained => "Sustained"
+    :proving(days) => "Paid {days} of {progress.days_to_sustain} days"
+    :struggling(_) => "Behind on rent"
+    :about_to_open(_) => "Opening soon"
+    :needs_storefront(_) => "Needs a storefront"
+    :needs_customers(plan) => "{plan.takings()} of {plan.trade.rent} rent"
+    :no_prospects => "No customers"
+  }
+}
+
+// How far the trade has come toward its next step, which is either the rent or the week.
+pub fn Outlook.percent(self, trade: Trade) -> Int {
+  match self {
+    :sustained | :about_to_open(_) | :needs_storefront(_) => 100
+    :proving(days) => days * 100 / progress.days_to_sustain
+    :struggling(takings) => takings * 100 / trade.rent
+    :needs_customers(plan) => plan.takings() * 100 / trade.rent
+    :no_prospects => 0
+  }
+}
