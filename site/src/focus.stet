@@ -1,7 +1,22 @@
 // What the player is looking at.
+import ./catchment
+import ./market { Shops }
+import ./outlook
+import ./session
 import ./trade { Trade }
 
 // The trade whose catchments are shown.
 pub var trade = Trade.baker
+
+// If that trade has no shop, the map shows the best one that it could have.
+pub live imagined = outlook.of(session.game, session.walks, @trade).plan()
+pub live catchments = catchment.all_of(session.land, session.walks, shops_shown(), @trade)
+
+fn shops_shown() -> Shops {
+  plan = @imagined else return session.town.shops
+  var only = Shops()
+  only[plan.spot] = plan.shop(session.town.shops, session.town.day + 1)
+  only
+}
 
 pub fn show_trade(chosen: Trade) { @trade = chosen }

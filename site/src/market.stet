@@ -4,8 +4,14 @@ import ./trade { Price, Trade }
 import ./walks { Walks }
 
 // Only one shop opens in a day, so `opened_on` also tells shops apart. `missed_on` has the recent
-// days on which it didn't cover its rent.
-pub data Shop { trade: Trade, price: Price, opened_on: Int, missed_on: List<Int> = [] }
+// days on which it didn't cover its rent, and `color` is the number of its awning's color.
+pub data Shop {
+  trade: Trade,
+  price: Price,
+  opened_on: Int,
+  missed_on: List<Int> = [],
+  color: Int = 0,
+}
 
 // Each shop is listed under its storefront.
 pub type Shops = Map<Spot, Shop>

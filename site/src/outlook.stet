@@ -54,7 +54,7 @@ pub fn Outlook.summary(self) -> Text {
     :proving(days) => "Paid {days} of {progress.days_to_sustain} days"
     :struggling(_) => "Behind on rent"
     :about_to_open(_) => "Opening soon"
-    :needs_storefront(_) => "Needs a storefront"
+    :needs_storefront(_) => "No storefront"
     :needs_customers(plan) => "{plan.takings()} of {plan.trade.rent} rent"
     :no_prospects => "No customers"
   }

@@ -63,6 +63,8 @@ pub fn spokes(spot: Spot, toward: [Spot], length: Int) -> Text {
     .join("")
 }
 
+pub fn through(spots: [Spot]) -> Text { "M" + spots.map(spot => "{x(spot)} {y(spot)}").join("L") }
+
 // A number below `choices` that looks random but is always the same for a square.
 pub fn variety(spot: Spot, choices: Int) -> Int { (spot * spot * 31 + spot * 17) % 101 % choices }
 

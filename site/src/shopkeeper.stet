@@ -5,12 +5,26 @@ import ./market { Shop, Shops }
 import ./trade { Price, Trade }
 import ./walks { Walks }
 
+// style.css has a class for each, from tint-0 up.
+const color_count = 8
+
 // What a shop could do in a storefront, if every rival kept today's price.
 pub data Plan { spot: Spot, trade: Trade, price: Price, customers: Int }
 
 pub fn Plan.takings(self) -> Int { @customers * @price }
 pub fn Plan.covers_rent(self) -> Bool { @takings() >= @trade.rent }
-pub fn Plan.shop(self, day: Int) -> Shop { Shop { trade: @trade, price: @price, opened_on: day } }
+
+pub fn Plan.shop(self, others: Shops, day: Int) -> Shop {
+  Shop { trade: @trade, price: @price, opened_on: day, color: free_color(others, @trade) }
+}
+
+// Each trade starts from a color of its own, and a newcomer takes the one that its rivals use
+// least. Going round in threes keeps the first few far apart.
+fn free_color(others: Shops, trade: Trade) -> Int {
+  choices = List.filled_by(color_count, turn => (Int(trade) + 3 * turn) % color_count)
+  choices.min_by(color => others.count((_, shop) => shop.trade == trade and shop.color == color))
+    else panic("there are colors")
+}
 
 // The price that would take the most, or the lowest such price. It's worked out for a shop that
 // opened on the given day, in place of whatever is in that storefront.

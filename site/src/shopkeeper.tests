@@ -33,6 +33,15 @@ test "the better corner is chosen" {
   expect keenest(walks, Shops(), [18, 25], 1)?.spot == 25
 }
 
+test "eight rivals have eight colors" {
+  var shops = Shops()
+  for spot in 0..8 {
+    shops[spot] = Plan { spot, trade: :florist, price: 1, customers: 0 }.shop(shops, spot)
+  }
+
+  expect Set.of(shops.values().map(shop => shop.color)).size == 8
+}
+
 type SmallPrice = Int where 1 <= it <= 15
 
 test "a plan is what trying every price on real households finds" (

@@ -129,6 +129,6 @@ fn with_newcomer(walks: Walks, shops: Shops, vacancies: [Spot], day: Int) -> Sho
 
   plan = shopkeeper.keenest(walks, shops, vacancies, day) else return shops
   var proposed = copy shops
-  proposed[plan.spot] = plan.shop(day)
+  proposed[plan.spot] = plan.shop(shops, day)
   if market.covers_rent(walks, proposed, plan.spot) { proposed } else { shops }
 }

@@ -15,3 +15,12 @@
 .ghost-piece { opacity: 0.7 }
 .ghost-piece > circle { fill: #f5e8c6; stroke: #a98f5a; stroke-width: 2 }
 .ghost-piece > path { stroke: #b3261e; stroke-width: 6; stroke-linecap: round }
+
+.cut-off circle { fill: #fff; stroke: #b3261e; stroke-width: 1.5 }
+.cut-off text { fill: #b3261e; font: 800 12px var(--font-sans); text-anchor: middle }
+
+@media (prefers-reduced-motion: no-preference) {
+  .rising { animation: rise 0.35s cubic-bezier(0.3, 1.6, 0.6, 1) }
+}
+
+@keyframes rise { from { transform: translateY(8px) scale(0.5) } }

@@ -1,9 +1,11 @@
 // The town, seen from above.
+import ../focus
 import ../grid { Spot }
 import ../hand
 import ../session
 import ../shapes
 import ./buildings { Cottage, EmptyStorefront, OpenShop }
+import ./catchments
 import ./scenery
 
 pub view TownMap() {
@@ -22,24 +24,43 @@ pub view TownMap() {
     on.keydown={hand.press_key(event)}
   >
     <scenery.Ground land={session.land}/>
+    <catchments.Areas/>
     <scenery.Lanes land={session.land}/>
+    <catchments.Shoppers/>
     <scenery.Wilds land={session.land}/>
-    for spot in session.land.spots_with(:cottage) {
-      <g class="cottage" transform={shapes.place(spot)}>
-        <Cottage style={shapes.variety(spot, 3)}/>
-      </g>
-    }
-    for spot in session.land.spots_with(:storefront) {
-      <g class="storefront" transform={shapes.place(spot)}>
-        if session.town.shops.get(spot) is some(shop) {
-          <OpenShop shop={shop}/>
-        } else {
-          <EmptyStorefront/>
-        }
-      </g>
-    }
+    for spot in session.walks.homes { <Home spot={spot}/> }
+    for spot in session.land.spots_with(:storefront) { <Storefront spot={spot}/> }
+    <catchments.PriceTags/>
     if hand.cursor is some(spot) { <Cursor spot={spot}/> }
   </svg>
+}
+
+fn tint(color: Int?) -> HtmlName {
+  if color is some(number) { "tint-{number}" } else { "untinted" }
+}
+
+// Its roof has the color of the shop where it buys.
+view Home(spot: Spot) {
+  live chosen = focus.catchments.first_where(area => area.homes.has(spot))
+
+  <g class="cottage {tint(@chosen?.shop.color)}" transform={shapes.place(spot)}>
+    <g class="rising"><Cottage style={shapes.variety(spot, 3)}/></g>
+    if session.walks.is_cut_off(spot) {
+      <g class="cut-off" transform="translate(14 -14)"><circle r="8"/><text y="4">"?"</text></g>
+    }
+  </g>
+}
+
+view Storefront(spot: Spot) {
+  <g class="storefront" transform={shapes.place(spot)}>
+    if session.town.shops.get(spot) is some(shop) {
+      <g class="rising {tint(if shop.trade == focus.trade { shop.color } else { none })}">
+        <OpenShop shop={shop}/>
+      </g>
+    } else {
+      <g class="rising"><EmptyStorefront/></g>
+    }
+  </g>
 }
 
 // An outline round the square that's pointed at, with a faint copy of what would be built there.

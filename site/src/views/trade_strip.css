@@ -1,4 +1,4 @@
-.trades { display: grid; grid-template-columns: repeat(8, minmax(9.6rem, 1fr)); gap: 0.4rem; overflow-x: auto; scrollbar-width: thin }
+.trades { display: grid; grid-template-columns: repeat(7, minmax(9.2rem, 1fr)) minmax(10.4rem, 1fr); gap: 0.4rem; overflow-x: auto; scrollbar-width: thin }
 
 .trade {
   --mood: var(--muted-foreground);
