@@ -7,6 +7,7 @@
   --font-size: 15px;
   --radius: 10px;
   --paper: light-dark(#f6efdf, #1f1b17);
+  --thatch: #b9ab8d;
   --good: light-dark(#2f7040, #86cf94);
   --bad: light-dark(#b3261e, #ff9a90);
   --hopeful: light-dark(#8f5a00, #f0bd62);
@@ -16,7 +17,21 @@ body { background: var(--paper) }
 
 .page { display: grid; grid-template-columns: minmax(0, 1fr); gap: 0.7rem; max-width: 100rem; margin-inline: auto; padding: 0.7rem 1rem 1rem }
 
-main { display: grid; grid-template-columns: 5.4rem minmax(0, 1fr); gap: 0.7rem; align-items: start }
+main { display: grid; grid-template-columns: 5.4rem minmax(0, 1fr) 21rem; gap: 0.7rem; align-items: start }
+aside { display: grid; grid-template-columns: minmax(0, 1fr); gap: 0.7rem }
+
+.panel { display: grid; grid-template-columns: minmax(0, 1fr); gap: 0.5rem; padding: 0.75rem 0.9rem; border: 1px solid var(--border); border-radius: var(--radius); background: var(--card) }
+.panel > * { margin: 0 }
+.panel > header { display: flex; align-items: baseline; justify-content: space-between; gap: 0.5rem }
+.panel > header > * { margin: 0 }
+.panel h2 { font-size: 1.15rem }
+.panel p { font-size: 0.93rem; line-height: 1.4 }
+
+.swatch { display: inline-block; width: 0.7em; height: 0.7em; margin-inline-end: 0.45em; border-radius: 50%; background: var(--tint, var(--thatch)) }
+.behind { color: var(--bad); font-weight: 600 }
+
+/* The panels are narrow, so their tables are tighter than usual. */
+.panel :is(th, td) { height: auto; padding: 0.25rem 0.3rem; font-size: 0.87rem }
 
 /* The colors of shops, which their customers' roofs and their catchments share. */
 .tint-0 { --tint: #e2572b }

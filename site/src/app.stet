@@ -2,6 +2,7 @@ import widgets/toasts
 import widgets/tooltips
 import ./commands
 import ./views/map { TownMap }
+import ./views/market_panel { MarketPanel }
 import ./views/masthead { Masthead }
 import ./views/toolbox { Toolbox }
 import ./views/trade_strip { TradeStrip }
@@ -13,6 +14,7 @@ view Page() {
     <main>
       <Toolbox/>
       <TownMap/>
+      <aside><MarketPanel/></aside>
     </main>
     <toasts.ToastList/>
     <tooltips.Tooltips/>

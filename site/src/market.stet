@@ -3,14 +3,18 @@ import ./grid { Spot }
 import ./trade { Price, Trade }
 import ./walks { Walks }
 
+// style.css has a class for each color of awning, from tint-0 up.
+pub const color_count = 8
+pub type Color = Int where 0 <= it < color_count
+
 // Only one shop opens in a day, so `opened_on` also tells shops apart. `missed_on` has the recent
-// days on which it didn't cover its rent, and `color` is the number of its awning's color.
+// days on which it didn't cover its rent.
 pub data Shop {
   trade: Trade,
   price: Price,
   opened_on: Int,
   missed_on: List<Int> = [],
-  color: Int = 0,
+  color: Color = 0,
 }
 
 // Each shop is listed under its storefront.

@@ -1,12 +1,9 @@
 // How shopkeepers think. Nothing here changes the town: these are only plans, and town.stet decides
 // which of them the rules allow.
 import ./grid { Spot }
-import ./market { Shop, Shops }
+import ./market { Shop, Shops, color_count }
 import ./trade { Price, Trade }
 import ./walks { Walks }
-
-// style.css has a class for each, from tint-0 up.
-const color_count = 8
 
 // What a shop could do in a storefront, if every rival kept today's price.
 pub data Plan { spot: Spot, trade: Trade, price: Price, customers: Int }

@@ -7,7 +7,7 @@
 .window { fill: #ffe49a }
 
 /* With no tint, a roof is plain thatch. */
-.roof, .awning { fill: var(--tint, #b9ab8d); transition: fill 0.5s }
+.roof, .awning { fill: var(--tint, var(--thatch)); transition: fill 0.5s }
 .stripes { fill: #fffaf0 }
 .sign { fill: #fffaf0 }
 .emblem { color: #3d2d20 }

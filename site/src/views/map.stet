@@ -7,6 +7,7 @@ import ../shapes
 import ./buildings { Cottage, EmptyStorefront, OpenShop }
 import ./catchments
 import ./scenery
+import ./tint { tint }
 
 pub view TownMap() {
   <svg
@@ -33,10 +34,6 @@ pub view TownMap() {
     <catchments.PriceTags/>
     if hand.cursor is some(spot) { <Cursor spot={spot}/> }
   </svg>
-}
-
-fn tint(color: Int?) -> HtmlName {
-  if color is some(number) { "tint-{number}" } else { "untinted" }
 }
 
 // Its roof has the color of the shop where it buys.
