@@ -2,6 +2,7 @@
 import ./grid { Spot }
 import ./land { Tile, Work }
 import ./market
+import ./price_log { PriceLog }
 import ./progress { Progress }
 import ./town { Town }
 import ./valley { Valley }
@@ -11,13 +12,14 @@ pub type Game {
   pub readonly valley: Valley,
   pub readonly town: Town,
   pub readonly progress: Progress,
+  pub readonly prices: PriceLog,
 }
 
 pub type Refusal = wrong_ground(Tile) | no_settlers | no_timber
 
 // The first two days are played already, so that there's a shop to look at.
 pub fn Game.new(valley: Valley) -> Game {
-  var game = Game { valley, town: Town(valley.land()), progress: Progress() }
+  var game = Game { valley, town: Town(valley.land()), progress: Progress(), prices: PriceLog() }
   game.advance()
   game.advance()
   game
@@ -53,4 +55,5 @@ pub fn Game.advance(edit self) {
   paying = solvent.map(spot => @town.shops[spot].trade)
   @town.advance()
   @progress.record(paying, @town.day)
+  @prices.record(@town)
 }

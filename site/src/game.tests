@@ -39,3 +39,14 @@ test "the first footbridge ruins a baker, and a barber takes the storefront" {
   expect game.town.shops[98].trade == :barber and game.town.shops[100].trade == :baker
   expect game.progress.sustained_count() == 2
 }
+
+test "a ruined shop's prices are kept for thirty days" {
+  var game = Game(:banks)
+  game.build(:lane, valley.ford)
+  while game.town.day < 37 { game.advance() }
+
+  // The west bank's baker last traded on day 8.
+  expect game.prices.lines_of(:baker).map(line => line.points.size) == [1, 30]
+  game.advance()
+  expect game.prices.lines_of(:baker).map(line => line.points.size) == [30]
+}

@@ -5,6 +5,7 @@ import ../focus
 import ../market { Seller }
 import ../names
 import ../session
+import ./price_chart { PriceChart }
 import ./tint { tint }
 
 // The pedlar pays no rent, and has no color.
@@ -21,6 +22,7 @@ data SellerRow {
 SellerRow is fields.Fields
 
 live rows = seller_rows()
+live lines = session.game.prices.lines_of(focus.trade)
 
 fn seller_rows() -> List<SellerRow> {
   shares = market.shares(session.walks, session.town.shops, focus.trade)
@@ -70,5 +72,8 @@ pub view MarketPanel() {
         }
       }
     </data_table.Table>
+    if not @lines.is_empty() {
+      <PriceChart trade={focus.trade} lines={@lines} today={session.town.day}/>
+    }
   </section>
 }
