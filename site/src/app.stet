@@ -4,6 +4,7 @@ import ./commands
 import ./views/map { TownMap }
 import ./views/market_panel { MarketPanel }
 import ./views/masthead { Masthead }
+import ./views/news { News }
 import ./views/toolbox { Toolbox }
 import ./views/trade_strip { TradeStrip }
 
@@ -14,7 +15,10 @@ view Page() {
     <main>
       <Toolbox/>
       <TownMap/>
-      <aside><MarketPanel/></aside>
+      <aside>
+        <MarketPanel/>
+        <News/>
+      </aside>
     </main>
     <toasts.ToastList/>
     <tooltips.Tooltips/>

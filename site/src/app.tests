@@ -36,3 +36,12 @@ test "each trade's card says what its best storefront would take" {
   ]
   expect tab.count(css(".trade .bar [style*='width: 85%']")) == 1
 }
+
+test "the newest story is at the top of the gazette" {
+  tab = open_tab("/")
+  expect tab.texts(css(".news li > span")) == [
+    "Tilly sets up as another baker, asking 9 coins.",
+    "Pim sets up as a baker, asking 10 coins.",
+  ]
+  expect tab.texts(css(".news li > small")) == ["Day 2", "Day 1"]
+}

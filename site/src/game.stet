@@ -1,4 +1,5 @@
 // One game: a town in a valley, and how far it has come.
+import ./gazette { Gazette }
 import ./grid { Spot }
 import ./land { Tile, Work }
 import ./market
@@ -13,13 +14,21 @@ pub type Game {
   pub readonly town: Town,
   pub readonly progress: Progress,
   pub readonly prices: PriceLog,
+  pub readonly gazette: Gazette,
 }
 
 pub type Refusal = wrong_ground(Tile) | no_settlers | no_timber
 
 // The first two days are played already, so that there's a shop to look at.
 pub fn Game.new(valley: Valley) -> Game {
-  var game = Game { valley, town: Town(valley.land()), progress: Progress(), prices: PriceLog() }
+  var game = Game {
+    valley,
+    town: Town(valley.land()),
+    progress: Progress(),
+    prices: PriceLog(),
+    gazette: Gazette(),
+  }
+
   game.advance()
   game.advance()
   game
@@ -53,7 +62,11 @@ pub fn Game.advance(edit self) {
   walks = Walks(@town.land)
   solvent = @town.shops.keys().filter(spot => market.covers_rent(walks, @town.shops, spot))
   paying = solvent.map(spot => @town.shops[spot].trade)
+  (town_before, progress_before) = (copy @town, copy @progress)
+
   @town.advance()
   @progress.record(paying, @town.day)
   @prices.record(@town)
+  @gazette.report_shops(town_before, @town, walks)
+  @gazette.report_progress(progress_before, @progress, @town.day, @valley.has_limits())
 }

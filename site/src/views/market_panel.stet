@@ -56,7 +56,7 @@ pub view MarketPanel() {
     column("homes", "Homes", sortable: false, numeric: true),
     column("takings", "Takings", sortable: false, numeric: true),
   ]
-  live sellers = data_table.table(@rows, row => row.id, @columns, is_paged: false)
+  live sellers = data_table.table(@rows, row => row.id, @columns)
 
   <section class="panel market">
     <header>
@@ -72,6 +72,7 @@ pub view MarketPanel() {
         }
       }
     </data_table.Table>
+    if @sellers.page_count > 1 { <data_table.Footer table={@sellers}/> }
     if not @lines.is_empty() {
       <PriceChart trade={focus.trade} lines={@lines} today={session.town.day}/>
     }

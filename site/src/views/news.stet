@@ -1,0 +1,21 @@
+// The latest stories from the gazette.
+import ../session
+import ./emblem { Emblem }
+
+pub view News() {
+  <section class="panel news">
+    <h2>"The Gazette"</h2>
+    if session.game.gazette.stories.is_empty() {
+      <p class="muted">"Nothing has happened here yet."</p>
+    }
+    <ol role="log" aria-label="News" tabindex="0">
+      for story in session.game.gazette.stories {
+        <li class="topic-{story.topic.name}">
+          <Emblem trade={story.trade}/>
+          <span>{story.text}</span>
+          <small>"Day {story.day.with_commas()}"</small>
+        </li>
+      }
+    </ol>
+  </section>
+}
