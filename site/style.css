@@ -8,6 +8,8 @@
   --radius: 10px;
   --paper: light-dark(#f6efdf, #1f1b17);
   --thatch: #b9ab8d;
+  --note: light-dark(#fff6d9, #332a17);
+  --note-edge: light-dark(#e6cd88, #6b5524);
   --good: light-dark(#2f7040, #86cf94);
   --bad: light-dark(#b3261e, #ff9a90);
   --hopeful: light-dark(#8f5a00, #f0bd62);

@@ -1,6 +1,7 @@
 import widgets/toasts
 import widgets/tooltips
 import ./commands
+import ./views/advisor { Advisor }
 import ./views/map { TownMap }
 import ./views/market_panel { MarketPanel }
 import ./views/masthead { Masthead }
@@ -16,6 +17,7 @@ view Page() {
       <Toolbox/>
       <TownMap/>
       <aside>
+        <Advisor/>
         <MarketPanel/>
         <News/>
       </aside>

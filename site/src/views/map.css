@@ -19,8 +19,14 @@
 .cut-off circle { fill: #fff; stroke: #b3261e; stroke-width: 1.5 }
 .cut-off text { fill: #b3261e; font: 800 12px var(--font-sans); text-anchor: middle }
 
+.ford-hint circle { fill: #ffffff66; stroke: #fff; stroke-width: 3 }
+.ford-hint path { fill: #3d2d20 }
+.ford-hint text { fill: #fff; font: 600 14px var(--font-sans); text-anchor: middle }
+
 @media (prefers-reduced-motion: no-preference) {
   .rising { animation: rise 0.35s cubic-bezier(0.3, 1.6, 0.6, 1) }
+  .ford-hint circle { animation: beckon 0.9s ease-in-out infinite alternate }
 }
 
 @keyframes rise { from { transform: translateY(8px) scale(0.5) } }
+@keyframes beckon { from { transform: scale(0.7) } }

@@ -1,9 +1,11 @@
 // The town, seen from above.
+import ../advice
 import ../focus
 import ../grid { Spot }
 import ../hand
 import ../session
 import ../shapes
+import ../valley
 import ./buildings { Cottage, EmptyStorefront, OpenShop }
 import ./catchments
 import ./scenery
@@ -32,6 +34,7 @@ pub view TownMap() {
     for spot in session.walks.homes { <Home spot={spot}/> }
     for spot in session.land.spots_with(:storefront) { <Storefront spot={spot}/> }
     <catchments.PriceTags/>
+    if advice.suggests_ford(session.game) { <FordHint/> }
     if hand.cursor is some(spot) { <Cursor spot={spot}/> }
   </svg>
 }
@@ -57,6 +60,14 @@ view Storefront(spot: Spot) {
     } else {
       <g class="rising"><EmptyStorefront/></g>
     }
+  </g>
+}
+
+view FordHint() {
+  <g class="ford-hint" transform={shapes.place(valley.ford)}>
+    <circle r="17"/>
+    <path d="M0 24l10 44h46a8 8 0 0 1 8 8v14a8 8 0 0 1 -8 8h-112a8 8 0 0 1 -8 -8v-14a8 8 0 0 1 8 -8h46z"/>
+    <text y="88">"Lay a lane here"</text>
   </g>
 }
 

@@ -1,0 +1,98 @@
+// What the player might do next.
+import ./game { Game }
+import ./outlook { Outlook }
+import ./progress { days_to_sustain }
+import ./shopkeeper { Plan }
+import ./trade { Trade }
+import ./walks { Walks }
+
+// `trade` is the one whose catchments would make the advice plain.
+pub data Advice { title: Text, text: Text, trade: Trade? = none }
+
+pub fn next_step(game: Game, walks: Walks) -> Advice {
+  if groundwork(game, walks) is some(advice) { return advice }
+  for trade in Trade.all {
+    if help_for(game, trade, outlook.of(game, walks, trade)) is some(advice) { return advice }
+  }
+
+  if game.progress.chartered_on is none {
+    Advice {
+      title: "Every trade is open",
+      text: "Keep all eight paying their rent for {days_to_sustain} days, and the market charter is yours.",
+    }
+  } else {
+    Advice {
+      title: "A market town",
+      text: "Every trade has a home here. Stir up a price war, or try another valley.",
+    }
+  }
+}
+
+pub fn suggests_ford(game: Game) -> Bool {
+  game.valley == :banks and game.town.land == game.valley.land()
+}
+
+fn groundwork(game: Game, walks: Walks) -> Advice? {
+  cut_off = walks.homes.count(home => walks.is_cut_off(home))
+  if suggests_ford(game) {
+    Advice {
+      title: "Build a footbridge",
+      text: "You lay out the town, and shopkeepers do the rest. Each bank's baker has no rival, so bread is dear. Lay a lane across the river and watch.",
+    }
+  } else if walks.homes.is_empty() {
+    Advice { title: "Start a village", text: "Lay a lane, and put a few cottages beside it." }
+  } else if game.town.land.count(:storefront) == 0 {
+    Advice {
+      title: "Make room for a shop",
+      text: "Put an empty storefront beside a lane, and see who comes.",
+    }
+  } else if cut_off > 0 {
+    Advice {
+      title: "{cut_off.with_noun("cottage is", "cottages are")} cut off",
+      text: "People only walk on lanes. Join each cottage that has a question mark to a storefront.",
+    }
+  } else {
+    none
+  }
+}
+
+fn help_for(game: Game, trade: Trade, standing: Outlook) -> Advice? {
+  noun = trade.noun()
+  (title, text) = match standing {
+    :sustained | :proving(_) => return none
+    :struggling(_) if game.town.spots_of(trade).size > 1 => (
+      "Too many {noun}s",
+      "None of them covers the rent. Wait for one to fail, or clear a storefront.",
+    )
+    :struggling(takings) => (
+      "The {noun} is behind on rent",
+      "The shop takes {takings} and owes {trade.rent}. It needs more homes within a short walk.",
+    )
+    :about_to_open(_) => (
+      "A {noun} is on the way",
+      "An empty storefront has enough customers. One shop opens each day.",
+    )
+    :needs_storefront(_) => (
+      "A {noun} wants to open",
+      "There are enough customers, but no empty storefront is near enough. Build one in the middle of things.",
+    )
+    :needs_customers(plan) => ("Attract a {noun}", shortfall(game, plan))
+    :no_prospects => ("Attract a {noun}", "No home is near enough to a storefront.")
+  }
+
+  Advice { title, text, trade }
+}
+
+fn shortfall(game: Game, plan: Plan) -> Text {
+  is_expecting =
+    Trade.all.any(trade => game.progress.streak(trade) > 0 and not game.progress.has_earned(trade))
+  remedy = match game.settlers_waiting() {
+    none => "Put more cottages a short walk from it."
+    some(waiting) if waiting > 0 =>
+      "You have {waiting.with_noun("cottage", "cottages")} to place, and the nearer the better."
+    _ if is_expecting => "More settlers come when a new trade has paid its rent for a week."
+    else => "Shorten the walks, with a shortcut or by moving the furthest cottages in."
+  }
+
+  "The best storefront would take {plan.takings()}, and the rent is {plan.trade.rent}. {remedy}"
+}
