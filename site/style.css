@@ -15,21 +15,41 @@
   --hopeful: light-dark(#8f5a00, #f0bd62);
 }
 
-body { background: var(--paper) }
+html, body { background: var(--paper) }
 
-.page { display: grid; grid-template-columns: minmax(0, 1fr); gap: 0.7rem; max-width: 100rem; margin-inline: auto; padding: 0.7rem 1rem 1rem }
+/* On a wide screen the page is as large as it can be with the whole map in view. */
+.page {
+  display: grid;
+  grid-template: auto auto minmax(0, 1fr) / minmax(0, 1fr);
+  gap: 0.7rem;
+  max-width: max(80rem, 150dvh + 5rem);
+  min-height: 100dvh;
+  margin-inline: auto;
+  padding: 0.7rem 1rem;
+}
 
-main { display: grid; grid-template-columns: 5.4rem minmax(0, 1fr) 21rem; gap: 0.7rem; align-items: start }
-aside { display: grid; grid-template-columns: minmax(0, 1fr); gap: 0.7rem }
+main {
+  display: grid;
+  grid-template:
+    "tools map aside" auto
+    "tools news aside" 1fr / 5.4rem minmax(0, 1fr) 21rem;
+  gap: 0.7rem;
+}
 
-.panel { display: grid; grid-template-columns: minmax(0, 1fr); gap: 0.5rem; padding: 0.75rem 0.9rem; border: 1px solid var(--border); border-radius: var(--radius); background: var(--card) }
+main > .toolbox { grid-area: tools }
+main > .stage { grid-area: map }
+main > .news { grid-area: news }
+main > aside { grid-area: aside; display: grid; grid-template-columns: minmax(0, 1fr); align-content: start; gap: 0.7rem }
+
+.panel { --background: var(--card); display: grid; grid-template-columns: minmax(0, 1fr); gap: 0.5rem; padding: 0.75rem 0.9rem; border: 1px solid var(--border); border-radius: var(--radius); background: var(--card) }
 .panel > * { margin: 0 }
 .panel > header { display: flex; align-items: baseline; justify-content: space-between; gap: 0.5rem }
 .panel > header > * { margin: 0 }
-.panel h2 { font-size: 1.15rem }
+.panel h2 { font: 700 1.2rem/1.25 var(--font-heading) }
 .panel p { font-size: 0.93rem; line-height: 1.4 }
 
 .swatch { display: inline-block; width: 0.7em; height: 0.7em; margin-inline-end: 0.45em; border-radius: 50%; background: var(--tint, var(--thatch)) }
+.chosen { color: var(--good); font-weight: 600 }
 .behind { color: var(--bad); font-weight: 600 }
 
 /* The panels are narrow, so their tables are tighter than usual. */

@@ -2,6 +2,7 @@ import widgets/toasts
 import widgets/tooltips
 import ./commands
 import ./views/advisor { Advisor }
+import ./views/inspector { Inspector }
 import ./views/map { TownMap }
 import ./views/market_panel { MarketPanel }
 import ./views/masthead { Masthead }
@@ -15,12 +16,13 @@ view Page() {
     <TradeStrip/>
     <main>
       <Toolbox/>
-      <TownMap/>
+      <div class="stage"><TownMap/></div>
       <aside>
         <Advisor/>
         <MarketPanel/>
-        <News/>
+        <Inspector/>
       </aside>
+      <News/>
     </main>
     <toasts.ToastList/>
     <tooltips.Tooltips/>

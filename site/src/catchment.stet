@@ -18,7 +18,7 @@ pub fn all_of(land: Land, walks: Walks, shops: Shops, trade: Trade) -> List<Catc
   }
 
   for spot in 0..grid.size {
-    if found.has(spot) or land.at(spot) is :water | :woods | :rocks { continue }
+    if found.has(spot) or land.at(spot) is :water | :bridge | :woods | :rocks { continue }
     :shop(chosen) = market.best_offer(walks, shops, trade, spot).seller else continue
     found[chosen].area.push(spot)
     if land.at(spot) == :cottage { found[chosen].homes.push(spot) }

@@ -1,5 +1,6 @@
 // The player's hand: the tool that it holds, and what the pointer and the keys do on the map.
 import widgets/toasts
+import ./focus
 import ./game { Refusal }
 import ./grid { Spot }
 import ./land { Work }
@@ -90,7 +91,11 @@ fn use_at_cursor() {
 }
 
 fn begin_stroke(spot: Spot, pointer: Int) {
-  work = @tool.work else return
+  work = @tool.work else return focus.inspect(spot)
+
+  // Nothing can be built on a building, so a press there inspects it.
+  if work != :clear and session.land.at(spot).is_building() { focus.inspect(spot) }
+
   var begun = Stroke { work, pointer }
   drag(edit begun, spot)
 

@@ -13,6 +13,7 @@ pub table Tile | symbol: Char | label: Str {
 }
 
 pub fn Tile.is_walkable(self) -> Bool { self is :lane | :bridge }
+pub fn Tile.is_building(self) -> Bool { self is :cottage | :storefront }
 
 // The four things that a player can do to a square. None of them says what's sold.
 pub type Work = lane | cottage | storefront | clear

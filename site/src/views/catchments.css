@@ -5,6 +5,8 @@
 .catchment.imagined { opacity: 0.5 }
 .imagined .wash { --wash: #fff }
 
+.walk { fill: none; stroke: var(--tint); stroke-width: 4; stroke-linecap: round; stroke-linejoin: round; stroke-dasharray: 1 7 }
+
 .shopper { fill: none; stroke-width: 5.5; stroke-linecap: round; stroke-dasharray: 0.01 200; animation: errand linear infinite alternate }
 .still .shopper { animation-play-state: paused }
 .coat { stroke: var(--tint); stroke-width: 10 }

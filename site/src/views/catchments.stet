@@ -15,6 +15,16 @@ pub view Areas() {
   }
 }
 
+pub view InspectedWalk() {
+  home = focus.building else return
+  area = focus.catchments.first_where(one => one.homes.has(home)) else return
+
+  <path
+    class="walk tint-{area.shop.color}"
+    d={shapes.through(session.walks.route(session.land, home, area.spot))}
+  />
+}
+
 // Nobody walks to a shop that's only imagined.
 pub view Shoppers() {
   if focus.imagined is none {

@@ -9,6 +9,8 @@
 .map.tool-look { cursor: pointer }
 .map:focus-visible { outline: 3px solid var(--primary); outline-offset: -3px }
 
+.inspected { fill: none; stroke: #3d2d20; stroke-width: 2.5 }
+
 .cursor { pointer-events: none }
 .cursor > rect { fill: none; stroke: #fff; stroke-width: 2; stroke-dasharray: 5 4 }
 .cursor.can-work > rect { fill: #ffffff40; stroke-dasharray: none }

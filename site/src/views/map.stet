@@ -29,10 +29,22 @@ pub view TownMap() {
     <scenery.Ground land={session.land}/>
     <catchments.Areas/>
     <scenery.Lanes land={session.land}/>
+    <catchments.InspectedWalk/>
     <catchments.Shoppers/>
     <scenery.Wilds land={session.land}/>
     for spot in session.walks.homes { <Home spot={spot}/> }
     for spot in session.land.spots_with(:storefront) { <Storefront spot={spot}/> }
+    if focus.building is some(spot) {
+      <rect
+        class="inspected"
+        transform={shapes.place(spot)}
+        x="-24"
+        y="-25"
+        width="48"
+        height="49"
+        rx="9"
+      />
+    }
     <catchments.PriceTags/>
     if advice.suggests_ford(session.game) { <FordHint/> }
     if hand.cursor is some(spot) { <Cursor spot={spot}/> }

@@ -1,8 +1,11 @@
-.news { grid-template-rows: auto minmax(0, 1fr); align-content: start; min-height: 8rem }
-ol { max-height: 22rem; padding: 0; overflow-y: auto; scrollbar-width: thin }
-ol:empty { display: none }
+.panel.news { grid-template: minmax(0, 1fr) / auto minmax(0, 1fr); gap: 1rem; min-height: 6.5rem; padding-block: 0.5rem }
+h2 { padding-top: 0.15rem }
 
-li { display: grid; grid-template-columns: auto 1fr auto; gap: 0.5rem; margin: 0; padding: 0.35rem 0; border-top: 1px solid var(--border); font-size: 0.85rem; line-height: 1.3; animation: printed 1.5s }
+/* The list takes the room that's left under the map, and scrolls within it. */
+ol { contain: size; padding: 0; overflow-y: auto; scrollbar-width: thin }
+
+li { display: grid; grid-template-columns: auto 1fr auto; gap: 0.5rem; margin: 0; padding: 0.28rem 0; font-size: 0.88rem; line-height: 1.3; animation: printed 1.5s }
+li + li { border-top: 1px solid var(--border) }
 li > :global(svg) { width: 1rem; height: 1rem; margin-top: 0.05rem }
 small { color: var(--muted-foreground); font-size: 0.75rem; white-space: nowrap }
 

@@ -5,10 +5,10 @@ import ./emblem { Emblem }
 pub view News() {
   <section class="panel news">
     <h2>"The Gazette"</h2>
-    if session.game.gazette.stories.is_empty() {
-      <p class="muted">"Nothing has happened here yet."</p>
-    }
     <ol role="log" aria-label="News" tabindex="0">
+      if session.game.gazette.stories.is_empty() {
+        <li class="muted">"Nothing has happened here yet."</li>
+      }
       for story in session.game.gazette.stories {
         <li class="topic-{story.topic.name}">
           <Emblem trade={story.trade}/>

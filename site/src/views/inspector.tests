@@ -1,0 +1,60 @@
+import test_tabs { css }
+import ../playing { bridge_the_ford, click_square, open_paused, pass_days, texts }
+
+with test_tabs
+
+test "a cottage shows each offer in reach, and the walk that it takes" {
+  tab = open_paused()
+  click_square(tab, 6, 7)
+  expect texts(tab, ".inspector td") == ["Pim", "10", "3", "13", "Pedlar", "14", "0", "14"]
+
+  click_square(tab, 9, 6)
+  pass_days(tab, 2)
+  expect texts(tab, ".inspector :is(h2, p)") == ["Gorse Corner", "Buys bread from Tilly."]
+  expect texts(tab, ".inspector td")
+    == ["Tilly", "7", "5", "12", "Pim", "10", "3", "13", "Pedlar", "14", "0", "14"]
+  expect tab.attribute(css(".walk"), "d")
+    == "M312 360L312 312L360 312L408 312L456 312L504 312L504 264"
+
+  tab.click("Florist")
+  expect texts(tab, ".inspector p") == ["Buys flowers from the pedlar, at the door."]
+}
+
+test "a shop shows its accounts as it's ruined, and then what could replace it" {
+  tab = open_paused()
+  bridge_the_ford(tab)
+  tab.press("left")
+  tab.press("up")
+  tab.press("enter")
+  expect texts(tab, ".inspector :is(h2, dt, dd)")
+    == ["Pim the baker", "7 homes at 10 coins", "70", "Rent", "−30", "Profit each day", "40"]
+
+  pass_days(tab, 4)
+  expect texts(tab, ".inspector :is(dt, dd)")
+    == ["0 homes at 8 coins", "0", "Rent", "−30", "Loss each day", "30"]
+  expect texts(tab, ".inspector p") == [
+    "“At 7 I'd have 7 customers. I'm coming down.”",
+    "Missed the rent on 2 of the last 10 days. At 5 the shop closes.",
+  ]
+
+  // Seven households would pay a new baker 5, and ten would pay a barber 9.
+  pass_days(tab, 3)
+  expect texts(tab, ".inspector h2") == ["Empty storefront"]
+  expect texts(tab, ".inspector .chosen") == ["Baker", "35", "30", "Barber", "90", "90"]
+}
+
+test "clicking a shop shows its trade, and the details go when it's cleared" {
+  tab = open_paused()
+  tab.click("Florist")
+  tab.click("Look")
+  click_square(tab, 10, 5)
+  expect texts(tab, "aside h2")[1..] == ["Who sells bread", "Tilly the baker"]
+  tab.click("Close details")
+  expect tab.count(css(".inspected")) == 0
+
+  click_square(tab, 10, 5)
+  expect tab.count(css(".inspected")) == 1
+  tab.click("Clear")
+  click_square(tab, 10, 5)
+  expect tab.count(css(".inspected")) == 0 and tab.count(css(".inspector h2")) == 0
+}
