@@ -31,9 +31,9 @@ test "the remedy for too few customers depends on whether settlers are to be had
   expect advice(game).trade == :stickers
   expect advice(game).text.ends_with("You have 5 cottages to place, and the nearer the better.")
 
-  // The last of these is seven steps out, which leaves a sticker seller 10 short.
-  for spot in [123, 105] { game.build(:lane, spot) }
-  for spot in [101, 104, 133, 136, 87] { game.build(:cottage, spot) }
+  // Two of these are too far out to help a sticker seller.
+  for spot in [123, 105, 87] { game.build(:lane, spot) }
+  for spot in [101, 104, 133, 88, 86] { game.build(:cottage, spot) }
   expect advice(game).text
     .ends_with("More settlers come when a new trade has paid its rent for a week.")
 }

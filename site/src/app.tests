@@ -31,8 +31,8 @@ test "each trade's card says what its best storefront would take" {
 
   // At best a shop gets the west bank's seven households, at four coins under the pedlar's price.
   expect tab.texts(css(".trade small")) == [
-    "Paid 1 of 7 days", "77 of 90 rent", "84 of 160 rent", "91 of 230 rent", "98 of 300 rent",
-    "112 of 410 rent", "126 of 530 rent", "140 of 660 rent",
+    "Paid 1 of 7 days", "77 of 90 rent", "84 of 150 rent", "91 of 210 rent", "98 of 280 rent",
+    "112 of 370 rent", "126 of 480 rent", "140 of 600 rent",
   ]
   expect tab.count(css(".trade .bar [style*='width: 85%']")) == 1
 }

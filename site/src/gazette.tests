@@ -18,7 +18,7 @@ test "the gazette tells the story of the first footbridge" {
     "8: The town sustains a baker! 2 settlers arrive.",
     "9: Pim the baker can't pay the rent, and closes. Tilly has a monopoly.",
     "10: Bram sets up as a barber, asking 9 coins.",
-    "17: The town sustains a barber! 4 settlers arrive.",
+    "17: The town sustains a barber! 6 settlers arrive.",
     "23: No barber covered the rent, so the week starts again.",
   ]
 }

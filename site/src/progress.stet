@@ -5,7 +5,7 @@ import ./trade { Trade }
 pub const days_to_sustain = 7
 
 // How many cottages there may be, by the number of trades that have ever been sustained.
-const cottage_limits = [14, 16, 20, 26, 32, 40, 48, 58, 72]
+const cottage_limits = [14, 16, 22, 28, 35, 43, 51, 60, 72]
 
 pub type Streak = Int where 0 <= it <= days_to_sustain
 

@@ -8,12 +8,12 @@ pub type Price = Int where 1 <= it <= 99
 pub table Trade | title: Str        | goods: Str   | pedlar_price: Price | rent: Int {
   baker         | "Baker"           | "bread"      | 14                  | 30
   barber        | "Barber"          | "haircuts"   | 15                  | 90
-  stickers      | "Sticker seller"  | "stickers"   | 16                  | 160
-  florist       | "Florist"         | "flowers"    | 17                  | 230
-  books         | "Bookseller"      | "books"      | 18                  | 300
-  lutes         | "Lute maker"      | "lutes"      | 20                  | 410
-  clocks        | "Clockmaker"      | "clocks"     | 22                  | 530
-  telescopes    | "Telescope maker" | "telescopes" | 24                  | 660
+  stickers      | "Sticker seller"  | "stickers"   | 16                  | 150
+  florist       | "Florist"         | "flowers"    | 17                  | 210
+  books         | "Bookseller"      | "books"      | 18                  | 280
+  lutes         | "Lute maker"      | "lutes"      | 20                  | 370
+  clocks        | "Clockmaker"      | "clocks"     | 22                  | 480
+  telescopes    | "Telescope maker" | "telescopes" | 24                  | 600
 }
 
 // The title as it's written in the middle of a sentence.

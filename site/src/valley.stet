@@ -6,7 +6,7 @@ import ./land { Land }
 pub table Valley | title: Str    | blurb: Str                                        | bridges: Int {
   banks          | "Two Banks"   | "Two hamlets, two bakers and a river between them. Start here." | 3
   crag           | "Crag Hollow" | "The rocks make every walk longer than it looks." | 2
-  isles          | "The Isles"   | "No island is large enough by itself. This is the hardest." | 6
+  isles          | "The Isles"   | "No island is large enough by itself. This is the hardest." | 8
   meadow         | "Open Meadow" | "Empty land, with no limit on settlers or bridges." | grid.size
 }
 

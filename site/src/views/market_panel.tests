@@ -19,6 +19,6 @@ test "the table has each seller's price, customers and takings" {
 test "the pedlar has every customer of a trade that has no shop" {
   tab = open_paused()
   tab.click("Florist")
-  expect texts(tab, ".market header > *") == ["Who sells flowers", "Rent 230 a day"]
+  expect texts(tab, ".market header > *") == ["Who sells flowers", "Rent 210 a day"]
   expect texts(tab, ".market td") == ["Pedlar", "17", "11", "187"]
 }

@@ -1,0 +1,100 @@
+// Finished towns, and a patient player who builds them by the rules. A digit marks the storefront
+// that's built for the trade of that number.
+import ./game { Game }
+import ./grid { Spot }
+import ./trade { Trade }
+import ./valley { Valley }
+import ./walks { Walks }
+
+const two_banks = """
+  TTT.T...~.h+hT..TT
+  TT..hhhh~~h+h.T..T
+  T..T++++h~h+hh+h..
+  ....hhT+h~h+hh+Th+
+  .h^...h++=h+hh+++h
+  h+^^hhhhh=7+5h+hh+
+  h++++++++=+++++2^.
+  h+hhhh+h8~+643+h^^
+  T+hT.h+h~~+h+T+++h
+  Th...h+h~h+T+++Th.
+  TT..Th+~~h+h1hTTT.
+  TTT...h~.h+hT.TTTT
+  """
+
+const crag_hollow = """
+  ^^^TTh.ThhhhTT^^^^
+  ^^T.h+hh+++++hT^^^
+  ^Thhh+^^h+Th+h.hT^
+  Th++++^^^+h+h^^+h.
+  .h+Th++^7+54h^^+h.
+  ~~h.h^++++++++++hT
+  .~~h+^^+86+32^h+h.
+  ..~~++++hh+hh^^+hT
+  T.h~~=h^^h+++h^+1^
+  Th+++=h.^^+hT..h^^
+  TThhh~~h++++hT.^^^
+  TTT...~.hThhTT^^^^
+  """
+
+const the_isles = """
+  ~~~~~~~~~~~~~~~~~~
+  ~~Th+h~~~ThhhT~~~~
+  ~Thh+hh~hh++++h~~~
+  ~h+++++=+h+hh1.T~~
+  ~~hhThh~+6+2~~~~~~
+  ~~~~~.~~+8+3~hhhT~
+  ~~~~~~~7++++=+++h~
+  ~T.hhh~h+54h=h+h.~
+  ~.h++++=+h.h=h+h^~
+  ~^.hhhhh~~~~hh+h~~
+  ~~^..T..~~~~T.h~~~
+  ~~~~~~~~~~~~~~~~~~
+  """
+
+fn marked(valley: Valley, symbols: Str) -> List<Spot> {
+  picture = match valley {
+    :banks => two_banks
+    :crag => crag_hollow
+    :isles => the_isles
+    :meadow => panic("the meadow has no blueprint")
+  }
+
+  squares = picture.replace("\n", "")
+  List.filled_by(grid.size, spot => Spot(spot)).filter(spot => symbols.has(squares[spot]))
+}
+
+// The town on the day that its last storefront is built, eight days before it earns the charter.
+pub fn nearly_finished(valley: Valley) -> Game {
+  var game = Game(valley)
+  for spot in 0..grid.size { game.build(:clear, spot) }
+  for spot in marked(valley, "+=") { game.build(:lane, spot) }
+
+  for number in 1..=Trade.all.size {
+    if number > 1 {
+      for _ in 0..8 { game.advance() }
+    }
+
+    storefront = marked(valley, "{number}")[0]
+    game.build(:storefront, storefront)
+    walks = Walks(game.town.land)
+
+    // Those that there are no settlers for yet are refused.
+    for home in marked(valley, "h")
+        .sorted_by(spot => walks.between(spot, storefront) else grid.size) {
+      game.build(:cottage, home)
+    }
+  }
+
+  game
+}
+
+test "every valley can be won within its limits, and then stays won" {
+  var game = nearly_finished(each(Valley.banks, Valley.crag, Valley.isles))
+  for _ in 0..7 { game.advance() }
+  expect game.progress.chartered_on is none
+  game.advance()
+  expect game.progress.chartered_on == game.town.day
+
+  for _ in 0..30 { game.advance() }
+  expect game.progress.sustained_count() == 8
+}
