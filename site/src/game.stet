@@ -1,4 +1,5 @@
 // One game: a town in a valley, and how far it has come.
+import json { Json }
 import ./gazette { Gazette }
 import ./grid { Spot }
 import ./land { Tile, Work }
@@ -16,6 +17,8 @@ pub type Game {
   pub readonly prices: PriceLog,
   pub readonly gazette: Gazette,
 }
+
+pub Game is Json
 
 pub type Refusal = wrong_ground(Tile) | no_settlers | no_timber
 

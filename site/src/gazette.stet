@@ -1,4 +1,5 @@
 // The town's news, which is found by comparing one day with the next.
+import json { Json }
 import ./grid { Spot }
 import ./market { Shop }
 import ./names
@@ -13,10 +14,13 @@ const stories_kept = 40
 const days_between_wars = 40
 
 pub type Topic = opened | closed | price_war | sustained | faltered
+pub Topic is Json
 pub data Story { key number: Int, day: Int, topic: Topic, trade: Trade, text: Text }
+pub Story is Json
 
 // The newest story is first.
 pub type Gazette { pub readonly stories: List<Story> = [] }
+pub Gazette is Json
 
 pub fn Gazette.new() -> Gazette { Gazette {} }
 

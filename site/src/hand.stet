@@ -42,7 +42,10 @@ pub fn press(event: PointerEvent) {
 
 pub fn move(event: PointerEvent) {
   @cursor = shapes.spot_under(event)
-  if edit @stroke is some(held) and held.pointer == event.id { drag(edit held, @cursor) }
+  var held = @stroke else return
+  if held.pointer != event.id { return }
+  drag(edit held, @cursor)
+  @stroke = held
 }
 
 pub fn lift(event: PointerEvent) {

@@ -1,4 +1,5 @@
 // What stands on each square, and what the player may build there.
+import json { Json }
 import ./grid { Spot }
 
 pub table Tile | symbol: Char | label: Str {
@@ -11,6 +12,8 @@ pub table Tile | symbol: Char | label: Str {
   cottage      | 'h'          | "Cottage"
   storefront   | 'S'          | "Storefront"
 }
+
+pub Tile is Json
 
 pub fn Tile.is_walkable(self) -> Bool { self is :lane | :bridge }
 pub fn Tile.is_building(self) -> Bool { self is :cottage | :storefront }
@@ -30,6 +33,7 @@ pub table outcome(work: Work, tile: Tile) -> Tile? {
 }
 
 pub data Land { tiles: List<Tile> } where tiles.size == grid.size
+pub Land is Json
 
 // Reads a picture that has a symbol for each square. Whatever it leaves out is grass.
 pub fn Land.drawn_as(picture: Str) -> Land {

@@ -1,4 +1,5 @@
 // Where each household buys, and so how many customers each shop has.
+import json { Json }
 import ./grid { Spot }
 import ./trade { Price, Trade }
 import ./walks { Walks }
@@ -16,6 +17,8 @@ pub data Shop {
   missed_on: List<Int> = [],
   color: Color = 0,
 }
+
+pub Shop is Json
 
 // Each shop is listed under its storefront.
 pub type Shops = Map<Spot, Shop>

@@ -1,4 +1,5 @@
 // Each shop's recent prices, which outlast the shop for as long as the chart reaches back.
+import json { Json }
 import ./market { Shop }
 import ./town { Town }
 import ./trade { Price, Trade }
@@ -6,9 +7,12 @@ import ./trade { Price, Trade }
 pub const days_kept = 30
 
 pub data Point { day: Int, price: Price }
+pub Point is Json
 pub data Line { shop: Shop, points: List<Point> }
+pub Line is Json
 
 pub type PriceLog { lines: List<Line> = [] }
+pub PriceLog is Json
 
 pub fn PriceLog.new() -> PriceLog { PriceLog {} }
 

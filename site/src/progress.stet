@@ -1,5 +1,6 @@
 // The goal. A trade is sustained once it has paid its rent for a week, which brings settlers, and
 // sustaining every trade at once earns the town its market charter.
+import json { Json }
 import ./trade { Trade }
 
 pub const days_to_sustain = 7
@@ -16,6 +17,8 @@ pub type Progress {
   earned: Set<Trade> = Set(),
   pub readonly chartered_on: Int? = none,
 }
+
+pub Progress is Json
 
 pub fn Progress.new() -> Progress { Progress {} }
 

@@ -1,8 +1,10 @@
-// The game that's on the screen, with its clock and its history.
+// The game that's on the screen, with its clock and its history. Every change is saved at once.
+import storage
 import extra/undo
 import ./game { Game }
 import ./grid { Spot }
 import ./land { Work }
+import ./shelf { Shelf }
 import ./walks { Walks }
 
 pub table Pace | label: Str | day_length: Duration {
@@ -11,7 +13,9 @@ pub table Pace | label: Str | day_length: Duration {
   brisk        | "Hurry"    | 300ms
 }
 
-pub var game = Game(:banks)
+live shelf = storage.slot("towns", Shelf(), on.outside_change: follow_other_tab())
+
+pub var game = @shelf.value.latest()
 pub var pace = Pace.steady
 var history = undo.History<Game>.new(max_steps: 200)
 
@@ -21,14 +25,34 @@ pub live town = @game.town
 pub live land = @town.land
 pub live walks = Walks(@land)
 
+fn save() {
+  latest = @game
+  @shelf.change(it => it.put(latest))
+}
+
+// Only one tab runs the clock, and Undo here mustn't erase what was built there.
+fn follow_other_tab() {
+  @game = @shelf.value.latest()
+  @pace = :paused
+  @history.clear()
+}
+
 task pass_time {
   run while @pace != :paused
   restart on @pace
 
   loop {
     await sleep(@pace.day_length)
-    @game.advance()
+
+    // A hidden tab gets no frames, so the town waits for its player.
+    _ = await Window.next_frame()
+    advance()
   }
+}
+
+fn advance() {
+  @game.advance()
+  save()
 }
 
 pub fn set_pace(chosen: Pace) { @pace = chosen }
@@ -36,16 +60,21 @@ pub fn set_pace(chosen: Pace) { @pace = chosen }
 // Stops the clock too, so that there's time to see what the day brought.
 pub fn step() {
   @pace = :paused
-  @game.advance()
+  advance()
 }
 
 // Work that `continues` a drag is undone together with the rest of that drag.
 pub fn build(work: Work, spot: Spot, continues: Bool) {
   if not continues { @history.record(@game) }
   @game.build(work, spot)
+  save()
 }
 
 // This turns back the calendar too, so it also undoes whatever the work led to.
-pub fn go_back() { @history.undo(edit @game) }
+pub fn go_back() {
+  if @history.undo(edit @game) { save() }
+}
 
-pub fn go_forward() { @history.redo(edit @game) }
+pub fn go_forward() {
+  if @history.redo(edit @game) { save() }
+}

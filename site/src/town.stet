@@ -1,4 +1,5 @@
 // The town, and the only two things that change it: the player's work, and the passing of a day.
+import json { Json }
 import ./grid { Spot }
 import ./land { Land, Work }
 import ./market { Shops }
@@ -12,6 +13,8 @@ pub const days_remembered = 10
 
 pub type Town { pub readonly land: Land, pub readonly shops: Shops, pub readonly day: Int }
   claim every spot, _ in @shops { @land.tiles[spot] == :storefront }
+
+pub Town is Json
 
 pub fn Town.new(take land: Land) -> Town {
   claim result.shops.size == 0

@@ -1,4 +1,5 @@
 // The trades, from the commonest to the rarest.
+import json { Json }
 
 // Prices are whole coins, and nothing is given away.
 pub type Price = Int where 1 <= it <= 99
@@ -15,6 +16,8 @@ pub table Trade | title: Str        | goods: Str   | pedlar_price: Price | rent:
   clocks        | "Clockmaker"      | "clocks"     | 22                  | 480
   telescopes    | "Telescope maker" | "telescopes" | 24                  | 600
 }
+
+pub Trade is Json
 
 // The title as it's written in the middle of a sentence.
 pub fn Trade.noun(self) -> Text { @title.lower_ascii() }

@@ -1,4 +1,5 @@
 // The maps that can be played. land.stet says what each symbol is.
+import json { Json }
 import ./grid { Spot }
 import ./land { Land }
 
@@ -9,6 +10,8 @@ pub table Valley | title: Str    | blurb: Str                                   
   isles          | "The Isles"   | "No island is large enough by itself. This is the hardest." | 8
   meadow         | "Open Meadow" | "Empty land, with no limit on settlers or bridges." | grid.size
 }
+
+pub Valley is Json
 
 pub fn Valley.has_limits(self) -> Bool { self != :meadow }
 

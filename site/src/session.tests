@@ -1,0 +1,53 @@
+import test_tabs { css, open_blank_tab, open_tab, wait }
+import ./playing { bridge_the_ford, open_paused, pass_days, texts }
+
+with test_tabs
+
+test "a reload brings back the town as it was" {
+  tab = open_paused()
+  bridge_the_ford(tab)
+  pass_days(tab, 9)
+  before = texts(tab, ".day, .trade, .market td, .news li")
+  tab.reload()
+  expect texts(tab, ".day, .trade, .market td, .news li") == before
+  expect tab.count(css(".bridge")) == 1
+}
+
+test "an undo is saved too" {
+  tab = open_paused()
+  bridge_the_ford(tab)
+  tab.click("Undo")
+  tab.reload()
+  expect tab.count(css(".bridge")) == 0
+}
+
+test "a save that can't be read starts a new game" {
+  tab = open_blank_tab()
+  tab.store(:local, "towns", `{"games":[{"valley":"moon"}]}`)
+  tab.visit("/")
+  expect texts(tab, ".day") == ["Day 2"]
+}
+
+test "a hidden tab's town stands still" {
+  tab = open_tab("/")
+  tab.hide()
+  wait(1m)
+  expect texts(tab, ".day") == ["Day 2"]
+  tab.show()
+  wait(100ms)
+  expect texts(tab, ".day") == ["Day 3"]
+}
+
+test "two tabs share one town and one clock, and neither can undo the other's work" {
+  first = open_tab("/")
+  bridge_the_ford(first)
+  wait(600ms)
+  second = open_tab("/")
+  wait(3300ms)
+  expect texts(first, ".day") == ["Day 5"] and texts(second, ".day") == ["Day 5"]
+
+  second.click("Next day")
+  wait(10s)
+  expect texts(first, ".day") == ["Day 6"] and first.is_disabled("Undo")
+  expect second.count(css(".bridge")) == 1
+}

@@ -1,0 +1,16 @@
+// What's kept in the browser: a game for each valley that has been visited.
+import json { Json }
+import ./game { Game }
+
+// The game that was played last is at the end.
+pub type Shelf { games: List<Game> = [] }
+pub Shelf is Json
+
+pub fn Shelf.new() -> Shelf { Shelf {} }
+
+pub fn Shelf.latest(self) -> Game { @games.last() else Game(:banks) }
+
+pub fn Shelf.put(edit self, game: Game) {
+  @games.retain(other => other.valley != game.valley)
+  @games.push(game)
+}
