@@ -48,6 +48,8 @@ main > aside { grid-area: aside; display: grid; grid-template-columns: minmax(0,
 .panel h2 { font: 700 1.2rem/1.25 var(--font-heading) }
 .panel p { font-size: 0.93rem; line-height: 1.4 }
 
+dialog h2 { font: 700 1.45rem/1.2 var(--font-heading) }
+
 .swatch { display: inline-block; width: 0.7em; height: 0.7em; margin-inline-end: 0.45em; border-radius: 50%; background: var(--tint, var(--thatch)) }
 .chosen { color: var(--good); font-weight: 600 }
 .behind { color: var(--bad); font-weight: 600 }

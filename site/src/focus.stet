@@ -37,3 +37,8 @@ pub fn inspect(spot: Spot) {
 }
 
 pub fn close() { @clicked = none }
+
+pub fn reset() {
+  @trade = :baker
+  @clicked = none
+}

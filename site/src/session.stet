@@ -5,6 +5,7 @@ import ./game { Game }
 import ./grid { Spot }
 import ./land { Work }
 import ./shelf { Shelf }
+import ./valley { Valley }
 import ./walks { Walks }
 
 pub table Pace | label: Str | day_length: Duration {
@@ -77,4 +78,18 @@ pub fn go_back() {
 
 pub fn go_forward() {
   if @history.redo(edit @game) { save() }
+}
+
+pub fn game_in(valley: Valley) -> Game { @shelf.value.game_in(valley) }
+
+pub fn visit(valley: Valley) {
+  if valley != @game.valley { switch_to(game_in(valley)) }
+}
+
+pub fn start_over() { switch_to(Game(@game.valley)) }
+
+fn switch_to(other: Game) {
+  @game = other
+  @history.clear()
+  save()
 }

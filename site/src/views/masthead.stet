@@ -1,6 +1,7 @@
 // The bar along the top: the title, the date and the clock's controls.
 import icons { Icon }
 import ../session { Pace }
+import ./valleys { ValleysButton }
 
 pub view Masthead() {
   <header class="masthead">
@@ -10,6 +11,7 @@ pub view Masthead() {
     </hgroup>
     <p class="day">"Day {session.town.day.with_commas()}"</p>
     <TimeControls/>
+    <ValleysButton/>
   </header>
 }
 
