@@ -2,7 +2,9 @@ import widgets/dialog
 import widgets/toasts
 import widgets/tooltips
 import ./commands
+import ./session
 import ./views/advisor { Advisor }
+import ./views/charter { Charter }
 import ./views/inspector { Inspector }
 import ./views/map { TownMap }
 import ./views/market_panel { MarketPanel }
@@ -25,6 +27,7 @@ view Page() {
       </aside>
       <News/>
     </main>
+    if session.is_celebrating { <Charter/> }
     <dialog.ConfirmDialog/>
     <toasts.ToastList/>
     <tooltips.Tooltips/>

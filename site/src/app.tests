@@ -1,4 +1,6 @@
 import test_tabs { css, open_tab, wait }
+import ./blueprints
+import ./playing { open_paused, open_saved, pass_days, point_at_square, texts }
 
 with test_tabs
 
@@ -44,4 +46,49 @@ test "the newest story is at the top of the gazette" {
     "Pim sets up as a baker, asking 10 coins.",
   ]
   expect tab.texts(css(".news li > small")) == ["Day 2", "Day 1"]
+}
+
+test "new settlers are announced" {
+  tab = open_paused()
+  pass_days(tab, 6)
+  expect tab.has_text(css(".toast"), "The town sustains a baker! 2 settlers arrive.")
+  expect texts(tab, ".stock-cottage") == ["5 to place"]
+}
+
+test "the charter is celebrated once, on the day that it's earned" {
+  tab = open_saved(blueprints.nearly_finished(:banks))
+  pass_days(tab, 7)
+  expect tab.count(css(".charter")) == 0 and texts(tab, ".goal b") == ["7 of 8"]
+  pass_days(tab, 1)
+  expect texts(tab, ".charter h2") == ["A market charter for Two Banks"]
+  expect tab.has_text(css(".charter p"), "By day 66, its 60 households")
+
+  tab.click("Keep building")
+  wait(3s)
+  expect tab.count(css(".charter")) == 0
+    and texts(tab, ".standing b, .day") == ["Market town", "Day 68"]
+}
+
+test "a drag that the charter interrupts doesn't go on afterward" {
+  set_time_limit(120s)
+  tab = open_saved(blueprints.nearly_finished(:banks))
+  pass_days(tab, 7)
+  tab.click("Play")
+  point_at_square(tab, 7, 0)
+  tab.pointer_down()
+  lanes = tab.attribute(css(".map .lanes"), "d")
+  wait(1500ms)
+  tab.pointer_up()
+  tab.click("Keep building")
+  point_at_square(tab, 5, 0)
+  expect tab.attribute(css(".map .lanes"), "d") == lanes
+}
+
+test "the rules can be read, and shortcuts don't act behind them" {
+  tab = open_paused()
+  tab.click("How it works")
+  expect tab.has_text(css(".help"), "misses its rent 5 times in 10 days")
+  tab.press("n")
+  tab.click("Got it")
+  expect tab.count(css(".help")) == 0 and texts(tab, ".day") == ["Day 2"]
 }

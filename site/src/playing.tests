@@ -1,10 +1,23 @@
 // What the page tests do on the map.
-import test_tabs { BrowserTab, css, open_tab }
+import json
+import test_tabs { BrowserTab, css, open_blank_tab, open_tab }
+import ./game { Game }
+import ./shelf { Shelf }
 
 pub const map = "Map of the town"
 
 pub fn open_paused() -> BrowserTab {
   tab = open_tab("/")
+  tab.click("Pause")
+  tab
+}
+
+pub fn open_saved(game: Game) -> BrowserTab {
+  var shelf = Shelf()
+  shelf.put(game)
+  tab = open_blank_tab()
+  tab.store(:local, "towns", json.encode(shelf))
+  tab.visit("/")
   tab.click("Pause")
   tab
 }

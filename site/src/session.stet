@@ -1,6 +1,7 @@
 // The game that's on the screen, with its clock and its history. Every change is saved at once.
 import storage
 import extra/undo
+import widgets/toasts
 import ./game { Game }
 import ./grid { Spot }
 import ./land { Work }
@@ -18,6 +19,7 @@ live shelf = storage.slot("towns", Shelf(), on.outside_change: follow_other_tab(
 
 pub var game = @shelf.value.latest()
 pub var pace = Pace.steady
+pub var is_celebrating = false
 var history = undo.History<Game>.new(max_steps: 200)
 
 pub live can_undo = @history.can_undo()
@@ -35,6 +37,7 @@ fn save() {
 fn follow_other_tab() {
   @game = @shelf.value.latest()
   @pace = :paused
+  @is_celebrating = false
   @history.clear()
 }
 
@@ -52,8 +55,25 @@ task pass_time {
 }
 
 fn advance() {
+  before = copy @game.progress
   @game.advance()
   save()
+
+  if before.chartered_on is none and @game.progress.chartered_on is not none {
+    @is_celebrating = true
+    @pace = :paused
+  } else if @game.progress.cottage_limit() > before.cottage_limit() {
+    for story in @game.gazette.stories {
+      if story.day == @town.day and story.topic == :sustained {
+        toasts.show(story.text, kind: :success)
+      }
+    }
+  }
+}
+
+pub fn end_celebration() {
+  @is_celebrating = false
+  @pace = :steady
 }
 
 pub fn set_pace(chosen: Pace) { @pace = chosen }

@@ -1,6 +1,7 @@
 // The bar along the top: the title, the date and the clock's controls.
 import icons { Icon }
 import ../session { Pace }
+import ./help { HelpButton }
 import ./valleys { ValleysButton }
 
 pub view Masthead() {
@@ -12,6 +13,7 @@ pub view Masthead() {
     <p class="day">"Day {session.town.day.with_commas()}"</p>
     <TimeControls/>
     <ValleysButton/>
+    <HelpButton/>
   </header>
 }
 
