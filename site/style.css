@@ -41,6 +41,13 @@ main > .stage { grid-area: map }
 main > .news { grid-area: news }
 main > aside { grid-area: aside; display: grid; grid-template-columns: minmax(0, 1fr); align-content: start; gap: 0.7rem }
 
+@media (max-width: 60rem) {
+  .page { grid-template-rows: none; align-content: start; gap: 0.5rem; padding: 0.5rem }
+  main { grid-template: "map" "tools" "aside" "news" 12rem / minmax(0, 1fr); gap: 0.5rem }
+  main > aside { grid-template-columns: repeat(auto-fit, minmax(min(19rem, 100%), 1fr)); gap: 0.5rem }
+  .inspector:has(h2) { order: -1 }
+}
+
 .panel { --background: var(--card); display: grid; grid-template-columns: minmax(0, 1fr); gap: 0.5rem; padding: 0.75rem 0.9rem; border: 1px solid var(--border); border-radius: var(--radius); background: var(--card) }
 .panel > * { margin: 0 }
 .panel > header { display: flex; align-items: baseline; justify-content: space-between; gap: 0.5rem }

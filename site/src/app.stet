@@ -6,10 +6,10 @@ import ./session
 import ./views/advisor { Advisor }
 import ./views/charter { Charter }
 import ./views/inspector { Inspector }
-import ./views/map { TownMap }
 import ./views/market_panel { MarketPanel }
 import ./views/masthead { Masthead }
 import ./views/news { News }
+import ./views/stage { Stage }
 import ./views/toolbox { Toolbox }
 import ./views/trade_strip { TradeStrip }
 
@@ -19,7 +19,7 @@ view Page() {
     <TradeStrip/>
     <main>
       <Toolbox/>
-      <div class="stage"><TownMap/></div>
+      <Stage/>
       <aside>
         <Advisor/>
         <MarketPanel/>

@@ -35,6 +35,9 @@ pub fn pick(chosen: Tool) {
 
 pub fn press(event: PointerEvent) {
   if event.button != 0 { return }
+
+  // Only the Look tool lets a press through to the frame, which pans and zooms.
+  if @tool != :look { event.stop_propagation() }
   spot = shapes.spot_under(event) else return
   @cursor = spot
   begin_stroke(spot, event.id)

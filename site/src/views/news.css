@@ -13,4 +13,8 @@ small { color: var(--muted-foreground); font-size: 0.75rem; white-space: nowrap 
 .topic-price_war { color: var(--hopeful) }
 .topic-closed, .topic-faltered { color: var(--bad) }
 
+@media (max-width: 60rem) {
+  .panel.news { grid-template: auto minmax(0, 1fr) / minmax(0, 1fr); gap: 0.2rem }
+}
+
 @keyframes printed { from { background: #f2c14e55 } }

@@ -1,0 +1,35 @@
+import test_tabs { css, open_blank_tab }
+import ../playing { click_square, map, open_paused, texts }
+
+with test_tabs
+
+test "the page fits a phone, and a finger lays a lane without moving the map" {
+  tab = open_blank_tab()
+  tab.add_touch_screen()
+  tab.resize(360, 740)
+  tab.visit("/")
+  expect not tab.overflows_horizontally(css("html"))
+
+  tab.click("Zoom in")
+  left = tab.bounding_box(map).x
+  tab.finger_down(map, 360.0, 216.0)
+  tab.finger_move(map, 552.0, 216.0)
+  tab.finger_up()
+  expect tab.count(css(".bridge")) == 1 and tab.bounding_box(map).x == left
+  expect (tab.attribute(css(".lanes"), "d") else "").starts_with(
+    "M360 216h48M408 216h48M456 216h48M504 216h48M552 216h0"
+  )
+
+  tab.click("Look")
+  tab.finger_down(map, 360.0, 216.0)
+  tab.finger_move(map, 456.0, 216.0)
+  tab.finger_up()
+  expect tab.bounding_box(map).x > left
+}
+
+test "two quick clicks with a building tool don't zoom" {
+  tab = open_paused()
+  click_square(tab, 9, 6)
+  click_square(tab, 9, 6)
+  expect tab.count(css(".zoomed")) == 0 and texts(tab, ".stock-lane") == ["2 bridges"]
+}
