@@ -1,5 +1,5 @@
-// Finished towns, and a patient player who builds them by the rules. A digit marks the storefront
-// that's built for the trade of that number.
+// Finished towns, and a patient player who builds them by the rules. The digits give the order in
+// which the storefronts are built.
 import ./game { Game }
 import ./grid { Spot }
 import ./trade { Trade }
@@ -37,18 +37,18 @@ const crag_hollow = """
   """
 
 const the_isles = """
-  ~~~~~~~~~~~~~~~~~~
-  ~~Th+h~~~ThhhT~~~~
-  ~Thh+hh~hh++++h~~~
-  ~h+++++=+h+hh1.T~~
-  ~~hhThh~+6+2~~~~~~
-  ~~~~~.~~+8+3~hhhT~
-  ~~~~~~~7++++=+++h~
-  ~T.hhh~h+54h=h+h.~
-  ~.h++++=+h.h=h+h^~
-  ~^.hhhhh~~~~hh+h~~
-  ~~^..T..~~~~T.h~~~
-  ~~~~~~~~~~~~~~~~~~
+  ~~T..h~~~Th+h.T~~~
+  ~T..h+h=hhh+hhhT~~
+  ~1hhh+h=3++++++h~~
+  +++++++=++4hhhhT~~
+  ~ThhTh2~5+6h~~~~~~
+  ~~~~~~~~7+++~hhhT~
+  ~Thhhhh~++8+=++++h
+  .h+++++=+hh+~+hhh.
+  .h+h+hh~h..h~+hh^.
+  ~^hh+h.~~~~~~+h+h.
+  ~~^h+T..~~~Th+++T~
+  ~~~~h...~~~~~hh~~~
   """
 
 fn marked(valley: Valley, symbols: Str) -> List<Spot> {

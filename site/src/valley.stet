@@ -4,10 +4,10 @@ import ./grid { Spot }
 import ./land { Land }
 
 // `bridges` is how many squares of water may be bridged.
-pub table Valley | title: Str    | blurb: Str                                        | bridges: Int {
+pub table Valley | title: Str    | blurb: Str | bridges: Int {
   banks          | "Two Banks"   | "Two hamlets, two bakers and a river between them. Start here." | 3
-  crag           | "Crag Hollow" | "The rocks make every walk longer than it looks." | 2
-  isles          | "The Isles"   | "No island is large enough by itself. This is the hardest." | 8
+  isles          | "The Isles"   | "No island is large enough by itself, and timber is short." | 6
+  crag           | "Crag Hollow" | "The rocks make every walk longer than it looks. This is the hardest." | 2
   meadow         | "Open Meadow" | "Empty land, with no limit on settlers or bridges." | grid.size
 }
 
@@ -58,18 +58,18 @@ const crag_hollow = """
   """
 
 const the_isles = """
-  ~~~~~~~~~~~~~~~~~~
-  ~~T...~~~T...T~~~~
-  ~T.....~.......~~~
-  ~......~.......T~~
-  ~~..T..~....~~~~~~
-  ~~~~~.~~.hh.~...T~
-  ~~~~~~~.+++S~....~
-  ~T....~.hh+h~....~
-  ~......~.h+.~...^~
-  ~^......~~~~....~~
-  ~~^..T..~~~~T..~~~
-  ~~~~~~~~~~~~~~~~~~
+  ~~T...~~~T....T~~~
+  ~T.....~.......T~~
+  ~......~........~~
+  .......~.......T~~
+  ~T..T..~....~~~~~~
+  ~~~~~~~~.hh.~...T~
+  ~T.....~+++S~.....
+  .......~hh+h~.....
+  .......~.h+.~...^.
+  ~^.....~~~~~~.....
+  ~~^..T..~~~T....T~
+  ~~~~....~~~~~..~~~
   """
 
 const open_meadow = """

@@ -12,7 +12,7 @@ test "each valley keeps its own town, and Undo doesn't cross between them" {
   tab = open_paused()
   bridge_the_ford(tab)
   go_to(tab, "The Isles")
-  expect texts(tab, ".stock-lane") == ["8 bridges"] and tab.is_disabled("Undo")
+  expect texts(tab, ".stock-lane") == ["6 bridges"] and tab.is_disabled("Undo")
 
   tab.reload()
   expect texts(tab, ".standing") == ["The Isles · Hamlet"]
