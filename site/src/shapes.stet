@@ -53,16 +53,6 @@ fn covers(members: Set<Spot>, column: Int, row: Int, overflows: Bool) -> Bool {
   spot is some(found) and members.has(found)
 }
 
-// A line from the middle of a square toward each of some others, which is `length` long.
-pub fn spokes(spot: Spot, toward: [Spot], length: Int) -> Text {
-  toward
-    .map(other => {
-      (right, down) = (grid.column(other) - grid.column(spot), grid.row(other) - grid.row(spot))
-      "M{x(spot)} {y(spot)}l{right * length} {down * length}"
-    })
-    .join("")
-}
-
 pub fn through(spots: [Spot]) -> Text { "M" + spots.map(spot => "{x(spot)} {y(spot)}").join("L") }
 
 // A number below `choices` that looks random but is always the same for a square.
@@ -70,4 +60,4 @@ pub fn variety(spot: Spot, choices: Int) -> Int { (spot * spot * 31 + spot * 17)
 
 expect blob([0, 1]) == "M24 24h48M72 24h0"
 expect blob([0, 1, 18, 19]).starts_with("M24 24h48v48h-48z")
-expect spokes(19, [1, 20], 10) == "M72 72l0 -10M72 72l10 0"
+expect through([19, 1]) == "M72 72L72 24"

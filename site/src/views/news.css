@@ -2,7 +2,8 @@
 h2 { padding-top: 0.15rem }
 
 /* The list takes the room that's left under the map, and scrolls within it. */
-ol { contain: size; padding: 0; overflow-y: auto; scrollbar-width: thin }
+ol { contain: size; padding: 0; overflow-y: auto; scrollbar-width: thin; mask-image: linear-gradient(to top, transparent, #000 1rem) }
+li:last-child { margin-bottom: 0.7rem }
 
 li { display: grid; grid-template-columns: auto 1fr auto; gap: 0.5rem; margin: 0; padding: 0.28rem 0; font-size: 0.88rem; line-height: 1.3; animation: printed 1.5s }
 li + li { border-top: 1px solid var(--border) }

@@ -14,11 +14,10 @@ path { stroke-linecap: round; stroke-linejoin: round }
 .lanes { fill: #f5e8c6; stroke: #f5e8c6; stroke-width: 21 }
 .doorsteps { fill: none; stroke: #f5e8c6; stroke-width: 7 }
 
-.bridge path { fill: none; stroke-linecap: butt }
-.bridge rect { fill: #6f4a2b }
+.rails, .deck, .planks { fill: none; stroke-linecap: butt }
 .rails { stroke: #6f4a2b; stroke-width: 28 }
 .deck { stroke: #d3a368; stroke-width: 22 }
-.planks { stroke: #a97a47; stroke-width: 22; stroke-dasharray: 1.2 5.3 }
+.planks { stroke: #a97a47; stroke-width: 22; stroke-dasharray: 1.2 4.8 }
 
 .shadow { fill: #2c401a; opacity: 0.16 }
 .rock { fill: #928e86 }

@@ -45,31 +45,36 @@ fn lanes_beside(land: Land, spot: Spot) -> List<Spot> {
 pub view Lanes(land: Land) {
   live lanes = shapes.blob(land.spots_with(:lane) + land.spots_with(:bridge))
   live doorsteps = (land.spots_with(:cottage) + land.spots_with(:storefront))
-    .map(spot => shapes.spokes(spot, lanes_beside(land, spot), shapes.square))
+    .map(spot => lanes_beside(land, spot).map(lane => shapes.through([spot, lane])).join(""))
     .join("")
+  live decks = land.spots_with(:bridge).map(spot => bridge_deck(land, spot))
 
   <path class="verge" d={@lanes}/>
   <path class="doorsteps" d={@doorsteps}/>
   <path class="lanes" d={@lanes}/>
-  for spot in land.spots_with(:bridge) { <Bridge spot={spot} ends={lanes_beside(land, spot)}/> }
+
+  // All the rails go down first, so that none lies across the next bridge's deck.
+  <path class="rails" d={@decks.join("")}/>
+  for deck in @decks {
+    <g class="bridge">
+      <path class="deck" d={deck}/>
+      <path class="planks" d={deck}/>
+    </g>
+  }
 }
 
-view Bridge(spot: Spot, ends: List<Spot>) {
-  // A bridge with fewer than two lanes to join lies straight across its square.
-  live deck = if ends.size > 1 {
-    shapes.spokes(spot, ends, 26)
-  } else if ends.any(end => grid.column(end) == grid.column(spot)) {
-    "M{shapes.x(spot)} {shapes.y(spot) - 26}v52"
-  } else {
-    "M{shapes.x(spot) - 26} {shapes.y(spot)}h52"
+// A bridge runs from each lane beside it to each other. With fewer than two, it lies straight
+// across its square.
+fn bridge_deck(land: Land, spot: Spot) -> Text {
+  ends = lanes_beside(land, spot)
+  (x, y) = (shapes.x(spot), shapes.y(spot))
+  if ends.size < 2 {
+    is_upright = ends.any(end => shapes.x(end) == x)
+    return if is_upright { "M{x} {y - 24}v48" } else { "M{x - 24} {y}h48" }
   }
 
-  <g class="bridge">
-    <path class="rails" d={@deck}/>
-    <rect x={shapes.x(spot) - 14} y={shapes.y(spot) - 14} width="28" height="28"/>
-    <path class="deck" d={@deck}/>
-    <path class="planks" d={@deck}/>
-  </g>
+  edges = ends.map(end => "{(x + shapes.x(end)) / 2} {(y + shapes.y(end)) / 2}")
+  edges[1..].map(edge => "M{edges[0]}L{x} {y}L{edge}").join("")
 }
 
 pub view Wilds(land: Land) {
