@@ -6,7 +6,7 @@
   --font-heading: "Iowan Old Style", "Palatino Linotype", Palatino, Georgia, "Liberation Serif", serif;
   --font-size: 15px;
   --radius: 10px;
-  --paper: light-dark(#f6efdf, #1f1b17);
+  --paper: light-dark(#f6efdf, #110f0c);
   --thatch: #b9ab8d;
   --note: light-dark(#fff6d9, #332a17);
   --note-edge: light-dark(#e6cd88, #6b5524);
@@ -40,6 +40,14 @@ main > .toolbox { grid-area: tools }
 main > .stage { grid-area: map }
 main > .news { grid-area: news }
 main > aside { grid-area: aside; display: grid; grid-template-columns: minmax(0, 1fr); align-content: start; gap: 0.7rem }
+
+/* With nothing inspected that panel is only a hint, and goes last. */
+.inspector:not(:has(h2)) { order: 1 }
+
+/* The panels scroll by themselves, so that the map stays put. */
+@media (min-width: 60.01rem) {
+  main > aside { contain: size; grid-auto-rows: max-content; overflow-y: auto; scrollbar-width: thin }
+}
 
 @media (max-width: 60rem) {
   .page { grid-template-rows: none; align-content: start; gap: 0.5rem; padding: 0.5rem }

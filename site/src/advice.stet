@@ -74,7 +74,7 @@ fn help_for(game: Game, trade: Trade, standing: Outlook) -> Advice? {
     )
     :needs_storefront(_) => (
       "A {noun} wants to open",
-      "There are enough customers, but no empty storefront is near enough. Build one in the middle of things.",
+      "The customers are there, but no empty storefront is near enough to them. Build one in the middle, or clear a shop that you can spare and rebuild there.",
     )
     :needs_customers(plan) => ("Attract a {noun}", shortfall(game, plan))
     :no_prospects => ("Attract a {noun}", "No home is near enough to a storefront.")
@@ -91,7 +91,7 @@ fn shortfall(game: Game, plan: Plan) -> Text {
     some(waiting) if waiting > 0 =>
       "You have {waiting.with_noun("cottage", "cottages")} to place, and the nearer the better."
     _ if is_expecting => "More settlers come when a new trade has paid its rent for a week."
-    else => "Shorten the walks, with a shortcut or by moving the furthest cottages in."
+    else => "Try a shortcut, a more central storefront, or moving the furthest cottages in."
   }
 
   "The best storefront would take {plan.takings()}, and the rent is {plan.trade.rent}. {remedy}"

@@ -22,8 +22,8 @@ view Page() {
       <Stage/>
       <aside>
         <Advisor/>
-        <MarketPanel/>
         <Inspector/>
+        <MarketPanel/>
       </aside>
       <News/>
     </main>

@@ -92,3 +92,8 @@ test "the rules can be read, and shortcuts don't act behind them" {
   tab.click("Got it")
   expect tab.count(css(".help")) == 0 and texts(tab, ".day") == ["Day 2"]
 }
+
+test "clicking about at random breaks nothing" {
+  set_time_limit(120s)
+  open_tab("/").run_random_steps(80)
+}

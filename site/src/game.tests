@@ -50,3 +50,29 @@ test "a ruined shop's prices are kept for thirty days" {
   game.advance()
   expect game.prices.lines_of(:baker).map(line => line.points.size) == [30]
 }
+
+fn crowded() -> Game {
+  var game = Game(:meadow)
+  for spot in 0..grid.size {
+    game.build(
+      if spot / 18 % 3 == 1 or spot % 18 == 8 {
+        :lane
+      } else if spot % 3 == 0 {
+        :storefront
+      } else {
+        :cottage
+      },
+      spot,
+    )
+  }
+
+  game
+}
+
+test "a meadow that's built over from edge to edge runs, and reads back from its save" {
+  set_time_limit(120s)
+  var game = crowded()
+  for _ in 0..60 { game.advance() }
+  expect game.town.shops.size > 15
+  expect json.try_decode<Game>(json.encode(game)) == game
+}

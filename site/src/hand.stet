@@ -38,6 +38,10 @@ pub fn press(event: PointerEvent) {
 
   // Only the Look tool lets a press through to the frame, which pans and zooms.
   if @tool != :look { event.stop_propagation() }
+
+  // A second finger is a pinch or a slip, and neither should scribble on the town.
+  if @stroke is some(held) and held.pointer != event.id { return let_go() }
+
   spot = shapes.spot_under(event) else return
   @cursor = spot
   begin_stroke(spot, event.id)

@@ -48,7 +48,7 @@ test "clicking a shop shows its trade, and the details go when it's cleared" {
   tab.click("Florist")
   tab.click("Look")
   click_square(tab, 10, 5)
-  expect texts(tab, "aside h2")[1..] == ["Who sells bread", "Tilly the baker"]
+  expect texts(tab, "aside h2")[1..] == ["Tilly the baker", "Who sells bread"]
   tab.click("Close details")
   expect tab.count(css(".inspected")) == 0
 

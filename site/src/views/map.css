@@ -7,6 +7,7 @@
   user-select: none;
 }
 .map.tool-look { cursor: pointer }
+.map:focus { outline: none }
 .map:focus-visible { outline: 3px solid var(--primary); outline-offset: -3px }
 
 .inspected { fill: none; stroke: #3d2d20; stroke-width: 2.5 }

@@ -73,6 +73,11 @@ pub view MarketPanel() {
       }
     </data_table.Table>
     if @sellers.page_count > 1 { <data_table.Footer table={@sellers}/> }
+    if focus.imagined is some(plan) {
+      <p class="imagined muted">
+        "There's no {plan.trade.noun()} yet. The pale patch on the map is the best that one could do: {plan.customers.with_noun("home", "homes")} at {plan.price.with_noun("coin", "coins")}, which makes {plan.takings()}."
+      </p>
+    }
     if not @lines.is_empty() {
       <PriceChart trade={focus.trade} lines={@lines} today={session.town.day}/>
     }

@@ -21,4 +21,5 @@ test "the pedlar has every customer of a trade that has no shop" {
   tab.click("Florist")
   expect texts(tab, ".market header > *") == ["Who sells flowers", "Rent 210 a day"]
   expect texts(tab, ".market td") == ["Pedlar", "17", "11", "187"]
+  expect tab.has_text(css(".market .imagined"), "7 homes at 13 coins, which makes 91.")
 }

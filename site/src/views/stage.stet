@@ -1,5 +1,9 @@
 // The frame round the map, in which it can be zoomed and panned. That matters most on a phone.
 import extra/zoomable { Zoom, Zoomable }
+import ../grid { Spot }
+import ../hand
+import ../names
+import ../session
 import ./map { TownMap }
 
 pub view Stage() {
@@ -14,5 +18,14 @@ pub view Stage() {
         "Zoom in for easier building."
       }
     </small>
+    <p class="sr-only square" role="status">
+      if hand.cursor is some(spot) { {describe(spot)} }
+    </p>
   </div>
+}
+
+// What a screen reader says as the cursor moves.
+fn describe(spot: Spot) -> Text {
+  shop = session.town.shops.get(spot).map(one => names.keeper_and_trade(one))
+  "{shop else session.land.at(spot).label}, column {grid.column(spot) + 1}, row {grid.row(spot) + 1}"
 }

@@ -33,3 +33,24 @@ test "two quick clicks with a building tool don't zoom" {
   click_square(tab, 9, 6)
   expect tab.count(css(".zoomed")) == 0 and texts(tab, ".stock-lane") == ["2 bridges"]
 }
+
+test "a second finger ends a drag, and builds nothing itself" {
+  tab = open_blank_tab()
+  tab.add_touch_screen()
+  tab.visit("/")
+  tab.click("Cottage")
+  tab.finger_down(map, 72.0, 168.0)
+  tab.finger_down(map, 600.0, 168.0, finger: 2)
+  tab.finger_move(map, 168.0, 168.0)
+  tab.finger_up(finger: 2)
+  tab.finger_up()
+  expect texts(tab, ".stock-cottage") == ["2 to place"]
+}
+
+test "the square under the cursor is announced, and the cursor stops at the edge" {
+  tab = open_paused()
+  for key in ["down", "up", "left"] { tab.press_in(map, key) }
+  expect texts(tab, ".square") == ["Pim the baker, column 9, row 6"]
+  for _ in 0..7 { tab.press("up") }
+  expect texts(tab, ".square") == ["Water, column 9, row 1"]
+}

@@ -1,4 +1,4 @@
-.trades { display: grid; grid-template-columns: repeat(7, minmax(9.2rem, 1fr)) minmax(10.4rem, 1fr); gap: 0.4rem; overflow-x: auto; scrollbar-width: thin }
+.trades { display: grid; grid-template-columns: repeat(7, minmax(9rem, 1fr)) minmax(10.4rem, 1fr); gap: 0.4rem; overflow-x: auto; scrollbar-width: thin }
 
 .trade {
   --mood: var(--muted-foreground);
@@ -43,3 +43,7 @@ small > :global(svg) { width: 0.8rem; height: 0.8rem }
 .bar { grid-column: span 2; height: 4px; margin-top: 0.4rem; border-radius: 2px; background: var(--border) }
 .bar > span { display: block; height: 100%; border-radius: inherit; background: var(--mood); transition: width 0.4s }
 .absent .bar > span { opacity: 0.55 }
+
+@media (44rem <= width < 79rem) {
+  .trades { grid-template-columns: repeat(4, 1fr) }
+}
