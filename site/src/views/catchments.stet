@@ -25,12 +25,21 @@ pub view InspectedWalk() {
   />
 }
 
+// Moving figures are slow to paint, so in a large town only about this many households are out.
+const crowd_size = 30
+
+fn is_out(home: Spot) -> Bool {
+  shapes.variety(home, 101) * session.walks.homes.size < crowd_size * 101
+}
+
 // Nobody walks to a shop that's only imagined.
 pub view Shoppers() {
   if focus.imagined is none {
     for area in focus.catchments {
       <g class="shoppers tint-{area.shop.color}" class.still={session.pace == :paused}>
-        for home in area.homes { <Shopper home={home} shop={area.spot}/> }
+        for home in area.homes.filter(home => is_out(home)) {
+          <Shopper home={home} shop={area.spot}/>
+        }
       </g>
     }
   }
