@@ -76,6 +76,10 @@ pub fn takings(walks: Walks, shops: Shops, spot: Spot) -> Int {
 }
 
 pub fn covers_rent(walks: Walks, shops: Shops, spot: Spot) -> Bool {
+  claim result
+    == (shops.get(spot) is some(shop)
+      and customers(walks, shops, shop.trade, :shop(spot)) * shop.price >= shop.trade.rent)
+
   shops.get(spot) is some(shop) and takings(walks, shops, spot) >= shop.trade.rent
 }
 
