@@ -37,6 +37,7 @@ test "each trade's card says what its best storefront would take" {
     "112 of 370 rent", "126 of 480 rent", "140 of 600 rent",
   ]
   expect tab.count(css(".trade .bar [style*='width: 85%']")) == 1
+  expect tab.count(css(".proving .bar [style*='width: 14%']")) == 1
 }
 
 test "the newest story is at the top of the gazette" {
@@ -78,6 +79,7 @@ test "a drag that the charter interrupts doesn't go on afterward" {
   tab.pointer_down()
   lanes = tab.attribute(css(".map .lanes"), "d")
   wait(1500ms)
+  tab.point_at(css(".charter"), 20.0, 300.0)
   tab.pointer_up()
   tab.click("Keep building")
   point_at_square(tab, 5, 0)

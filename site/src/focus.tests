@@ -38,3 +38,12 @@ test "a cottage is marked until a lane reaches it" {
   click_square(tab, 7, 7)
   expect tab.count(css(".cut-off")) == 0
 }
+
+test "a shop that takes exactly its rent has no warning" {
+  tab = open_paused()
+  bridge_the_ford(tab)
+  pass_days(tab, 8)
+  tab.click("Barber")
+  expect texts(tab, ".market td")[..4] == ["Bram", "9", "10", "90"]
+  expect tab.count(css(".short, .market .behind")) == 0
+}

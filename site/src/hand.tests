@@ -52,3 +52,14 @@ test "a drag that leaves the map builds nothing on its way round" {
   drag_over(tab, [(6, 0), (6, -1), (11, -1), (11, 0)])
   expect tab.count(css(".bridge")) == 0
 }
+
+test "a drag ends when the player goes to another window" {
+  tab = open_paused()
+  tab.click("Cottage")
+  point_at_square(tab, 1, 3)
+  tab.pointer_down()
+  tab.hide()
+  tab.show()
+  point_at_square(tab, 3, 3)
+  expect texts(tab, ".stock-cottage") == ["2 to place"]
+}

@@ -1,5 +1,5 @@
 import test_tabs { css }
-import ../playing { bridge_the_ford, click_square, open_paused, pass_days, texts }
+import ../playing { bridge_the_ford, click_square, map, open_paused, pass_days, texts }
 
 with test_tabs
 
@@ -57,4 +57,14 @@ test "clicking a shop shows its trade, and the details go when it's cleared" {
   tab.click("Clear")
   click_square(tab, 10, 5)
   expect tab.count(css(".inspected")) == 0 and tab.count(css(".inspector h2")) == 0
+}
+
+test "a shopkeeper says which way the price is going" {
+  tab = open_paused()
+  for key in ["down", "up", "right", "enter"] { tab.press_in(map, key) }
+  expect texts(tab, ".thought") == ["“9 is just the right price.”"]
+
+  for key in ["left", "down", "enter"] { tab.press(key) }
+  pass_days(tab, 7)
+  expect texts(tab, ".thought") == ["“I could get away with 8. I'm going up.”"]
 }

@@ -17,3 +17,11 @@ test "the chart draws both sides of a price war, and marks the loser" {
   pass_days(tab, 5)
   expect tab.count(css(".tint-0 .closed")) == 1 and tab.count(css(".trace circle")) == 1
 }
+
+test "after a month the chart slides along" {
+  tab = open_paused()
+  pass_days(tab, 30)
+  expect texts(tab, ".chart text")[2..] == ["Day 3", "Prices", "Day 32"]
+  points = tab.attribute(css(".trace.tint-0 polyline"), "points") else ""
+  expect points.starts_with("24,28 33,28") and points.ends_with("276,28 285,28")
+}

@@ -39,3 +39,11 @@ test "starting over asks first" {
   tab.click("Start over")
   expect texts(tab, ".day") == ["Day 2"] and tab.count(css(".bridge")) == 0
 }
+
+test "each valley's picture is of its own town" {
+  tab = open_paused()
+  bridge_the_ford(tab)
+  tab.click("Valleys")
+  expect tab.count(css(".choice .bridge")) == 1
+  expect tab.count(css(".choice[aria-label='Crag Hollow'] .roof")) == 6
+}
