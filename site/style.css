@@ -79,5 +79,5 @@ dialog h2 { font: 700 1.45rem/1.2 var(--font-heading) }
 .tint-3 { --tint: #3569d8 }
 .tint-4 { --tint: #a9243f }
 .tint-5 { --tint: #d79a00 }
-.tint-6 { --tint: #8a4fd0 }
-.tint-7 { --tint: #4a5a8c }
+.tint-6 { --tint: #a846cc }
+.tint-7 { --tint: #5546c8 }
