@@ -53,6 +53,14 @@ pub fn Land.at(self, spot: Spot) -> Tile { @tiles[spot] }
 pub fn Land.count(self, tile: Tile) -> Int { @tiles.count(other => other == tile) }
 
 pub fn Land.spots_with(self, tile: Tile) -> List<Spot> {
+  // Every such square is listed, and only once, since they're in order.
+  claim every spot: Spot { result.has(spot) == (@tiles[spot] == tile) }
+  claim every later in 0..result.size {
+    every earlier in 0..later { result[earlier] < result[later] }
+  }
+
+  claim result.size == @tiles.count(other => other == tile)
+
   var spots = List<Spot>()
   for spot in 0..grid.size {
     if @at(spot) == tile { spots.push(spot) }

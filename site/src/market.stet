@@ -1,6 +1,7 @@
 // Where each household buys, and so how many customers each shop has.
 import json { Json }
 import ./grid { Spot }
+import ./land { Land }
 import ./trade { Price, Trade }
 import ./walks { Walks }
 
@@ -103,4 +104,11 @@ pub fn shares(walks: Walks, shops: Shops, trade: Trade) -> Map<Seller, Int> {
   }
 
   counts
+}
+
+// No cottage on the map is left out of a trade's customers, and none buys twice.
+pub proof fn every_cottage_buys_once(land: Land, shops: Shops, trade: Trade) {
+  claim if Walks(land) returns walks {
+    if shares(walks, shops, trade) returns counts { counts.values().sum() == land.count(:cottage) }
+  }
 }

@@ -1,5 +1,3 @@
-import ./land { Land }
-
 // The storefronts are at 0 and 6. The cottages at 19 to 23 are 1 to 5 steps from the first, and 5
 // to 1 from the second. The cottage at 54 has no lane.
 fn street() -> Walks { Walks(Land.drawn_as("S+++++S\n.hhhhh.\n\nh")) }

@@ -12,6 +12,10 @@ type Reach = [Steps?; grid.size]
 pub type Walks { pub readonly homes: List<Spot>, from_storefront: Map<Spot, Reach> }
 
 pub fn Walks.new(land: Land) -> Walks {
+  // The households are the cottages on the map, once each.
+  claim every spot: Spot { result.homes.has(spot) == (land.tiles[spot] == :cottage) }
+  claim result.homes.size == land.tiles.count(tile => tile == :cottage)
+
   Walks {
     homes: land.spots_with(:cottage),
     from_storefront: Map.of(land.spots_with(:storefront), spot => (spot, measure_from(land, spot))),

@@ -54,3 +54,8 @@ test "walks and routes agree with a slow search" (seed: u64) {
     expect i == route.size - 1 or land.at(route[i]).is_walkable()
   }
 }
+
+test "a cottage on any square is a household" {
+  walks = Walks(Land { tiles: List.filled(grid.size, Tile.cottage) })
+  expect walks.homes == List.filled_by(216, spot => Spot(spot))
+}
