@@ -20,8 +20,16 @@ pub fn shifted(spot: Spot, right: Int, down: Int) -> Spot? {
   at(column(spot) + right, row(spot) + down)
 }
 
-// The squares that share a side with this one. Nobody walks diagonally.
+// Whether two squares share a side. Nobody walks diagonally, or round the edge of the map.
+pub spec fn touches(one: Spot, other: Spot) -> Bool {
+  opaque
+
+  (one % columns - other % columns).abs() + (one / columns - other / columns).abs() == 1
+}
+
 pub fn neighbors(spot: Spot) -> List<Spot> {
+  claim every other: Spot { result.has(other) == touches(spot, other) }
+
   [(0, 1), (1, 0), (-1, 0), (0, -1)].filter_map(((right, down)) => shifted(spot, right, down))
 }
 

@@ -108,7 +108,5 @@ pub fn shares(walks: Walks, shops: Shops, trade: Trade) -> Map<Seller, Int> {
 
 // No cottage on the map is left out of a trade's customers, and none buys twice.
 pub proof fn every_cottage_buys_once(land: Land, shops: Shops, trade: Trade) {
-  claim if Walks(land) returns walks {
-    if shares(walks, shops, trade) returns counts { counts.values().sum() == land.count(:cottage) }
-  }
+  claim if shares(Walks(land), shops, trade) returns counts { counts.values().sum() == land.count(:cottage) }
 }

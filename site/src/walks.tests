@@ -59,3 +59,11 @@ test "a cottage on any square is a household" {
   walks = Walks(Land { tiles: List.filled(grid.size, Tile.cottage) })
   expect walks.homes == List.filled_by(216, spot => Spot(spot))
 }
+
+test "a lane may wind over the whole map" {
+  (row, right, left) = ("+".repeat(18), ".".repeat(17) + "+", "+")
+  land = Land.drawn_as(
+    ["S" + row[1..], right, row, left, row, right, row, left, row, right, row, "h"].join("\n")
+  )
+  expect Walks(land).between(198, 0) == 112 and Walks(land).route(land, 198, 0).size == 114
+}
