@@ -24,6 +24,15 @@ pub Shop is Json
 // Each shop is listed under its storefront.
 pub type Shops = Map<Spot, Shop>
 
+// The shops are listed in the order in which they opened, and no two opened on the same day.
+pub spec fn is_oldest_first(shops: Shops) -> Bool {
+  every later in 0..shops.size {
+    every earlier in 0..later {
+      shops.value_at(earlier).opened_on < shops.value_at(later).opened_on
+    }
+  }
+}
+
 pub type Seller = pedlar | shop(Spot)
 
 // Each step of the walk costs a coin.
@@ -108,5 +117,7 @@ pub fn shares(walks: Walks, shops: Shops, trade: Trade) -> Map<Seller, Int> {
 
 // No cottage on the map is left out of a trade's customers, and none buys twice.
 pub proof fn every_cottage_buys_once(land: Land, shops: Shops, trade: Trade) {
-  claim if shares(Walks(land), shops, trade) returns counts { counts.values().sum() == land.count(:cottage) }
+  claim if shares(Walks(land), shops, trade) returns counts {
+    counts.values().sum() == land.count(:cottage)
+  }
 }

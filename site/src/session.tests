@@ -1,5 +1,5 @@
 import test_tabs { css, open_blank_tab, open_tab, wait }
-import ./playing { bridge_the_ford, open_paused, pass_days, texts }
+import ./playing { bridge_the_ford, open_paused, open_saved, pass_days, texts }
 
 with test_tabs
 
@@ -11,6 +11,17 @@ test "a reload brings back the town as it was" {
   tab.reload()
   expect texts(tab, ".day, .trade, .market td, .news li") == before
   expect tab.count(css(".bridge")) == 1
+}
+
+test "a reload keeps the shops in order of age, and not of place" {
+  var rebuilt = Game(:banks)
+  rebuilt.build(:clear, 98)
+  rebuilt.build(:storefront, 98)
+  rebuilt.advance()
+  tab = open_saved(rebuilt)
+  pass_days(tab, 1)
+  tab.reload()
+  expect texts(tab, ".day") == ["Day 4"] and texts(tab, ".price") == ["9", "10"]
 }
 
 test "an undo is saved too" {

@@ -26,7 +26,7 @@ fn free_color(others: Shops, trade: Trade) -> Int {
 // The price that would take the most, or the lowest such price. It's worked out for a shop that
 // opened on the given day, in place of whatever is in that storefront.
 pub fn best_plan(walks: Walks, shops: Shops, spot: Spot, trade: Trade, opened_on: Int) -> Plan {
-  claim result.spot == spot
+  claim result.spot == spot and result.trade == trade and result.price <= trade.pedlar_price
 
   limits = price_limits(walks, shops, spot, trade, opened_on)
   var best = Plan { spot, trade, price: 1, customers: 0 }
@@ -53,7 +53,9 @@ fn price_limits(walks: Walks, shops: Shops, spot: Spot, trade: Trade, opened_on:
 // Who opens today, if anyone does. A trade that the town lacks has the first pick, and the rarest
 // of those goes first. After that, it's whoever expects to cover the rent most times over.
 pub fn keenest(walks: Walks, shops: Shops, vacancies: [Spot], day: Int) -> Plan? {
-  claim if result is some(plan) { vacancies.has(plan.spot) }
+  claim if result is some(plan) {
+    vacancies.has(plan.spot) and plan.price <= plan.trade.pedlar_price
+  }
 
   plans =
     vacancies.flat_map(spot => Trade.all.map(trade => best_plan(walks, shops, spot, trade, day)))

@@ -2,7 +2,7 @@
 import json { Json }
 import ./grid { Spot }
 import ./land { Land, Work }
-import ./market { Shops }
+import ./market { Shop, Shops }
 import ./shopkeeper
 import ./trade { Price, Trade }
 import ./walks { Walks }
@@ -13,6 +13,11 @@ pub const days_remembered = 10
 
 pub type Town { pub readonly land: Land, pub readonly shops: Shops, pub readonly day: Int }
   claim every spot, _ in @shops { @land.tiles[spot] == :storefront }
+  // Ties, names, turns and the chart's lines all go by the day on which a shop opened.
+  claim market.is_oldest_first(@shops)
+  claim every _, shop in @shops { shop.opened_on <= @day }
+  // Not even a monopoly asks more than the pedlar, whose price is the top of the chart.
+  claim every _, shop in @shops { shop.price <= shop.trade.pedlar_price }
 
 pub Town is Json
 
@@ -48,12 +53,15 @@ pub fn Town.build(edit self, work: Work, spot: Spot) {
 pub fn Town.advance(edit self) {
   claim @day == old @day + 1 and @land == old @land
 
-  // A storefront never changes trade overnight, and its price moves by one coin at most.
+  // A storefront never changes hands overnight, and its price moves by one coin at most.
   claim every spot, shop in @shops {
     if old @shops.get(spot) is some(before) {
-      shop.trade == before.trade and before.price - 1 <= shop.price <= before.price + 1
+      is_same_shop(shop, before) and before.price - 1 <= shop.price <= before.price + 1
     }
   }
+
+  // A newcomer is dated today. No two shops share a date, so there's at most one.
+  claim every spot, shop in @shops { old @shops.has(spot) or shop.opened_on == @day }
 
   // A shop opens only if the households that now choose it pay its whole rent.
   claim every spot, shop in @shops {
@@ -77,10 +85,17 @@ pub fn Town.advance(edit self) {
   @shops = with_newcomer(walks, repriced(walks, still_open), vacancies, @day)
 }
 
+// The date and the color also give a shopkeeper's name.
+spec fn is_same_shop(one: Shop, other: Shop) -> Bool {
+  one.trade == other.trade and one.opened_on == other.opened_on and one.color == other.color
+}
+
 // Each shop counts the day's takings, and those that have missed the rent too often are left out.
 fn survivors(walks: Walks, shops: Shops, today: Int) -> Shops {
+  proved require market.is_oldest_first(shops)
+  claim market.is_oldest_first(result)
   claim every spot, shop in result {
-    shops.get(spot) is some(before) and shop.trade == before.trade and shop.price == before.price
+    shops.get(spot) is some(before) and is_same_shop(shop, before) and shop.price == before.price
   }
 
   claim every spot, _ in shops {
@@ -89,10 +104,18 @@ fn survivors(walks: Walks, shops: Shops, today: Int) -> Shops {
 
   var open = Shops()
   for spot, shop in shops {
+    invariant market.is_oldest_first(open)
+    invariant every done, _ in open { not _rest.has(done) }
+    invariant every _, done in open {
+      every next, _ in shops {
+        if _rest.has(next) { done.opened_on < shops[next].opened_on }
+      }
+    }
+
     has_paid = market.covers_rent(walks, shops, spot)
     var missed_on = shop.missed_on.filter(day => day > today - days_remembered)
     if not has_paid { missed_on.push(today) }
-    if has_paid or missed_on.size < fatal_misses { open[spot] = market.Shop { ..shop, missed_on } }
+    if has_paid or missed_on.size < fatal_misses { open[spot] = Shop { ..shop, missed_on } }
   }
 
   open
@@ -100,18 +123,27 @@ fn survivors(walks: Walks, shops: Shops, today: Int) -> Shops {
 
 // The shops take turns, oldest first, so each sees the prices that were changed before its own.
 fn repriced(walks: Walks, shops: Shops) -> Shops {
+  proved require market.is_oldest_first(shops)
+  claim market.is_oldest_first(result)
   claim every spot, shop in result {
     shops.get(spot) is some(before)
-      and shop.trade == before.trade
+      and is_same_shop(shop, before)
       and before.price - 1 <= shop.price <= before.price + 1
+      and shop.price <= max(before.price, shop.trade.pedlar_price)
   }
 
   claim every spot, _ in shops { result.has(spot) }
 
   var latest = copy shops
   for spot, shop in shops {
+    invariant latest.size == shops.size
+    invariant every i in 0..shops.size {
+      latest.key_at(i) == shops.key_at(i)
+        and latest.value_at(i).opened_on == shops.value_at(i).opened_on
+    }
+
     wanted = shopkeeper.best_plan(walks, latest, spot, shop.trade, shop.opened_on).price
-    latest[spot] = market.Shop { ..shop, price: one_coin_toward(shop.price, wanted) }
+    latest[spot] = Shop { ..shop, price: one_coin_toward(shop.price, wanted) }
   }
 
   latest
@@ -121,9 +153,14 @@ fn one_coin_toward(price: Price, wanted: Price) -> Price { wanted.clamp(price - 
 
 // The keenest shopkeeper's plan is put to the households themselves before the shop may open.
 fn with_newcomer(walks: Walks, shops: Shops, vacancies: [Spot], day: Int) -> Shops {
+  proved require market.is_oldest_first(shops)
+  proved require every spot, shop in shops { shop.opened_on < day and not vacancies.has(spot) }
+  claim market.is_oldest_first(result)
   claim every spot, shop in result {
     shops.get(spot) == shop
       or (vacancies.has(spot)
+        and shop.opened_on == day
+        and shop.price <= shop.trade.pedlar_price
         and market.customers(walks, result, shop.trade, :shop(spot)) * shop.price
           >= shop.trade.rent)
   }

@@ -1,0 +1,28 @@
+// The first version of the page wrote this. A claim on a saved type is tested whenever a save is
+// read, so one that says too much would cost people their towns.
+const first_save: Str = embed "samples/first_save.json"
+
+test "a save from the first version is read, with its shops in order" {
+  shelf = json.decode<Shelf>(first_save)
+  expect shelf.games.map(game => game.valley) == [Valley.crag, Valley.banks]
+  expect shelf.game_in(:crag).progress.chartered_on == 66
+  expect shelf.latest().town.shops.keys() == [100, 98]
+}
+
+test "a save is refused if its shops' dates or prices couldn't have come about" {
+  (from, to) = each(
+    (`"price":9,"opened_on":10`, `"price":9,"opened_on":2`),
+    (`"price":9,"opened_on":10`, `"price":9,"opened_on":1`),
+    (`"price":9,"opened_on":10`, `"price":9,"opened_on":23`),
+    (`"price":9,"opened_on":10`, `"price":16,"opened_on":10`),
+  )
+  expect first_save.contains(from)
+  expect json.try_decode<Shelf>(first_save.replace(from, to)) is none
+}
+
+test "putting a game on the shelf replaces its valley's, and keeps the others" {
+  var shelf = json.decode<Shelf>(first_save)
+  banks = shelf.game_in(:banks)
+  shelf.put(Game(:crag))
+  expect shelf.games == [banks, Game(:crag)] and shelf.latest() == Game(:crag)
+}
