@@ -60,13 +60,28 @@ pub fn best_offer(walks: Walks, shops: Shops, trade: Trade, home: Spot) -> Offer
     }
   }
 
+  // The pedlar wins no tie, and nor does a newer shop.
+  claim every spot, shop in shops {
+    if shop.trade == trade
+        and walks.between(home, spot) is some(walk)
+        and result.price + result.walk == shop.price + walk {
+      result.seller is :shop(chosen) and shops[chosen].opened_on <= shop.opened_on
+    }
+  }
+
+  claim never panics
+
   var best = Offer { seller: :pedlar, price: trade.pedlar_price, walk: 0 }
-  var best_opened_on = Int.max_value()
+  var best_opened_on: Int? = none
   for spot, shop in shops {
+    invariant best_opened_on
+      == if best.seller is :shop(chosen) { shops.get(chosen)?.opened_on } else { none }
+
     if shop.trade != trade { continue }
     walk = walks.between(home, spot) else continue
     total = shop.price + walk
-    if total < best.total() or (total == best.total() and shop.opened_on < best_opened_on) {
+    wins_tie = best_opened_on is not some(day) or shop.opened_on < day
+    if total < best.total() or (total == best.total() and wins_tie) {
       best = Offer { seller: :shop(spot), price: shop.price, walk }
       best_opened_on = shop.opened_on
     }
@@ -77,6 +92,64 @@ pub fn best_offer(walks: Walks, shops: Shops, trade: Trade, home: Spot) -> Offer
 
 pub fn customers(walks: Walks, shops: Shops, trade: Trade, seller: Seller) -> Int {
   walks.homes.count(home => best_offer(walks, shops, trade, home).seller == seller)
+}
+
+// Whether a household would come to a shop with this price and date, if that stood in place of
+// whatever is in the storefront.
+pub spec fn would_choose(
+  walks: Walks,
+  shops: Shops,
+  spot: Spot,
+  trade: Trade,
+  price: Int,
+  opened_on: Int,
+  home: Spot,
+) -> Bool {
+  walks.between(home, spot) is some(walk)
+    and price + walk <= trade.pedlar_price
+    and every other, rival in shops {
+      if other != spot and rival.trade == trade and walks.between(home, other) is some(rival_walk) {
+        price + walk < rival.price + rival_walk
+          or (price + walk == rival.price + rival_walk and opened_on <= rival.opened_on)
+      }
+    }
+}
+
+pub spec fn would_draw(
+  walks: Walks,
+  shops: Shops,
+  spot: Spot,
+  trade: Trade,
+  price: Int,
+  opened_on: Int,
+) -> Int {
+  claim result >= 0 and (price <= trade.pedlar_price or result == 0)
+
+  walks.homes.count(home => would_choose(walks, shops, spot, trade, price, opened_on, home))
+}
+
+// A shop that opens gets just the customers that were foreseen for it.
+pub proof fn forecast_comes_true(
+  walks: Walks,
+  before: Shops,
+  after: Shops,
+  spot: Spot,
+  shop: Shop,
+) {
+  require after.get(spot) is some(opened) and identical(opened, shop)
+  require every other: Spot {
+    other == spot or identical(after.get(other), before.get(other))
+  }
+
+  require every other, rival in before { other == spot or rival.opened_on != shop.opened_on }
+  claim customers(walks, after, shop.trade, :shop(spot))
+    == would_draw(walks, before, spot, shop.trade, shop.price, shop.opened_on)
+
+  count_same(
+    walks.homes,
+    home => best_offer(walks, after, shop.trade, home).seller == :shop(spot),
+    home => would_choose(walks, before, spot, shop.trade, shop.price, shop.opened_on, home),
+  )
 }
 
 // What the shop in this storefront takes in a day.

@@ -27,10 +27,29 @@ fn free_color(others: Shops, trade: Trade) -> Int {
 // opened on the given day, in place of whatever is in that storefront.
 pub fn best_plan(walks: Walks, shops: Shops, spot: Spot, trade: Trade, opened_on: Int) -> Plan {
   claim result.spot == spot and result.trade == trade and result.price <= trade.pedlar_price
+  claim result.customers == market.would_draw(walks, shops, spot, trade, result.price, opened_on)
+  claim every price: Price {
+    takings = price * market.would_draw(walks, shops, spot, trade, price, opened_on)
+    takings < result.takings() or (takings == result.takings() and result.price <= price)
+  }
 
   limits = price_limits(walks, shops, spot, trade, opened_on)
   var best = Plan { spot, trade, price: 1, customers: 0 }
-  for price in 1..=trade.pedlar_price {
+  for price in 1..trade.pedlar_price + 1 {
+    invariant best.customers >= 0 and best.price <= price
+    invariant if price == 1 {
+      best.customers == 0
+    } else {
+      best.customers == market.would_draw(walks, shops, spot, trade, best.price, opened_on)
+    }
+
+    invariant every tried: Price {
+      takings = tried * market.would_draw(walks, shops, spot, trade, tried, opened_on)
+      tried >= price
+        or takings < best.takings()
+        or (takings == best.takings() and best.price <= tried)
+    }
+
     plan = Plan { spot, trade, price, customers: limits.count(limit => price <= limit) }
     if plan.takings() > best.takings() { best = plan }
   }
@@ -40,14 +59,33 @@ pub fn best_plan(walks: Walks, shops: Shops, spot: Spot, trade: Trade, opened_on
 
 // For each household in reach, the highest price at which it would come to this storefront.
 fn price_limits(walks: Walks, shops: Shops, spot: Spot, trade: Trade, opened_on: Int) -> List<Int> {
+  claim every price: Price {
+    result.count(limit => price <= limit)
+      == market.would_draw(walks, shops, spot, trade, price, opened_on)
+  }
+
   var rivals = copy shops
   rivals.retain((other, shop) => other != spot and shop.trade == trade)
-  walks.homes.filter_map(home => {
-    walk = try walks.between(home, spot)
+  var limits = List<Int>()
+  for done, home in walks.homes {
+    invariant every price: Price {
+      limits.count(most => price <= most) == walks.homes[..done].count(
+        other => market.would_choose(walks, shops, spot, trade, price, opened_on, other)
+      )
+    }
+
+    walk = walks.between(home, spot) else continue
     offer = market.best_offer(walks, rivals, trade, home)
     loses_tie = offer.seller is :shop(other) and rivals[other].opened_on < opened_on
-    offer.total() - walk - (if loses_tie { 1 } else { 0 })
-  })
+    limit = offer.total() - walk - (if loses_tie { 1 } else { 0 })
+    prove every price: Price {
+      (price <= limit) == market.would_choose(walks, shops, spot, trade, price, opened_on, home)
+    }
+
+    limits.push(limit)
+  }
+
+  limits
 }
 
 // Who opens today, if anyone does. A trade that the town lacks has the first pick, and the rarest
