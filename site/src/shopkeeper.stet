@@ -88,17 +88,104 @@ fn price_limits(walks: Walks, shops: Shops, spot: Spot, trade: Trade, opened_on:
   limits
 }
 
-// Who opens today, if anyone does. A trade that the town lacks has the first pick, and the rarest
-// of those goes first. After that, it's whoever expects to cover the rent most times over.
+// Who opens today, if anyone does.
 pub fn keenest(walks: Walks, shops: Shops, vacancies: [Spot], day: Int) -> Plan? {
   claim if result is some(plan) {
-    vacancies.has(plan.spot) and plan.price <= plan.trade.pedlar_price
+    vacancies.has(plan.spot) and is_sound(walks, shops, plan, day)
   }
 
-  plans =
-    vacancies.flat_map(spot => Trade.all.map(trade => best_plan(walks, shops, spot, trade, day)))
-  plans.filter(plan => plan.covers_rent()).max_by(plan => {
-    is_first = shops.all((_, shop) => shop.trade != plan.trade)
-    (if is_first { plan.trade.rent } else { 0 }, plan.takings() * 1000 / plan.trade.rent)
-  })
+  claim every spot in vacancies {
+    every trade: Trade { is_not_passed_over(walks, shops, spot, trade, day, result) }
+  }
+
+  var best: Plan? = none
+  for done, spot in vacancies {
+    invariant if best is some(plan) {
+      vacancies.has(plan.spot) and is_sound(walks, shops, plan, day)
+    }
+
+    invariant every i in 0..done {
+      every trade: Trade {
+        is_not_passed_over(walks, shops, vacancies[i], trade, day, best)
+      }
+    }
+
+    for tried, trade in Trade.all {
+      invariant if best is some(plan) {
+        vacancies.has(plan.spot) and is_sound(walks, shops, plan, day)
+      }
+
+      invariant every i in 0..done {
+        every other: Trade {
+          is_not_passed_over(walks, shops, vacancies[i], other, day, best)
+        }
+      }
+
+      invariant every other: Trade {
+        Int(other) >= tried or is_not_passed_over(walks, shops, spot, other, day, best)
+      }
+
+      plan = best_plan(walks, shops, spot, trade, day)
+      if plan.covers_rent() and (best is not some(other) or goes_before(shops, plan, other)) {
+        best = plan
+      }
+    }
+  }
+
+  best
+}
+
+spec fn is_sound(walks: Walks, shops: Shops, plan: Plan, day: Int) -> Bool {
+  plan.price <= plan.trade.pedlar_price
+    and plan.customers == market.would_draw(walks, shops, plan.spot, plan.trade, plan.price, day)
+    and plan.customers * plan.price >= plan.trade.rent
+}
+
+// If this trade could cover the rent here at any price, whoever is chosen has as good a right.
+pub spec fn is_not_passed_over(
+  walks: Walks,
+  shops: Shops,
+  spot: Spot,
+  trade: Trade,
+  day: Int,
+  chosen: Plan?,
+) -> Bool {
+  every price: Price {
+    takings = price * market.would_draw(walks, shops, spot, trade, price, day)
+    if takings >= trade.rent {
+      chosen is some(plan)
+        and may_go_before(shops, plan.trade, plan.customers * plan.price, trade, takings)
+    }
+  }
+}
+
+// A trade that the town lacks has the first pick, and the rarest of those goes first. After that,
+// it's whoever expects to cover the rent most times over.
+pub spec fn may_go_before(
+  shops: Shops,
+  trade: Trade,
+  takings: Int,
+  other_trade: Trade,
+  other_takings: Int,
+) -> Bool {
+  is_lacking = every _, shop in shops { shop.trade != trade }
+  is_other_lacking = every _, shop in shops { shop.trade != other_trade }
+  if trade != other_trade and (is_lacking or is_other_lacking) {
+    is_lacking and (not is_other_lacking or Int(trade) > Int(other_trade))
+  } else {
+    takings * other_trade.rent >= other_takings * trade.rent
+  }
+}
+
+// The two ratios are cross-multiplied, since dividing would round a slim lead away.
+fn goes_before(shops: Shops, plan: Plan, other: Plan) -> Bool {
+  claim result != may_go_before(shops, other.trade, other.takings(), plan.trade, plan.takings())
+
+  (rarity(shops, plan.trade), plan.takings() * other.trade.rent)
+    > (rarity(shops, other.trade), other.takings() * plan.trade.rent)
+}
+
+// A rarer trade has a higher rent. Rarity only counts for a trade that the town lacks.
+fn rarity(shops: Shops, trade: Trade) -> Int {
+  if shops.all((_, shop) => shop.trade != trade) { trade.rent } else { 0 }
 }

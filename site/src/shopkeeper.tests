@@ -62,3 +62,17 @@ test "a plan is what trying every price on real households finds" (
     if price == plan.price { expect taken == plan.takings() }
   }
 }
+
+// 667 is 1.1117 times a telescope maker's rent, and 100 is 1.1111 times a barber's.
+test "the rival who covers the rent more times over goes first, however slim the lead" {
+  var shops = Shops()
+  shops[0] = Shop { trade: :barber, price: 14, opened_on: 1 }
+  shops[1] = Shop { trade: :telescopes, price: 24, opened_on: 2 }
+  barber = Plan { spot: 2, trade: :barber, price: 10, customers: 10 }
+  telescopes = Plan { spot: 3, trade: :telescopes, price: 23, customers: 29 }
+  expect goes_before(shops, telescopes, barber) and not goes_before(shops, barber, telescopes)
+}
+
+test "of two corners that are as good as each other, the first is chosen" {
+  expect keenest(street(), Shops(), [18, 24], 1)?.spot == 18
+}
