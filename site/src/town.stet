@@ -28,7 +28,9 @@ pub fn Town.new(take land: Land) -> Town {
 }
 
 pub fn Town.vacancies(self) -> List<Spot> {
-  claim every spot in result { @land.tiles[spot] == :storefront and not @shops.has(spot) }
+  claim every spot: Spot {
+    result.has(spot) == (@land.tiles[spot] == :storefront and not @shops.has(spot))
+  }
 
   @land.spots_with(:storefront).filter(spot => not @shops.has(spot))
 }
@@ -71,6 +73,15 @@ pub fn Town.advance(edit self) {
     }
   }
 
+  // No empty storefront is passed over, for any trade that could cover its rent there.
+  claim any rivals: Shops {
+    are_established(rivals, @shops, @day) and every spot: Spot {
+      if @land.tiles[spot] == :storefront and not old @shops.has(spot) {
+        had_its_chance(Walks(@land), rivals, @shops, spot, @day)
+      }
+    }
+  }
+
   // A shop that's paying its way is never closed.
   claim every spot, _ in old @shops {
     if market.covers_rent(Walks(@land), old @shops, spot) { @shops.has(spot) }
@@ -88,6 +99,33 @@ pub fn Town.advance(edit self) {
 // The date and the color also give a shopkeeper's name.
 spec fn is_same_shop(one: Shop, other: Shop) -> Bool {
   one.trade == other.trade and one.opened_on == other.opened_on and one.color == other.color
+}
+
+// Whether `rivals` has just those of the shops that opened before today.
+spec fn are_established(rivals: Shops, shops: Shops, today: Int) -> Bool {
+  (every spot, rival in rivals { shops.get(spot) == rival and rival.opened_on < today })
+    and every spot, shop in shops { shop.opened_on == today or rivals.has(spot) }
+}
+
+// Either nobody could cover the rent in this storefront against these rivals, or someone with as
+// good a right has opened today, here or elsewhere.
+spec fn had_its_chance(
+  walks: Walks,
+  rivals: Shops,
+  shops: Shops,
+  vacancy: Spot,
+  today: Int,
+) -> Bool {
+  every trade: Trade {
+    every price: Price {
+      takings = price * market.would_draw(walks, rivals, vacancy, trade, price, today)
+      takings < trade.rent or any spot, shop in shops {
+        taken = market.customers(walks, shops, shop.trade, :shop(spot)) * shop.price
+        shop.opened_on == today
+          and shopkeeper.may_go_before(rivals, shop.trade, taken, trade, takings)
+      }
+    }
+  }
 }
 
 // Each shop counts the day's takings, and those that have missed the rent too often are left out.
@@ -166,9 +204,12 @@ fn with_newcomer(walks: Walks, shops: Shops, vacancies: [Spot], day: Int) -> Sho
   }
 
   claim every spot, _ in shops { result.has(spot) }
+  claim are_established(shops, result, day)
+  claim every spot in vacancies { had_its_chance(walks, shops, result, spot, day) }
 
   plan = shopkeeper.keenest(walks, shops, vacancies, day) else return shops
   var proposed = copy shops
   proposed[plan.spot] = plan.shop(shops, day)
+  proof market.forecast_comes_true(walks, shops, proposed, plan.spot, proposed[plan.spot])
   if market.covers_rent(walks, proposed, plan.spot) { proposed } else { shops }
 }

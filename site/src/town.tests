@@ -78,3 +78,13 @@ test "whatever is built, a shop opens on just those days when one could pay its 
     expect town.shops.size - older.size == if could_open { 1 } else { 0 }
   }
 }
+
+test "a shop opens in a storefront in any corner of the map" {
+  (storefront, right, down) = each((0, 1, 18), (17, -1, 18), (198, 1, -18), (215, -1, -18))
+  var town = Town(Land.drawn_as(""))
+  town.build(:storefront, storefront)
+  for lane in [right, right + down] { town.build(:lane, storefront + lane) }
+  for home in [2 * right, down, 2 * right + down] { town.build(:cottage, storefront + home) }
+  town.advance()
+  expect town.shops.keys() == [Spot(storefront)] and prices(town) == [12]
+}
