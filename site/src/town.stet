@@ -46,6 +46,14 @@ pub fn Town.build(edit self, work: Work, spot: Spot) {
   claim every place, shop in @shops { old @shops.get(place) == shop }
   claim every place, shop in old @shops { place == spot or @shops.get(place) == shop }
 
+  // Only that square changes, and its shop only goes if the storefront is cleared.
+  claim @day == old @day
+  claim @land.tiles == old @land.tiles.with_item_at(
+    spot,
+    land.outcome(work, old @land.tiles[spot]) else old @land.tiles[spot],
+  )
+  claim @shops.has(spot) == (old @shops.has(spot) and work != :clear)
+
   tile = land.outcome(work, @land.at(spot)) else return
   @shops.retain((place, _) => place != spot)
   @land.tiles[spot] = tile
@@ -87,6 +95,14 @@ pub fn Town.advance(edit self) {
     if market.covers_rent(Walks(@land), old @shops, spot) { @shops.has(spot) }
   }
 
+  // Any other closes on its fifth recent miss, and no sooner. A newcomer has a clean record.
+  claim every spot, before in old @shops {
+    has_paid = market.covers_rent(Walks(@land), old @shops, spot)
+    is_judged_fairly(before, has_paid, old @day, @shops.get(spot))
+  }
+
+  claim every spot, shop in @shops { old @shops.has(spot) or shop.missed_on.is_empty() }
+
   walks = Walks(@land)
 
   // These are listed first, so that a storefront stands empty for a day between two shops.
@@ -99,6 +115,17 @@ pub fn Town.advance(edit self) {
 // The date and the color also give a shopkeeper's name.
 spec fn is_same_shop(one: Shop, other: Shop) -> Bool {
   one.trade == other.trade and one.opened_on == other.opened_on and one.color == other.color
+}
+
+// `after` is the shop once the day is over, or none if it has closed.
+spec fn is_judged_fairly(before: Shop, has_paid: Bool, today: Int, after: Shop?) -> Bool {
+  recent = before.missed_on.filter(day => day > today - days_remembered)
+  if after is some(shop) {
+    (has_paid and shop.missed_on == recent)
+      or (not has_paid and recent.size + 1 < fatal_misses and shop.missed_on == recent + [today])
+  } else {
+    not has_paid and recent.size + 1 >= fatal_misses
+  }
 }
 
 // Whether `rivals` has just those of the shops that opened before today.
@@ -136,12 +163,17 @@ fn survivors(walks: Walks, shops: Shops, today: Int) -> Shops {
     shops.get(spot) is some(before) and is_same_shop(shop, before) and shop.price == before.price
   }
 
-  claim every spot, _ in shops {
-    if market.covers_rent(walks, shops, spot) { result.has(spot) }
+  claim every spot, before in shops {
+    is_judged_fairly(before, market.covers_rent(walks, shops, spot), today, result.get(spot))
   }
 
   var open = Shops()
   for spot, shop in shops {
+    invariant every done, before in shops {
+      _rest.has(done)
+        or is_judged_fairly(before, market.covers_rent(walks, shops, done), today, open.get(done))
+    }
+
     invariant market.is_oldest_first(open)
     invariant every done, _ in open { not _rest.has(done) }
     invariant every _, done in open {
@@ -153,6 +185,12 @@ fn survivors(walks: Walks, shops: Shops, today: Int) -> Shops {
     has_paid = market.covers_rent(walks, shops, spot)
     var missed_on = shop.missed_on.filter(day => day > today - days_remembered)
     if not has_paid { missed_on.push(today) }
+    prove is_judged_fairly(
+      shop,
+      has_paid,
+      today,
+      if has_paid or missed_on.size < fatal_misses { Shop { ..shop, missed_on } } else { none },
+    )
     if has_paid or missed_on.size < fatal_misses { open[spot] = Shop { ..shop, missed_on } }
   }
 
@@ -166,6 +204,7 @@ fn repriced(walks: Walks, shops: Shops) -> Shops {
   claim every spot, shop in result {
     shops.get(spot) is some(before)
       and is_same_shop(shop, before)
+      and shop.missed_on == before.missed_on
       and before.price - 1 <= shop.price <= before.price + 1
       and shop.price <= max(before.price, shop.trade.pedlar_price)
   }
@@ -198,6 +237,7 @@ fn with_newcomer(walks: Walks, shops: Shops, vacancies: [Spot], day: Int) -> Sho
     shops.get(spot) == shop
       or (vacancies.has(spot)
         and shop.opened_on == day
+        and shop.missed_on.is_empty()
         and shop.price <= shop.trade.pedlar_price
         and market.customers(walks, result, shop.trade, :shop(spot)) * shop.price
           >= shop.trade.rent)

@@ -1,4 +1,5 @@
 import random
+import ./land { Tile }
 
 // Two rows of cottages, each with its own storefront. The water at 40 parts them.
 fn two_hamlets() -> Town {
@@ -87,4 +88,47 @@ test "a shop opens in a storefront in any corner of the map" {
   for home in [2 * right, down, 2 * right + down] { town.build(:cottage, storefront + home) }
   town.advance()
   expect town.shops.keys() == [Spot(storefront)] and prices(town) == [12]
+}
+
+// Streets run over the whole map, with cottages and a few storefronts scattered along them.
+pub fn scattered(seed: u64) -> Land {
+  var rng = random.new(seed)
+  tiles = List.filled_by(grid.size, spot => {
+    if spot / 18 % 3 == 1 or spot % 18 == 8 { return Tile.lane }
+    match rng.below(16) {
+      0 => :storefront
+      1..=5 => :cottage
+      else => :grass
+    }
+  })
+
+  Land { tiles }
+}
+
+// The slow way: put every price to the households, and keep the lowest that takes the most.
+fn slow_best_price(walks: Walks, shops: Shops, spot: Spot) -> Int {
+  var tried = copy shops, best = 1, most = 0
+  for price in 1..=25 {
+    tried[spot].price = price
+    takings = market.takings(walks, tried, spot)
+    if takings > most { (best, most) = (price, takings) }
+  }
+
+  best
+}
+
+test "the shops take turns by age, and each moves a coin toward its best price" (seed: u64) {
+  set_time_limit(120s)
+  var town = Town(scattered(seed))
+  walks = Walks(town.land)
+  for _ in 0..15 {
+    var expected = copy town.shops
+    town.advance()
+    expected.retain((spot, _) => town.shops.has(spot))
+    for spot in expected.keys().sorted_by(spot => expected[spot].opened_on) {
+      wanted = slow_best_price(walks, expected, spot)
+      expected[spot].price += (wanted - expected[spot].price).clamp(-1, 1)
+      expect town.shops[spot].price == expected[spot].price
+    }
+  }
 }
