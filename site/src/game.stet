@@ -3,10 +3,11 @@ import json { Json }
 import ./gazette { Gazette }
 import ./grid { Spot }
 import ./land { Tile, Work }
-import ./market
+import ./market { Shops }
 import ./price_log { PriceLog }
 import ./progress { Progress }
 import ./town { Town }
+import ./trade { Trade }
 import ./valley { Valley }
 import ./walks { Walks }
 
@@ -17,6 +18,9 @@ pub type Game {
   pub readonly prices: PriceLog,
   pub readonly gazette: Gazette,
 }
+  // Only the meadow may have more cottages than settlers, or more bridges than timber.
+  claim @valley == :meadow or @town.land.count(:cottage) <= @progress.cottage_limit()
+  claim @valley == :meadow or @town.land.count(:bridge) <= @valley.bridges
 
 pub Game is Json
 
@@ -47,6 +51,8 @@ pub fn Game.bridges_left(self) -> Int? {
 }
 
 pub fn Game.refusal(self, work: Work, spot: Spot) -> Refusal? {
+  claim (result is none) == @allows(work, spot)
+
   ground = @town.land.at(spot)
   match land.outcome(work, ground) {
     none => :wrong_ground(ground)
@@ -56,15 +62,51 @@ pub fn Game.refusal(self, work: Work, spot: Spot) -> Refusal? {
   }
 }
 
+// Work is allowed if the ground suits it, and there's a settler or timber if it needs one.
+spec fn Game.allows(self, work: Work, spot: Spot) -> Bool {
+  tiles = @town.land.tiles
+  built = land.outcome(work, tiles[spot]) else return false
+  @valley == :meadow or match built {
+    :cottage => tiles.count(tile => tile == :cottage) < @progress.cottage_limit()
+    :bridge => tiles.count(tile => tile == :bridge) < @valley.bridges
+    else => true
+  }
+}
+
 // Does nothing if the work is refused.
 pub fn Game.build(edit self, work: Work, spot: Spot) {
+  claim identical(
+    @town,
+    if old @allows(work, spot) { old @town.after_work(work, spot) } else { old @town },
+  )
+  claim @valley == old @valley and identical(@progress, old @progress)
+
   if @refusal(work, spot) is none { @town.build(work, spot) }
 }
 
 pub fn Game.advance(edit self) {
+  // The town passes just one day, so all that's proved of that holds here.
+  claim identical(@town, old @town.after_a_day()) and @valley == old @valley
+
+  // A trade's week counts the day only if one of its shops covered the rent, and otherwise starts
+  // again.
+  claim every trade: Trade {
+    has_paid = any spot, shop in old @town.shops {
+      shop.trade == trade and market.covers_rent(Walks(old @town.land), old @town.shops, spot)
+    }
+
+    @progress.streak(trade)
+      == if has_paid {
+        min(old @progress.streak(trade) + 1, progress.days_to_sustain)
+      } else {
+        0
+      }
+  }
+
+  claim @progress.follows(old @progress, @town.day)
+
   walks = Walks(@town.land)
-  solvent = @town.shops.keys().filter(spot => market.covers_rent(walks, @town.shops, spot))
-  paying = solvent.map(spot => @town.shops[spot].trade)
+  paying = paying_trades(walks, @town.shops)
   (town_before, progress_before) = (copy @town, copy @progress)
 
   @town.advance()
@@ -72,4 +114,19 @@ pub fn Game.advance(edit self) {
   @prices.record(@town)
   @gazette.report_shops(town_before, @town, walks)
   @gazette.report_progress(progress_before, @progress, @town.day, @valley.has_limits())
+}
+
+fn paying_trades(walks: Walks, shops: Shops) -> List<Trade> {
+  claim every trade: Trade {
+    result.has(trade) == any spot, shop in shops {
+      shop.trade == trade and market.covers_rent(walks, shops, spot)
+    }
+  }
+
+  var paying = List<Trade>()
+  for spot, shop in shops {
+    if market.covers_rent(walks, shops, spot) { paying.push(shop.trade) }
+  }
+
+  paying
 }

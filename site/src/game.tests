@@ -1,5 +1,3 @@
-import ./trade { Trade }
-
 test "a cottage needs a settler, and clearing one frees them" {
   var game = Game(:banks)
   for spot in 9 * 18 + 1..9 * 18 + 6 { game.build(:cottage, spot) }
@@ -16,6 +14,11 @@ test "the timber for bridges runs out, but lanes don't" {
   expect game.town.land.count(:bridge) == 3
   expect game.refusal(:lane, valley.ford) == :no_timber
   expect game.refusal(:lane, valley.ford + 19) is none
+}
+
+test "each valley starts with its own timber and settlers" {
+  stocks = Valley.all.map(valley => (Game(valley).bridges_left(), Game(valley).settlers_waiting()))
+  expect stocks == [(some(3), some(3)), (some(6), some(8)), (some(2), some(8)), (none, none)]
 }
 
 test "the meadow has no limits" {

@@ -27,3 +27,13 @@ test "the charter needs every trade at the same time, and is kept" {
   record_days(edit progress, [], 1)
   expect progress.rank() == "Market town" and progress.chartered_on == 7
 }
+
+test "each new trade brings its settlers, whichever trade it is" {
+  var progress = Progress(), limits: List<Int> = [progress.cottage_limit()]
+  for trade in Trade.all.reversed() {
+    record_days(edit progress, [trade], 7)
+    limits.push(progress.cottage_limit())
+  }
+
+  expect limits == [14, 16, 22, 28, 35, 43, 51, 60, 72]
+}

@@ -20,6 +20,11 @@ test "a save is refused if its shops' dates or prices couldn't have come about" 
   expect json.try_decode<Shelf>(first_save.replace(from, to)) is none
 }
 
+test "a save is refused if it has more cottages or bridges than its valley allows" {
+  (from, to) = each((`"grass"`, `"cottage"`), (`"water"`, `"bridge"`))
+  expect json.try_decode<Shelf>(first_save.replace(from, to)) is none
+}
+
 test "putting a game on the shelf replaces its valley's, and keeps the others" {
   var shelf = json.decode<Shelf>(first_save)
   banks = shelf.game_in(:banks)

@@ -22,7 +22,7 @@ pub type Town { pub readonly land: Land, pub readonly shops: Shops, pub readonly
 pub Town is Json
 
 pub fn Town.new(take land: Land) -> Town {
-  claim result.shops.size == 0
+  claim result.shops.size == 0 and result.day == 0 and identical(result.land, land)
 
   Town { land, shops: Shops(), day: 0 }
 }
@@ -110,6 +110,19 @@ pub fn Town.advance(edit self) {
   still_open = survivors(walks, @shops, @day)
   @day += 1
   @shops = with_newcomer(walks, repriced(walks, still_open), vacancies, @day)
+}
+
+// A claim can't edit, so these two are how a caller says that it did just one of the things above.
+pub fn Town.after_work(self, work: Work, spot: Spot) -> Town {
+  var town = copy self
+  town.build(work, spot)
+  town
+}
+
+pub fn Town.after_a_day(self) -> Town {
+  var town = copy self
+  town.advance()
+  town
 }
 
 // The date and the color also give a shopkeeper's name.

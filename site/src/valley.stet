@@ -2,6 +2,7 @@
 import json { Json }
 import ./grid { Spot }
 import ./land { Land }
+import ./progress
 
 // `bridges` is how many squares of water may be bridged.
 pub table Valley | title: Str    | blurb: Str | bridges: Int {
@@ -18,8 +19,16 @@ pub fn Valley.has_limits(self) -> Bool { self != :meadow }
 // Where the very first footbridge is suggested, in Two Banks.
 pub const ford: Spot = 6 * grid.columns + 9
 
-pub fn Valley.land(self) -> Land {
-  Land.drawn_as(match self {
+pub type StartingLand = Land
+  where it.count(:cottage) <= progress.first_settlers and it.count(:bridge) == 0
+
+// The pictures are read as the page is built, so that fails if one starts over the limits.
+const lands: List<StartingLand> = Valley.all.map(valley => read_picture(valley))
+
+pub fn Valley.land(self) -> StartingLand { lands[Int(self)] }
+
+fn read_picture(valley: Valley) -> StartingLand {
+  Land.drawn_as(match valley {
     :banks => two_banks
     :crag => crag_hollow
     :isles => the_isles
