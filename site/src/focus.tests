@@ -1,5 +1,6 @@
 import test_tabs { css }
-import ./playing { bridge_the_ford, click_square, open_paused, pass_days, texts }
+import ./game { Game }
+import ./playing { bridge_the_ford, click_square, open_paused, open_saved, pass_days, texts }
 
 with test_tabs
 
@@ -46,4 +47,27 @@ test "a shop that takes exactly its rent has no warning" {
   tab.click("Barber")
   expect texts(tab, ".market td")[..4] == ["Bram", "9", "10", "90"]
   expect tab.count(css(".short, .market .behind")) == 0
+}
+
+// The Isles' last two squares of land are 211 and 212. Each of the three cottages is two steps from
+// the storefront, so the baker asks 12 and needs them all.
+fn far_corner() -> Game {
+  var game = Game(:isles)
+  game.build(:storefront, 211)
+  for lane in [193, 194] { game.build(:lane, lane) }
+  for home in [176, 195, 212] { game.build(:cottage, home) }
+  game.advance()
+  game
+}
+
+test "the roofs, the table and the warning agree in the map's far corner" {
+  tab = open_saved(far_corner())
+  expect texts(tab, ".market td")[4..8] == ["Bea", "12", "3", "36"]
+  expect tab.count(css(".cottage.tint-3")) == 3 and tab.count(css(".tint-3 .shopper")) == 3
+  expect texts(tab, ".tint-3 .price") == ["12"] and tab.count(css(".short, .behind")) == 0
+
+  tab.click("Clear")
+  click_square(tab, 14, 11)
+  expect tab.count(css(".cottage.tint-3")) == 2 and tab.count(css(".tint-3 .short")) == 1
+  expect texts(tab, ".market .behind") == ["24"]
 }

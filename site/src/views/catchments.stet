@@ -75,8 +75,6 @@ pub view PriceTags() {
 }
 
 view PriceTag(area: Catchment, is_imagined: Bool) {
-  live is_short = area.homes.size * area.shop.price < area.shop.trade.rent
-
   // On the top row there's no room above the sign.
   live rise = if grid.row(area.spot) == 0 { -32 } else { 38 }
 
@@ -88,7 +86,7 @@ view PriceTag(area: Catchment, is_imagined: Bool) {
     <rect x="-21" y="-11" width="42" height="22" rx="11"/>
     <circle class="coin" cx="-10" r="6"/>
     <text class="price" x="7" y="5">"{area.shop.price}"</text>
-    if @is_short and not is_imagined {
+    if area.is_short() and not is_imagined {
       <g class="short" transform="translate(22 -9)"><circle r="7"/><text y="4">"!"</text></g>
     }
   </g>
