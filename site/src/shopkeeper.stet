@@ -28,10 +28,7 @@ fn free_color(others: Shops, trade: Trade) -> Int {
 pub fn best_plan(walks: Walks, shops: Shops, spot: Spot, trade: Trade, opened_on: Int) -> Plan {
   claim result.spot == spot and result.trade == trade and result.price <= trade.pedlar_price
   claim result.customers == market.would_draw(walks, shops, spot, trade, result.price, opened_on)
-  claim every price: Price {
-    takings = price * market.would_draw(walks, shops, spot, trade, price, opened_on)
-    takings < result.takings() or (takings == result.takings() and result.price <= price)
-  }
+  claim is_best_price(walks, shops, spot, trade, opened_on, result.price)
 
   limits = price_limits(walks, shops, spot, trade, opened_on)
   var best = Plan { spot, trade, price: 1, customers: 0 }
@@ -55,6 +52,21 @@ pub fn best_plan(walks: Walks, shops: Shops, spot: Spot, trade: Trade, opened_on
   }
 
   best
+}
+
+pub spec fn is_best_price(
+  walks: Walks,
+  shops: Shops,
+  spot: Spot,
+  trade: Trade,
+  opened_on: Int,
+  best: Price,
+) -> Bool {
+  most = best * market.would_draw(walks, shops, spot, trade, best, opened_on)
+  every price: Price {
+    takings = price * market.would_draw(walks, shops, spot, trade, price, opened_on)
+    takings < most or (takings == most and best <= price)
+  }
 }
 
 // For each household in reach, the highest price at which it would come to this storefront.

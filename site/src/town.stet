@@ -70,6 +70,11 @@ pub fn Town.advance(edit self) {
     }
   }
 
+  // That coin is toward its best price, given what the older shops have just done.
+  claim every spot, _ in old @shops {
+    if @shops.has(spot) { took_its_turn(Walks(@land), old @shops, @shops, spot) }
+  }
+
   // A newcomer is dated today. No two shops share a date, so there's at most one.
   claim every spot, shop in @shops { old @shops.has(spot) or shop.opened_on == @day }
 
@@ -109,7 +114,15 @@ pub fn Town.advance(edit self) {
   vacancies = @vacancies()
   still_open = survivors(walks, @shops, @day)
   @day += 1
-  @shops = with_newcomer(walks, repriced(walks, still_open), vacancies, @day)
+  adjusted = repriced(walks, still_open)
+  @shops = with_newcomer(walks, adjusted, vacancies, @day)
+  prove every seen: Shops {
+    every _, shop in still_open {
+      if is_seen_on_turn(seen, still_open, adjusted, shop.opened_on) {
+        is_seen_on_turn(seen, old @shops, @shops, shop.opened_on)
+      }
+    }
+  }
 }
 
 // A claim can't edit, so these two are how a caller says that it did just one of the things above.
@@ -128,6 +141,28 @@ pub fn Town.after_a_day(self) -> Town {
 // The date and the color also give a shopkeeper's name.
 spec fn is_same_shop(one: Shop, other: Shop) -> Bool {
   one.trade == other.trade and one.opened_on == other.opened_on and one.color == other.color
+}
+
+// On its turn, a shop sees those that stay open, and only the older ones have their new prices.
+spec fn is_seen_on_turn(seen: Shops, before: Shops, after: Shops, opened_on: Int) -> Bool {
+  every spot: Spot {
+    if before.get(spot) is some(was) and after.get(spot) is some(now) {
+      seen.get(spot) is some(shop)
+        and is_same_shop(shop, was)
+        and shop.price == if was.opened_on < opened_on { now.price } else { was.price }
+    } else {
+      not seen.has(spot)
+    }
+  }
+}
+
+spec fn took_its_turn(walks: Walks, before: Shops, after: Shops, spot: Spot) -> Bool {
+  before.get(spot) is some(was) and after.get(spot) is some(now) and any seen: Shops {
+    is_seen_on_turn(seen, before, after, was.opened_on) and any best: Price {
+      shopkeeper.is_best_price(walks, seen, spot, was.trade, was.opened_on, best)
+        and now.price - was.price == (best - was.price).clamp(-1, 1)
+    }
+  }
 }
 
 // `after` is the shop once the day is over, or none if it has closed.
@@ -222,18 +257,37 @@ fn repriced(walks: Walks, shops: Shops) -> Shops {
       and shop.price <= max(before.price, shop.trade.pedlar_price)
   }
 
-  claim every spot, _ in shops { result.has(spot) }
+  claim every spot, _ in shops { took_its_turn(walks, shops, result, spot) }
 
   var latest = copy shops
   for spot, shop in shops {
+    invariant every other, was in shops {
+      latest.get(other) is some(now)
+        and is_same_shop(now, was)
+        and if _rest.has(other) {
+          now.price == was.price
+        } else {
+          took_its_turn(walks, shops, latest, other)
+        }
+    }
+
+    invariant every done, was in shops {
+      every next, other in shops {
+        _rest.has(done) or not _rest.has(next) or was.opened_on < other.opened_on
+      }
+    }
+
     invariant latest.size == shops.size
     invariant every i in 0..shops.size {
       latest.key_at(i) == shops.key_at(i)
         and latest.value_at(i).opened_on == shops.value_at(i).opened_on
     }
 
+    spec seen = latest
     wanted = shopkeeper.best_plan(walks, latest, spot, shop.trade, shop.opened_on).price
     latest[spot] = Shop { ..shop, price: one_coin_toward(shop.price, wanted) }
+    prove is_seen_on_turn(seen, shops, latest, shop.opened_on)
+    prove took_its_turn(walks, shops, latest, spot)
   }
 
   latest
