@@ -86,6 +86,10 @@ pub fn step() {
 
 // Work that `continues` a drag is undone together with the rest of that drag.
 pub fn build(work: Work, spot: Spot, continues: Bool) {
+  // Work passes no time, so no shop opens and no price moves. Game.new gives `game` its first
+  // value.
+  claim never uses Game.advance except [Game.new]
+
   if not continues { @history.record(@game) }
   @game.build(work, spot)
   save()

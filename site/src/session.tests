@@ -32,6 +32,15 @@ test "an undo is saved too" {
   expect tab.count(css(".bridge")) == 0
 }
 
+test "a redo is saved too" {
+  tab = open_paused()
+  bridge_the_ford(tab)
+  tab.click("Undo")
+  tab.click("Redo")
+  tab.reload()
+  expect tab.count(css(".bridge")) == 1
+}
+
 test "a save that can't be read starts a new game" {
   tab = open_blank_tab()
   tab.store(:local, "towns", `{"games":[{"valley":"moon"}]}`)

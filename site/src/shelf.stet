@@ -16,6 +16,9 @@ pub fn Shelf.game_in(self, valley: Valley) -> Game {
 }
 
 pub fn Shelf.put(edit self, game: Game) {
+  // No other valley's game is lost or changed.
+  claim @games == old @games.filter(other => other.valley != game.valley) + [game]
+
   @games.retain(other => other.valley != game.valley)
   @games.push(game)
 }
