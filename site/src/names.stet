@@ -28,3 +28,4 @@ pub fn keeper_and_trade(shop: Shop) -> Text { "{keeper(shop)} the {shop.trade.no
 pub fn cottage(spot: Spot) -> Text { "{plants[grid.column(spot)]} {dwellings[grid.row(spot)]}" }
 
 expect Set.of(List.filled_by(grid.size, spot => cottage(spot))).size == grid.size
+expect Set.of(keepers.flat_map(row => row.map(name => Text(name)))).size == 40

@@ -1,3 +1,7 @@
+import random
+import ./grid { Spot }
+import ./market { Shop }
+import ./random_play
 import ./valley
 
 fn outlook(game: Game, trade: Trade) -> Outlook { of(game, Walks(game.town.land), trade) }
@@ -27,3 +31,53 @@ test "a barber goes from too few customers to sustained" {
 }
 
 test "empty land has no prospects" { expect outlook(Game(:meadow), :baker) == :no_prospects }
+
+// The slow way: put a newcomer in each of the storefronts at each price, and count its takings.
+fn most_taken(town: Town, walks: Walks, trade: Trade, storefronts: [Spot]) -> Int {
+  var most = 0
+  for spot in storefronts {
+    var shops = copy town.shops
+    for price in 1..=25 {
+      shops[spot] = Shop { trade, price, opened_on: town.day + 1 }
+      most = max(most, market.takings(walks, shops, spot))
+    }
+  }
+
+  most
+}
+
+test "each trade's outlook is what its shops take, or what one could" (seed: u64) {
+  set_time_limit(120s)
+  var rng = random.new(seed), game = random_play.scattered(edit rng)
+  for _ in 0..rng.below(20) {
+    game.advance()
+    random_play.meddle(edit game, edit rng)
+  }
+
+  (town, walks) = (game.town, Walks(game.town.land))
+  for trade in Trade.all {
+    takings = town.shops.filter_map((spot, shop) => if shop.trade == trade {
+      market.takings(walks, town.shops, spot)
+    } else {
+      none
+    })
+
+    if_vacant = most_taken(town, walks, trade, town.vacancies())
+    anywhere = most_taken(town, walks, trade, town.land.spots_with(:storefront))
+    found = of(game, walks, trade)
+    if takings.any(taken => taken >= trade.rent) {
+      days = game.progress.streak(trade)
+      expect found == if days == 7 { Outlook.sustained } else { :proving(days) }
+    } else if takings.max() is some(most) {
+      expect found == :struggling(most)
+    } else if if_vacant >= trade.rent {
+      expect found is :about_to_open(plan) and plan.takings() == if_vacant
+    } else if anywhere >= trade.rent {
+      expect found is :needs_storefront(plan) and plan.takings() == anywhere
+    } else if anywhere > 0 {
+      expect found is :needs_customers(plan) and plan.takings() == anywhere
+    } else {
+      expect found == :no_prospects
+    }
+  }
+}

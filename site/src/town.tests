@@ -1,5 +1,5 @@
 import random
-import ./land { Tile }
+import ./random_play
 
 // Two rows of cottages, each with its own storefront. The water at 40 parts them.
 fn two_hamlets() -> Town {
@@ -90,21 +90,6 @@ test "a shop opens in a storefront in any corner of the map" {
   expect town.shops.keys() == [Spot(storefront)] and prices(town) == [12]
 }
 
-// Streets run over the whole map, with cottages and a few storefronts scattered along them.
-pub fn scattered(seed: u64) -> Land {
-  var rng = random.new(seed)
-  tiles = List.filled_by(grid.size, spot => {
-    if spot / 18 % 3 == 1 or spot % 18 == 8 { return Tile.lane }
-    match rng.below(16) {
-      0 => :storefront
-      1..=5 => :cottage
-      else => :grass
-    }
-  })
-
-  Land { tiles }
-}
-
 // The slow way: put every price to the households, and keep the lowest that takes the most.
 fn slow_best_price(walks: Walks, shops: Shops, spot: Spot) -> Int {
   var tried = copy shops, best = 1, most = 0
@@ -119,7 +104,7 @@ fn slow_best_price(walks: Walks, shops: Shops, spot: Spot) -> Int {
 
 test "the shops take turns by age, and each moves a coin toward its best price" (seed: u64) {
   set_time_limit(120s)
-  var town = Town(scattered(seed))
+  var rng = random.new(seed), town = copy random_play.scattered(edit rng).town
   walks = Walks(town.land)
   for _ in 0..15 {
     var expected = copy town.shops
