@@ -34,11 +34,6 @@ pub fn best_plan(walks: Walks, shops: Shops, spot: Spot, trade: Trade, opened_on
   var best = Plan { spot, trade, price: 1, customers: 0 }
   for price in 1..trade.pedlar_price + 1 {
     invariant best.customers >= 0 and best.price <= price
-    invariant if price == 1 {
-      best.customers == 0
-    } else {
-      best.customers == market.would_draw(walks, shops, spot, trade, best.price, opened_on)
-    }
 
     invariant every tried: Price {
       takings = tried * market.would_draw(walks, shops, spot, trade, tried, opened_on)
@@ -112,21 +107,7 @@ pub fn keenest(walks: Walks, shops: Shops, vacancies: [Spot], day: Int) -> Plan?
 
   var best: Plan? = none
   for done, spot in vacancies {
-    invariant if best is some(plan) {
-      vacancies.has(plan.spot) and is_sound(walks, shops, plan, day)
-    }
-
-    invariant every i in 0..done {
-      every trade: Trade {
-        is_not_passed_over(walks, shops, vacancies[i], trade, day, best)
-      }
-    }
-
     for tried, trade in Trade.all {
-      invariant if best is some(plan) {
-        vacancies.has(plan.spot) and is_sound(walks, shops, plan, day)
-      }
-
       invariant every i in 0..done {
         every other: Trade {
           is_not_passed_over(walks, shops, vacancies[i], other, day, best)

@@ -69,13 +69,9 @@ proof fn no_shortcut(land: Land, storefront: Spot, steps: Reach, end: Spot, squa
   require is_walk(land, end, storefront, squares)
   claim steps[end] is some(length) and length <= squares.size + toll(land, end)
 
-  prove is_settled(land, storefront, steps, storefront)
-
   if squares.size > 1 {
     no_shortcut(land, storefront, steps, squares[0], squares[1..])
   }
-
-  prove is_settled(land, storefront, steps, squares[0])
 }
 
 proof fn way_back_is_a_walk(land: Land, storefront: Spot, steps: Reach, end: Spot, count: Int) {
@@ -87,7 +83,6 @@ proof fn way_back_is_a_walk(land: Land, storefront: Spot, steps: Reach, end: Spo
 
   decreases count
 
-  prove is_backed(land, storefront, steps, end)
   prove every before: Spot {
     if comes_from(land, storefront, steps, end, before) {
       any squares: List<Spot> {
@@ -96,7 +91,6 @@ proof fn way_back_is_a_walk(land: Land, storefront: Spot, steps: Reach, end: Spo
     }
   } by {
     if count == 1 {
-      prove is_backed(land, storefront, steps, before)
       prove is_walk(land, end, storefront, [before])
     } else {
       way_back_is_a_walk(land, storefront, steps, before, count - 1)
