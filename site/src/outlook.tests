@@ -30,6 +30,17 @@ test "a barber goes from too few customers to sustained" {
   expect outlook(game, :barber) is :struggling(_)
 }
 
+test "a storefront on the map's last row is expected to open, and does" {
+  var game = Game(:meadow)
+  game.build(:storefront, 210)
+  for lane in [209, 191] { game.build(:lane, lane) }
+  for home in [208, 190, 192] { game.build(:cottage, home) }
+  expect outlook(game, :baker)
+    == :about_to_open(Plan { spot: 210, trade: :baker, price: 12, customers: 3 })
+  game.advance()
+  expect outlook(game, :baker) == :proving(0)
+}
+
 test "empty land has no prospects" { expect outlook(Game(:meadow), :baker) == :no_prospects }
 
 // The slow way: put a newcomer in each of the storefronts at each price, and count its takings.

@@ -49,6 +49,7 @@ pub fn best_plan(walks: Walks, shops: Shops, spot: Spot, trade: Trade, opened_on
   best
 }
 
+// No price would take more, and no lower one would take as much.
 pub spec fn is_best_price(
   walks: Walks,
   shops: Shops,
@@ -128,6 +129,7 @@ pub fn keenest(walks: Walks, shops: Shops, vacancies: [Spot], day: Int) -> Plan?
   best
 }
 
+// The plan's customers would really come, and would cover the rent.
 spec fn is_sound(walks: Walks, shops: Shops, plan: Plan, day: Int) -> Bool {
   plan.price <= plan.trade.pedlar_price
     and plan.customers == market.would_draw(walks, shops, plan.spot, plan.trade, plan.price, day)

@@ -116,6 +116,8 @@ pub fn Town.advance(edit self) {
   @day += 1
   adjusted = repriced(walks, still_open)
   @shops = with_newcomer(walks, adjusted, vacancies, @day)
+
+  // The shops that closed and the one that opened had no part in anyone's turn.
   prove every seen: Shops {
     every _, shop in still_open {
       if is_seen_on_turn(seen, still_open, adjusted, shop.opened_on) {
@@ -317,6 +319,8 @@ fn with_newcomer(walks: Walks, shops: Shops, vacancies: [Spot], day: Int) -> Sho
   plan = shopkeeper.keenest(walks, shops, vacancies, day) else return shops
   var proposed = copy shops
   proposed[plan.spot] = plan.shop(shops, day)
+
+  // This is why the test below never turns a plan away.
   proof market.forecast_comes_true(walks, shops, proposed, plan.spot, proposed[plan.spot])
   if market.covers_rent(walks, proposed, plan.spot) { proposed } else { shops }
 }
