@@ -18,26 +18,44 @@ It's a web page of HTML and SVG, written in Stet. **Stet's pages are experimenta
 
 ## The rules
 
-The brief's rules are **proved,** for every town, in site/src/market.stet and town.stet:
+The brief's rules are **proved,** for every town:
 
-- **Each household buys where price plus walk is lowest.** The offer that it takes is a real one, and no shop in reach beats it, nor does the pedlar. Measuring the walks is only tested.
-- **Each household is counted once per trade,** for the seller that it chose.
-- **A shop opens only if its customers cover its rent,** counting those who choose it that day at every shop's actual price. This is checked at each opening, and the proof is that no shop gets past the check. That a shop does open when it can is only tested.
-- **Prices are whole coins, and change by at most one each day.** A storefront never changes trade overnight.
-- **Building never opens a shop or changes a price,** and can only remove the shop on the square that's worked on.
-- **A day never closes a shop that covered its rent on it.**
+- **Each household buys where price plus walk is lowest.** The offer that it takes is a real one, and no shop in reach beats it, nor does the pedlar.
+- **Each household is counted once per trade,** for the seller that it chose. The households are all the cottages on the map, once each.
+- **A shop opens only if its customers cover its rent,** counting those who choose it that day at every shop's actual price.
+- **Prices are whole coins, and change by at most one each day.** A storefront never changes hands overnight.
+- **Building never opens a shop, changes a price or passes a day.** It changes one square, and a shop only goes if its own storefront is cleared.
+- **A catchment's homes are the customers that the market counts.** Each shop has one catchment, which covers just the ground from which it would be chosen, and its price tag is due a "!" just when it misses the rent.
 
-The brief leaves the rest open. These choices are **only tested:**
+The brief leaves the rest open. These choices are **proved** too:
 
-- People keep to lanes and bridges, and each square of them costs a coin. Walks are compared with a slow search on random maps.
-- A pedlar sells everything at the door, at a high fixed price. So every household always buys, and a monopoly has a ceiling. In a tie a shop beats the pedlar, and an older shop beats a newer one.
-- Each day a shop moves one coin toward the price that would take the most. That price is compared with trying every one.
-- At most one shop opens a day. The rarest trade that the town lacks goes first, and after that the rival who would cover the rent most times over.
-- A shop closes on its fifth missed rent in ten days, or when you clear its storefront.
-- A trade is sustained when some shop of it has covered the rent on each of seven days in a row. The first time, that brings settlers, who limit the number of cottages. Each valley also has timber for only a few bridges.
+- People keep to lanes and bridges, and each square of them costs a coin. The walk that's charged can really be walked, and there's no shorter one.
+- A pedlar sells everything at the door, at a high fixed price. So every household always buys, and no shop asks more than he does. In a tie a shop beats the pedlar, and an older shop beats a newer one.
+- No two shops opened on the same day, and each keeps its date and its color for as long as it stands.
+- Each day the shops take turns, oldest first. Each moves one coin toward the price that would take the most, or the lowest such price.
+- If any trade could cover its rent in any empty storefront, one shop opens that day. The rarest trade that the town lacks goes first, and after that the rival who would cover the rent most times over. A storefront whose shop has just closed waits until the next day.
+- A shop closes on its fifth missed rent in ten days, and no sooner. A day never closes a shop that covered its rent on it.
+- A trade is sustained when some shop of it has covered the rent on each of seven days in a row. The charter comes on the first day when all eight are sustained, and is kept.
+- Outside the meadow, there are never more cottages than settlers, or more bridges than the valley has timber for. Work within those limits, on ground that suits it, is never refused. Settlers never leave.
+- Putting a game on the shelf that's saved keeps every other valley's.
+
+### Where the proofs stop
+
+- They reach `Game.build` and `Game.advance`, which are what the page calls, and `catchment.all_of`, which the map draws from. **Nothing about what's drawn is proved,** nor that the page passes these the right town, nor its clock, undo or storage. The compiler checks that the page's `build` passes no day.
+- They take the game's tables as given: what can be built on which ground, the rents, the pedlar's prices, the numbers of settlers and bridges, and the five, ten and seven days above. Tests check those by example.
+- They're about calls that return. Measuring the walks is proved to end without a panic, and choosing an offer not to panic. The rest of a day isn't.
+
+### Checked as it runs
+
+A save is tested as it's read: that its shops stand in storefronts, are in order of age and ask no more than the pedlar, and that it's within its valley's limits. If one town fails, the page starts with no saved towns. So lowering a limit or a pedlar's price needs a migration, and `stet check` stops such a change. Nothing else about a save's past is checked.
+
+### Only tested
+
 - Each of the three valleys can be won, which a test shows by building a town in it.
-
-Nothing about what's drawn is proved. Page tests read back the tables, cards, chart, routes and news, and try interrupted drags, reloads, two tabs and a phone.
+- Each new trade that's sustained brings its number of settlers.
+- Each trade's outlook and the price log agree with slow versions, on random towns that span the map. The shoppers' routes agree with a slow search.
+- The choice between two equally good corners, the colors, the names, the gazette and the advice are tested by example. So is reading a save from the first version.
+- Page tests read back the roofs, tags, tables, cards, chart, routes and news, and try interrupted drags, reloads, two tabs and a phone.
 
 ## The code
 
@@ -50,5 +68,6 @@ All of it is in site/src.
 | What's worked out for the player | `catchment`, `outlook`, `advice`, `gazette`, `price_log`, `names`, `shapes` |
 | The page's state | `session`, `hand`, `focus`, `commands` |
 | The views | `app`, and views/ |
+| Why the walks are the shortest | proofs/walks |
 
 The page uses Stet's look, icons, dialogs, toasts, tooltips, shortcuts, data table, undo and zoomable frame. It leaves out two parts that might fit. The row of trades isn't widgets/tabs, since it changes the map and two panels, and has no one panel of its own. The columns aren't extra/panes, since the map has a fixed shape and they stack on a phone.
