@@ -1,4 +1,5 @@
-import test_tabs { css, open_blank_tab, open_tab, wait }
+import json
+import test_tabs { BrowserTab, css, open_blank_tab, open_tab, wait }
 import ./playing { bridge_the_ford, open_paused, open_saved, pass_days, texts }
 
 with test_tabs
@@ -70,4 +71,21 @@ test "two tabs share one town and one clock, and neither can undo the other's wo
   wait(10s)
   expect texts(first, ".day") == ["Day 6"] and first.is_disabled("Undo")
   expect second.count(css(".bridge")) == 1
+}
+
+// Another tab plays on to day 30. A tab that's frozen, or busy with a day, hears nothing of it.
+fn save_unheard(tab: BrowserTab, valley: Valley) -> Shelf {
+  var played = Game(valley), saved = Shelf()
+  while played.town.day < 30 { played.advance() }
+  saved.put(played)
+  tab.store(:local, "towns", json.encode(saved), is_heard: false)
+  saved
+}
+
+test "the clock of a tab that has fallen behind doesn't erase a newer town" {
+  tab = open_tab("/")
+  _ = save_unheard(tab, :banks)
+  wait(1300ms)
+  tab.reload()
+  expect texts(tab, ".day") == ["Day 30"]
 }
