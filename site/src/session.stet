@@ -28,6 +28,9 @@ pub live town = @game.town
 pub live land = @town.land
 pub live walks = Walks(@land)
 
+// What's on the screen is what a reload would bring back.
+tested claim @game == @shelf.value.latest()
+
 fn save() {
   latest = @game
   @shelf.change(it => it.put(latest))

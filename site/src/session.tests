@@ -89,3 +89,58 @@ test "the clock of a tab that has fallen behind doesn't erase a newer town" {
   tab.reload()
   expect texts(tab, ".day") == ["Day 30"]
 }
+
+// Everything that a player can do to change what's saved.
+type Move = build | play | next_day | undo | redo | visit | start_over
+
+fn make_move(tab: BrowserTab, move: Move) {
+  match move {
+    :build => for key in ["up", "enter"] { tab.press_in(playing.map, key) }
+    :play => tab.click("Play")
+    :next_day => tab.click("Next day")
+    :undo => tab.click("Undo")
+    :redo => tab.click("Redo")
+    :visit => for label in ["Valleys", "The Isles"] { tab.click(label) }
+    :start_over => for label in ["Valleys", "Start this valley over", "Start over"] {
+      tab.click(label)
+    }
+  }
+
+  wait(1300ms)
+}
+
+// It has one bridge to undo, and another to redo.
+fn open_with_history() -> BrowserTab {
+  tab = open_paused()
+  bridge_the_ford(tab)
+  for move in [Move.build, Move.undo] { make_move(tab, move) }
+  tab
+}
+
+fn stored_shelf(tab: BrowserTab) -> Shelf? {
+  json.try_decode<Shelf>(try tab.stored(:local, "towns"))
+}
+
+test "whatever a tab that has fallen behind does, the newer save is kept and shown" {
+  tab = open_with_history()
+  valley = each(Valley.banks, Valley.isles)
+  newer = save_unheard(tab, valley)
+  make_move(tab, each(Move.all))
+  expect stored_shelf(tab) == newer
+  expect texts(tab, ".standing, .day") == ["{valley.title} · Hamlet", "Day 30"]
+  expect tab.is_disabled("Undo") and tab.is_disabled("Redo")
+}
+
+test "whatever a tab that's up to date does is saved, even after the storage has been full" {
+  tab = open_with_history()
+  tab.set_storage_full(each(false, true))
+  pass_days(tab, 1)
+  tab.set_storage_full(false)
+  before = stored_shelf(tab)
+  make_move(tab, each(Move.all))
+  expect stored_shelf(tab) != before
+
+  shown = texts(tab, ".standing, .day, .stock-lane")
+  tab.reload()
+  expect texts(tab, ".standing, .day, .stock-lane") == shown
+}
