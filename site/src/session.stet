@@ -31,9 +31,15 @@ pub live walks = Walks(@land)
 // What's on the screen is what a reload would bring back.
 tested claim @game == @shelf.value.latest()
 
-fn save() {
-  latest = @game
-  @shelf.change(it => it.put(latest))
+// A tab that's frozen or busy may not have heard of another's save. Then it saves nothing, follows
+// that tab instead, and returns false.
+fn save() -> ignorable Bool {
+  (latest, last_seen) = (copy @game, copy @shelf.value)
+  @shelf.change(it => {
+    is_up_to_date = it == last_seen
+    if is_up_to_date { it.put(latest) }
+    is_up_to_date
+  })
 }
 
 // Only one tab runs the clock, and Undo here mustn't erase what was built there.
@@ -60,7 +66,7 @@ task pass_time {
 fn advance() {
   before = copy @game.progress
   @game.advance()
-  save()
+  if not save() { return }
 
   if before.chartered_on is none and @game.progress.chartered_on is not none {
     @is_celebrating = true

@@ -1,5 +1,6 @@
 import json
 import test_tabs { BrowserTab, css, open_blank_tab, open_tab, wait }
+import ./blueprints
 import ./playing { bridge_the_ford, open_paused, open_saved, pass_days, texts }
 
 with test_tabs
@@ -143,4 +144,14 @@ test "whatever a tab that's up to date does is saved, even after the storage has
   shown = texts(tab, ".standing, .day, .stock-lane")
   tab.reload()
   expect texts(tab, ".standing, .day, .stock-lane") == shown
+}
+
+test "a charter that was earned in another tab isn't celebrated again" {
+  var won = blueprints.nearly_finished(:banks), saved = Shelf()
+  for _ in 0..8 { won.advance() }
+  saved.put(won)
+  tab = open_paused()
+  tab.store(:local, "towns", json.encode(saved), is_heard: false)
+  pass_days(tab, 1)
+  expect texts(tab, ".standing b") == ["Market town"] and tab.count(css(".charter")) == 0
 }
