@@ -1,5 +1,8 @@
-import test_tabs { css }
+import json
+import test_tabs { BrowserTab, css }
+import ./game { Game }
 import ./playing { bridge_the_ford, click_square, drag_over, open_paused, point_at_square, texts }
+import ./shelf { Shelf }
 
 with test_tabs
 
@@ -62,4 +65,27 @@ test "a drag ends when the player goes to another window" {
   tab.show()
   point_at_square(tab, 3, 3)
   expect texts(tab, ".stock-cottage") == ["2 to place"]
+}
+
+fn go_to_the_isles_elsewhere(tab: BrowserTab, is_heard: Bool) {
+  var saved = Shelf()
+  saved.put(Game(:isles))
+  tab.store(:local, "towns", json.encode(saved), is_heard: is_heard)
+}
+
+// The lane at column 5 is cleared, and the button is still down.
+fn begin_clearing() -> BrowserTab {
+  tab = open_paused()
+  tab.click("Clear")
+  point_at_square(tab, 5, 6)
+  tab.pointer_down()
+  tab
+}
+
+test "a drag doesn't go on to clear a shop in the town that another tab has opened" {
+  tab = begin_clearing()
+  go_to_the_isles_elsewhere(tab, true)
+  point_at_square(tab, 12, 6)
+  expect texts(tab, ".standing") == ["The Isles · Hamlet"]
+  expect tab.count(css(".map .storefront")) == 1
 }
