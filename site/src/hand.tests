@@ -89,3 +89,24 @@ test "a drag doesn't go on to clear a shop in the town that another tab has open
   expect texts(tab, ".standing") == ["The Isles · Hamlet"]
   expect tab.count(css(".map .storefront")) == 1
 }
+
+// The ways in which one town takes another's place on the screen.
+type Swap = other_tab | unheard_tab | visit | start_over | undo
+
+test "however its town is replaced, the rest of a drag changes nothing" {
+  tab = begin_clearing()
+  swap = each(Swap.all)
+  match swap {
+    :other_tab => go_to_the_isles_elsewhere(tab, true)
+    :unheard_tab => go_to_the_isles_elsewhere(tab, false)
+    :visit => for label in ["Valleys", "The Isles"] { tab.press_in(label, "enter") }
+    :start_over => for label in ["Valleys", "Start this valley over", "Start over"] {
+      tab.press_in(label, "enter")
+    }
+    :undo => tab.press("ctrl+z")
+  }
+
+  saved = tab.stored(:local, "towns")
+  for column in [12, 4] { point_at_square(tab, column, 6) }
+  expect tab.stored(:local, "towns") == saved
+}
