@@ -99,6 +99,9 @@ pub fn build(work: Work, spot: Spot, continues: Bool) {
   // value.
   claim never uses Game.advance except [Game.new]
 
+  // The history goes with its town, so a drag that finds none began in some other town.
+  if continues and not @can_undo { return }
+
   if not continues { @history.record(@game) }
   @game.build(work, spot)
   save()
