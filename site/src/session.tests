@@ -155,3 +155,19 @@ test "a charter that was earned in another tab isn't celebrated again" {
   pass_days(tab, 1)
   expect texts(tab, ".standing b") == ["Market town"] and tab.count(css(".charter")) == 0
 }
+
+// Crag Hollow has its charter in this save.
+const first_save: Str = embed "samples/first_save.json"
+
+fn open_with_text(saved: Str) -> BrowserTab {
+  tab = open_blank_tab()
+  tab.store(:local, "towns", saved)
+  tab.visit("/")
+  tab
+}
+
+test "one wrong price in Two Banks doesn't cost the player Crag Hollow" {
+  tab = open_with_text(first_save.replace(`"price":9,"opened_on":10`, `"price":16,"opened_on":10`))
+  for label in ["Valleys", "Crag Hollow"] { tab.click(label) }
+  expect texts(tab, ".standing") == ["Crag Hollow · Market town"]
+}
