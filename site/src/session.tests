@@ -171,3 +171,41 @@ test "one wrong price in Two Banks doesn't cost the player Crag Hollow" {
   for label in ["Valleys", "Crag Hollow"] { tab.click(label) }
   expect texts(tab, ".standing") == ["Crag Hollow · Market town"]
 }
+
+fn game_on_day_ten(valley: Valley) -> Game {
+  var played = Game(valley)
+  while played.town.day < 10 { played.advance() }
+  played
+}
+
+test "whichever town is damaged, and however, only that one is lost, and the player is told first" {
+  lost = each(Valley.all)
+  (from, to) = each((`"valley":"`, `"valley":"new `), (`"grass",`, ""), (`"town":`, `"village":`))
+  towns = Valley.all.map(valley => {
+    text = json.encode(game_on_day_ten(valley))
+    if valley == lost { text.replace(from, to) } else { text }
+  })
+
+  damaged = `{"games":[` + towns.join(",") + "]}"
+  tab = open_with_text(damaged)
+  wait(1m)
+  expect tab.stored(:local, "towns") == damaged
+  expect tab.has_text(css(".toast"), "couldn't be read")
+
+  pass_days(tab, 1)
+  saved = stored_shelf(tab) else panic("a day is saved")
+  for valley in Valley.all {
+    expect (saved.game_in(valley).town.day >= 10) == (valley != lost)
+  }
+
+  expect tab.stored(:local, "towns.replaced") == damaged
+}
+
+test "a save that's cut short is reported and set aside, and a sound one isn't" {
+  is_cut = each(false, true)
+  text = if is_cut { first_save.first_bytes(900) } else { first_save }
+  tab = open_with_text(text)
+  pass_days(tab, 1)
+  expect tab.count(css(".toast")) == if is_cut { 1 } else { 0 }
+  expect (tab.stored(:local, "towns.unread") == text) == is_cut
+}
