@@ -1,4 +1,5 @@
 // The game that's on the screen, with its clock and its history. Every change is saved at once.
+import json
 import storage
 import extra/undo
 import widgets/toasts
@@ -15,11 +16,15 @@ pub table Pace | label: Str | day_length: Duration {
   brisk        | "Hurry"    | 300ms
 }
 
-live shelf = storage.slot("towns", Shelf(), on.outside_change: follow_other_tab())
+const shelf_key = "towns"
+
+live shelf =
+  storage.slot(shelf_key, Shelf(), from_text: Shelf.read, on.outside_change: follow_other_tab())
 
 pub var game = @shelf.value.latest()
 pub var pace = Pace.steady
 pub var is_celebrating = false
+var is_save_damaged = finds_damage()
 var history = undo.History<Game>.new(max_steps: 200)
 
 pub live can_undo = @history.can_undo()
@@ -47,7 +52,24 @@ fn follow_other_tab() {
   @game = @shelf.value.latest()
   @pace = :paused
   @is_celebrating = false
+  @is_save_damaged = finds_damage()
   @history.clear()
+}
+
+fn finds_damage() -> Bool {
+  Storage.get(:local, shelf_key) is some(text) and json.try_decode<Shelf>(text) is none
+}
+
+// A newer version of the page may be able to read it, so the clock mustn't save over it.
+task warn_of_damage {
+  run while @is_save_damaged
+
+  @pace = :paused
+  toasts.show(
+    "A saved town couldn't be read. If you play on, its valley starts over.",
+    kind: :error,
+    duration: 0s,
+  )
 }
 
 task pass_time {

@@ -174,7 +174,7 @@ test "one wrong price in Two Banks doesn't cost the player Crag Hollow" {
 
 fn game_on_day_ten(valley: Valley) -> Game {
   var played = Game(valley)
-  while played.town.day < 10 { played.advance() }
+  for _ in 2..10 { played.advance() }
   played
 }
 
@@ -208,4 +208,13 @@ test "a save that's cut short is reported and set aside, and a sound one isn't" 
   pass_days(tab, 1)
   expect tab.count(css(".toast")) == if is_cut { 1 } else { 0 }
   expect (tab.stored(:local, "towns.unread") == text) == is_cut
+}
+
+test "damage that comes from another tab is reported once" {
+  tab = open_paused()
+  for valley in ["moon", "mars"] {
+    tab.store(:local, "towns", first_save.replace("banks", valley))
+  }
+
+  expect texts(tab, ".standing") == ["Crag Hollow · Market town"] and tab.count(css(".toast")) == 1
 }

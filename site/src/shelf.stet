@@ -9,6 +9,18 @@ pub Shelf is Json
 
 pub fn Shelf.new() -> Shelf { Shelf {} }
 
+// A town that can't be read is left out, so that it doesn't cost the player the others. Reading the
+// whole by `decode_saved` first is what has `stet check` compare these types with saved/.
+pub fn Shelf.read(text: Str) -> Shelf? {
+  json.decode_saved<Shelf>(text) catch _ { return salvage(text) }
+}
+
+fn salvage(text: Str) -> Shelf? {
+  saved = json.parse(text) catch _ { return none }
+  games = try saved.at("games").as_list()
+  Shelf { games: games.filter_map(game => json.try_decode<Game>(game.json())) }
+}
+
 pub fn Shelf.latest(self) -> Game { @games.last() else Game(:banks) }
 
 pub fn Shelf.game_in(self, valley: Valley) -> Game {
