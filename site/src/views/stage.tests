@@ -1,4 +1,4 @@
-import test_tabs { css, open_blank_tab }
+import test_tabs { BrowserTab, css, open_blank_tab }
 import ../playing { click_square, map, open_paused, texts }
 
 with test_tabs
@@ -53,4 +53,20 @@ test "the square under the cursor is announced, and the cursor stops at the edge
   expect texts(tab, ".square") == ["Pim the baker, column 9, row 6"]
   for _ in 0..7 { tab.press("up") }
   expect texts(tab, ".square") == ["Water, column 9, row 1"]
+}
+
+fn open_touch_screen() -> BrowserTab {
+  tab = open_blank_tab()
+  tab.add_touch_screen()
+  tab.visit("/")
+  tab.click("Pause")
+  tab
+}
+
+test "a second finger puts down no second storefront" {
+  tab = open_touch_screen()
+  tab.click("Storefront")
+  tab.finger_down(map, 72.0, 168.0)
+  tab.finger_down(map, 600.0, 168.0, finger: 2)
+  expect tab.count(css(".map .storefront")) == 3
 }
