@@ -22,6 +22,12 @@ pub fn open_saved(game: Game) -> BrowserTab {
   tab
 }
 
+pub fn stored_shelf(tab: BrowserTab) -> Shelf? {
+  json.try_decode<Shelf>(try tab.stored(:local, "towns"))
+}
+
+pub fn stored_game(tab: BrowserTab) -> Game { (stored_shelf(tab) else Shelf()).latest() }
+
 pub fn point_at_square(tab: BrowserTab, column: Int, row: Int) {
   tab.point_at(map, F64(column * 48 + 24), F64(row * 48 + 24))
 }

@@ -1,7 +1,7 @@
 import json
 import test_tabs { BrowserTab, css, open_blank_tab, open_tab, wait }
 import ./blueprints
-import ./playing { bridge_the_ford, open_paused, open_saved, pass_days, texts }
+import ./playing { bridge_the_ford, open_paused, open_saved, pass_days, stored_shelf, texts }
 
 with test_tabs
 
@@ -116,10 +116,6 @@ fn open_with_history() -> BrowserTab {
   bridge_the_ford(tab)
   for move in [Move.build, Move.undo] { make_move(tab, move) }
   tab
-}
-
-fn stored_shelf(tab: BrowserTab) -> Shelf? {
-  json.try_decode<Shelf>(try tab.stored(:local, "towns"))
 }
 
 test "whatever a tab that has fallen behind does, the newer save is kept and shown" {

@@ -1,5 +1,8 @@
+import random
 import test_tabs { BrowserTab, css, open_blank_tab }
-import ../playing { click_square, map, open_paused, texts }
+import ../game { Game }
+import ../hand { Tool }
+import ../playing { click_square, map, open_paused, stored_game, texts }
 
 with test_tabs
 
@@ -69,4 +72,28 @@ test "a second finger puts down no second storefront" {
   tab.finger_down(map, 72.0, 168.0)
   tab.finger_down(map, 600.0, 168.0, finger: 2)
   expect tab.count(css(".map .storefront")) == 3
+}
+
+test "with any tool, and however fingers come and go, only one that lands alone does any work" {
+  set_time_limit(120s)
+  tool = each(Tool.lane, Tool.cottage, Tool.storefront, Tool.clear)
+  work = tool.work else panic("these tools all work")
+  tab = open_touch_screen()
+  tab.click(tool.label)
+
+  var expected = Game(:banks), down = Set<Int>(), rng = random.new(u64(Int(tool)))
+  for _ in 0..30 {
+    finger = 1 + rng.below(3)
+    if down.swap_remove(finger) {
+      tab.finger_up(finger: finger)
+      continue
+    }
+
+    spots = expected.town.land.spots_with(if tool == :clear { :cottage } else { :grass })
+    spot = spots[rng.below(spots.size)]
+    if down.is_empty() { expected.build(work, spot) }
+    down.add(finger)
+    tab.finger_down(map, F64(spot % 18 * 48 + 24), F64(spot / 18 * 48 + 24), finger: finger)
+    expect stored_game(tab).town.land == expected.town.land
+  }
 }
