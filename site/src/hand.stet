@@ -27,20 +27,25 @@ data Stroke {
 pub var tool = Tool.lane
 pub var cursor: Spot? = none
 var stroke: Stroke? = none
+var pointers_down = Set<Int>()
 
 pub fn pick(chosen: Tool) {
   @tool = chosen
-  @stroke = none
+  let_go()
 }
 
 pub fn press(event: PointerEvent) {
   if event.button != 0 { return }
 
   // Only the Look tool lets a press through to the frame, which pans and zooms.
-  if @tool != :look { event.stop_propagation() }
+  if @tool != :look {
+    event.stop_propagation()
+    @pointers_down.add(event.id)
+  }
 
   // A second finger is a pinch or a slip, and neither should scribble on the town.
-  if @stroke is some(held) and held.pointer != event.id { return let_go() }
+  @stroke = none
+  if @pointers_down.size > 1 { return }
 
   spot = shapes.spot_under(event) else return
   @cursor = spot
@@ -56,10 +61,14 @@ pub fn move(event: PointerEvent) {
 }
 
 pub fn lift(event: PointerEvent) {
+  _ = @pointers_down.swap_remove(event.id)
   if @stroke?.pointer == event.id { @stroke = none }
 }
 
-pub fn let_go() { @stroke = none }
+pub fn let_go() {
+  @stroke = none
+  @pointers_down.clear()
+}
 
 pub fn leave() { @cursor = none }
 

@@ -97,3 +97,19 @@ test "with any tool, and however fingers come and go, only one that lands alone 
     expect stored_game(tab).town.land == expected.town.land
   }
 }
+
+test "a finger that's lifted behind a dialog, or by an incoming call, isn't waited for" {
+  tab = open_touch_screen()
+  tab.click("Cottage")
+  tab.finger_down(map, 72.0, 168.0)
+  if each(false, true) {
+    tab.press_in("How it works", "enter")
+    tab.finger_up()
+    tab.click("Got it")
+  } else {
+    tab.cancel_touch()
+  }
+
+  tab.finger_down(map, 600.0, 168.0, finger: 2)
+  expect texts(tab, ".stock-cottage") == ["1 to place"]
+}
