@@ -2,7 +2,7 @@ import random
 import test_tabs { BrowserTab, css, open_blank_tab }
 import ../game { Game }
 import ../hand { Tool }
-import ../playing { click_square, map, open_paused, stored_game, texts }
+import ../playing { click_square, drag_over, map, open_paused, point_at_square, stored_game, texts }
 
 with test_tabs
 
@@ -112,4 +112,37 @@ test "a finger that's lifted behind a dialog, or by an incoming call, isn't wait
 
   tab.finger_down(map, 600.0, 168.0, finger: 2)
   expect texts(tab, ".stock-cottage") == ["1 to place"]
+}
+
+const frame = ".zoomable-frame"
+
+// At four times the size, only columns 6 to 11 and rows 4 to 7 are in the frame.
+fn open_zoomed() -> BrowserTab {
+  tab = open_paused()
+  tab.set_reduced_motion(true)
+  for _ in 0..2 { tab.press_in(css(frame), "+") }
+  tab
+}
+
+test "a drag that leaves a zoomed frame clears no cottage that's out of sight" {
+  tab = open_zoomed()
+  tab.click("Clear")
+  drag_over(tab, [(10, 5), (12, 5)])
+  expect tab.count(css(".map .cottage")) == 11
+}
+
+test "the keyboard's cursor doesn't walk out of a zoomed frame" {
+  tab = open_zoomed()
+  for _ in 0..6 { tab.press_in(map, "left") }
+  expect tab.bounding_box(css(".cursor")).overlaps(tab.bounding_box(css(frame)))
+}
+
+test "a drag clears nothing behind the rules" {
+  tab = open_paused()
+  tab.click("Clear")
+  point_at_square(tab, 11, 5)
+  tab.pointer_down()
+  tab.press_in("How it works", "enter")
+  tab.point_at(css(".help"), 20.0, 200.0)
+  expect stored_game(tab) == Game(:banks)
 }
