@@ -1,4 +1,5 @@
 // The player's hand: the tool that it holds, and what the pointer and the keys do on the map.
+import extra/zoomable { Zoom }
 import widgets/toasts
 import ./focus
 import ./game { Refusal }
@@ -6,6 +7,7 @@ import ./grid { Spot }
 import ./land { Work }
 import ./session
 import ./shapes
+import ./sight
 
 pub table Tool | label: Str   | work: Work?           | tip: Str {
   lane         | "Lane"       | some(Work.lane)       | "Drag to lay a lane. Over water it's a footbridge."
@@ -15,7 +17,7 @@ pub table Tool | label: Str   | work: Work?           | tip: Str {
   look         | "Look"       | none                  | "See where a cottage shops, or how a shop is doing."
 }
 
-// One press of the pointer, and the drag that follows it. `last` is none while that's off the map.
+// One press of the pointer, and the drag that follows it. `last` is none while that's out of sight.
 data Stroke {
   work: Work,
   pointer: Int,
@@ -52,8 +54,10 @@ pub fn press(event: PointerEvent) {
   begin_stroke(spot, event.id)
 }
 
-pub fn move(event: PointerEvent) {
-  @cursor = shapes.spot_under(event)
+pub fn move(event: PointerEvent, zoom: Zoom) {
+  // A drag is followed out of the frame, where a zoomed map goes on unseen.
+  is_in_sight = sight.has_point(zoom, event.x / event.width, event.y / event.height)
+  @cursor = if is_in_sight { shapes.spot_under(event) } else { none }
   var held = @stroke else return
   if held.pointer != event.id { return }
   drag(edit held, @cursor)
@@ -80,18 +84,20 @@ task drop_stroke {
   }
 }
 
-pub fn press_key(event: KeyEvent) {
+// Returns the zoom, panned to keep the cursor in sight.
+pub fn press_key(event: KeyEvent, zoom: Zoom) -> Zoom {
   match event.key {
     "ArrowLeft" => nudge(-1, 0)
     "ArrowRight" => nudge(1, 0)
     "ArrowUp" => nudge(0, -1)
     "ArrowDown" => nudge(0, 1)
-    "Enter" | " " => use_at_cursor()
-    else => return
+    "Enter" | " " => use_at_cursor(zoom)
+    else => return zoom
   }
 
   event.prevent_default()
   event.stop_propagation()
+  if @cursor is some(spot) { sight.panned_to(zoom, spot) } else { zoom }
 }
 
 // The first key only brings the cursor up, in the middle of the map.
@@ -103,8 +109,9 @@ fn nudge(right: Int, down: Int) {
   }
 }
 
-fn use_at_cursor() {
+fn use_at_cursor(zoom: Zoom) {
   spot = @cursor else return nudge(0, 0)
+  if not sight.has_middle_of(zoom, spot) { return }
   begin_stroke(spot, 0)
   @stroke = none
 }

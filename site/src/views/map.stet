@@ -1,4 +1,5 @@
 // The town, seen from above.
+import extra/zoomable { Zoom }
 import ../advice
 import ../focus
 import ../grid { Spot }
@@ -11,7 +12,7 @@ import ./catchments
 import ./scenery
 import ./tint { tint }
 
-pub view TownMap() {
+pub view TownMap(edit zoom: Zoom) {
   <svg
     class="map tool-{hand.tool.name}"
     viewBox="0 0 {shapes.width} {shapes.height}"
@@ -20,11 +21,12 @@ pub view TownMap() {
     aria-description="The arrow keys move over the map, and Enter uses the tool."
     tabindex="0"
     on.pointerdown={hand.press(event)}
-    on.pointermove={hand.move(event)}
+    on.pointermove={hand.move(event, @zoom)}
     on.pointerup={hand.lift(event)}
     on.pointercancel={hand.lift(event)}
     on.pointerleave={hand.leave()}
-    on.keydown={hand.press_key(event)}
+    on.keydown={@zoom = hand.press_key(event, @zoom)}
+    on.blur={hand.let_go()}
   >
     <scenery.Ground land={session.land}/>
     <catchments.Areas/>

@@ -10,7 +10,9 @@ pub view Stage() {
   var zoom = Zoom.new()
 
   <div class="stage" class.zoomed={@zoom.scale > 1.0}>
-    <Zoomable label="Zoom and pan the map" most={4.0} zoom={edit @zoom}><TownMap/></Zoomable>
+    <Zoomable label="Zoom and pan the map" most={4.0} zoom={edit @zoom}>
+      <TownMap zoom={edit @zoom}/>
+    </Zoomable>
     <small class="muted">
       if @zoom.scale > 1.0 {
         "Drag with Look to move about."

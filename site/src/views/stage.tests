@@ -1,5 +1,5 @@
 import random
-import test_tabs { BoundingBox, BrowserTab, css, open_blank_tab }
+import test_tabs { BoundingBox, BrowserTab, css, open_blank_tab, wait }
 import ../game { Game }
 import ../grid
 import ../hand { Tool }
@@ -194,4 +194,15 @@ test "wherever the map is zoomed and panned to, the pointer and the keys work on
   }
 
   expect dragged > 0 and keyed > 0
+}
+
+test "the keys keep their place when the map pans under a resting pointer" {
+  tab = open_zoomed()
+  point_at_square(tab, 9, 6)
+  for _ in 0..6 {
+    tab.press_in(map, "left")
+    wait(300ms)
+  }
+
+  expect texts(tab, ".square") == ["Grass, column 4, row 7"]
 }
