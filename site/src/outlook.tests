@@ -92,3 +92,15 @@ test "each trade's outlook is what its shops take, or what one could" (seed: u64
     }
   }
 }
+
+test "a baker isn't promised the only storefront, which a barber will take" {
+  var game = Game(:meadow)
+  for spot in 75..80 {
+    game.build(:lane, spot)
+    for home in [spot - 18, spot + 18] { game.build(:cottage, home) }
+  }
+
+  game.build(:storefront, 74)
+  expect outlook(game, :barber) is :about_to_open(_)
+  expect outlook(game, :baker) is :needs_storefront(_)
+}
