@@ -104,3 +104,32 @@ test "a baker isn't promised the only storefront, which a barber will take" {
   expect outlook(game, :barber) is :about_to_open(_)
   expect outlook(game, :baker) is :needs_storefront(_)
 }
+
+test "the trades that are said to be opening soon do open, as planned, and no others" (seed: u64) {
+  set_time_limit(120s)
+  var rng = random.new(seed), game = random_play.scattered(edit rng)
+  for _ in 0..rng.below(4) {
+    game.advance()
+    random_play.meddle(edit game, edit rng)
+  }
+
+  lacking = Trade.all.filter(trade => game.town.spots_of(trade).is_empty())
+  var promised = lacking.filter_map(trade => {
+    if outlook(game, trade) is :about_to_open(plan) { plan } else { none }
+  })
+
+  var town = copy game.town
+  for _ in 0..=promised.size {
+    before = copy town
+    town.advance()
+
+    // An outlook doesn't foresee a closing, which frees a storefront and may leave a trade lacking.
+    if before.shops.any((spot, _) => not town.shops.has(spot)) { return }
+
+    firsts = town.shops.filter_map((spot, shop) => {
+      if before.spots_of(shop.trade).is_empty() { (shop.trade, spot, shop.price) } else { none }
+    })
+
+    expect firsts.first() == promised.pop().map(plan => (plan.trade, plan.spot, plan.price))
+  }
+}
