@@ -74,7 +74,7 @@ fn help_for(game: Game, trade: Trade, standing: Outlook) -> Advice? {
     )
     :needs_storefront(_) => (
       "A {noun} wants to open",
-      "The customers are there, but no empty storefront is near enough to them. Build one in the middle, or clear a shop that you can spare and rebuild there.",
+      "The customers are there, but every storefront that's near enough is taken or spoken for. Build one in the middle, or clear a shop that you can spare and rebuild there.",
     )
     :needs_customers(plan) => ("Attract a {noun}", shortfall(game, plan))
     :no_prospects => ("Attract a {noun}", "No home is near enough to a storefront.")

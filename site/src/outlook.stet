@@ -1,5 +1,6 @@
 // How each trade stands today, and what it's waiting for.
 import ./game { Game }
+import ./grid { Spot }
 import ./market
 import ./progress
 import ./shopkeeper { Plan }
@@ -27,18 +28,36 @@ pub fn of(game: Game, walks: Walks, trade: Trade) -> Outlook {
 }
 
 fn unopened(town: Town, walks: Walks, trade: Trade) -> Outlook {
-  plans = town.land.spots_with(:storefront)
-    .map(spot => shopkeeper.best_plan(walks, town.shops, spot, trade, town.day + 1))
-  vacant = plans.filter(plan => not town.shops.has(plan.spot))
-  if vacant.max_by(plan => plan.takings()) is some(plan) and plan.covers_rent() {
+  if best_among(town, walks, trade, left_for(town, walks, trade)) is some(plan)
+      and plan.covers_rent() {
     return :about_to_open(plan)
   }
 
-  match plans.max_by(plan => plan.takings()) {
+  match best_among(town, walks, trade, town.land.spots_with(:storefront)) {
     some(plan) if plan.covers_rent() => :needs_storefront(plan)
     some(plan) if plan.customers > 0 => :needs_customers(plan)
     else => :no_prospects
   }
+}
+
+// The empty storefronts that are left once each rarer trade that the town lacks has had its pick.
+fn left_for(town: Town, walks: Walks, trade: Trade) -> List<Spot> {
+  var left = town.vacancies()
+  for rarer in reverse Trade.all[Int(trade) + 1..] {
+    if town.spots_of(rarer).is_empty()
+        and best_among(town, walks, rarer, left) is some(plan)
+        and plan.covers_rent() {
+      left.retain(spot => spot != plan.spot)
+    }
+  }
+
+  left
+}
+
+fn best_among(town: Town, walks: Walks, trade: Trade, storefronts: [Spot]) -> Plan? {
+  storefronts
+    .map(spot => shopkeeper.best_plan(walks, town.shops, spot, trade, town.day + 1))
+    .max_by(plan => plan.takings())
 }
 
 pub fn Outlook.plan(self) -> Plan? {

@@ -66,14 +66,15 @@ test "each trade's outlook is what its shops take, or what one could" (seed: u64
   }
 
   (town, walks) = (game.town, Walks(game.town.land))
-  for trade in Trade.all {
+  var left = town.vacancies()
+  for trade in reverse Trade.all {
     takings = town.shops.filter_map((spot, shop) => if shop.trade == trade {
       market.takings(walks, town.shops, spot)
     } else {
       none
     })
 
-    if_vacant = most_taken(town, walks, trade, town.vacancies())
+    if_vacant = most_taken(town, walks, trade, left)
     anywhere = most_taken(town, walks, trade, town.land.spots_with(:storefront))
     found = of(game, walks, trade)
     if takings.any(taken => taken >= trade.rent) {
@@ -83,6 +84,7 @@ test "each trade's outlook is what its shops take, or what one could" (seed: u64
       expect found == :struggling(most)
     } else if if_vacant >= trade.rent {
       expect found is :about_to_open(plan) and plan.takings() == if_vacant
+      left.retain(spot => spot != found.plan()?.spot)
     } else if anywhere >= trade.rent {
       expect found is :needs_storefront(plan) and plan.takings() == anywhere
     } else if anywhere > 0 {
