@@ -37,3 +37,17 @@ test "the remedy for too few customers depends on whether settlers are to be had
   expect advice(game).text
     .ends_with("More settlers come when a new trade has paid its rent for a week.")
 }
+
+test "a barber isn't called a baker when the first footbridge is cleared away" {
+  var game = Game(:banks)
+  game.build(:lane, valley.ford)
+  for _ in 0..20 { game.advance() }
+  game.build(:clear, valley.ford)
+  expect advice(game).title == "The barber is behind on rent"
+}
+
+test "two bakers with a river between them aren't too many" {
+  var game = Game(:banks)
+  for home in [95, 96, 97, 112, 131, 102, 103] { game.build(:clear, home) }
+  expect advice(game).title == "The bakers are behind on rent"
+}
