@@ -1,4 +1,7 @@
+import random
+import ./market { Shops }
 import ./valley
+import ./land { Work }
 
 fn advice(game: Game) -> Advice { next_step(game, Walks(game.town.land)) }
 
@@ -50,4 +53,55 @@ test "two bakers with a river between them aren't too many" {
   var game = Game(:banks)
   for home in [95, 96, 97, 112, 131, 102, 103] { game.build(:clear, home) }
   expect advice(game).title == "The bakers are behind on rent"
+}
+
+fn most_taken(walks: Walks, shops: Shops, spot: Int) -> Int {
+  var tried = copy shops, most = 0
+  for price in 1..=25 {
+    tried[spot].price = price
+    most = max(most, market.takings(walks, tried, spot))
+  }
+
+  most
+}
+
+// Every kind of advice needs a line here, which says what has to be true of the town.
+fn is_so(said: Advice, game: Game) -> Bool {
+  (town, walks) = (game.town, Walks(game.town.land))
+  spots = town.spots_of(said.trade else Trade.baker)
+  is_behind =
+    not spots.is_empty() and spots.all(spot => not market.covers_rent(walks, town.shops, spot))
+  is_crowded_out = spots.any(spot => {
+    var alone = copy town.shops
+    alone.retain((other, _) => other == spot)
+    most = most_taken(walks, alone, spot)
+    most >= alone[spot].trade.rent and most > most_taken(walks, town.shops, spot)
+  })
+
+  title = said.title
+  if title == "Build a footbridge" { return spots.size == 2 and town.land.count(:bridge) == 0 }
+  if title == "Start a village" { return town.land.count(:cottage) == 0 }
+  if title == "Make room for a shop" { return town.land.count(:storefront) == 0 }
+  if title.ends_with("cut off") { return walks.homes.any(home => walks.is_cut_off(home)) }
+  if title.starts_with("Too many") { return is_behind and is_crowded_out }
+  if title.ends_with("behind on rent") { return is_behind and not is_crowded_out }
+  if title.ends_with("on the way") { return spots.is_empty() and not town.vacancies().is_empty() }
+  (title.ends_with("wants to open") or title.starts_with("Attract")) and spots.is_empty()
+}
+
+test "what the advice says of a town is so, as it's pulled down and put back" (seed: u64) {
+  set_time_limit(120s)
+  var rng = random.new(seed), game = Game(:banks)
+  homes = game.town.land.spots_with(:cottage)
+  for _ in 0..20 {
+    (work, spot) = match rng.below(6) {
+      0 | 1 => (Work.lane, Int(valley.ford))
+      2 => (Work.storefront, 98 + 2 * rng.below(2))
+      else => (Work.cottage, Int(homes[rng.below(homes.size)]))
+    }
+
+    game.build(if game.refusal(work, spot) is none { work } else { :clear }, spot)
+    for _ in 0..[0, 0, 1, 8][rng.below(4)] { game.advance() }
+    expect is_so(advice(game), game)
+  }
 }
