@@ -1,6 +1,8 @@
 // What the player might do next.
 import ./game { Game }
-import ./outlook { Outlook }
+import ./grid { Spot }
+import ./market { Shops }
+import ./outlook
 import ./progress { days_to_sustain }
 import ./shopkeeper { Plan }
 import ./trade { Trade }
@@ -12,7 +14,7 @@ pub data Advice { title: Text, text: Text, trade: Trade? = none }
 pub fn next_step(game: Game, walks: Walks) -> Advice {
   if groundwork(game, walks) is some(advice) { return advice }
   for trade in Trade.all {
-    if help_for(game, trade, outlook.of(game, walks, trade)) is some(advice) { return advice }
+    if help_for(game, walks, trade) is some(advice) { return advice }
   }
 
   if game.progress.chartered_on is none {
@@ -29,7 +31,9 @@ pub fn next_step(game: Game, walks: Walks) -> Advice {
 }
 
 pub fn suggests_ford(game: Game) -> Bool {
-  game.valley == :banks and game.town.land == game.valley.land()
+  game.valley == :banks
+    and game.town.land == game.valley.land()
+    and game.town.spots_of(:baker).size == 2
 }
 
 fn groundwork(game: Game, walks: Walks) -> Advice? {
@@ -56,13 +60,17 @@ fn groundwork(game: Game, walks: Walks) -> Advice? {
   }
 }
 
-fn help_for(game: Game, trade: Trade, standing: Outlook) -> Advice? {
-  noun = trade.noun()
-  (title, text) = match standing {
+fn help_for(game: Game, walks: Walks, trade: Trade) -> Advice? {
+  (noun, spots) = (trade.noun(), game.town.spots_of(trade))
+  (title, text) = match outlook.of(game, walks, trade) {
     :sustained | :proving(_) => return none
-    :struggling(_) if game.town.spots_of(trade).size > 1 => (
+    :struggling(_) if spots.any(spot => is_crowded_out(walks, game.town.shops, spot)) => (
       "Too many {noun}s",
       "None of them covers the rent. Wait for one to fail, or clear a storefront.",
+    )
+    :struggling(takings) if spots.size > 1 => (
+      "The {noun}s are behind on rent",
+      "The best of them takes {takings} and owes {trade.rent}. Each needs more homes within a short walk.",
     )
     :struggling(takings) => (
       "The {noun} is behind on rent",
@@ -81,6 +89,14 @@ fn help_for(game: Game, trade: Trade, standing: Outlook) -> Advice? {
   }
 
   Advice { title, text, trade }
+}
+
+// Whether a shop would do better without its rivals, and well enough to cover the rent.
+fn is_crowded_out(walks: Walks, shops: Shops, spot: Spot) -> Bool {
+  shop = shops[spot]
+  alone = shopkeeper.best_plan(walks, Shops(), spot, shop.trade, shop.opened_on)
+  crowded = shopkeeper.best_plan(walks, shops, spot, shop.trade, shop.opened_on)
+  alone.covers_rent() and alone.takings() > crowded.takings()
 }
 
 fn shortfall(game: Game, plan: Plan) -> Text {

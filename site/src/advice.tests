@@ -105,3 +105,10 @@ test "what the advice says of a town is so, as it's pulled down and put back" (s
     expect is_so(advice(game), game)
   }
 }
+
+test "two bakers who split four households between them are too many" {
+  var game = Game(:banks)
+  game.build(:lane, valley.ford)
+  for home in [95, 96, 112, 131, 132, 103, 140] { game.build(:clear, home) }
+  expect advice(game).title == "Too many bakers"
+}
