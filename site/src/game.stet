@@ -28,6 +28,8 @@ pub type Refusal = wrong_ground(Tile) | no_settlers | no_timber
 
 // The first two days are played already, so that there's a shop to look at.
 pub fn Game.new(valley: Valley) -> Game {
+  claim result.valley == valley and result.town.land == valley.land()
+
   var game = Game {
     valley,
     town: Town(valley.land()),
@@ -80,6 +82,7 @@ pub fn Game.build(edit self, work: Work, spot: Spot) {
     if old @allows(work, spot) { old @town.after_work(work, spot) } else { old @town },
   )
   claim @valley == old @valley and identical(@progress, old @progress)
+  claim identical(@prices, old @prices) and identical(@gazette, old @gazette)
 
   if @refusal(work, spot) is none { @town.build(work, spot) }
 }
@@ -87,6 +90,7 @@ pub fn Game.build(edit self, work: Work, spot: Spot) {
 pub fn Game.advance(edit self) {
   // The town passes just one day, so all that's proved of that holds here.
   claim identical(@town, old @town.after_a_day()) and @valley == old @valley
+  claim @town.day == old @town.day + 1 and @town.land == old @town.land
 
   // A trade's week counts the day only if one of its shops covered the rent, and otherwise starts
   // again.

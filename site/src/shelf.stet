@@ -21,9 +21,20 @@ fn salvage(text: Str) -> Shelf? {
   Shelf { games: games.filter_map(game => json.try_decode<Game>(game.json())) }
 }
 
-pub fn Shelf.latest(self) -> Game { @games.last() else Game(:banks) }
+pub fn Shelf.latest(self) -> Game {
+  // Were this or `game_in` to hand out a new game in place of a saved one, it would be saved over
+  // it.
+  claim @games.is_empty() or identical(result, @games[@games.size - 1])
+
+  @games.last() else Game(:banks)
+}
 
 pub fn Shelf.game_in(self, valley: Valley) -> Game {
+  claim result.valley == valley
+  claim if (any game in @games { game.valley == valley }) {
+    any game in @games { identical(result, game) }
+  }
+
   @games.first_where(game => game.valley == valley) else Game(valley)
 }
 

@@ -42,9 +42,11 @@ pub spec fn is_walk(land: Land, home: Spot, storefront: Spot, squares: [Spot]) -
     and every i in 1..squares.size { grid.touches(squares[i], squares[i - 1]) }
 }
 
-// If there's any way from a cottage to a storefront, the walk that's measured is no longer.
+// If there's any way to a storefront from a cottage, or from any other square beside the lanes, the
+// walk that's measured is no longer.
 pub proof fn no_walk_is_shorter(land: Land, home: Spot, storefront: Spot, squares: [Spot]) {
-  require land.tiles[home] == :cottage and land.tiles[storefront] == :storefront
+  require land.tiles[home] is not :lane | :bridge
+  require land.tiles[storefront] == :storefront
   require is_walk(land, home, storefront, squares)
   claim Walks(land).between(home, storefront) is some(length) and length <= squares.size
 
@@ -54,7 +56,7 @@ pub proof fn no_walk_is_shorter(land: Land, home: Spot, storefront: Spot, square
 
 // A walk that's measured can really be walked, in just that many squares.
 pub proof fn measured_walk_is_real(land: Land, home: Spot, storefront: Spot) {
-  require land.tiles[home] == :cottage
+  require land.tiles[home] is not :lane | :bridge
   claim if Walks(land).between(home, storefront) is some(length) {
     any squares: List<Spot> {
       is_walk(land, home, storefront, squares) and squares.size == length
