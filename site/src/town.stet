@@ -297,7 +297,7 @@ fn repriced(walks: Walks, shops: Shops) -> Shops {
 
 fn one_coin_toward(price: Price, wanted: Price) -> Price { wanted.clamp(price - 1, price + 1) }
 
-// The keenest shopkeeper's plan is put to the households themselves before the shop may open.
+// The keenest shopkeeper opens, and gets just the customers who were planned for.
 fn with_newcomer(walks: Walks, shops: Shops, vacancies: [Spot], day: Int) -> Shops {
   proved require market.is_oldest_first(shops)
   proved require every spot, shop in shops { shop.opened_on < day and not vacancies.has(spot) }
@@ -317,10 +317,8 @@ fn with_newcomer(walks: Walks, shops: Shops, vacancies: [Spot], day: Int) -> Sho
   claim every spot in vacancies { had_its_chance(walks, shops, result, spot, day) }
 
   plan = shopkeeper.keenest(walks, shops, vacancies, day) else return shops
-  var proposed = copy shops
-  proposed[plan.spot] = plan.shop(shops, day)
-
-  // This is why the test below never turns a plan away.
-  proof market.forecast_comes_true(walks, shops, proposed, plan.spot, proposed[plan.spot])
-  if market.covers_rent(walks, proposed, plan.spot) { proposed } else { shops }
+  var opened = copy shops
+  opened[plan.spot] = plan.shop(shops, day)
+  proof market.forecast_comes_true(walks, shops, opened, plan.spot, opened[plan.spot])
+  opened
 }
