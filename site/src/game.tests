@@ -79,3 +79,12 @@ test "a meadow that's built over from edge to edge runs, and reads back from its
   expect game.town.shops.size > 15
   expect json.try_decode<Game>(json.encode(game)) == game
 }
+
+test "two bakers across a lane from each other in a crowded meadow differ in color" {
+  set_time_limit(120s)
+  var game = crowded()
+  for _ in 0..60 { game.advance() }
+  (north, south) = (game.town.shops[57], game.town.shops[93])
+  expect north.trade == :baker and south.trade == :baker
+  expect north.color != south.color
+}
