@@ -1,5 +1,5 @@
-// How shopkeepers think. Nothing here changes the town: these are only plans, which town.stet carries
-// out.
+// How shopkeepers think. Nothing here changes the town: these are only plans, which town.stet
+// carries out.
 import ./grid { Spot }
 import ./market { Shop, Shops, color_count }
 import ./trade { Price, Trade }

@@ -1,3 +1,4 @@
+import random
 import ./land { Land }
 
 // Six cottages stand 2, 2, 3, 3, 4 and 4 steps from the storefront at 18. The one at 24 is at the
@@ -75,4 +76,23 @@ test "the rival who covers the rent more times over goes first, however slim the
 
 test "of two corners that are as good as each other, the first is chosen" {
   expect keenest(street(), Shops(), [18, 24], 1)?.spot == 18
+}
+
+test "a newcomer only shares a rival's color if seven others are as near" (seed: u64) {
+  var rng = random.new(seed), shops = Shops()
+  for day in 0..30 {
+    (spot, trade) = (rng.below(216), Trade.all[rng.below(2)])
+    _ = shops.swap_remove(spot)
+    newcomer = Plan { spot, trade, price: 1, customers: 0 }.shop(shops, day)
+    rivals = shops.filter_map((other, shop) => {
+      away = (other % 18 - spot % 18).abs() + (other / 18 - spot / 18).abs()
+      if shop.trade == trade { (away, shop.color) } else { none }
+    })
+
+    for (away, color) in rivals {
+      expect color != newcomer.color or rivals.count(rival => rival.0 <= away) > 7
+    }
+
+    shops[spot] = newcomer
+  }
 }
