@@ -20,6 +20,11 @@ pub fn shifted(spot: Spot, right: Int, down: Int) -> Spot? {
   at(column(spot) + right, row(spot) + down)
 }
 
+// How many squares across and down one is from the other, whatever lies between.
+pub fn distance(one: Spot, other: Spot) -> Int {
+  (column(one) - column(other)).abs() + (row(one) - row(other)).abs()
+}
+
 // Whether two squares share a side. Nobody walks diagonally, or round the edge of the map.
 pub spec fn touches(one: Spot, other: Spot) -> Bool {
   opaque

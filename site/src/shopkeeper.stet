@@ -12,15 +12,21 @@ pub fn Plan.takings(self) -> Int { @customers * @price }
 pub fn Plan.covers_rent(self) -> Bool { @takings() >= @trade.rent }
 
 pub fn Plan.shop(self, others: Shops, day: Int) -> Shop {
-  Shop { trade: @trade, price: @price, opened_on: day, color: free_color(others, @trade) }
+  Shop { trade: @trade, price: @price, opened_on: day, color: free_color(others, @trade, @spot) }
 }
 
-// Each trade starts from a color of its own, and a newcomer takes the one that its rivals use
-// least. Going round in threes keeps the first few far apart.
-fn free_color(others: Shops, trade: Trade) -> Int {
+// Each trade starts from a color of its own, and going round in threes keeps the first few unlike.
+// Once they're all in use, a newcomer takes the one that's furthest away on the map.
+fn free_color(others: Shops, trade: Trade, spot: Spot) -> Int {
+  var nearest = [grid.size; color_count]
+  for other, shop in others {
+    if shop.trade == trade {
+      nearest[shop.color] = min(nearest[shop.color], grid.distance(spot, other))
+    }
+  }
+
   choices = List.filled_by(color_count, turn => (Int(trade) + 3 * turn) % color_count)
-  choices.min_by(color => others.count((_, shop) => shop.trade == trade and shop.color == color))
-    else panic("there are colors")
+  choices.max_by(color => nearest[color]) else panic("there are colors")
 }
 
 // The price that would take the most, or the lowest such price. It's worked out for a shop that
