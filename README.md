@@ -9,12 +9,21 @@ It's a web page of HTML and SVG, written in Stet. **Stet's pages are experimenta
     stet prove
     stet release        # writes the site to site/dist
 
+## Questions for the owner
+
+The brief leaves these open. Please settle the first before a release.
+
+1. **Should new customers be able to ruin a shop that has no rival?** A shop moves toward its best price even if it misses the rent on the way. Build eleven cottages far from a baker who has three neighbors, and the price falls from 12 toward 4. The shop closes at 5, its trade's week starts again, and a new baker opens at 4. The alternative is for a shop to keep its price where it wouldn't survive the move, which would also soften price wars.
+2. **May the player clear an occupied storefront?** Today they may, and can rebuild it at once, so the next day it may have another trade at any price. That's some say over what's sold. The alternative is to clear only empty ones, and the advice would have to change.
+3. **Should a pinch zoom while a building tool is held?** Today only Look pinches, and with another tool the first finger works one square. The alternative is to build only when a finger moves or lifts.
+4. **Should a paused town stay paused?** Today a reload or a new tab starts the clock, and a new tab's first day ends the other tab's Undo. The clock also runs behind the rules and the list of valleys.
+
 ## Playing
 
-- Pick a tool, and click or drag on the map. A lane over water is a footbridge. On the keyboard, the arrows move and Enter builds, and the **?** button lists the other keys.
+- Pick a tool, and click or drag on the map. A lane over water is a footbridge. On the keyboard, the arrows move and Enter builds, and the **?** button lists the other keys. A zoomed map pans to follow the arrows.
 - Pick a trade along the top to see its catchments and prices. Click a building to see its sums.
 - Undo takes back a piece of work, and turns the calendar back to just before it.
-- There are three valleys to win, and a meadow with no limits. Each town is saved in the browser. Several tabs show the same town, and only one runs the clock, which stops while it's hidden.
+- There are three valleys to win, and a meadow with no limits. Each town is saved in the browser. Several tabs show the same town, and only one runs the clock, which stops while it's hidden. A tab that has missed another's save drops its own move and catches up. A browser that's killed may lose the last minute.
 
 ## The rules
 
@@ -23,9 +32,9 @@ The brief's rules are **proved,** for every town:
 - **Each household buys where price plus walk is lowest.** The offer that it takes is a real one, and no shop in reach beats it, nor does the pedlar.
 - **Each household is counted once per trade,** for the seller that it chose. The households are all the cottages on the map, once each.
 - **A shop opens only if its customers cover its rent,** counting those who choose it that day at every shop's actual price.
-- **Prices are whole coins, and change by at most one each day.** A storefront never changes hands overnight.
+- **Prices are whole coins, and change by at most one each day.** A day never hands a storefront from one shop to another.
 - **Building never opens a shop, changes a price or passes a day.** It changes one square, and a shop only goes if its own storefront is cleared.
-- **A catchment's homes are the customers that the market counts.** Each shop has one catchment, which covers just the ground from which it would be chosen, and its price tag is due a "!" just when it misses the rent.
+- **A catchment's homes are the customers that the market counts.** Each shop has one catchment, which covers just the ground from which it would be chosen, counting a lane's own square as a step. Its price tag is due a "!" just when it misses the rent.
 
 The brief leaves the rest open. These choices are **proved** too:
 
@@ -37,7 +46,7 @@ The brief leaves the rest open. These choices are **proved** too:
 - A shop closes on its fifth missed rent in ten days, and no sooner. A day never closes a shop that covered its rent on it.
 - A trade is sustained when some shop of it has covered the rent on each of seven days in a row. The charter comes on the first day when all eight are sustained, and is kept.
 - Outside the meadow, there are never more cottages than settlers, or more bridges than the valley has timber for. Work within those limits, on ground that suits it, is never refused. Settlers never leave.
-- Putting a game on the shelf that's saved keeps every other valley's.
+- Putting a game on the shelf that's saved keeps every other valley's, and a valley that has a game there gets it back.
 
 ### Where the proofs stop
 
@@ -47,15 +56,17 @@ The brief leaves the rest open. These choices are **proved** too:
 
 ### Checked as it runs
 
-A save is tested as it's read: that its shops stand in storefronts, are in order of age and ask no more than the pedlar, and that it's within its valley's limits. If one town fails, the page starts with no saved towns. So lowering a limit or a pedlar's price needs a migration, and `stet check` stops such a change. Nothing else about a save's past is checked.
+A save is tested as it's read: that its shops stand in storefronts, are in order of age and ask no more than the pedlar, and that it's within its valley's limits. A town that fails is left out, and the others are kept, unless the text isn't JSON at all. The page says so and stops the clock, and its next save first sets the old text aside in the browser's storage. So lowering a limit or a pedlar's price needs a migration, and `stet check` stops such a change. Nothing else about a save's past is checked, so one that's edited by hand can make a day panic.
 
 ### Only tested
 
 - Each of the three valleys can be won, which a test shows by building a town in it.
 - Each new trade that's sustained brings its number of settlers.
-- Each trade's outlook and the price log agree with slow versions, on random towns that span the map. The shoppers' routes agree with a slow search.
-- The choice between two equally good corners, the colors, the names, the gazette and the advice are tested by example. So is reading a save from the first version.
-- Page tests read back the roofs, tags, tables, cards, chart, routes and news, and try interrupted drags, reloads, two tabs and a phone.
+- Each trade's outlook and the price log agree with slow versions, on random towns that span the map. A trade that's "Opening soon" does open where it's shown, if nothing is built and no shop closes first. The shoppers' routes agree with a slow search.
+- A newcomer's color differs from its seven nearest rivals', on random towns. The advice's headline is true of the town, on random play in Two Banks.
+- The choice between two equally good corners, the names and the gazette are tested by example. So is reading a save from the first version.
+- Page tests read back the roofs, tags, tables, cards, chart, routes and news, and try interrupted drags, reloads, two tabs and a phone. After each of their events, the game on the screen has to be the shelf's latest.
+- No move writes over a newer save, though two saves within a few milliseconds can still cross. No work is done out of sight, or by a second finger.
 
 ## The code
 
@@ -65,7 +76,7 @@ All of it is in site/src.
 |-|-|
 | The rules | `grid`, `land`, `walks`, `trade`, `market`, `shopkeeper`, `town` |
 | The game round them | `valley`, `progress`, `game`, `shelf` |
-| What's worked out for the player | `catchment`, `outlook`, `advice`, `gazette`, `price_log`, `names`, `shapes` |
+| What's worked out for the player | `catchment`, `outlook`, `advice`, `gazette`, `price_log`, `names`, `shapes`, `sight` |
 | The page's state | `session`, `hand`, `focus`, `commands` |
 | The views | `app`, and views/ |
 | Why the walks are the shortest | proofs/walks |

@@ -88,3 +88,23 @@ test "two bakers across a lane from each other in a crowded meadow differ in col
   expect north.trade == :baker and south.trade == :baker
   expect north.color != south.color
 }
+
+// README.md asks the owner whether this should stay so.
+test "a lone baker who cuts the price for a far hamlet is ruined on the way down" {
+  var game = Game(:meadow)
+  game.build(:storefront, 90)
+  for lane in 91..=100 { game.build(:lane, lane) }
+  for home in [73, 74, 109] { game.build(:cottage, home) }
+  for _ in 0..10 { game.advance() }
+  expect game.progress.is_sustained(:baker)
+
+  for lane in [62, 80, 116, 134] { game.build(:lane, lane) }
+  for home in [44, 61, 63, 81, 82, 101, 117, 118, 133, 135, 152] { game.build(:cottage, home) }
+  var prices = List<Text>()
+  for _ in 0..10 {
+    prices.push(if game.town.shops.get(90) is some(shop) { "{shop.price}" } else { "closed" })
+    game.advance()
+  }
+
+  expect prices.join(" ") == "12 11 10 9 8 7 6 5 closed 4"
+}
