@@ -1,5 +1,5 @@
-// Finished towns, and a patient player who builds them by the rules. The digits give the order in
-// which the storefronts are built.
+// Towns that tests share, and a patient player who builds the finished ones by the rules. The digits
+// give the order in which the storefronts are built.
 import ./game { Game }
 import ./grid { Spot }
 import ./trade { Trade }
@@ -85,6 +85,20 @@ pub fn nearly_finished(valley: Valley) -> Game {
     }
   }
 
+  game
+}
+
+// The baker at 90 has had three neighbors for ten days, and eleven cottages have just gone up at the
+// far end of the lane.
+pub fn far_hamlet() -> Game {
+  var game = Game(:meadow)
+  game.build(:storefront, 90)
+  for lane in 91..=100 { game.build(:lane, lane) }
+  for home in [73, 74, 109] { game.build(:cottage, home) }
+  for _ in 0..10 { game.advance() }
+
+  for lane in [62, 80, 116, 134] { game.build(:lane, lane) }
+  for home in [44, 61, 63, 81, 82, 101, 117, 118, 133, 135, 152] { game.build(:cottage, home) }
   game
 }
 

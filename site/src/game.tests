@@ -1,3 +1,6 @@
+import ./blueprints
+import ./market { Shop }
+
 test "a cottage needs a settler, and clearing one frees them" {
   var game = Game(:banks)
   for spot in 9 * 18 + 1..9 * 18 + 6 { game.build(:cottage, spot) }
@@ -89,22 +92,51 @@ test "two bakers across a lane from each other in a crowded meadow differ in col
   expect north.color != south.color
 }
 
-// README.md asks the owner whether this should stay so.
-test "a lone baker who cuts the price for a far hamlet is ruined on the way down" {
-  var game = Game(:meadow)
-  game.build(:storefront, 90)
-  for lane in 91..=100 { game.build(:lane, lane) }
-  for home in [73, 74, 109] { game.build(:cottage, home) }
-  for _ in 0..10 { game.advance() }
-  expect game.progress.is_sustained(:baker)
-
-  for lane in [62, 80, 116, 134] { game.build(:lane, lane) }
-  for home in [44, 61, 63, 81, 82, 101, 117, 118, 133, 135, 152] { game.build(:cottage, home) }
+fn prices_over(edit game: Game, spot: Spot, days: Int) -> Text {
   var prices = List<Text>()
-  for _ in 0..10 {
-    prices.push(if game.town.shops.get(90) is some(shop) { "{shop.price}" } else { "closed" })
+  for _ in 0..days {
     game.advance()
+    prices.push(if game.town.shops.get(spot) is some(shop) { "{shop.price}" } else { "closed" })
   }
 
-  expect prices.join(" ") == "12 11 10 9 8 7 6 5 closed 4"
+  prices.join(" ")
+}
+
+test "a lone baker who cuts the price for a far hamlet stops at the last one that pays" {
+  var game = blueprints.far_hamlet()
+  baker = copy game.town.shops[90]
+  expect baker.price == 12
+  expect prices_over(edit game, 90, 4) == "11 10 10 10"
+
+  for _ in 0..20 {
+    game.advance()
+    expect game.town.shops[90] == Shop { ..baker, price: 10, missed_on: [] }
+    expect market.takings(Walks(game.town.land), game.town.shops, 90) == 30
+    expect game.progress.is_sustained(:baker)
+  }
+}
+
+test "one more neighbor lets that baker come down further" {
+  var game = blueprints.far_hamlet()
+  for _ in 0..4 { game.advance() }
+  game.build(:cottage, 110)
+  expect prices_over(edit game, 90, 4) == "9 8 8 8"
+  expect market.customers(Walks(game.town.land), game.town.shops, :baker, :shop(90)) == 4
+  expect game.town.shops[90].missed_on.is_empty()
+}
+
+test "with one neighbor fewer that baker misses the rent, and comes down until it closes" {
+  var game = blueprints.far_hamlet()
+  for _ in 0..4 { game.advance() }
+  game.build(:clear, 74)
+  expect prices_over(edit game, 90, 6) == "9 8 7 6 closed 4"
+  expect game.town.shops[90].trade == :baker
+}
+
+test "a price war still ruins Pim" {
+  var game = Game(:banks)
+  game.build(:lane, valley.ford)
+  var same_game = copy game
+  expect prices_over(edit same_game, 100, 6) == "8 7 6 5 4 3"
+  expect prices_over(edit game, 98, 7) == "9 10 9 8 7 6 closed" and game.town.day == 9
 }
