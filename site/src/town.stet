@@ -75,6 +75,11 @@ pub fn Town.advance(edit self) {
     if @shops.has(spot) { took_its_turn(Walks(@land), old @shops, @shops, spot) }
   }
 
+  // A shop's own change of price never takes it from covering its rent to missing it.
+  claim every spot, _ in old @shops {
+    if @shops.has(spot) { did_itself_no_harm(Walks(@land), old @shops, @shops, spot) }
+  }
+
   // A newcomer is dated today. No two shops share a date, so there's at most one.
   claim every spot, shop in @shops { old @shops.has(spot) or shop.opened_on == @day }
 
@@ -163,6 +168,16 @@ spec fn took_its_turn(walks: Walks, before: Shops, after: Shops, spot: Spot) -> 
     is_seen_on_turn(seen, before, after, was.opened_on) and any best: Price {
       shopkeeper.is_best_price(walks, seen, spot, was.trade, was.opened_on, best)
         and now.price - was.price == (best - was.price).clamp(-1, 1)
+    }
+  }
+}
+
+// `left` is how the shop leaves things for the next one, so only its own price differs from `seen`.
+spec fn did_itself_no_harm(walks: Walks, before: Shops, after: Shops, spot: Spot) -> Bool {
+  before.get(spot) is some(was) and any seen: Shops {
+    is_seen_on_turn(seen, before, after, was.opened_on) and any left: Shops {
+      is_seen_on_turn(left, before, after, was.opened_on + 1)
+        and if market.covers_rent(walks, seen, spot) { market.covers_rent(walks, left, spot) }
     }
   }
 }

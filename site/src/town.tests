@@ -102,17 +102,31 @@ fn slow_best_price(walks: Walks, shops: Shops, spot: Spot) -> Int {
   best
 }
 
-test "the shops take turns by age, and each moves a coin toward its best price" (seed: u64) {
+test "the shops take turns by age, and each moves a coin toward its best price, unless that stops it paying" (
+  seed: u64,
+) {
   set_time_limit(120s)
   var rng = random.new(seed), town = copy random_play.scattered(edit rng).town
-  walks = Walks(town.land)
-  for _ in 0..15 {
+  for day in 0..15 {
+    // New homes and lanes move the best prices, which is when a shop may have far to go.
+    if day >= 10 {
+      for _ in 0..20 { town.build(Work.all[rng.below(4)], rng.below(216)) }
+    }
+
+    walks = Walks(town.land)
     var expected = copy town.shops
     town.advance()
     expected.retain((spot, _) => town.shops.has(spot))
     for spot in expected.keys().sorted_by(spot => expected[spot].opened_on) {
       wanted = slow_best_price(walks, expected, spot)
-      expected[spot].price += (wanted - expected[spot].price).clamp(-1, 1)
+      var moved = copy expected
+      moved[spot].price += (wanted - expected[spot].price).clamp(-1, 1)
+      rent = expected[spot].trade.rent
+      if market.takings(walks, expected, spot) < rent
+          or market.takings(walks, moved, spot) >= rent {
+        expected = moved
+      }
+
       expect town.shops[spot].price == expected[spot].price
     }
   }
