@@ -11,9 +11,8 @@ It's a web page of HTML and SVG, written in Stet. **Stet's pages are experimenta
 
 ## Questions for the owner
 
-The brief leaves these open. Please settle the first before a release.
+The brief leaves these open.
 
-1. **Should new customers be able to ruin a shop that has no rival?** A shop moves toward its best price even if it misses the rent on the way. Build eleven cottages far from a baker who has three neighbors, and the price falls from 12 toward 4. The shop closes at 5, its trade's week starts again, and a new baker opens at 4. The alternative is for a shop to keep its price where it wouldn't survive the move, which would also soften price wars.
 2. **May the player clear an occupied storefront?** Today they may, and can rebuild it at once, so the next day it may have another trade at any price. That's some say over what's sold. The alternative is to clear only empty ones, and the advice would have to change.
 3. **Should a pinch zoom while a building tool is held?** Today only Look pinches, and with another tool the first finger works one square. The alternative is to build only when a finger moves or lifts.
 4. **Should a paused town stay paused?** Today a reload or a new tab starts the clock, and a new tab's first day ends the other tab's Undo. The clock also runs behind the rules and the list of valleys.
@@ -41,7 +40,8 @@ The brief leaves the rest open. These choices are **proved** too:
 - People keep to lanes and bridges, and each square of them costs a coin. The walk that's charged can really be walked, and there's no shorter one.
 - A pedlar sells everything at the door, at a high fixed price. So every household always buys, and no shop asks more than he does. In a tie a shop beats the pedlar, and an older shop beats a newer one.
 - No two shops opened on the same day, and each keeps its date and its color for as long as it stands.
-- Each day the shops take turns, oldest first. Each moves one coin toward the price that would take the most, or the lowest such price.
+- Each day the shops take turns, oldest first. Each moves one coin toward the price that would take the most, or the lowest such price. But a shop that covers its rent keeps its price if it wouldn't after that step. Both are counted at the other shops' prices on its turn, and takings that equal the rent cover it.
+- So a shop's own change of price never takes it from covering its rent to missing it. A rival's can, and a price war can still ruin a shop.
 - If any trade could cover its rent in any empty storefront, one shop opens that day. The rarest trade that the town lacks goes first, and after that the rival who would cover the rent most times over. A storefront whose shop has just closed waits until the next day.
 - A shop closes on its fifth missed rent in ten days, and no sooner. A day never closes a shop that covered its rent on it.
 - A trade is sustained when some shop of it has covered the rent on each of seven days in a row. The charter comes on the first day when all eight are sustained, and is kept.

@@ -1,5 +1,5 @@
-// Towns that tests share, and a patient player who builds the finished ones by the rules. The digits
-// give the order in which the storefronts are built.
+// Towns that tests share, and a patient player who builds the finished ones by the rules. The
+// digits give the order in which the storefronts are built.
 import ./game { Game }
 import ./grid { Spot }
 import ./trade { Trade }
@@ -88,8 +88,8 @@ pub fn nearly_finished(valley: Valley) -> Game {
   game
 }
 
-// The baker at 90 has had three neighbors for ten days, and eleven cottages have just gone up at the
-// far end of the lane.
+// The baker at 90 has had three neighbors for ten days, and eleven cottages have just gone up at
+// the far end of the lane.
 pub fn far_hamlet() -> Game {
   var game = Game(:meadow)
   game.build(:storefront, 90)

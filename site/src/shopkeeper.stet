@@ -71,6 +71,54 @@ pub spec fn is_best_price(
   }
 }
 
+// What the shop in this storefront asks after its turn. That's a coin nearer its best price, but it
+// doesn't step off a price that pays.
+pub fn next_price(walks: Walks, shops: Shops, spot: Spot, shop: Shop) -> Price {
+  claim is_next_price(walks, shops, spot, shop.trade, shop.opened_on, shop.price, result)
+  claim shop.price - 1 <= result <= shop.price + 1
+  claim result <= max(shop.price, shop.trade.pedlar_price)
+
+  best = best_plan(walks, shops, spot, shop.trade, shop.opened_on).price
+  if best == shop.price { return best }
+
+  stepped = best.clamp(shop.price - 1, shop.price + 1)
+  limits = price_limits(walks, shops, spot, shop.trade, shop.opened_on)
+  pays_now = shop.price * limits.count(limit => shop.price <= limit) >= shop.trade.rent
+  would_pay = stepped * limits.count(limit => stepped <= limit) >= shop.trade.rent
+  if pays_now and not would_pay { shop.price } else { stepped }
+}
+
+pub spec fn is_next_price(
+  walks: Walks,
+  shops: Shops,
+  spot: Spot,
+  trade: Trade,
+  opened_on: Int,
+  was: Price,
+  now: Price,
+) -> Bool {
+  opaque
+
+  any best: Price {
+    stepped = was + (best - was).clamp(-1, 1)
+    stays = pays_at(walks, shops, spot, trade, opened_on, was)
+      and not pays_at(walks, shops, spot, trade, opened_on, stepped)
+    is_best_price(walks, shops, spot, trade, opened_on, best)
+      and now == if stays { was } else { stepped }
+  }
+}
+
+spec fn pays_at(
+  walks: Walks,
+  shops: Shops,
+  spot: Spot,
+  trade: Trade,
+  opened_on: Int,
+  price: Int,
+) -> Bool {
+  price * market.would_draw(walks, shops, spot, trade, price, opened_on) >= trade.rent
+}
+
 // For each household in reach, the highest price at which it would come to this storefront.
 fn price_limits(walks: Walks, shops: Shops, spot: Spot, trade: Trade, opened_on: Int) -> List<Int> {
   claim every price: Price {

@@ -70,7 +70,8 @@ pub fn Town.advance(edit self) {
     }
   }
 
-  // That coin is toward its best price, given what the older shops have just done.
+  // That coin is toward its best price, given what the older shops have just done. It stays put
+  // only if it's there already, or would go from covering its rent to missing it.
   claim every spot, _ in old @shops {
     if @shops.has(spot) { took_its_turn(Walks(@land), old @shops, @shops, spot) }
   }
@@ -122,11 +123,45 @@ pub fn Town.advance(edit self) {
   adjusted = repriced(walks, still_open)
   @shops = with_newcomer(walks, adjusted, vacancies, @day)
 
-  // The shops that closed and the one that opened had no part in anyone's turn.
+  prove every spot, _ in still_open {
+    took_its_turn(walks, old @shops, @shops, spot)
+      and did_itself_no_harm(walks, old @shops, @shops, spot)
+  } by {
+    turn_stands(walks, old @shops, still_open, adjusted, @shops, spot)
+  }
+}
+
+// The shops that closed and the one that opened had no part in anyone's turn.
+proof fn turn_stands(
+  walks: Walks,
+  before: Shops,
+  still_open: Shops,
+  adjusted: Shops,
+  after: Shops,
+  spot: Spot,
+) {
+  require every other: Spot {
+    if still_open.get(other) is some(shop) {
+      before.get(other) is some(was)
+        and is_same_shop(shop, was)
+        and shop.price == was.price
+        and adjusted.get(other) is some(moved)
+        and after.get(other) is some(now)
+        and now.price == moved.price
+    } else {
+      not before.has(other) or not after.has(other)
+    }
+  }
+
+  require took_its_turn(walks, still_open, adjusted, spot)
+  require did_itself_no_harm(walks, still_open, adjusted, spot)
+  claim took_its_turn(walks, before, after, spot)
+  claim did_itself_no_harm(walks, before, after, spot)
+
   prove every seen: Shops {
-    every _, shop in still_open {
-      if is_seen_on_turn(seen, still_open, adjusted, shop.opened_on) {
-        is_seen_on_turn(seen, old @shops, @shops, shop.opened_on)
+    every date: Int {
+      if is_seen_on_turn(seen, still_open, adjusted, date) {
+        is_seen_on_turn(seen, before, after, date)
       }
     }
   }
@@ -165,10 +200,10 @@ spec fn is_seen_on_turn(seen: Shops, before: Shops, after: Shops, opened_on: Int
 
 spec fn took_its_turn(walks: Walks, before: Shops, after: Shops, spot: Spot) -> Bool {
   before.get(spot) is some(was) and after.get(spot) is some(now) and any seen: Shops {
-    is_seen_on_turn(seen, before, after, was.opened_on) and any best: Price {
-      shopkeeper.is_best_price(walks, seen, spot, was.trade, was.opened_on, best)
-        and now.price - was.price == (best - was.price).clamp(-1, 1)
-    }
+    is_seen_on_turn(seen, before, after, was.opened_on)
+      and shopkeeper.is_next_price(
+        walks, seen, spot, was.trade, was.opened_on, was.price, now.price,
+      )
   }
 }
 
@@ -177,9 +212,15 @@ spec fn did_itself_no_harm(walks: Walks, before: Shops, after: Shops, spot: Spot
   before.get(spot) is some(was) and any seen: Shops {
     is_seen_on_turn(seen, before, after, was.opened_on) and any left: Shops {
       is_seen_on_turn(left, before, after, was.opened_on + 1)
-        and if market.covers_rent(walks, seen, spot) { market.covers_rent(walks, left, spot) }
+        and keeps_paying(walks, seen, left, spot)
     }
   }
+}
+
+spec fn keeps_paying(walks: Walks, before: Shops, after: Shops, spot: Spot) -> Bool {
+  opaque
+
+  if market.covers_rent(walks, before, spot) { market.covers_rent(walks, after, spot) }
 }
 
 // `after` is the shop once the day is over, or none if it has closed.
@@ -275,6 +316,7 @@ fn repriced(walks: Walks, shops: Shops) -> Shops {
   }
 
   claim every spot, _ in shops { took_its_turn(walks, shops, result, spot) }
+  claim every spot, _ in shops { did_itself_no_harm(walks, shops, result, spot) }
 
   var latest = copy shops
   for spot, shop in shops {
@@ -285,6 +327,7 @@ fn repriced(walks: Walks, shops: Shops) -> Shops {
           now.price == was.price
         } else {
           took_its_turn(walks, shops, latest, other)
+            and did_itself_no_harm(walks, shops, latest, other)
         }
     }
 
@@ -301,16 +344,29 @@ fn repriced(walks: Walks, shops: Shops) -> Shops {
     }
 
     spec seen = latest
-    wanted = shopkeeper.best_plan(walks, latest, spot, shop.trade, shop.opened_on).price
-    latest[spot] = Shop { ..shop, price: one_coin_toward(shop.price, wanted) }
+    latest[spot] = Shop { ..shop, price: shopkeeper.next_price(walks, latest, spot, shop) }
     prove is_seen_on_turn(seen, shops, latest, shop.opened_on)
     prove took_its_turn(walks, shops, latest, spot)
+
+    // The customers that it counted on are those that it has, before its turn and after.
+    proof market.forecast_comes_true(walks, seen, seen, spot, seen[spot])
+    proof market.forecast_comes_true(walks, seen, latest, spot, latest[spot])
+    prove keeps_paying(walks, seen, latest, spot)
+    prove is_seen_on_turn(latest, shops, latest, shop.opened_on + 1)
+    prove did_itself_no_harm(walks, shops, latest, spot)
+
+    // This turn changes nothing that an older shop saw or left.
+    prove every earlier: Shops {
+      every date: Int {
+        if date <= shop.opened_on and is_seen_on_turn(earlier, shops, seen, date) {
+          is_seen_on_turn(earlier, shops, latest, date)
+        }
+      }
+    }
   }
 
   latest
 }
-
-fn one_coin_toward(price: Price, wanted: Price) -> Price { wanted.clamp(price - 1, price + 1) }
 
 // The keenest shopkeeper opens, and gets just the customers who were planned for.
 fn with_newcomer(walks: Walks, shops: Shops, vacancies: [Spot], day: Int) -> Shops {

@@ -41,7 +41,7 @@ view Rules() {
     </li>
     <li>
       <b>"Prices"</b>
-      " move by one coin a day at most. A shop closes if it misses its rent {fatal_misses} times in {days_remembered} days."
+      " move by one coin a day at most, and never from a price that pays the rent to one that doesn't. A shop closes if it misses its rent {fatal_misses} times in {days_remembered} days."
     </li>
     <li>
       <b>"Colors"</b>
