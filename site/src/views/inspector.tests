@@ -1,5 +1,6 @@
 import test_tabs { css }
-import ../playing { bridge_the_ford, click_square, map, open_paused, pass_days, texts }
+import ../blueprints
+import ../playing { bridge_the_ford, click_square, map, open_paused, open_saved, pass_days, texts }
 
 with test_tabs
 
@@ -67,4 +68,24 @@ test "a shopkeeper says which way the price is going" {
   for key in ["left", "down", "enter"] { tab.press(key) }
   pass_days(tab, 7)
   expect texts(tab, ".thought") == ["“I could get away with 8. I'm going up.”"]
+}
+
+test "a shopkeeper who keeps a price that pays doesn't say that it's coming down" {
+  tab = open_saved(blueprints.far_hamlet())
+  click_square(tab, 0, 5)
+  pass_days(tab, 1)
+  expect texts(tab, ".thought") == ["“At 4 I'd have 14 customers. I'm coming down.”"]
+  pass_days(tab, 1)
+  expect texts(tab, ".thought")
+    == ["“I'd take more at 4, but I'd miss the rent on the way. I'm staying at 10.”"]
+}
+
+test "a shopkeeper who's about to close promises no new price" {
+  tab = open_paused()
+  bridge_the_ford(tab)
+  for key in ["left", "up", "enter"] { tab.press(key) }
+  pass_days(tab, 6)
+  expect texts(tab, ".thought") == ["“I can't pay the rent. I'm closing tomorrow.”"]
+  pass_days(tab, 1)
+  expect texts(tab, ".inspector h2") == ["Empty storefront"]
 }
