@@ -1,6 +1,10 @@
+import random
 import test_tabs { css }
 import ../blueprints
 import ../playing { bridge_the_ford, click_square, map, open_paused, open_saved, pass_days, texts }
+import ../random_play
+import ../town { Town }
+import ../walks { Walks }
 
 with test_tabs
 
@@ -88,4 +92,30 @@ test "a shopkeeper who's about to close promises no new price" {
   expect texts(tab, ".thought") == ["“I can't pay the rent. I'm closing tomorrow.”"]
   pass_days(tab, 1)
   expect texts(tab, ".inspector h2") == ["Empty storefront"]
+}
+
+fn said_by(today: Town, walks: Walks, spot: Spot) -> Text {
+  shop = today.shops[spot]
+  thought(shop, shopkeeper.best_plan(walks, today.shops, spot, shop.trade, shop.opened_on))
+}
+
+test "whatever a shopkeeper says of the next price is what the next day brings" (seed: u64) {
+  set_time_limit(120s)
+  var rng = random.new(seed), game = random_play.scattered(edit rng)
+  for _ in 0..15 {
+    random_play.meddle(edit game, edit rng)
+    (today, walks) = (copy game.town, Walks(game.town.land))
+    game.advance()
+    for spot, shop in today.shops {
+      said = said_by(today, walks, spot)
+      expect match game.town.shops.get(spot).map(next => Int(next.price) - shop.price) {
+        none => said.contains("closing")
+        _ if said == "Nobody would come at any price." => true
+        some(0) =>
+          said.contains("staying at {shop.price}.") or said.starts_with("{shop.price} is just")
+        some(1) => said.contains("going up")
+        else => said.contains("coming down")
+      }
+    }
+  }
 }
