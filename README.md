@@ -63,6 +63,7 @@ A save is tested as it's read: that its shops stand in storefronts, are in order
 - Each of the three valleys can be won, which a test shows by building a town in it.
 - Each new trade that's sustained brings its number of settlers.
 - Each trade's outlook and the price log agree with slow versions, on random towns that span the map. A trade that's "Opening soon" does open where it's shown, if nothing is built and no shop closes first. The shoppers' routes agree with a slow search.
+- What a shopkeeper says of the next price, or of closing, is what the next day brings if nothing is built first, on random towns.
 - A newcomer's color differs from its seven nearest rivals', on random towns. The advice's headline is true of the town, on random play in Two Banks.
 - The choice between two equally good corners, the names and the gazette are tested by example. So is reading a save from the first version.
 - Page tests read back the roofs, tags, tables, cards, chart, routes and news, and try interrupted drags, reloads, two tabs and a phone. After each of their events, the game on the screen has to be the shelf's latest.

@@ -167,6 +167,23 @@ proof fn turn_stands(
   }
 }
 
+// The shops of its trade as the one in this storefront will find them on its next turn, if nothing
+// is built first. It's none if that shop closes before then.
+pub fn Town.seen_on_next_turn(self, walks: Walks, spot: Spot) -> Shops? {
+  shop = @shops[spot]
+  var of_its_trade = copy @shops
+  of_its_trade.retain((_, other) => other.trade == shop.trade)
+  still_open = survivors(walks, of_its_trade, @day)
+  if not still_open.has(spot) { return none }
+
+  var seen = repriced(walks, still_open)
+  for place, other in still_open {
+    if other.opened_on >= shop.opened_on { seen[place] = other }
+  }
+
+  seen
+}
+
 // A claim can't edit, so these two are how a caller says that it did just one of the things above.
 pub fn Town.after_work(self, work: Work, spot: Spot) -> Town {
   var town = copy self

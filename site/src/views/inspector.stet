@@ -6,7 +6,8 @@ import ../market { Shop }
 import ../names
 import ../session
 import ../shopkeeper
-import ../town
+import ../town { Town }
+import ../walks { Walks }
 import ./offers { Offers }
 import ./prospects { Prospects }
 
@@ -42,8 +43,6 @@ fn title(spot: Spot) -> Text {
 view Accounts(spot: Spot, shop: Shop) {
   live customers = market.customers(session.walks, session.town.shops, shop.trade, :shop(spot))
   live profit = @customers * shop.price - shop.trade.rent
-  live plan =
-    shopkeeper.best_plan(session.walks, session.town.shops, spot, shop.trade, shop.opened_on)
 
   <dl>
     <dt>"{@customers.with_noun("home", "homes")} at {shop.price.with_noun("coin", "coins")}"</dt>
@@ -55,7 +54,7 @@ view Accounts(spot: Spot, shop: Shop) {
     </dt>
     <dd class="sum" class.behind={@profit < 0}>"{@profit.abs()}"</dd>
   </dl>
-  <p class="thought">"“{thought(shop, @plan)}”"</p>
+  <p class="thought">"“{thought(session.town, session.walks, spot)}”"</p>
   if not shop.missed_on.is_empty() {
     <p class="behind">
       "Missed the rent on {shop.missed_on.size} of the last {town.days_remembered} days. At {town.fatal_misses} the shop closes."
@@ -63,13 +62,22 @@ view Accounts(spot: Spot, shop: Shop) {
   }
 }
 
-fn thought(shop: Shop, plan: shopkeeper.Plan) -> Text {
+// The older shops move first, so today's prices may not be the ones that this shop answers.
+fn thought(today: Town, walks: Walks, spot: Spot) -> Text {
+  seen =
+    today.seen_on_next_turn(walks, spot) else return "I can't pay the rent. I'm closing tomorrow."
+
+  shop = today.shops[spot]
+  plan = shopkeeper.best_plan(walks, seen, spot, shop.trade, shop.opened_on)
+  next = shopkeeper.next_price(walks, seen, spot, shop)
   if plan.customers == 0 {
     "Nobody would come at any price."
-  } else if plan.price < shop.price {
+  } else if next < shop.price {
     "At {plan.price} I'd have {plan.customers.with_noun("customer", "customers")}. I'm coming down."
-  } else if plan.price > shop.price {
+  } else if next > shop.price {
     "I could get away with {plan.price}. I'm going up."
+  } else if plan.price != shop.price {
+    "I'd like to ask {plan.price}, but I'd miss the rent on the way. I'm staying at {shop.price}."
   } else {
     "{plan.price} is just the right price."
   }

@@ -3,8 +3,6 @@ import test_tabs { css }
 import ../blueprints
 import ../playing { bridge_the_ford, click_square, map, open_paused, open_saved, pass_days, texts }
 import ../random_play
-import ../town { Town }
-import ../walks { Walks }
 
 with test_tabs
 
@@ -81,7 +79,7 @@ test "a shopkeeper who keeps a price that pays doesn't say that it's coming down
   expect texts(tab, ".thought") == ["“At 4 I'd have 14 customers. I'm coming down.”"]
   pass_days(tab, 1)
   expect texts(tab, ".thought")
-    == ["“I'd take more at 4, but I'd miss the rent on the way. I'm staying at 10.”"]
+    == ["“I'd like to ask 4, but I'd miss the rent on the way. I'm staying at 10.”"]
 }
 
 test "a shopkeeper who's about to close promises no new price" {
@@ -94,11 +92,6 @@ test "a shopkeeper who's about to close promises no new price" {
   expect texts(tab, ".inspector h2") == ["Empty storefront"]
 }
 
-fn said_by(today: Town, walks: Walks, spot: Spot) -> Text {
-  shop = today.shops[spot]
-  thought(shop, shopkeeper.best_plan(walks, today.shops, spot, shop.trade, shop.opened_on))
-}
-
 test "whatever a shopkeeper says of the next price is what the next day brings" (seed: u64) {
   set_time_limit(120s)
   var rng = random.new(seed), game = random_play.scattered(edit rng)
@@ -107,7 +100,7 @@ test "whatever a shopkeeper says of the next price is what the next day brings" 
     (today, walks) = (copy game.town, Walks(game.town.land))
     game.advance()
     for spot, shop in today.shops {
-      said = said_by(today, walks, spot)
+      said = thought(today, walks, spot)
       expect match game.town.shops.get(spot).map(next => Int(next.price) - shop.price) {
         none => said.contains("closing")
         _ if said == "Nobody would come at any price." => true
