@@ -5,6 +5,7 @@ import ./game { Game }
 import ./shelf { Shelf }
 
 pub const map = "Map of the town"
+pub const frame = ".zoomable-frame"
 
 pub fn open_paused() -> BrowserTab {
   tab = open_tab("/")
@@ -17,6 +18,14 @@ pub fn open_saved(game: Game) -> BrowserTab {
   shelf.put(game)
   tab = open_blank_tab()
   tab.store(:local, "towns", json.encode(shelf))
+  tab.visit("/")
+  tab.click("Pause")
+  tab
+}
+
+pub fn open_touch_screen() -> BrowserTab {
+  tab = open_blank_tab()
+  tab.add_touch_screen()
   tab.visit("/")
   tab.click("Pause")
   tab

@@ -4,7 +4,7 @@ import ../game { Game }
 import ../grid
 import ../hand { Tool }
 import ../playing {
-  click_square, drag_over, map, open_paused, open_saved, point_at_square, stored_game, texts,
+  click_square, drag_over, frame, map, open_paused, open_saved, open_touch_screen, point_at_square, stored_game, texts,
 }
 
 with test_tabs
@@ -61,14 +61,6 @@ test "the square under the cursor is announced, and the cursor stops at the edge
   expect texts(tab, ".square") == ["Water, column 9, row 1"]
 }
 
-fn open_touch_screen() -> BrowserTab {
-  tab = open_blank_tab()
-  tab.add_touch_screen()
-  tab.visit("/")
-  tab.click("Pause")
-  tab
-}
-
 test "a second finger puts down no second storefront" {
   tab = open_touch_screen()
   tab.click("Storefront")
@@ -116,8 +108,6 @@ test "a finger that's lifted behind a dialog, or by an incoming call, isn't wait
   tab.finger_down(map, 600.0, 168.0, finger: 2)
   expect texts(tab, ".stock-cottage") == ["1 to place"]
 }
-
-const frame = ".zoomable-frame"
 
 // At four times the size, only columns 6 to 11 and rows 4 to 7 are in the frame.
 fn open_zoomed() -> BrowserTab {
