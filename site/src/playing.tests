@@ -23,8 +23,8 @@ pub fn open_saved(game: Game) -> BrowserTab {
   tab
 }
 
-pub fn open_touch_screen() -> BrowserTab {
-  tab = open_blank_tab()
+pub fn open_touch_screen(browser: Str = "tab") -> BrowserTab {
+  tab = open_blank_tab(browser: browser)
   tab.add_touch_screen()
   tab.visit("/")
   tab.click("Pause")

@@ -1,9 +1,14 @@
 // Fingers on the map. A place in the frame is in pixels of the screen, and one on the map is in its
 // own units, of which a square has 48.
-import test_tabs { BrowserTab, css }
+import json
+import random
+import test_tabs { BrowserTab, css, wait }
 import ./game { Game }
 import ./hand { Tool }
+import ./land { Work }
 import ./playing { frame, map, open_touch_screen, stored_game, texts }
+import ./random_play
+import ./shelf { Shelf }
 
 with test_tabs
 
@@ -54,4 +59,180 @@ test "a finger's drag lays four lanes without moving the map, and one Undo takes
   expect stored_game(tab) == expected and tab.bounding_box(map) == before
   tab.click("Undo")
   expect stored_game(tab) == Game(:banks) and tab.is_disabled("Undo")
+}
+
+fn save_elsewhere(tab: BrowserTab, game: Game) {
+  var saved = Shelf()
+  saved.put(game)
+  tab.store(:local, "towns", json.encode(saved))
+}
+
+// This goes by where the browser has drawn the map.
+fn square_at(tab: BrowserTab, x: F64, y: F64) -> Int {
+  (drawn, window) = (tab.bounding_box(map), tab.bounding_box(css(frame)))
+  side = drawn.width / 18.0
+  column = ((window.x + x - drawn.x) / side).floor().to_int_clamped(0, 17)
+  row = ((window.y + y - drawn.y) / side).floor().to_int_clamped(0, 11)
+  row * 18 + column
+}
+
+// A finger that has been alone since it landed. `square` is where its work has got to.
+data Lone { landed_x: F64, square: Int, has_begun: Bool = false }
+
+// The slow model's work. Fingers only slide sideways here, so they pass the squares in order.
+fn Lone.work_to(edit self, edit game: Game, work: Work, end: Int) {
+  if not @has_begun { game.build(work, @square) }
+  if work != :storefront {
+    for spot in min(@square, end)..=max(@square, end) { game.build(work, spot) }
+  }
+
+  @square = end
+  @has_begun = true
+}
+
+test "with any tool, and however fingers come and go, only a lone one works, as it lifts or slides" {
+  set_time_limit(180s)
+  tool = each(building_tools)
+  work = tool.work else panic("these tools all work")
+  var rng = random.new(u64(Int(tool)))
+  var expected = if tool == :clear { random_play.scattered(edit rng) } else { Game(:meadow) }
+  tab = open_touch_screen()
+  save_elsewhere(tab, expected)
+  tab.click(tool.label)
+
+  var down = Map<Int, (F64, F64)>(), lone: Lone? = none, works = 0
+  for _ in 0..60 {
+    before = copy expected
+    if down.is_empty() or (down.size < 3 and rng.below(5) == 0) {
+      finger = [1, 2, 3].first_where(number => not down.has(number)) else panic("one is free")
+      (x, y) = (F64(200 + rng.below(400)), F64(50 + rng.below(400)))
+      lone = if down.is_empty() { Lone { landed_x: x, square: square_at(tab, x, y) } } else { none }
+      down[finger] = (x, y)
+      tab.finger_down(css(frame), x, y, finger: finger)
+    } else {
+      finger = down.keys()[rng.below(down.size)]
+      (from, y) = copy down[finger]
+      match rng.below(10) {
+        0 => {
+          (down, lone) = (Map(), none)
+          tab.cancel_touch()
+        }
+        1..=5 => {
+          if edit lone is some(held) { held.work_to(edit expected, work, copy held.square) }
+          _ = down.swap_remove(finger)
+          lone = none
+          tab.finger_up(finger: finger)
+        }
+        else => {
+          x = (from + [-90.0, -7.0, 7.0, 90.0][rng.below(4)]).clamp(20.0, 780.0)
+          if edit lone is some(held) and (held.has_begun or (x - held.landed_x).abs() > 10.0) {
+            held.work_to(edit expected, work, square_at(tab, x, y))
+          }
+
+          down[finger] = (x, y)
+          tab.finger_move(css(frame), x, y, finger: finger)
+        }
+      }
+    }
+
+    expect stored_game(tab) == expected
+    if expected != before { works += 1 }
+  }
+
+  expect works > 2
+}
+
+test "a finger begins its work once it's more than 10 pixels from where it landed, at any zoom" {
+  tab = open_touch_screen()
+  tab.set_reduced_motion(true)
+  save_elsewhere(tab, Game(:meadow))
+  tab.click("Storefront")
+  for _ in 0..each(0, 2) { tab.press_in(css(frame), "+") }
+
+  tab.finger_down(css(frame), 398.0, 250.0)
+  for (x, y) in [(408.0, 250.0), (388.0, 250.0), (405.0, 257.0)] {
+    tab.finger_move(css(frame), x, y)
+  }
+
+  expect stored_game(tab) == Game(:meadow)
+  tab.finger_move(css(frame), 406.0, 258.0)
+  expect stored_game(tab).town.land.spots_with(:storefront) == [square_at(tab, 398.0, 250.0)]
+}
+
+// Returns where the map is drawn after each part of a pinch.
+fn pinch_with(tool: Tool) -> List<List<Int>> {
+  tab = open_touch_screen(browser: tool.name)
+  tab.click(tool.label)
+  tab.finger_down(css(frame), 300.0, 200.0)
+  tab.finger_down(css(frame), 400.0, 250.0, finger: 2)
+
+  var places = List<List<Int>>()
+  for (finger, x, y) in [
+    (2, 500.0, 300.0), (1, 100.0, 100.0), (1, 350.0, 250.0), (2, 780.0, 500.0),
+  ] {
+    tab.finger_move(css(frame), x, y, finger: finger)
+    places.push(place_of_map(tab))
+  }
+
+  tab.finger_up(finger: 2)
+  tab.finger_move(css(frame), 300.0, 220.0)
+  places.push(place_of_map(tab))
+  expect stored_game(tab) == Game(:banks) and tab.count(css(".inspected")) == 0
+  places
+}
+
+fn place_of_map(tab: BrowserTab) -> List<Int> {
+  drawn = tab.bounding_box(map)
+  [drawn.x, drawn.y, drawn.width].map(pixels => pixels.round().to_int_clamped(-9999, 9999))
+}
+
+test "two fingers move the map with every tool just as they do with Look" {
+  set_time_limit(120s)
+  with_look = pinch_with(:look)
+  expect Set.of(with_look).size == 5
+  for tool in building_tools { expect pinch_with(tool) == with_look }
+}
+
+test "a pinch does no work when one of its fingers misses the map" {
+  misses_first = each(false, true)
+  tab = open_touch_screen()
+  tab.click("Clear")
+  if misses_first { tab.finger_down(css(".news"), 50.0, 20.0, finger: 2) }
+  tab.finger_down(map, 408.0, 264.0)
+  if not misses_first { tab.finger_down(css(".news"), 50.0, 20.0, finger: 2) }
+  tab.finger_up(finger: 2)
+  tab.finger_move(map, 312.0, 264.0)
+  tab.finger_up()
+  expect stored_game(tab) == Game(:banks)
+}
+
+type Interruption = call | other_window | other_tab | rules | valleys | other_tool | undo
+
+test "however a touch is interrupted before its work began, it does nothing, and the next works" {
+  set_time_limit(180s)
+  tab = open_touch_screen()
+  tab.click("Clear")
+  tab.finger_down(map, 408.0, 264.0)
+  interruption = each(Interruption.all)
+  match interruption {
+    :call => tab.cancel_touch()
+    :other_window => {
+      tab.hide()
+      tab.show()
+    }
+    :other_tab => save_elsewhere(tab, Game(:banks))
+    :rules | :valleys => {
+      tab.press_in(if interruption == :rules { "How it works" } else { "Valleys" }, "enter")
+      wait(100ms)
+      tab.press("escape")
+    }
+    :other_tool => for key in ["l", "x"] { tab.press(key) }
+    :undo => tab.press("ctrl+z")
+  }
+
+  if interruption != :call { tab.finger_up() }
+  expect stored_game(tab) == Game(:banks)
+  tab.finger_down(map, 408.0, 264.0)
+  tab.finger_up()
+  expect stored_game(tab).town.shops.keys() == [100]
 }

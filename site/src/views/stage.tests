@@ -2,7 +2,6 @@ import random
 import test_tabs { BoundingBox, BrowserTab, css, open_blank_tab, wait }
 import ../game { Game }
 import ../grid
-import ../hand { Tool }
 import ../playing {
   click_square, drag_over, frame, map, open_paused, open_saved, open_touch_screen, point_at_square, stored_game, texts,
 }
@@ -67,30 +66,6 @@ test "a second finger puts down no second storefront" {
   tab.finger_down(map, 72.0, 168.0)
   tab.finger_down(map, 600.0, 168.0, finger: 2)
   expect tab.count(css(".map .storefront")) == 3
-}
-
-test "with any tool, and however fingers come and go, only one that lands alone does any work" {
-  set_time_limit(120s)
-  tool = each(Tool.lane, Tool.cottage, Tool.storefront, Tool.clear)
-  work = tool.work else panic("these tools all work")
-  tab = open_touch_screen()
-  tab.click(tool.label)
-
-  var expected = Game(:banks), down = Set<Int>(), rng = random.new(u64(Int(tool)))
-  for _ in 0..30 {
-    finger = 1 + rng.below(3)
-    if down.swap_remove(finger) {
-      tab.finger_up(finger: finger)
-      continue
-    }
-
-    spots = expected.town.land.spots_with(if tool == :clear { :cottage } else { :grass })
-    spot = spots[rng.below(spots.size)]
-    if down.is_empty() { expected.build(work, spot) }
-    down.add(finger)
-    tab.finger_down(map, F64(spot % 18 * 48 + 24), F64(spot / 18 * 48 + 24), finger: finger)
-    expect stored_game(tab).town.land == expected.town.land
-  }
 }
 
 test "a finger that's lifted behind a dialog, or by an incoming call, isn't waited for" {
