@@ -14,12 +14,12 @@ It's a web page of HTML and SVG, written in Stet. **Stet's pages are experimenta
 The brief leaves these open.
 
 2. **May the player clear an occupied storefront?** Today they may, and can rebuild it at once, so the next day it may have another trade at any price. That's some say over what's sold. The alternative is to clear only empty ones, and the advice would have to change.
-3. **Should a pinch zoom while a building tool is held?** Today only Look pinches, and with another tool the first finger works one square. The alternative is to build only when a finger moves or lifts.
 4. **Should a paused town stay paused?** Today a reload or a new tab starts the clock, and a new tab's first day ends the other tab's Undo. The clock also runs behind the rules and the list of valleys.
 
 ## Playing
 
 - Pick a tool, and click or drag on the map. A lane over water is a footbridge. On the keyboard, the arrows move and Enter builds, and the **?** button lists the other keys. A zoomed map pans to follow the arrows.
+- With every tool, two fingers zoom and pan the map, and do no work. A finger does nothing as it lands. If it's still alone when it lifts, or has moved more than 10 pixels on the screen, its work starts on the square where it landed. **Those 10 pixels are the limit of telling a drag from a pinch:** a second finger that comes later ends the drag, and what was built stays. One that comes sooner, even off the map, means no work until both have lifted. A touch that's interrupted before its work began does nothing.
 - Pick a trade along the top to see its catchments and prices. Click a building to see its sums.
 - Undo takes back a piece of work, and turns the calendar back to just before it.
 - There are three valleys to win, and a meadow with no limits. Each town is saved in the browser. Several tabs show the same town, and only one runs the clock, which stops while it's hidden. A tab that has missed another's save drops its own move and catches up. A browser that's killed may lose the last minute.
@@ -67,7 +67,8 @@ A save is tested as it's read: that its shops stand in storefronts, are in order
 - A newcomer's color differs from its seven nearest rivals', on random towns. The advice's headline is true of the town, on random play in Two Banks.
 - The choice between two equally good corners, the names and the gazette are tested by example. So is reading a save from the first version.
 - Page tests read back the roofs, tags, tables, cards, chart, routes and news, and try interrupted drags, reloads, two tabs and a phone. After each of their events, the game on the screen has to be the shelf's latest.
-- No move writes over a newer save, though two saves within a few milliseconds can still cross. No work is done out of sight, or by a second finger.
+- No move writes over a newer save, though two saves within a few milliseconds can still cross. No work is done out of sight.
+- Random gestures with each building tool agree with a slow model of the rule for fingers, and each tool's pinch moves the map as Look's does. Those fingers are Chromium's simulated ones.
 
 ## The code
 
@@ -78,8 +79,8 @@ All of it is in site/src.
 | The rules | `grid`, `land`, `walks`, `trade`, `market`, `shopkeeper`, `town` |
 | The game round them | `valley`, `progress`, `game`, `shelf` |
 | What's worked out for the player | `catchment`, `outlook`, `advice`, `gazette`, `price_log`, `names`, `shapes`, `sight` |
-| The page's state | `session`, `hand`, `focus`, `commands` |
+| The page's state | `session`, `hand`, `pinch`, `focus`, `commands` |
 | The views | `app`, and views/ |
 | Why the walks are the shortest | proofs/walks |
 
-The page uses Stet's look, icons, dialogs, toasts, tooltips, shortcuts, data table, undo and zoomable frame. It leaves out two parts that might fit. The row of trades isn't widgets/tabs, since it changes the map and two panels, and has no one panel of its own. The columns aren't extra/panes, since the map has a fixed shape and they stack on a phone.
+The page uses Stet's look, icons, dialogs, toasts, tooltips, shortcuts, data table, undo, gestures and zoomable frame. It leaves out two parts that might fit. The row of trades isn't widgets/tabs, since it changes the map and two panels, and has no one panel of its own. The columns aren't extra/panes, since the map has a fixed shape and they stack on a phone.

@@ -2,6 +2,7 @@ import widgets/dialog
 import widgets/toasts
 import widgets/tooltips
 import ./commands
+import ./hand
 import ./session
 import ./views/advisor { Advisor }
 import ./views/charter { Charter }
@@ -14,7 +15,7 @@ import ./views/toolbox { Toolbox }
 import ./views/trade_strip { TradeStrip }
 
 view Page() {
-  <div class="page" on.keydown={commands.press_key(event)}>
+  <div class="page" on.keydown={commands.press_key(event)} on.pointerdown={hand.press_anywhere(event)}>
     <Masthead/>
     <TradeStrip/>
     <main>

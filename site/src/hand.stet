@@ -1,10 +1,12 @@
 // The player's hand: the tool that it holds, and what the pointer and the keys do on the map.
+import browser
 import extra/zoomable { Zoom }
 import widgets/toasts
 import ./focus
 import ./game { Refusal }
 import ./grid { Spot }
 import ./land { Work }
+import ./pinch
 import ./session
 import ./shapes
 import ./sight
@@ -26,10 +28,16 @@ data Stroke {
   has_complained: Bool = false,
 }
 
+// A finger that has landed alone, and may yet turn out to be half of a pinch.
+data Landing { event: PointerEvent, towns_replaced: Int }
+
+// A finger that moves more than this many pixels of the screen is dragging.
+const drag_distance = 10.0
+
 pub var tool = Tool.lane
 pub var cursor: Spot? = none
 var stroke: Stroke? = none
-var pointers_down = Set<Int>()
+var landing: Landing? = none
 
 pub fn pick(chosen: Tool) {
   @tool = chosen
@@ -39,39 +47,75 @@ pub fn pick(chosen: Tool) {
 pub fn press(event: PointerEvent) {
   if event.button != 0 { return }
 
+  // A second finger is a pinch or a slip, and neither should scribble on the town.
+  stop_work()
+  is_alone = pinch.pointer_count == 0 and not is_second_finger(event)
+
   // Only the Look tool lets a press through to the frame, which pans and zooms.
   if @tool != :look {
     event.stop_propagation()
-    @pointers_down.add(event.id)
+    pinch.press(event, is_alone)
   }
 
-  // A second finger is a pinch or a slip, and neither should scribble on the town.
-  @stroke = none
-  if @pointers_down.size > 1 { return }
-
+  if not is_alone { return }
   spot = shapes.spot_under(event) else return
   @cursor = spot
-  begin_stroke(spot, event.id)
+  if event.touch {
+    @landing = Landing { event, towns_replaced: session.towns_replaced }
+  } else {
+    begin_stroke(spot, event.id)
+  }
+}
+
+// The map is small on a phone, so one finger of a pinch may well miss it.
+pub fn press_anywhere(event: PointerEvent) {
+  if is_second_finger(event) { stop_work() }
+}
+
+// The browser knows of every finger on the page, wherever it landed.
+fn is_second_finger(event: PointerEvent) -> Bool {
+  event.touch and browser.event_of(event.handle)?.as<browser.PointerEvent>()?.is_primary == false
 }
 
 pub fn move(event: PointerEvent, zoom: Zoom) {
-  // A drag is followed out of the frame, where a zoomed map goes on unseen.
-  is_in_sight = sight.has_point(zoom, event.x / event.width, event.y / event.height)
-  @cursor = if is_in_sight { shapes.spot_under(event) } else { none }
+  begin_if_dragged(event, zoom)
+  @cursor = if pinch.is_under_way { none } else { spot_in_sight(event, zoom) }
   var held = @stroke else return
   if held.pointer != event.id { return }
   drag(edit held, @cursor)
   @stroke = held
 }
 
-pub fn lift(event: PointerEvent) {
-  _ = @pointers_down.swap_remove(event.id)
-  if @stroke?.pointer == event.id { @stroke = none }
+pub fn begin_if_dragged(event: PointerEvent, zoom: Zoom) {
+  from = @landing?.event else return
+  moved = (event.client_x - from.client_x).hypot(event.client_y - from.client_y)
+  if moved > drag_distance { begin_landed(event.id, zoom) }
+}
+
+// A drag is followed out of the frame, where a zoomed map goes on unseen.
+fn spot_in_sight(event: PointerEvent, zoom: Zoom) -> Spot? {
+  is_in_sight = sight.has_point(zoom, event.x / event.width, event.y / event.height)
+  if is_in_sight { shapes.spot_under(event) } else { none }
+}
+
+pub fn lift(event: PointerEvent, zoom: Zoom) {
+  begin_landed(event.id, zoom)
+  cancel(event)
+}
+
+pub fn cancel(event: PointerEvent) {
+  pinch.lift(event)
+  if @stroke?.pointer == event.id or @landing?.event.id == event.id { stop_work() }
 }
 
 pub fn let_go() {
+  stop_work()
+  pinch.let_go()
+}
+
+fn stop_work() {
   @stroke = none
-  @pointers_down.clear()
+  @landing = none
 }
 
 pub fn leave() { @cursor = none }
@@ -82,6 +126,14 @@ task drop_stroke {
     await Window.wait_for(["blur"])
     let_go()
   }
+}
+
+// A finger doesn't give the map the focus, so the map may have none to lose to a dialog.
+task drop_landing {
+  run while @landing is not none
+
+  await Window.wait_for_match("dialog[open]")
+  let_go()
 }
 
 // Returns the zoom, panned to keep the cursor in sight.
@@ -114,6 +166,14 @@ fn use_at_cursor(zoom: Zoom) {
   if not sight.has_middle_of(zoom, spot) { return }
   begin_stroke(spot, 0)
   @stroke = none
+}
+
+// Starts on the square where this finger landed, if that's still there to be seen.
+fn begin_landed(pointer: Int, zoom: Zoom) {
+  if @landing?.event.id != pointer { return }
+  landed = @landing.take() else return
+  if landed.towns_replaced != session.towns_replaced { return }
+  if spot_in_sight(landed.event, zoom) is some(spot) { begin_stroke(spot, pointer) }
 }
 
 fn begin_stroke(spot: Spot, pointer: Int) {

@@ -24,6 +24,9 @@ live shelf =
 pub var game = @shelf.value.latest()
 pub var pace = Pace.steady
 pub var is_celebrating = false
+
+// How many times another town has taken the place of the one on the screen.
+pub var towns_replaced = 0
 var is_save_damaged = finds_damage()
 var history = undo.History<Game>.new(max_steps: 200)
 
@@ -50,6 +53,7 @@ fn save() -> ignorable Bool {
 // Only one tab runs the clock, and Undo here mustn't erase what was built there.
 fn follow_other_tab() {
   @game = @shelf.value.latest()
+  @towns_replaced += 1
   @pace = :paused
   @is_celebrating = false
   @is_save_damaged = finds_damage()
@@ -148,6 +152,7 @@ pub fn start_over() { switch_to(Game(@game.valley)) }
 
 fn switch_to(other: Game) {
   @game = other
+  @towns_replaced += 1
   @history.clear()
   save()
 }

@@ -3,6 +3,8 @@
 import extra/zoomable { Zoom }
 import ./grid { Spot }
 
+pub const most_zoom = 4.0
+
 pub fn has_point(zoom: Zoom, across: F64, down: F64) -> Bool {
   (across - zoom.x).abs() <= reach(zoom) and (down - zoom.y).abs() <= reach(zoom)
 }

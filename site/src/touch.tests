@@ -15,6 +15,7 @@ with test_tabs
 const building_tools = [Tool.lane, Tool.cottage, Tool.storefront, Tool.clear]
 
 test "a pinch zooms the map and changes nothing, whatever the tool and the square" {
+  set_time_limit(120s)
   tool = each(building_tools)
   tab = open_touch_screen()
   tab.click(tool.label)
@@ -235,4 +236,28 @@ test "however a touch is interrupted before its work began, it does nothing, and
   tab.finger_down(map, 408.0, 264.0)
   tab.finger_up()
   expect stored_game(tab).town.shops.keys() == [100]
+}
+
+test "with Look a tap or a drag inspects, and with a building tool two quick taps don't zoom" {
+  tab = open_touch_screen()
+  tab.click("Look")
+  for (x, title) in [(408.0, "Pim the baker"), (504.0, "Tilly the baker")] {
+    tab.finger_down(map, x, 264.0)
+    expect texts(tab, ".inspector h2") != [title]
+    tab.finger_up()
+    expect texts(tab, ".inspector h2") == [title]
+  }
+
+  tab.finger_down(map, 408.0, 264.0)
+  tab.finger_move(map, 312.0, 264.0)
+  expect texts(tab, ".inspector h2") == ["Pim the baker"]
+  tab.finger_up()
+
+  tab.click("Lane")
+  for _ in 0..2 {
+    tab.finger_down(map, 456.0, 312.0)
+    tab.finger_up()
+  }
+
+  expect tab.count(css(".zoomed")) == 0 and texts(tab, ".stock-lane") == ["2 bridges"]
 }

@@ -4,6 +4,7 @@ import ../advice
 import ../focus
 import ../grid { Spot }
 import ../hand
+import ../pinch
 import ../session
 import ../shapes
 import ../valley
@@ -21,9 +22,10 @@ pub view TownMap(edit zoom: Zoom) {
     aria-description="The arrow keys move over the map, and Enter uses the tool."
     tabindex="0"
     on.pointerdown={hand.press(event)}
-    on.pointermove={hand.move(event, @zoom)}
-    on.pointerup={hand.lift(event)}
-    on.pointercancel={hand.lift(event)}
+    on.pointermove={
+      hand.move(event, @zoom)
+      @zoom = pinch.move(event, @zoom)
+    }
     on.pointerleave={hand.leave()}
     on.keydown={@zoom = hand.press_key(event, @zoom)}
     on.blur={hand.let_go()}

@@ -1,5 +1,8 @@
 .stage :global(.zoomable-frame) { border-radius: var(--radius); background: none }
 
+/* The frame leaves its glide on after a zoom button, and the map would lag behind the fingers. */
+.stage.pinched :global(.zoomable-picture) { transition: none }
+
 /* The buttons would cover squares that can be built on, so they're hidden or moved below. */
 @media (min-width: 60.01rem) {
   .stage:not(.zoomed) :global(.zoomable-buttons), small { display: none }

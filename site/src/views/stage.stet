@@ -3,14 +3,24 @@ import extra/zoomable { Zoom, Zoomable }
 import ../grid { Spot }
 import ../hand
 import ../names
+import ../pinch
 import ../session
+import ../sight
 import ./map { TownMap }
 
 pub view Stage() {
   var zoom = Zoom.new()
 
-  <div class="stage" class.zoomed={@zoom.scale > 1.0}>
-    <Zoomable label="Zoom and pan the map" most={4.0} zoom={edit @zoom}>
+  // With Look the frame takes over a pointer that's down, so the rest of a touch is heard out here.
+  <div
+    class="stage"
+    class.zoomed={@zoom.scale > 1.0}
+    class.pinched={pinch.is_under_way}
+    on.pointermove={hand.begin_if_dragged(event, @zoom)}
+    on.pointerup={hand.lift(event, @zoom)}
+    on.pointercancel={hand.cancel(event)}
+  >
+    <Zoomable label="Zoom and pan the map" most={sight.most_zoom} zoom={edit @zoom}>
       <TownMap zoom={edit @zoom}/>
     </Zoomable>
     <small class="muted">

@@ -3,7 +3,8 @@ import test_tabs { BoundingBox, BrowserTab, css, open_blank_tab, wait }
 import ../game { Game }
 import ../grid
 import ../playing {
-  click_square, drag_over, frame, map, open_paused, open_saved, open_touch_screen, point_at_square, stored_game, texts,
+  click_square, drag_over, frame, map, open_paused, open_saved, open_touch_screen, point_at_square,
+  stored_game, texts,
 }
 
 with test_tabs
@@ -45,6 +46,7 @@ test "a second finger ends a drag, and builds nothing itself" {
   tab.visit("/")
   tab.click("Cottage")
   tab.finger_down(map, 72.0, 168.0)
+  tab.finger_move(map, 88.0, 168.0)
   tab.finger_down(map, 600.0, 168.0, finger: 2)
   tab.finger_move(map, 168.0, 168.0)
   tab.finger_up(finger: 2)
@@ -64,7 +66,9 @@ test "a second finger puts down no second storefront" {
   tab = open_touch_screen()
   tab.click("Storefront")
   tab.finger_down(map, 72.0, 168.0)
+  tab.finger_move(map, 88.0, 168.0)
   tab.finger_down(map, 600.0, 168.0, finger: 2)
+  for finger in [1, 2] { tab.finger_up(finger: finger) }
   expect tab.count(css(".map .storefront")) == 3
 }
 
@@ -72,6 +76,7 @@ test "a finger that's lifted behind a dialog, or by an incoming call, isn't wait
   tab = open_touch_screen()
   tab.click("Cottage")
   tab.finger_down(map, 72.0, 168.0)
+  tab.finger_move(map, 88.0, 168.0)
   if each(false, true) {
     tab.press_in("How it works", "enter")
     tab.finger_up()
@@ -81,6 +86,7 @@ test "a finger that's lifted behind a dialog, or by an incoming call, isn't wait
   }
 
   tab.finger_down(map, 600.0, 168.0, finger: 2)
+  tab.finger_up(finger: 2)
   expect texts(tab, ".stock-cottage") == ["1 to place"]
 }
 
