@@ -261,3 +261,15 @@ test "with Look a tap or a drag inspects, and with a building tool two quick tap
 
   expect tab.count(css(".zoomed")) == 0 and texts(tab, ".stock-lane") == ["2 bridges"]
 }
+
+test "a finger's drag clears nothing behind a dialog" {
+  (button, dialog) = each(("How it works", ".help"), ("Valleys", ".valleys"))
+  tab = open_touch_screen()
+  tab.click("Clear")
+  tab.finger_down(map, 552.0, 264.0)
+  tab.finger_move(map, 536.0, 264.0)
+  tab.press_in(button, "enter")
+  tab.finger_move(css(dialog), 20.0, 200.0)
+  tab.finger_up()
+  expect stored_game(tab) == Game(:banks)
+}
