@@ -15,7 +15,11 @@ import ./views/toolbox { Toolbox }
 import ./views/trade_strip { TradeStrip }
 
 view Page() {
-  <div class="page" on.keydown={commands.press_key(event)} on.pointerdown={hand.press_anywhere(event)}>
+  <div
+    class="page"
+    on.keydown={commands.press_key(event)}
+    on.pointerdown={hand.press_anywhere(event)}
+  >
     <Masthead/>
     <TradeStrip/>
     <main>

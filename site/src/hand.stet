@@ -129,8 +129,8 @@ task drop_stroke {
 }
 
 // A finger doesn't give the map the focus, so the map may have none to lose to a dialog.
-task drop_landing {
-  run while @landing is not none
+task stop_at_dialog {
+  run while @landing is not none or pinch.pointer_count > 0
 
   await Window.wait_for_match("dialog[open]")
   let_go()

@@ -1,15 +1,11 @@
 // The celebration when the town first sustains every trade.
 import widgets/dialog
-import ../hand
 import ../session
 import ../trade { Trade }
 import ./emblem { Emblem }
 import ./thumbnail { Thumbnail }
 
 pub view Charter() {
-  // The dialog may appear in the middle of a drag, whose end the map would then never hear.
-  task interrupt { hand.let_go() }
-
   <dialog.AlertDialog
     class="charter"
     aria-label="Market charter"
