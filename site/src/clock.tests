@@ -1,8 +1,12 @@
 // When days pass by themselves, and when they mustn't.
+import random
 import test_tabs { BrowserTab, css, open_tab, wait }
-import ./playing { bridge_the_ford, open_paused, stored_game, texts }
+import ./blueprints
+import ./playing { bridge_the_ford, open_paused, open_saved, pass_days, stored_game, texts }
 
 with test_tabs
+
+const first_save: Str = embed "samples/first_save.json"
 
 fn pace_shown(tab: BrowserTab) -> Text? {
   tab.attribute(css("[aria-label='Time'] [aria-pressed='true']"), "aria-label")
@@ -33,4 +37,89 @@ test "opening a paused tab, or pausing it again, leaves the other tab's Undo alo
   second.click("Pause")
   first.click("Undo")
   expect first.count(css(".bridge")) == 0
+}
+
+type Step = pause | play | hurry | next_day | key | build | visit | reload | reopen
+
+test "whatever is done in two tabs, no day passes while the last choice was to pause, and a page opens as chosen" {
+  set_time_limit(120s)
+  var rng = random.new(u64(each(0..6))), tabs = [open_tab("/"), open_tab("/")], is_paused = false
+  for _ in 0..25 {
+    (which, step) = (rng.below(2), Step.all[rng.below(Step.all.size)])
+    tab = copy tabs[which]
+    match step {
+      :pause | :next_day => {
+        tab.click(if step == :pause { "Pause" } else { "Next day" })
+        is_paused = true
+      }
+      :play | :hurry => {
+        tab.click(if step == :play { "Play" } else { "Hurry" })
+        is_paused = false
+      }
+      :key => {
+        is_paused = pace_shown(tab) != "Pause"
+        tab.press("p")
+      }
+      :build => bridge_the_ford(tab)
+      :visit => for label in ["Valleys", ["Two Banks", "The Isles"][rng.below(2)]] {
+        tab.click(label)
+      }
+      :reload => tab.reload()
+      :reopen => {
+        tab.close()
+        tabs[which] = open_tab("/")
+      }
+    }
+
+    if step is :reload | :reopen {
+      expect pace_shown(tabs[which]) == if is_paused { "Pause" } else { "Play" }
+    }
+
+    day = stored_game(tabs[which]).town.day
+    wait(1300ms)
+    has_run = stored_game(tabs[which]).town.day != day
+    if is_paused { expect not has_run }
+    if not is_paused and step is not (:build | :visit) { expect has_run }
+  }
+}
+
+test "a tab that was frozen while another was paused passes no day" {
+  tab = open_tab("/")
+  elsewhere = open_tab("/", browser: "elsewhere")
+  elsewhere.click("Pause")
+  for key in elsewhere.stored_keys(:local) {
+    tab.store(:local, key, elsewhere.stored(:local, key), is_heard: false)
+  }
+
+  wait(10s)
+  expect texts(tab, ".day") == ["Day 2"] and pace_shown(tab) == "Pause"
+}
+
+test "closing the charter doesn't start a town that the player has paused" {
+  tab = open_saved(blueprints.nearly_finished(:banks))
+  pass_days(tab, 8)
+  tab.click("Keep building")
+  wait(10s)
+  expect texts(tab, ".day") == ["Day 66"] and pace_shown(tab) == "Pause"
+}
+
+test "a pause that the page makes by itself isn't kept, and a save from before opens at Play" {
+  tab = open_tab("/")
+  wait(1300ms)
+  tab.store(:local, "towns", each(first_save, "damaged"))
+  expect pace_shown(tab) == "Pause"
+  tab.store(:local, "towns", first_save)
+  tab.reload()
+  expect pace_shown(tab) == "Play"
+}
+
+test "Pause and Play still work when the storage is full" {
+  tab = open_paused()
+  tab.set_storage_full(true)
+  tab.click("Play")
+  wait(2500ms)
+  expect texts(tab, ".day") == ["Day 4"]
+  tab.click("Pause")
+  wait(10s)
+  expect texts(tab, ".day") == ["Day 4"]
 }
