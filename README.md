@@ -22,6 +22,7 @@ The brief leaves these open.
 - With every tool, two fingers zoom and pan the map, and do no work. A finger does nothing as it lands. If it's still alone when it lifts, or has moved more than 10 pixels on the screen, its work starts on the square where it landed. **Those 10 pixels are the limit of telling a drag from a pinch:** a second finger that comes later ends the drag, and what was built stays. One that comes sooner, even off the map, means no work until both have lifted. A touch that's interrupted before its work began does nothing.
 - Pick a trade along the top to see its catchments and prices. Click a building to see its sums.
 - Undo takes back a piece of work, and turns the calendar back to just before it.
+- If your last choice of pace was Pause or Next day, the page opens paused, after a reload or in a new tab, in any valley. Otherwise it opens at Play. That choice stops every open tab, and closing the charter goes on at Play only if you hadn't made it. A pause that the page makes by itself, as when it follows another tab, isn't kept.
 - There are three valleys to win, and a meadow with no limits. Each town is saved in the browser. Several tabs show the same town, and only one runs the clock, which stops while it's hidden. A tab that has missed another's save drops its own move and catches up. A browser that's killed may lose the last minute.
 
 ## The rules

@@ -60,7 +60,8 @@ test "the charter is celebrated once, on the day that it's earned" {
   tab = open_saved(blueprints.nearly_finished(:banks))
   pass_days(tab, 7)
   expect tab.count(css(".charter")) == 0 and texts(tab, ".goal b") == ["7 of 8"]
-  pass_days(tab, 1)
+  tab.click("Play")
+  wait(1300ms)
   expect texts(tab, ".charter h2") == ["A market charter for Two Banks"]
   expect tab.has_text(css(".charter p"), "By day 66, its 60 households")
 

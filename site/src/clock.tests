@@ -1,6 +1,6 @@
 // When days pass by themselves, and when they mustn't.
 import random
-import test_tabs { BrowserTab, css, open_tab, wait }
+import test_tabs { BrowserTab, css, open_tab, role, wait }
 import ./blueprints
 import ./playing { bridge_the_ford, open_paused, open_saved, pass_days, stored_game, texts }
 
@@ -49,11 +49,11 @@ test "whatever is done in two tabs, no day passes while the last choice was to p
     tab = copy tabs[which]
     match step {
       :pause | :next_day => {
-        tab.click(if step == :pause { "Pause" } else { "Next day" })
+        tab.click(role(:button, if step == :pause { "Pause" } else { "Next day" }))
         is_paused = true
       }
       :play | :hurry => {
-        tab.click(if step == :play { "Play" } else { "Hurry" })
+        tab.click(role(:button, if step == :play { "Play" } else { "Hurry" }))
         is_paused = false
       }
       :key => {
@@ -105,8 +105,9 @@ test "closing the charter doesn't start a town that the player has paused" {
 
 test "a pause that the page makes by itself isn't kept, and a save from before opens at Play" {
   tab = open_tab("/")
-  wait(1300ms)
-  tab.store(:local, "towns", each(first_save, "damaged"))
+  is_damaged = each(false, true)
+  tab.store(:local, "towns", if is_damaged { "damaged" } else { first_save })
+  if is_damaged { tab.reload() }
   expect pace_shown(tab) == "Pause"
   tab.store(:local, "towns", first_save)
   tab.reload()

@@ -21,8 +21,12 @@ const shelf_key = "towns"
 live shelf =
   storage.slot(shelf_key, Shelf(), from_text: Shelf.read, on.outside_change: follow_other_tab())
 
+// Whether the player's last choice of pace, in any tab, was Pause or Next day. It's kept off the
+// shelf, since a change to that ends the other tabs' Undo.
+live chose_pause = storage.slot("paused", false, on.outside_change: follow_pause())
+
 pub var game = @shelf.value.latest()
-pub var pace = Pace.steady
+pub var pace = starting_pace()
 pub var is_celebrating = false
 
 // How many times another town has taken the place of the one on the screen.
@@ -38,6 +42,18 @@ pub live walks = Walks(@land)
 
 // What's on the screen is what a reload would bring back.
 tested claim @game == @shelf.value.latest()
+
+// No clock runs while the player has the town paused.
+tested claim @pace == :paused or not @chose_pause.value
+
+fn starting_pace() -> Pace {
+  if @chose_pause.value { :paused } else { :steady }
+}
+
+// Play in another tab doesn't start this one, since only one runs the clock.
+fn follow_pause() {
+  if @chose_pause.value { @pace = :paused }
+}
 
 // A tab that's frozen or busy may not have heard of another's save. Then it saves nothing, follows
 // that tab instead, and returns false.
@@ -85,7 +101,10 @@ task pass_time {
 
     // A hidden tab gets no frames, so the town waits for its player.
     _ = await Window.next_frame()
-    advance()
+
+    // A tab that was frozen hasn't heard of a pause in another.
+    @chose_pause.read_again()
+    if not @chose_pause.value { advance() }
   }
 }
 
@@ -108,14 +127,18 @@ fn advance() {
 
 pub fn end_celebration() {
   @is_celebrating = false
-  @pace = :steady
+  @pace = starting_pace()
 }
 
-pub fn set_pace(chosen: Pace) { @pace = chosen }
+// This is for the player's own choice. A pause that the page makes by itself isn't saved.
+pub fn set_pace(chosen: Pace) {
+  @pace = chosen
+  @chose_pause.set(chosen == :paused)
+}
 
 // Stops the clock too, so that there's time to see what the day brought.
 pub fn step() {
-  @pace = :paused
+  set_pace(:paused)
   advance()
 }
 
