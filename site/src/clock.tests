@@ -124,3 +124,14 @@ test "Pause and Play still work when the storage is full" {
   wait(10s)
   expect texts(tab, ".day") == ["Day 4"]
 }
+
+test "no day passes while the rules are read, and then they go on at Hurry" {
+  tab = open_tab("/")
+  tab.click("Hurry")
+  tab.click("How it works")
+  wait(10s)
+  expect texts(tab, ".day") == ["Day 2"]
+  tab.click("Got it")
+  wait(1s)
+  expect texts(tab, ".day") == ["Day 5"]
+}
