@@ -135,3 +135,36 @@ test "no day passes while the rules are read, and then they go on at Hurry" {
   wait(1s)
   expect texts(tab, ".day") == ["Day 5"]
 }
+
+test "at any pace, no day passes behind any dialog, and closing it goes on as before" {
+  set_time_limit(120s)
+  (pace, days_in_a_while) = each(("Pause", 0), ("Play", 2), ("Hurry", 8))
+  (opening, closing) = each(
+    ("How it works", "Got it"),
+    ("Valleys", "Close"),
+    ("Valleys", "The Isles"),
+    ("Valleys, Start this valley over", "Cancel, Close"),
+    ("Valleys, Start this valley over", "Start over"),
+  )
+  escapes = each(false, true)
+
+  tab = open_tab("/")
+  tab.click(pace)
+  for label in opening.split_text(", ") { tab.click(label) }
+  for label in closing.split_text(", ") {
+    wait(12s)
+    expect texts(tab, ".day") == ["Day 2"]
+    if escapes { tab.press("escape") } else { tab.click(label) }
+  }
+
+  if tab.count(css("dialog")) > 0 { tab.press("escape") }
+  wait(2600ms)
+  expect texts(tab, ".day") == ["Day {2 + days_in_a_while}"] and pace_shown(tab) == pace
+}
+
+test "no day passes behind the charter" {
+  tab = open_saved(blueprints.nearly_finished(:banks))
+  tab.click("Hurry")
+  wait(1m)
+  expect tab.count(css(".charter")) == 1 and texts(tab, ".day") == ["Day 66"]
+}
