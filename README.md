@@ -23,6 +23,7 @@ The brief leaves these open.
 - Pick a trade along the top to see its catchments and prices. Click a building to see its sums.
 - Undo takes back a piece of work, and turns the calendar back to just before it.
 - If your last choice of pace was Pause or Next day, the page opens paused, after a reload or in a new tab, in any valley. Otherwise it opens at Play. That choice stops every open tab, and closing the charter goes on at Play only if you hadn't made it. A pause that the page makes by itself, as when it follows another tab, isn't kept.
+- No day passes by itself while the rules, the list of valleys or any other dialog is open. Closing the rules or the list goes on at the pace from before. A dialog holds its own tab's clock, and not that of another window that's playing beside it.
 - There are three valleys to win, and a meadow with no limits. Each town is saved in the browser. Several tabs show the same town, and only one runs the clock, which stops while it's hidden. A tab that has missed another's save drops its own move and catches up. A browser that's killed may lose the last minute.
 
 ## The rules
@@ -69,6 +70,7 @@ A save is tested as it's read: that its shops stand in storefronts, are in order
 - The choice between two equally good corners, the names and the gazette are tested by example. So is reading a save from the first version.
 - Page tests read back the roofs, tags, tables, cards, chart, routes and news, and try interrupted drags, reloads, two tabs and a phone. After each of their events, the game on the screen has to be the shelf's latest.
 - No move writes over a newer save, though two saves within a few milliseconds can still cross. No work is done out of sight.
+- No day passes by itself while the player has the town paused, on random steps in two tabs, or behind any of the dialogs.
 - Random gestures with each building tool agree with a slow model of the rule for fingers, and each tool's pinch moves the map as Look's does. Those fingers are Chromium's simulated ones.
 
 ## The code

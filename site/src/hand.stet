@@ -132,7 +132,7 @@ task drop_stroke {
 task stop_at_dialog {
   run while @landing is not none or pinch.pointer_count > 0
 
-  await Window.wait_for_match("dialog[open]")
+  await Window.wait_for_match(session.open_dialog)
   let_go()
 }
 

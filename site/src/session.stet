@@ -1,5 +1,6 @@
 // The game that's on the screen, with its clock and its history. Every change is saved at once.
 import json
+import page
 import storage
 import extra/undo
 import widgets/toasts
@@ -17,6 +18,9 @@ pub table Pace | label: Str | day_length: Duration {
 }
 
 const shelf_key = "towns"
+
+// This selector finds any dialog, including those that the widgets open.
+pub const open_dialog = "dialog[open]"
 
 live shelf =
   storage.slot(shelf_key, Shelf(), from_text: Shelf.read, on.outside_change: follow_other_tab())
@@ -101,6 +105,12 @@ task pass_time {
 
     // A hidden tab gets no frames, so the town waits for its player.
     _ = await Window.next_frame()
+
+    // The day starts afresh once the dialog has gone.
+    if page.exists(open_dialog) {
+      await Window.wait_for_match(open_dialog)
+      continue
+    }
 
     // A tab that was frozen hasn't heard of a pause in another.
     @chose_pause.read_again()
