@@ -9,13 +9,6 @@ It's a web page of HTML and SVG, written in Stet. **Stet's pages are experimenta
     stet prove
     stet release        # writes the site to site/dist
 
-## Questions for the owner
-
-The brief leaves these open.
-
-2. **May the player clear an occupied storefront?** Today they may, and can rebuild it at once, so the next day it may have another trade at any price. That's some say over what's sold. The alternative is to clear only empty ones, and the advice would have to change.
-4. **Should a paused town stay paused?** Today a reload or a new tab starts the clock, and a new tab's first day ends the other tab's Undo. The clock also runs behind the rules and the list of valleys.
-
 ## Playing
 
 - Pick a tool, and click or drag on the map. A lane over water is a footbridge. On the keyboard, the arrows move and Enter builds, and the **?** button lists the other keys. A zoomed map pans to follow the arrows.
@@ -47,6 +40,7 @@ The brief leaves the rest open. These choices are **proved** too:
 - If any trade could cover its rent in any empty storefront, one shop opens that day. The rarest trade that the town lacks goes first, and after that the rival who would cover the rent most times over. A storefront whose shop has just closed waits until the next day.
 - A shop closes on its fifth missed rent in ten days, and no sooner. A day never closes a shop that covered its rent on it.
 - A trade is sustained when some shop of it has covered the rent on each of seven days in a row. The charter comes on the first day when all eight are sustained, and is kept.
+- The player may clear an occupied storefront, which turns its shop out. Who moves in next is still up to the shopkeepers.
 - Outside the meadow, there are never more cottages than settlers, or more bridges than the valley has timber for. Work within those limits, on ground that suits it, is never refused. Settlers never leave.
 - Putting a game on the shelf that's saved keeps every other valley's, and a valley that has a game there gets it back.
 
