@@ -26,7 +26,7 @@ The brief's rules are **proved,** for every town:
 - **Each household buys where price plus walk is lowest.** The offer that it takes is a real one, and no shop in reach beats it, nor does the pedlar.
 - **Each household is counted once per trade,** for the seller that it chose. The households are all the cottages on the map, once each.
 - **A shop opens only if its customers cover its rent,** counting those who choose it that day at every shop's actual price.
-- **Prices are whole coins, and change by at most one each day.** A day never hands a storefront from one shop to another.
+- **Prices are whole coins, and change by at most one each day,** whether the shop moves or not. A day never hands a storefront from one shop to another.
 - **Building never opens a shop, changes a price or passes a day.** It changes one square, and a shop only goes if its own storefront is cleared.
 - **A catchment's homes are the customers that the market counts.** Each shop has one catchment, which covers just the ground from which it would be chosen, counting a lane's own square as a step. Its price tag is due a "!" just when it misses the rent.
 
@@ -37,8 +37,13 @@ The brief leaves the rest open. These choices are **proved** too:
 - No two shops opened on the same day, and each keeps its date and its color for as long as it stands.
 - Each day the shops take turns, oldest first. Each moves one coin toward the price that would take the most, or the lowest such price. But a shop that covers its rent keeps its price if it wouldn't after that step. Both are counted at the other shops' prices on its turn, and takings that equal the rent cover it.
 - So a shop's own change of price never takes it from covering its rent to missing it. A rival's can, and a price war can still ruin a shop.
-- If any trade could cover its rent in any empty storefront, one shop opens that day. The rarest trade that the town lacks goes first, and after that the rival who would cover the rent most times over. A storefront whose shop has just closed waits until the next day.
-- A shop closes on its fifth missed rent in ten days, and no sooner. A day never closes a shop that covered its rent on it.
+- After the closings and the price turns, only the first of these that can happen does: the rarest trade that the town lacks opens, a buyout, a move for gain, or the rival opens who would cover the rent most times over. A storefront that a shop leaves can't be taken until the next day.
+- A shop's **best corner** is the empty storefront where it would take most, provided that covers its rent. That's counted at every shop's present price, with its old storefront given up. In moves and buyouts, ties between storefronts go to the upper, then the left.
+- A shop **moves for gain** if its best corner would take at least a fifth more, and it last opened or moved ten or more days ago. The oldest such shop goes.
+- A trade **waits** on a day if, after the price turns, the town lacks it and it could cover its rent in some storefront, taken or not. Any other day, or its opening, starts the count again. From its tenth day in a row it **bids**, unless it could cover its rent in a storefront without a shop, even one left that day.
+- The rarest bidder goes first, and tries the storefronts where it could cover its rent, highest takings first. The shop there moves to its best corner if it has one, even for less. Otherwise it sells up, if another shop of its trade would then cover the rent. Otherwise it refuses, and the next storefront is tried, and then the next bidder.
+- A shop moves only to an empty storefront whose customers then cover its rent, and keeps its price, name, color, age and missed rents. A buyout always leaves the outbid trade with a shop that covers its rent.
+- A shop closes on its fifth missed rent in ten days, and no sooner. A sale is the only way that a day ends a shop that covered its rent on it.
 - A trade is sustained when some shop of it has covered the rent on each of seven days in a row. The charter comes on the first day when all eight are sustained, and is kept.
 - The player may clear an occupied storefront, which turns its shop out. Who moves in next is still up to the shopkeepers.
 - Outside the meadow, there are never more cottages than settlers, or more bridges than the valley has timber for. Work within those limits, on ground that suits it, is never refused. Settlers never leave.
