@@ -2,6 +2,7 @@
 // digits give the order in which the storefronts are built.
 import ./game { Game }
 import ./grid { Spot }
+import ./land { Work }
 import ./trade { Trade }
 import ./valley { Valley }
 import ./walks { Walks }
@@ -99,6 +100,34 @@ pub fn far_hamlet() -> Game {
 
   for lane in [62, 80, 116, 134] { game.build(:lane, lane) }
   for home in [44, 61, 63, 81, 82, 101, 117, 118, 133, 135, 152] { game.build(:cottage, home) }
+  game
+}
+
+// Columns and rows are counted from 1 here, as the page announces them.
+pub fn square(column: Int, row: Int) -> Spot { (row - 1) * grid.columns + column - 1 }
+
+pub fn build_all(edit game: Game, work: Work, squares: [(Int, Int)]) {
+  for (column, row) in squares { game.build(work, square(column, row)) }
+}
+
+pub fn run_until(edit game: Game, day: Int) {
+  while game.town.day < day { game.advance() }
+}
+
+// A baker opens at the west end on day 3, and takes 45 from five of the seven homes.
+pub fn street(day: Int) -> Game {
+  var game = Game(:meadow)
+  game.build(:storefront, square(1, 6))
+  for column in 2..=12 { game.build(:lane, square(column, 6)) }
+  for column in [2, 3, 4, 5, 6, 9, 10] { game.build(:cottage, square(column, 5)) }
+  run_until(edit game, day)
+  game
+}
+
+// On day 12, with a storefront where the baker would take just a fifth more.
+pub fn street_with_a_better_corner() -> Game {
+  var game = street(12)
+  game.build(:storefront, square(5, 7))
   game
 }
 

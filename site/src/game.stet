@@ -113,10 +113,10 @@ pub fn Game.advance(edit self) {
   paying = paying_trades(walks, @town.shops)
   (town_before, progress_before) = (copy @town, copy @progress)
 
-  @town.advance()
+  leaving = @town.advance()
   @progress.record(paying, @town.day)
   @prices.record(@town)
-  @gazette.report_shops(town_before, @town, walks)
+  @gazette.report_shops(town_before, @town, leaving, walks)
   @gazette.report_progress(progress_before, @progress, @town.day, @valley.has_limits())
 }
 

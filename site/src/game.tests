@@ -83,13 +83,21 @@ test "a meadow that's built over from edge to edge runs, and reads back from its
   expect json.try_decode<Game>(json.encode(game)) == game
 }
 
-test "two bakers across a lane from each other in a crowded meadow differ in color" {
+test "a shop that opens across a lane from a rival in a crowded meadow differs in color" {
   set_time_limit(120s)
-  var game = crowded()
-  for _ in 0..60 { game.advance() }
-  (north, south) = (game.town.shops[57], game.town.shops[93])
-  expect north.trade == :baker and south.trade == :baker
-  expect north.color != south.color
+  var game = crowded(), has_run_out_of_colors = false
+  for _ in 0..60 {
+    game.advance()
+    spot = game.town.storefront_of(game.town.day) else continue
+    newcomer = game.town.shops[spot]
+    rivals = game.town.spots_of(newcomer.trade).filter(other => other != spot)
+    for other in rivals.filter(other => (other - spot).abs() == 36) {
+      expect game.town.shops[other].color != newcomer.color
+      if rivals.size >= market.color_count { has_run_out_of_colors = true }
+    }
+  }
+
+  expect has_run_out_of_colors
 }
 
 fn prices_over(edit game: Game, spot: Spot, days: Int) -> Text {

@@ -1,5 +1,6 @@
 // The town's news, which is found by comparing one day with the next.
 import json { Json }
+import ./departure { Departure }
 import ./grid { Spot }
 import ./market { Shop }
 import ./names
@@ -13,7 +14,7 @@ const stories_kept = 40
 // A war that drags on is only news again after this long.
 const days_between_wars = 40
 
-pub type Topic = opened | closed | price_war | sustained | faltered
+pub type Topic = opened | closed | price_war | sustained | faltered | moved
 pub Topic is Json
 pub data Story { key number: Int, day: Int, topic: Topic, trade: Trade, text: Text }
 pub Story is Json
@@ -30,10 +31,16 @@ fn Gazette.print(edit self, day: Int, topic: Topic, trade: Trade, text: Str) {
   @stories.truncate(stories_kept)
 }
 
-pub fn Gazette.report_shops(edit self, before: Town, after: Town, walks: Walks) {
+pub fn Gazette.report_shops(
+  edit self,
+  before: Town,
+  after: Town,
+  leaving: Departure?,
+  walks: Walks,
+) {
   for spot, shop in before.shops {
-    if not after.shops.has(spot) {
-      @print(after.day, :closed, shop.trade, closing(shop, before, after))
+    if not after.shops.has(spot) and leaving?.from != spot {
+      @print(after.day, :closed, shop.trade, closing(shop, after))
     }
   }
 
@@ -48,8 +55,18 @@ pub fn Gazette.report_shops(edit self, before: Town, after: Town, walks: Walks) 
     }
   }
 
-  for spot, shop in after.shops {
-    if not before.shops.has(spot) { @print(after.day, :opened, shop.trade, opening(shop, after)) }
+  if leaving is some(plan) {
+    shop = before.shops[plan.from]
+    @print(
+      after.day,
+      :moved,
+      shop.trade,
+      "{names.keeper_and_trade(shop)} moves to a better corner.",
+    )
+  }
+
+  for _, shop in after.shops {
+    if shop.opened_on == after.day { @print(after.day, :opened, shop.trade, opening(shop, after)) }
   }
 }
 
@@ -78,21 +95,25 @@ fn opening(shop: Shop, town: Town) -> Text {
   "{names.keeper(shop)} sets up as {rivals} {shop.trade.noun()}, asking {shop.price.with_noun("coin", "coins")}."
 }
 
-fn closing(shop: Shop, before: Town, after: Town) -> Text {
+fn closing(shop: Shop, after: Town) -> Text {
   text = "{names.keeper_and_trade(shop)} can't pay the rent, and closes."
   match after.spots_of(shop.trade) {
-    [last] if before.shops.has(last) => "{text} {names.keeper(after.shops[last])} has a monopoly."
+    [last] if after.shops[last].opened_on < after.day =>
+      "{text} {names.keeper(after.shops[last])} has a monopoly."
     else => text
   }
 }
 
 // It's a war when two shops that the same household can reach both cut their prices on one day.
 fn price_war(before: Town, after: Town, walks: Walks, trade: Trade) -> Text? {
-  cutters = after.spots_of(trade)
-    .filter(spot => before.shops.get(spot) is some(was) and after.shops[spot].price < was.price)
+  cutters = before.spots_of(trade).filter(spot => {
+    was = before.shops[spot]
+    after.storefront_of(was.opened_on) is some(now) and after.shops[now].price < was.price
+  })
+
   for i, one in cutters {
     other = cutters[i + 1..].first_where(spot => share_a_home(walks, one, spot)) else continue
-    (first, second) = (names.keeper(after.shops[one]), names.keeper(after.shops[other]))
+    (first, second) = (names.keeper(before.shops[one]), names.keeper(before.shops[other]))
     return "Price war! {first} and {second} both cut the price of {trade.goods}."
   }
 

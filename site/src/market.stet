@@ -10,13 +10,14 @@ pub const color_count = 8
 pub type Color = Int where 0 <= it < color_count
 
 // Only one shop opens in a day, so `opened_on` also tells shops apart. `missed_on` has the recent
-// days on which it didn't cover its rent.
+// days on which it didn't cover its rent, and `moved_on` the day of its last move.
 pub data Shop {
   trade: Trade,
   price: Price,
   opened_on: Int,
   missed_on: List<Int> = [],
   color: Color = 0,
+  moved_on: Int? = none,
 }
 
 pub Shop is Json

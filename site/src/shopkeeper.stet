@@ -137,9 +137,7 @@ fn price_limits(walks: Walks, shops: Shops, spot: Spot, trade: Trade, opened_on:
     }
 
     walk = walks.between(home, spot) else continue
-    offer = market.best_offer(walks, rivals, trade, home)
-    loses_tie = offer.seller is :shop(other) and rivals[other].opened_on < opened_on
-    limit = offer.total() - walk - (if loses_tie { 1 } else { 0 })
+    limit = budget(walks, rivals, trade, opened_on, home) - walk
     prove every price: Price {
       (price <= limit) == market.would_choose(walks, shops, spot, trade, price, opened_on, home)
     }
@@ -148,6 +146,13 @@ fn price_limits(walks: Walks, shops: Shops, spot: Spot, trade: Trade, opened_on:
   }
 
   limits
+}
+
+// The most that a household would spend at a shop of this date, counting the walk.
+pub fn budget(walks: Walks, rivals: Shops, trade: Trade, opened_on: Int, home: Spot) -> Int {
+  offer = market.best_offer(walks, rivals, trade, home)
+  loses_tie = offer.seller is :shop(other) and rivals[other].opened_on < opened_on
+  offer.total() - (if loses_tie { 1 } else { 0 })
 }
 
 // Who opens today, if anyone does.

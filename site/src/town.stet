@@ -1,5 +1,6 @@
 // The town, and the only two things that change it: the player's work, and the passing of a day.
 import json { Json }
+import ./departure { Departure }
 import ./grid { Spot }
 import ./land { Land, Work }
 import ./market { Shop, Shops }
@@ -40,6 +41,11 @@ pub fn Town.spots_of(self, trade: Trade) -> List<Spot> {
   @shops.keys().filter(spot => @shops[spot].trade == trade)
 }
 
+// Where the shop that opened on this day stands now, if it still does.
+pub fn Town.storefront_of(self, opened_on: Int) -> Spot? {
+  @shops.keys().first_where(spot => @shops[spot].opened_on == opened_on)
+}
+
 // Does nothing if that work can't be done there. Clearing a storefront turns its shop out.
 pub fn Town.build(edit self, work: Work, spot: Spot) {
   // The player can't open a shop, choose its trade or set its price.
@@ -59,8 +65,9 @@ pub fn Town.build(edit self, work: Work, spot: Spot) {
   @land.tiles[spot] = tile
 }
 
-// One turn. Shops that can't go on close, the rest adjust their prices, and one more may open.
-pub fn Town.advance(edit self) {
+// One turn. Shops that can't go on close, and the rest adjust their prices. Then one may open, or
+// else one may leave its storefront, and that's the result.
+pub fn Town.advance(edit self) -> ignorable Departure? {
   claim @day == old @day + 1 and @land == old @land
 
   // A storefront never changes hands overnight, and its price moves by one coin at most.
@@ -118,53 +125,39 @@ pub fn Town.advance(edit self) {
 
   // These are listed first, so that a storefront stands empty for a day between two shops.
   vacancies = @vacancies()
-  still_open = survivors(walks, @shops, @day)
+  traded = @after_trading(walks)
   @day += 1
-  adjusted = repriced(walks, still_open)
-  @shops = with_newcomer(walks, adjusted, vacancies, @day)
-
-  prove every spot, _ in still_open {
-    took_its_turn(walks, old @shops, @shops, spot)
-      and did_itself_no_harm(walks, old @shops, @shops, spot)
-  } by {
-    turn_stands(walks, old @shops, still_open, adjusted, @shops, spot)
+  leaving = departure.of_the_day(walks, traded, vacancies, @day)
+  @shops = match leaving {
+    some(plan) => after_departure(traded, plan, @day)
+    none => with_newcomer(walks, traded, vacancies, @day)
   }
+
+  leaving
 }
 
-// The shops that closed and the one that opened had no part in anyone's turn.
-proof fn turn_stands(
-  walks: Walks,
-  before: Shops,
-  still_open: Shops,
-  adjusted: Shops,
-  after: Shops,
-  spot: Spot,
-) {
-  require every other: Spot {
-    if still_open.get(other) is some(shop) {
-      before.get(other) is some(was)
-        and is_same_shop(shop, was)
-        and shop.price == was.price
-        and adjusted.get(other) is some(moved)
-        and after.get(other) is some(now)
-        and now.price == moved.price
+// The shops after the coming day's closings and price turns.
+fn Town.after_trading(self, walks: Walks) -> Shops {
+  repriced(walks, survivors(walks, @shops, @day))
+}
+
+// Who will leave a storefront tomorrow, if nothing is built first.
+pub fn Town.next_departure(self, walks: Walks) -> Departure? {
+  departure.of_the_day(walks, @after_trading(walks), @vacancies(), @day + 1)
+}
+
+// A shop that moves keeps its place in the order of age.
+fn after_departure(shops: Shops, leaving: Departure, day: Int) -> Shops {
+  var after = Shops()
+  for spot, shop in shops {
+    if spot == leaving.from {
+      after[leaving.to] = Shop { ..shop, moved_on: day }
     } else {
-      not before.has(other) or not after.has(other)
+      after[spot] = shop
     }
   }
 
-  require took_its_turn(walks, still_open, adjusted, spot)
-  require did_itself_no_harm(walks, still_open, adjusted, spot)
-  claim took_its_turn(walks, before, after, spot)
-  claim did_itself_no_harm(walks, before, after, spot)
-
-  prove every seen: Shops {
-    every date: Int {
-      if is_seen_on_turn(seen, still_open, adjusted, date) {
-        is_seen_on_turn(seen, before, after, date)
-      }
-    }
-  }
+  after
 }
 
 // The shops of its trade as the one in this storefront will find them on its next turn, if nothing

@@ -115,8 +115,8 @@ test "the shops take turns by age, and each moves a coin toward its best price, 
 
     walks = Walks(town.land)
     var expected = copy town.shops
-    town.advance()
-    expected.retain((spot, _) => town.shops.has(spot))
+    leaving = town.advance()
+    expected.retain((spot, _) => town.shops.has(spot) or leaving?.from == spot)
     for spot in expected.keys().sorted_by(spot => expected[spot].opened_on) {
       wanted = slow_best_price(walks, expected, spot)
       var moved = copy expected
@@ -127,7 +127,8 @@ test "the shops take turns by age, and each moves a coin toward its best price, 
         expected = moved
       }
 
-      expect town.shops[spot].price == expected[spot].price
+      now = if leaving is some(plan) and plan.from == spot { plan.to } else { spot }
+      expect town.shops[now].price == expected[spot].price
     }
   }
 }

@@ -67,6 +67,10 @@ fn thought(today: Town, walks: Walks, spot: Spot) -> Text {
   seen =
     today.seen_on_next_turn(walks, spot) else return "I can't pay the rent. I'm closing tomorrow."
 
+  if today.next_departure(walks)?.from == spot {
+    return "I'd take more on another corner. I'm moving tomorrow."
+  }
+
   shop = today.shops[spot]
   plan = shopkeeper.best_plan(walks, seen, spot, shop.trade, shop.opened_on)
   next = shopkeeper.next_price(walks, seen, spot, shop)

@@ -92,7 +92,7 @@ test "a shopkeeper who's about to close promises no new price" {
   expect texts(tab, ".inspector h2") == ["Empty storefront"]
 }
 
-test "whatever a shopkeeper says of the next price is what the next day brings" (seed: u64) {
+test "whatever a shopkeeper says of tomorrow is what the next day brings" (seed: u64) {
   set_time_limit(120s)
   var rng = random.new(seed), game = random_play.scattered(edit rng)
   for _ in 0..15 {
@@ -101,8 +101,10 @@ test "whatever a shopkeeper says of the next price is what the next day brings" 
     game.advance()
     for spot, shop in today.shops {
       said = thought(today, walks, spot)
-      expect match game.town.shops.get(spot).map(next => Int(next.price) - shop.price) {
+      now = game.town.storefront_of(shop.opened_on)
+      expect match now.map(place => Int(game.town.shops[place].price) - shop.price) {
         none => said.contains("closing")
+        _ if now != spot => said.contains("moving")
         _ if said == "Nobody would come at any price." => true
         some(0) =>
           said.contains("staying at {shop.price}.") or said.starts_with("{shop.price} is just")
