@@ -131,6 +131,22 @@ pub fn street_with_a_better_corner() -> Game {
   game
 }
 
+// The barber has waited since day 13, but the only baker has nowhere to go.
+pub fn street_with_a_waiting_barber() -> Game {
+  var game = street(12)
+  build_all(edit game, :cottage, [(2, 7), (3, 7), (4, 7), (5, 7)])
+  run_until(edit game, 30)
+  game
+}
+
+// On day 2, with enough homes on Pim's bank for a barber, and no storefront for one.
+pub fn crowded_west_bank() -> Game {
+  var game = Game(:banks)
+  game.build(:lane, square(9, 5))
+  build_all(edit game, :cottage, [(8, 5), (9, 4), (8, 8)])
+  game
+}
+
 test "every valley can be won within its limits, and then stays won" {
   var game = nearly_finished(each(Valley.banks, Valley.crag, Valley.isles))
   for _ in 0..7 { game.advance() }

@@ -1,5 +1,6 @@
 import ./blueprints { build_all, run_until, square, street }
 import ./game { Game }
+import ./valley
 
 // Each shop, oldest first, with its square, its price and its takings.
 fn shops(game: Game) -> List<Text> {
@@ -70,4 +71,59 @@ test "a trade that the town lacks opens before a shop can move there" {
   corner = best_corner(Walks(game.town.land), game.town.shops, game.town.vacancies(), square(1, 6))
   expect corner?.takings() == 99
   expect shops_on(edit game, 13) == ["baker (1, 6) at 9 takes 81", "barber (6, 7) at 10 takes 110"]
+}
+
+test "the only baker refuses a bid while there's no corner that would pay" {
+  var game = blueprints.street_with_a_waiting_barber()
+  expect shops(game) == ["baker (1, 6) at 9 takes 81"] and game.town.days_waited(:barber) == 10
+  game.build(:storefront, square(11, 7))
+  expect shops_on(edit game, 31)[0].starts_with("baker (1, 6) at 9 ")
+}
+
+test "a baker who's outbid moves even for less, and the barber opens the day after" {
+  var game = blueprints.street_with_a_waiting_barber()
+  game.build(:storefront, square(9, 7))
+  expect shops_on(edit game, 31) == ["baker (9, 7) at 9 takes 45"]
+  expect news(game) == ["Yara the baker is bought out by a barber, and moves to another corner."]
+  expect shops_on(edit game, 32)[1] == "barber (1, 6) at 10 takes 90"
+  expect game.town.days_waited(:barber) == 0
+}
+
+test "a baker who can be spared sells up on the barber's tenth day, however well he's doing" {
+  var game = blueprints.crowded_west_bank()
+  expect shops_on(edit game, 11) == ["baker (9, 6) at 10 takes 100", "baker (11, 6) at 9 takes 36"]
+  expect shops_on(edit game, 12) == ["baker (11, 6) at 9 takes 36"]
+  expect news(game) == ["Pim the baker is bought out by a barber, and sells up."]
+  expect shops_on(edit game, 13)[1] == "barber (9, 6) at 11 takes 110"
+
+  run_until(edit game, 20)
+  expect game.progress.is_sustained(:baker)
+  expect game.gazette.stories.all(story => story.topic is not :faltered | :closed)
+}
+
+test "one day without enough customers starts the count again" {
+  var game = blueprints.crowded_west_bank()
+  run_until(edit game, 8)
+  build_all(edit game, :clear, [(8, 8), (9, 4)])
+  game.advance()
+  build_all(edit game, :cottage, [(8, 8), (9, 4)])
+  expect shops_on(edit game, 18).size == 2 and shops_on(edit game, 19).size == 1
+  expect shops_on(edit game, 20)[1].starts_with("barber (9, 6)")
+}
+
+test "a trade's opening starts its count again, even if its shop is cleared that day" {
+  var game = blueprints.crowded_west_bank()
+  run_until(edit game, 13)
+  game.build(:clear, square(9, 6))
+  expect game.town.days_waited(:barber) == 0
+}
+
+test "the ford's price war ends before the barber can bid, whenever it's bridged" {
+  (bridged, closed) = each((2, 9), (30, 37))
+  var game = Game(:banks)
+  run_until(edit game, bridged)
+  game.build(:lane, valley.ford)
+  run_until(edit game, closed)
+  expect news(game) == ["Pim the baker can't pay the rent, and closes. Tilly has a monopoly."]
+  expect shops_on(edit game, closed + 1)[1].starts_with("barber (9, 6)")
 }

@@ -14,7 +14,7 @@ const stories_kept = 40
 // A war that drags on is only news again after this long.
 const days_between_wars = 40
 
-pub type Topic = opened | closed | price_war | sustained | faltered | moved
+pub type Topic = opened | closed | price_war | sustained | faltered | moved | sold
 pub Topic is Json
 pub data Story { key number: Int, day: Int, topic: Topic, trade: Trade, text: Text }
 pub Story is Json
@@ -57,12 +57,7 @@ pub fn Gazette.report_shops(
 
   if leaving is some(plan) {
     shop = before.shops[plan.from]
-    @print(
-      after.day,
-      :moved,
-      shop.trade,
-      "{names.keeper_and_trade(shop)} moves to a better corner.",
-    )
+    @print(after.day, if plan.to is none { :sold } else { :moved }, shop.trade, parting(shop, plan))
   }
 
   for _, shop in after.shops {
@@ -101,6 +96,16 @@ fn closing(shop: Shop, after: Town) -> Text {
     [last] if after.shops[last].opened_on < after.day =>
       "{text} {names.keeper(after.shops[last])} has a monopoly."
     else => text
+  }
+}
+
+fn parting(shop: Shop, leaving: Departure) -> Text {
+  keeper = names.keeper_and_trade(shop)
+  bidder = leaving.bidder else return "{keeper} moves to a better corner."
+  if leaving.to is none {
+    "{keeper} is bought out by a {bidder.noun()}, and sells up."
+  } else {
+    "{keeper} is bought out by a {bidder.noun()}, and moves to another corner."
   }
 }
 

@@ -1,3 +1,5 @@
+import ./trade { Trade }
+
 // The first version of the page wrote this. A claim on a saved type is tested whenever a save is
 // read, so one that says too much would cost people their towns.
 const first_save: Str = embed "samples/first_save.json"
@@ -7,6 +9,13 @@ test "a save from the first version is read, with its shops in order" {
   expect shelf.games.map(game => game.valley) == [Valley.crag, Valley.banks]
   expect shelf.game_in(:crag).progress.chartered_on == 66
   expect shelf.latest().town.shops.keys() == [100, 98]
+}
+
+test "in an older save no trade has waited, and no shop has moved" {
+  for game in json.decode<Shelf>(first_save).games {
+    expect Trade.all.all(trade => game.town.days_waited(trade) == 0)
+    expect game.town.shops.all((_, shop) => shop.moved_on is none)
+  }
 }
 
 test "a save is refused if its shops' dates or prices couldn't have come about" {

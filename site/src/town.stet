@@ -1,6 +1,6 @@
 // The town, and the only two things that change it: the player's work, and the passing of a day.
 import json { Json }
-import ./departure { Departure }
+import ./departure { Departure, Wait, Waits }
 import ./grid { Spot }
 import ./land { Land, Work }
 import ./market { Shop, Shops }
@@ -12,7 +12,12 @@ import ./walks { Walks }
 pub const fatal_misses = 5
 pub const days_remembered = 10
 
-pub type Town { pub readonly land: Land, pub readonly shops: Shops, pub readonly day: Int }
+pub type Town {
+  pub readonly land: Land,
+  pub readonly shops: Shops,
+  pub readonly day: Int,
+  waits: Waits = Map(),
+}
   claim every spot, _ in @shops { @land.tiles[spot] == :storefront }
   // Ties, names, turns and the chart's lines all go by the day on which a shop opened.
   claim market.is_oldest_first(@shops)
@@ -35,6 +40,8 @@ pub fn Town.vacancies(self) -> List<Spot> {
 
   @land.spots_with(:storefront).filter(spot => not @shops.has(spot))
 }
+
+pub fn Town.days_waited(self, trade: Trade) -> Wait { @waits.get(trade) else 0 }
 
 // The storefronts of a trade's shops, oldest first.
 pub fn Town.spots_of(self, trade: Trade) -> List<Spot> {
@@ -126,13 +133,17 @@ pub fn Town.advance(edit self) -> ignorable Departure? {
   // These are listed first, so that a storefront stands empty for a day between two shops.
   vacancies = @vacancies()
   traded = @after_trading(walks)
-  @day += 1
-  leaving = departure.of_the_day(walks, traded, vacancies, @day)
-  @shops = match leaving {
-    some(plan) => after_departure(traded, plan, @day)
-    none => with_newcomer(walks, traded, vacancies, @day)
+  var waits = @waits_after(walks, traded)
+  leaving = @departure_after(walks, traded, waits)
+  day = @day + 1
+  shops = match leaving {
+    some(plan) => after_departure(traded, plan, day)
+    none => with_newcomer(walks, traded, vacancies, day)
   }
 
+  // A trade that has just opened starts its count again.
+  waits.retain((trade, _) => shops.all((_, shop) => shop.trade != trade))
+  self = Town { ..self, shops, waits, day }
   leaving
 }
 
@@ -141,19 +152,29 @@ fn Town.after_trading(self, walks: Walks) -> Shops {
   repriced(walks, survivors(walks, @shops, @day))
 }
 
+fn Town.waits_after(self, walks: Walks, traded: Shops) -> Waits {
+  departure.waits_after(walks, traded, @land.spots_with(:storefront), @waits, @day + 1)
+}
+
+fn Town.departure_after(self, walks: Walks, traded: Shops, waits: Waits) -> Departure? {
+  shopless = @land.spots_with(:storefront).filter(spot => not traded.has(spot))
+  departure.of_the_day(walks, traded, @vacancies(), shopless, waits, @day + 1)
+}
+
 // Who will leave a storefront tomorrow, if nothing is built first.
 pub fn Town.next_departure(self, walks: Walks) -> Departure? {
-  departure.of_the_day(walks, @after_trading(walks), @vacancies(), @day + 1)
+  traded = @after_trading(walks)
+  @departure_after(walks, traded, @waits_after(walks, traded))
 }
 
 // A shop that moves keeps its place in the order of age.
 fn after_departure(shops: Shops, leaving: Departure, day: Int) -> Shops {
   var after = Shops()
   for spot, shop in shops {
-    if spot == leaving.from {
-      after[leaving.to] = Shop { ..shop, moved_on: day }
-    } else {
+    if spot != leaving.from {
       after[spot] = shop
+    } else if leaving.to is some(corner) {
+      after[corner] = Shop { ..shop, moved_on: day }
     }
   }
 

@@ -127,7 +127,8 @@ test "the shops take turns by age, and each moves a coin toward its best price, 
         expected = moved
       }
 
-      now = if leaving is some(plan) and plan.from == spot { plan.to } else { spot }
+      // A shop that sells up has had its turn, but shows no price.
+      now = town.storefront_of(expected[spot].opened_on) else continue
       expect town.shops[now].price == expected[spot].price
     }
   }

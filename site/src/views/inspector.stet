@@ -1,5 +1,6 @@
 // The panel about the building that was clicked.
 import icons { Icon }
+import ../departure { Departure }
 import ../focus
 import ../grid { Spot }
 import ../market { Shop }
@@ -67,8 +68,8 @@ fn thought(today: Town, walks: Walks, spot: Spot) -> Text {
   seen =
     today.seen_on_next_turn(walks, spot) else return "I can't pay the rent. I'm closing tomorrow."
 
-  if today.next_departure(walks)?.from == spot {
-    return "I'd take more on another corner. I'm moving tomorrow."
+  if today.next_departure(walks) is some(leaving) and leaving.from == spot {
+    return farewell(leaving)
   }
 
   shop = today.shops[spot]
@@ -85,4 +86,10 @@ fn thought(today: Town, walks: Walks, spot: Spot) -> Text {
   } else {
     "{plan.price} is just the right price."
   }
+}
+
+fn farewell(leaving: Departure) -> Text {
+  bidder = leaving.bidder else return "I'd take more on another corner. I'm moving tomorrow."
+  answer = if leaving.to is none { "selling up" } else { "moving" }
+  "A {bidder.noun()} wants this storefront. I'm {answer} tomorrow."
 }

@@ -98,12 +98,14 @@ test "whatever a shopkeeper says of tomorrow is what the next day brings" (seed:
   for _ in 0..15 {
     random_play.meddle(edit game, edit rng)
     (today, walks) = (copy game.town, Walks(game.town.land))
+    var tomorrow = copy today
+    leaving = tomorrow.advance()
     game.advance()
     for spot, shop in today.shops {
       said = thought(today, walks, spot)
       now = game.town.storefront_of(shop.opened_on)
       expect match now.map(place => Int(game.town.shops[place].price) - shop.price) {
-        none => said.contains("closing")
+        none => said.contains(if leaving?.from == spot { "selling up" } else { "closing" })
         _ if now != spot => said.contains("moving")
         _ if said == "Nobody would come at any price." => true
         some(0) =>
