@@ -90,6 +90,35 @@ test "a shop opens in a storefront in any corner of the map" {
   expect town.shops.keys() == [Spot(storefront)] and prices(town) == [12]
 }
 
+// Two bakers share the upper street, which could keep a barber. The lower one could also keep a
+// sticker seller. Both trades have waited nine days.
+fn before_the_bids(lower: Trade) -> Town {
+  land = Land.drawn_as(".hhhhh.\nS+++++S\n.hhhhh.\n\nhhhhhhh\n+++++++\nhhhShhh\nh+++++h\n.hhhhh.")
+  var shops = Shops(), waits = Waits()
+  shops[18] = Shop { trade: :baker, price: 9, opened_on: 1 }
+  shops[24] = Shop { trade: :baker, price: 9, opened_on: 2 }
+  shops[111] = Shop { trade: lower, price: 9, opened_on: 3 }
+  for trade in [Trade.barber, Trade.stickers] { waits[trade] = 9 }
+  Town { land, shops, day: 20, waits }
+}
+
+test "the rarest bidder goes first, and the next one bids if it's refused" {
+  var town = before_the_bids(:baker)
+  expect town.advance() == Departure { from: 111, to: none, bidder: :stickers }
+
+  // The only bookseller can't be spared, and the upper street's two corners are as good.
+  town = before_the_bids(:books)
+  expect town.advance() == Departure { from: 18, to: none, bidder: :barber }
+}
+
+test "a trade doesn't bid on the day that a storefront which would suit it is left" {
+  var town = before_the_bids(:books)
+  town.shops[111].missed_on = [16, 17, 18, 19]
+  expect town.advance() is none and town.shops.keys() == [18, 24]
+  town.advance()
+  expect town.shops[111].opened_on == 22
+}
+
 // The slow way: put every price to the households, and keep the lowest that takes the most.
 fn slow_best_price(walks: Walks, shops: Shops, spot: Spot) -> Int {
   var tried = copy shops, best = 1, most = 0

@@ -92,27 +92,41 @@ test "a shopkeeper who's about to close promises no new price" {
   expect texts(tab, ".inspector h2") == ["Empty storefront"]
 }
 
+fn expect_words_to_come_true(today: Town) {
+  var tomorrow = copy today
+  leaving = tomorrow.advance()
+  walks = Walks(today.land)
+  for spot, shop in today.shops {
+    said = thought(today, walks, spot)
+    now = tomorrow.storefront_of(shop.opened_on)
+    expect match now.map(place => Int(tomorrow.shops[place].price) - shop.price) {
+      none => said.contains(if leaving?.from == spot { "selling up" } else { "closing" })
+      _ if now != spot => said.contains("moving")
+      _ if said == "Nobody would come at any price." => true
+      some(0) =>
+        said.contains("staying at {shop.price}.") or said.starts_with("{shop.price} is just")
+      some(1) => said.contains("going up")
+      else => said.contains("coming down")
+    }
+  }
+}
+
 test "whatever a shopkeeper says of tomorrow is what the next day brings" (seed: u64) {
   set_time_limit(120s)
   var rng = random.new(seed), game = random_play.scattered(edit rng)
   for _ in 0..15 {
     random_play.meddle(edit game, edit rng)
-    (today, walks) = (copy game.town, Walks(game.town.land))
-    var tomorrow = copy today
-    leaving = tomorrow.advance()
+    expect_words_to_come_true(game.town)
     game.advance()
-    for spot, shop in today.shops {
-      said = thought(today, walks, spot)
-      now = game.town.storefront_of(shop.opened_on)
-      expect match now.map(place => Int(game.town.shops[place].price) - shop.price) {
-        none => said.contains(if leaving?.from == spot { "selling up" } else { "closing" })
-        _ if now != spot => said.contains("moving")
-        _ if said == "Nobody would come at any price." => true
-        some(0) =>
-          said.contains("staying at {shop.price}.") or said.starts_with("{shop.price} is just")
-        some(1) => said.contains("going up")
-        else => said.contains("coming down")
-      }
-    }
+  }
+}
+
+test "so it is in cramped towns, where shops are bought out" (seed: u64) {
+  set_time_limit(120s)
+  var rng = random.new(seed), game = random_play.cramped(edit rng)
+  for _ in 0..40 {
+    random_play.grow(edit game, edit rng)
+    expect_words_to_come_true(game.town)
+    game.advance()
   }
 }
