@@ -1,7 +1,9 @@
 // What the player might do next.
+import ./departure { Departure }
 import ./game { Game }
 import ./grid { Spot }
 import ./market { Shops }
+import ./names
 import ./outlook
 import ./progress { days_to_sustain }
 import ./shopkeeper { Plan }
@@ -80,6 +82,7 @@ fn help_for(game: Game, walks: Walks, trade: Trade) -> Advice? {
       "A {noun} is on the way",
       "An empty storefront has enough customers. One shop opens each day.",
     )
+    :buying_out(_, leaving, days_left) => ("A {noun} wants to open", bid(game, leaving, days_left))
     :needs_storefront(_) => (
       "A {noun} wants to open",
       "The customers are there, but every storefront that's near enough is taken or spoken for. Build one in the middle, or clear a shop that you can spare and rebuild there.",
@@ -97,6 +100,12 @@ fn is_crowded_out(walks: Walks, shops: Shops, spot: Spot) -> Bool {
   alone = shopkeeper.best_plan(walks, Shops(), spot, shop.trade, shop.opened_on)
   crowded = shopkeeper.best_plan(walks, shops, spot, shop.trade, shop.opened_on)
   alone.covers_rent() and alone.takings() > crowded.takings()
+}
+
+fn bid(game: Game, leaving: Departure, days_left: Int) -> Text {
+  keeper = names.keeper_and_trade(game.town.shops[leaving.from])
+  answer = if leaving.to is none { "sell up" } else { "move" }
+  "As things stand, {keeper} will be bought out in {days_left.with_noun("day", "days")}, and {answer}. To keep that shop where it is, build another storefront in the middle."
 }
 
 fn shortfall(game: Game, plan: Plan) -> Text {

@@ -91,6 +91,8 @@ test "the rules can be read, and shortcuts don't act behind them" {
   tab = open_paused()
   tab.click("How it works")
   expect tab.has_text(css(".help"), "misses its rent 5 times in 10 days")
+  expect tab.has_text(css(".help"), "a fifth more, if it has been in place for 10 days")
+  expect tab.has_text(css(".help"), "but no storefront, for 10 days in a row")
   tab.press("n")
   tab.click("Got it")
   expect tab.count(css(".help")) == 0 and texts(tab, ".day") == ["Day 2"]

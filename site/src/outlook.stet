@@ -1,4 +1,5 @@
 // How each trade stands today, and what it's waiting for.
+import ./departure { Departure }
 import ./game { Game }
 import ./grid { Spot }
 import ./market
@@ -8,13 +9,14 @@ import ./town { Town }
 import ./trade { Trade }
 import ./walks { Walks }
 
-// In the first three cases the trade has a shop. In the next three it has none, and the Plan is the
-// best that one could do.
+// In the first three cases the trade has a shop. In the next four it has none, and the Plan is the
+// best that one could do. The Departure is what a bid would bring about, as things stand.
 pub type Outlook =
   | sustained
   | proving(days: Int)
   | struggling(takings: Int)
   | about_to_open(Plan)
+  | buying_out(plan: Plan, leaving: Departure, days_left: Int)
   | needs_storefront(Plan)
   | needs_customers(Plan)
   | no_prospects
@@ -34,10 +36,16 @@ fn unopened(town: Town, walks: Walks, trade: Trade) -> Outlook {
   }
 
   match best_among(town, walks, trade, town.land.spots_with(:storefront)) {
-    some(plan) if plan.covers_rent() => :needs_storefront(plan)
+    some(plan) if plan.covers_rent() => shut_out(town, walks, plan)
     some(plan) if plan.customers > 0 => :needs_customers(plan)
     else => :no_prospects
   }
+}
+
+fn shut_out(town: Town, walks: Walks, plan: Plan) -> Outlook {
+  leaving = departure.buyout(walks, town.shops, town.vacancies(), plan.trade, town.day + 1)
+    else return :needs_storefront(plan)
+  :buying_out(plan, leaving, max(departure.days_to_bid - town.days_waited(plan.trade), 1))
 }
 
 // The empty storefronts that are left once each rarer trade that the town lacks has had its pick.
@@ -62,7 +70,10 @@ fn best_among(town: Town, walks: Walks, trade: Trade, storefronts: [Spot]) -> Pl
 
 pub fn Outlook.plan(self) -> Plan? {
   match self {
-    :about_to_open(plan) | :needs_storefront(plan) | :needs_customers(plan) => plan
+    :about_to_open(plan)
+      | :buying_out(plan, _, _)
+      | :needs_storefront(plan)
+      | :needs_customers(plan) => plan
     else => none
   }
 }
@@ -73,6 +84,7 @@ pub fn Outlook.summary(self) -> Text {
     :proving(days) => "Paid {days} of {progress.days_to_sustain} days"
     :struggling(_) => "Behind on rent"
     :about_to_open(_) => "Opening soon"
+    :buying_out(_, _, days_left) => "Buyout in {days_left.with_noun("day", "days")}"
     :needs_storefront(_) => "No storefront"
     :needs_customers(plan) => "{plan.takings()} of {plan.trade.rent} rent"
     :no_prospects => "No customers"
@@ -82,7 +94,7 @@ pub fn Outlook.summary(self) -> Text {
 // How far the trade has come toward its next step, which is either the rent or the week.
 pub fn Outlook.percent(self, trade: Trade) -> Int {
   match self {
-    :sustained | :about_to_open(_) | :needs_storefront(_) => 100
+    :sustained | :about_to_open(_) | :buying_out(_, _, _) | :needs_storefront(_) => 100
     :proving(days) => days * 100 / progress.days_to_sustain
     :struggling(takings) => takings * 100 / trade.rent
     :needs_customers(plan) => plan.takings() * 100 / trade.rent

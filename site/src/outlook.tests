@@ -2,6 +2,7 @@ import random
 import ./grid { Spot }
 import ./market { Shop }
 import ./random_play
+import ./slow_day
 import ./valley
 
 fn outlook(game: Game, trade: Trade) -> Outlook { of(game, Walks(game.town.land), trade) }
@@ -14,7 +15,7 @@ test "a barber goes from too few customers to sustained" {
     == :needs_customers(Plan { spot: 98, trade: :barber, price: 11, customers: 7 })
 
   game.build(:lane, valley.ford)
-  expect outlook(game, :barber) is :needs_storefront(_)
+  expect outlook(game, :barber) is :buying_out(_, _, 10)
   game.build(:storefront, 7 * 18 + 7)
   game.build(:storefront, 7 * 18 + 10)
   expect outlook(game, :barber) is :about_to_open(_)
@@ -86,7 +87,13 @@ test "each trade's outlook is what its shops take, or what one could" (seed: u64
       expect found is :about_to_open(plan) and plan.takings() == if_vacant
       left.retain(spot => spot != found.plan()?.spot)
     } else if anywhere >= trade.rent {
-      expect found is :needs_storefront(plan) and plan.takings() == anywhere
+      expect found.plan()?.takings() == anywhere
+      expect match slow_day.giving_way(town, trade) {
+        some(spot) => found is :buying_out(_, leaving, days_left)
+          and leaving.from == spot
+          and days_left == max(10 - town.days_waited(trade), 1)
+        none => found is :needs_storefront(_)
+      }
     } else if anywhere > 0 {
       expect found is :needs_customers(plan) and plan.takings() == anywhere
     } else {

@@ -84,6 +84,14 @@ fn Noon.answer_to(self, bidder: Trade) -> Event? {
   none
 }
 
+// The storefront of the shop that would give way to this trade, with the town just as it stands.
+pub fn giving_way(town: Town, bidder: Trade) -> Spot? {
+  match (Noon { ..Noon.of(town), shops: town.shops }).answer_to(bidder) {
+    some(:moves_for(_, from, _)) | some(:sells_to(_, from)) => from
+    else => none
+  }
+}
+
 fn Noon.event(self, edit memory: Memory) -> Event {
   for trade in Trade.all {
     waits = @lacks(trade) and @storefronts.any(spot => @could_pay(trade, spot))

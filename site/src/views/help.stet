@@ -3,6 +3,7 @@ import icons { Icon }
 import widgets/dialog
 import widgets/shortcuts
 import ../commands
+import ../departure { days_to_bid, days_to_settle }
 import ../progress { days_to_sustain }
 import ../town { days_remembered, fatal_misses }
 
@@ -42,6 +43,18 @@ view Rules() {
     <li>
       <b>"Prices"</b>
       " move by one coin a day at most, and never from a price that pays the rent to one that doesn't. A shop closes if it misses its rent {fatal_misses} times in {days_remembered} days."
+    </li>
+    <li>
+      <b>"A shop moves"</b>
+      " to an empty storefront where it would pay the rent and take at least a fifth more, if it has been in place for {days_to_settle} days. It keeps its name and its price."
+    </li>
+    <li>
+      <b>"A buyout"</b>
+      " comes when a trade that the town lacks has had the customers, but no storefront, for {days_to_bid} days in a row. The shop in its way moves if it can pay the rent elsewhere. If it can't, it sells up, so long as another of its trade would pay the rent. Otherwise it refuses."
+    </li>
+    <li>
+      <b>"One event a day:"</b>
+      " a missing trade opens, or else there's a buyout, or else a move, or else a rival opens. A storefront that a shop leaves stays empty until the next day."
     </li>
     <li>
       <b>"Colors"</b>

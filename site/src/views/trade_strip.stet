@@ -17,7 +17,7 @@ fn mood(standing: Outlook) -> Literal {
     :sustained => "sustained"
     :proving(_) => "proving"
     :struggling(_) => "struggling"
-    :about_to_open(_) | :needs_storefront(_) => "keen"
+    :about_to_open(_) | :buying_out(_, _, _) | :needs_storefront(_) => "keen"
     :needs_customers(_) | :no_prospects => "absent"
   }
 }

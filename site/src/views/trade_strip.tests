@@ -1,0 +1,58 @@
+import test_tabs { BrowserTab }
+import ../blueprints
+import ../playing { click_square, open_saved, pass_days, texts }
+
+with test_tabs
+
+fn barber(tab: BrowserTab) -> Text { texts(tab, ".trade small")[1] }
+
+test "a card counts down to a buyout, through a reload, and the shop is named and speaks of it" {
+  tab = open_saved(blueprints.crowded_west_bank())
+  expect barber(tab) == "Buyout in 10 days"
+  pass_days(tab, 6)
+  tab.reload()
+  expect barber(tab) == "Buyout in 4 days" and texts(tab, ".day") == ["Day 8"]
+  expect texts(tab, ".advice p")[0]
+    .starts_with("As things stand, Pim the baker will be bought out in 4 days, and sell up.")
+
+  click_square(tab, 8, 5)
+  pass_days(tab, 2)
+  expect texts(tab, ".thought") == ["“10 is just the right price.”"]
+  pass_days(tab, 1)
+  expect texts(tab, ".thought") == ["“A barber wants this storefront. I'm selling up tomorrow.”"]
+
+  pass_days(tab, 1)
+  expect barber(tab) == "Opening soon" and texts(tab, ".inspector h2") == ["Empty storefront"]
+  expect texts(tab, ".news .topic-sold > span")
+    == ["Pim the baker is bought out by a barber, and sells up."]
+}
+
+test "a card promises no buyout until the shop has somewhere to go" {
+  tab = open_saved(blueprints.street_with_a_waiting_barber())
+  expect barber(tab) == "No storefront"
+  tab.click("Storefront")
+  click_square(tab, 10, 6)
+  expect barber(tab) == "No storefront"
+
+  tab.click("Undo")
+  click_square(tab, 8, 6)
+  expect barber(tab) == "Buyout in 1 day"
+  expect texts(tab, ".advice p")[0]
+    .contains("Yara the baker will be bought out in 1 day, and move.")
+  click_square(tab, 0, 5)
+  expect texts(tab, ".thought") == ["“A barber wants this storefront. I'm moving tomorrow.”"]
+}
+
+test "undoing the work that broke a wait brings its count back" {
+  tab = open_saved(blueprints.crowded_west_bank())
+  pass_days(tab, 6)
+  tab.click("Clear")
+  click_square(tab, 7, 7)
+  click_square(tab, 8, 3)
+  pass_days(tab, 1)
+  for _ in 0..2 { tab.click("Undo") }
+  expect barber(tab) == "Buyout in 4 days" and texts(tab, ".day") == ["Day 8"]
+
+  pass_days(tab, 4)
+  expect texts(tab, ".news .topic-sold > small") == ["Day 12"]
+}
