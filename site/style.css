@@ -72,6 +72,11 @@ dialog h2 { font: 700 1.45rem/1.2 var(--font-heading) }
 /* The panels are narrow, so their tables are tighter than usual. */
 .panel :is(th, td) { height: auto; padding: 0.25rem 0.3rem; font-size: 0.87rem }
 
+/* A shop that moves slides across the map, with its price tag. */
+@media (prefers-reduced-motion: no-preference) {
+  .crossing { transition: translate 0.9s ease-in-out }
+}
+
 /* The colors of shops, which their customers' roofs and their catchments share. */
 .tint-0 { --tint: #e2572b }
 .tint-1 { --tint: #12968c }

@@ -10,11 +10,28 @@ import ./trade { Trade }
 pub var trade = Trade.baker
 var clicked: Spot? = none
 
-// The building that's being inspected, for as long as it stands.
-pub live building = if @clicked is some(spot) and session.land.at(spot).is_building() {
+// The shop that was last seen there, by the day on which it opened.
+var followed: Int? = none
+
+// The building that's being inspected, for as long as it stands. The details go with a shop that
+// moves, and stay with the storefront when a shop ends.
+pub live building = if @followed is some(day) and session.town.storefront_of(day) is some(spot) {
+  some(spot)
+} else if @clicked is some(spot) and session.land.at(spot).is_building() {
   @clicked
 } else {
   none
+}
+
+task keep_up {
+  restart on session.town
+
+  if @building is some(spot) { look_at(spot) } else { @followed = none }
+}
+
+fn look_at(spot: Spot) {
+  @clicked = spot
+  @followed = session.town.shops.get(spot)?.opened_on
 }
 
 // If that trade has no shop, the map shows the best one that it could have.
@@ -32,13 +49,16 @@ pub fn show_trade(chosen: Trade) { @trade = chosen }
 
 // Clicking a shop also shows its trade's catchments.
 pub fn inspect(spot: Spot) {
-  @clicked = if session.land.at(spot).is_building() { spot } else { none }
+  if session.land.at(spot).is_building() { look_at(spot) } else { close() }
   if session.town.shops.get(spot) is some(shop) { @trade = shop.trade }
 }
 
-pub fn close() { @clicked = none }
+pub fn close() {
+  @clicked = none
+  @followed = none
+}
 
 pub fn reset() {
   @trade = :baker
-  @clicked = none
+  close()
 }

@@ -1,4 +1,5 @@
-import test_tabs { css }
+import test_tabs { css, open_tab }
+import ./blueprints
 import ./game { Game }
 import ./playing { bridge_the_ford, click_square, open_paused, open_saved, pass_days, texts }
 
@@ -70,4 +71,60 @@ test "the roofs, the table and the warning agree in the map's far corner" {
   click_square(tab, 14, 11)
   expect tab.count(css(".cottage.tint-3")) == 2 and tab.count(css(".tint-3 .short")) == 1
   expect texts(tab, ".market .behind") == ["24"]
+}
+
+test "the details and the chart's line go with a shop that moves, and Undo brings them back" {
+  tab = open_saved(blueprints.street(12))
+  tab.click("Storefront")
+  click_square(tab, 4, 6)
+  click_square(tab, 0, 5)
+  expect texts(tab, ".thought") == ["“I'd take more on another corner. I'm moving tomorrow.”"]
+
+  pass_days(tab, 1)
+  expect texts(tab, ".inspector :is(h2, dt)")[..2] == ["Yara the baker", "6 homes at 9 coins"]
+  expect tab.attribute(css(".inspected"), "transform") == "translate(216 312)"
+  expect texts(tab, ".trade small")[0] == "Sustained"
+  expect texts(tab, ".news li > span")[0] == "Yara the baker moves to a better corner."
+  expect tab.count(css(".trace")) == 1 and tab.count(css(".trace .closed")) == 0
+  points = tab.attribute(css(".trace polyline"), "points") else ""
+  expect points.starts_with("42,33 51,33") and points.ends_with("123,33 132,33")
+
+  tab.click("Undo")
+  expect texts(tab, ".inspector h2") == ["Yara the baker"]
+  expect tab.attribute(css(".inspected"), "transform") == "translate(24 264)"
+}
+
+test "the details follow a shop that opened under them, and stay where it closes" {
+  tab = open_saved(blueprints.street(2))
+  click_square(tab, 0, 5)
+  pass_days(tab, 10)
+  tab.click("Storefront")
+  click_square(tab, 4, 6)
+  pass_days(tab, 1)
+  expect texts(tab, ".inspector h2") == ["Yara the baker"]
+
+  tab.click("Clear")
+  click_square(tab, 4, 5)
+  pass_days(tab, 5)
+  expect texts(tab, ".inspector h2") == ["Empty storefront"]
+  expect tab.attribute(css(".inspected"), "transform") == "translate(216 312)"
+}
+
+test "the details follow a move that's played in another tab" {
+  tab = open_saved(blueprints.street_with_a_better_corner())
+  click_square(tab, 0, 5)
+  pass_days(open_tab("/"), 1)
+  expect texts(tab, ".day, .inspector h2") == ["Day 13", "Yara the baker"]
+}
+
+// A test's browser takes each transition straight to its end, so the way across isn't seen here.
+test "a shop that moves ends up on its new square with its price tag, and the old one is to let" {
+  tab = open_saved(blueprints.street_with_a_better_corner())
+  tab.set_reduced_motion(each(false, true))
+  pass_days(tab, 1)
+  [left, taken] = tab.bounding_boxes(css(".storefront")) else panic("there are two storefronts")
+  (shop, tag) =
+    (tab.bounding_box(css(".shop.crossing")), tab.bounding_box(css(".price-tag.crossing")))
+  expect shop.overlaps(taken) and (tag.x - shop.x).abs() < shop.width / 2.0
+  expect tab.bounding_box(css(".map .to-let")).overlaps(left)
 }

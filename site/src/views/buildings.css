@@ -15,6 +15,7 @@
 
 .vacant .front { fill: #e9e3d6 }
 .vacant .cornice { fill: #a39c8f }
+.let .shadow { display: none }
 .shutter { fill: #c4beb1 }
 .slats { stroke: #9a9385 }
 .to-let { fill: #a33a22; stroke: none; font: 800 9px var(--font-sans); text-anchor: middle }

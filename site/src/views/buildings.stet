@@ -24,12 +24,13 @@ pub view Cottage(style: Int = 0) {
   </g>
 }
 
-pub view EmptyStorefront() {
-  <g class="building vacant">
+// One that's let has no sign, and only shows until its shop has arrived.
+pub view EmptyStorefront(is_let: Bool = false) {
+  <g class="building vacant" class.let={is_let}>
     <Facade/>
     <rect class="shutter" x="-16" y="1" width="32" height="17"/>
     <path class="slats" d="M-16 5h32M-16 9h32M-16 13h32"/>
-    <text class="to-let" y="-7">"TO LET"</text>
+    if not is_let { <text class="to-let" y="-7">"TO LET"</text> }
   </g>
 }
 

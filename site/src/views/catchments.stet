@@ -69,7 +69,7 @@ view Shopper(home: Spot, shop: Spot) {
 }
 
 pub view PriceTags() {
-  for area in focus.catchments {
+  for area in focus.catchments key area.shop.opened_on {
     <PriceTag area={area} is_imagined={focus.imagined is not none}/>
   }
 }
@@ -80,8 +80,9 @@ view PriceTag(area: Catchment, is_imagined: Bool) {
 
   <g
     class="price-tag tint-{area.shop.color}"
+    class.crossing={not is_imagined}
     class.imagined={is_imagined}
-    transform="translate({shapes.x(area.spot)} {shapes.y(area.spot) - @rise})"
+    style.translate="{shapes.x(area.spot)}px {shapes.y(area.spot) - @rise}px"
   >
     <rect x="-21" y="-11" width="42" height="22" rx="11"/>
     <circle class="coin" cx="-10" r="6"/>

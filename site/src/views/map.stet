@@ -38,6 +38,7 @@ pub view TownMap(edit zoom: Zoom) {
     <scenery.Wilds land={session.land}/>
     for spot in session.walks.homes { <Home spot={spot}/> }
     for spot in session.land.spots_with(:storefront) { <Storefront spot={spot}/> }
+    <Shops key={session.game.valley}/>
     if focus.building is some(spot) {
       <rect
         class="inspected"
@@ -49,7 +50,7 @@ pub view TownMap(edit zoom: Zoom) {
         rx="9"
       />
     }
-    <catchments.PriceTags/>
+    <catchments.PriceTags key={session.game.valley}/>
     if advice.suggests_ford(session.game) { <FordHint/> }
     if hand.cursor is some(spot) { <Cursor spot={spot}/> }
   </svg>
@@ -69,14 +70,20 @@ view Home(spot: Spot) {
 
 view Storefront(spot: Spot) {
   <g class="storefront" transform={shapes.place(spot)}>
-    if session.town.shops.get(spot) is some(shop) {
+    <g class="rising"><EmptyStorefront is_let={session.town.shops.has(spot)}/></g>
+  </g>
+}
+
+// A shop is drawn over its storefront. It keeps its element when it moves, so that the style sheet
+// can slide it across.
+view Shops() {
+  for spot, shop in session.town.shops key shop.opened_on {
+    <g class="shop crossing" style.translate="{shapes.x(spot)}px {shapes.y(spot)}px">
       <g class="rising {tint(if shop.trade == focus.trade { shop.color } else { none })}">
         <OpenShop shop={shop}/>
       </g>
-    } else {
-      <g class="rising"><EmptyStorefront/></g>
-    }
-  </g>
+    </g>
+  }
 }
 
 view FordHint() {
