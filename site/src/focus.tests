@@ -128,3 +128,28 @@ test "a shop that moves ends up on its new square with its price tag, and the ol
   expect shop.overlaps(taken) and (tag.x - shop.x).abs() < shop.width / 2.0
   expect tab.bounding_box(css(".map .to-let")).overlaps(left)
 }
+
+// The storefronts stand wall to wall among cottages, from the top row down. One shop's lane is
+// cleared, so that its tag has a warning.
+test "a price tag touches no building but its own" {
+  var game = Game(:meadow)
+  blueprints.build_all(edit game, :storefront, [(5, 1), (5, 2), (5, 3), (6, 3)])
+  blueprints.build_all(edit game, :lane, [(4, 1), (4, 2), (4, 3), (3, 2), (2, 2), (7, 3), (8, 3)])
+  blueprints.build_all(edit game, :cottage, [
+    (3, 1), (3, 3), (2, 3), (4, 4), (5, 4), (6, 1), (6, 2), (7, 2), (8, 2), (7, 4), (8, 4),
+  ])
+  blueprints.run_until(edit game, 6)
+  game.build(:clear, blueprints.square(7, 3))
+  tab = open_saved(game)
+  expect tab.count(css(".price-tag")) >= 2 and tab.count(css(".short")) > 0
+
+  for trade in ["Baker", "Barber"] {
+    tab.click(trade)
+    buildings = tab.bounding_boxes(css(".map .cottage, .map .storefront"))
+    shops = tab.bounding_boxes(css(".map .shop"))
+    for tag in tab.bounding_boxes(css(".price-tag")) {
+      expect buildings.count(box => box.overlaps(tag)) == 1
+      expect shops.count(box => box.overlaps(tag)) <= 1
+    }
+  }
+}

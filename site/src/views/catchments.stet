@@ -4,6 +4,7 @@ import ../focus
 import ../grid { Spot }
 import ../session
 import ../shapes
+import ./emblem { Emblem }
 
 pub view Areas() {
   for area in focus.catchments {
@@ -74,21 +75,24 @@ pub view PriceTags() {
   }
 }
 
+// A tag hangs on its own shop's front, since any other square may have a building. An imagined one
+// may hang on another trade's shop, so it has its own trade's emblem in place of the coin.
 view PriceTag(area: Catchment, is_imagined: Bool) {
-  // On the top row there's no room above the sign.
-  live rise = if grid.row(area.spot) == 0 { -32 } else { 38 }
-
   <g
     class="price-tag tint-{area.shop.color}"
     class.crossing={not is_imagined}
     class.imagined={is_imagined}
-    style.translate="{shapes.x(area.spot)}px {shapes.y(area.spot) - @rise}px"
+    style.translate="{shapes.x(area.spot)}px {shapes.y(area.spot) + 11}px"
   >
-    <rect x="-21" y="-11" width="42" height="22" rx="11"/>
-    <circle class="coin" cx="-10" r="6"/>
-    <text class="price" x="7" y="5">"{area.shop.price}"</text>
+    <rect x="-20" y="-9" width="40" height="18" rx="9"/>
+    if is_imagined {
+      <g class="emblem" transform="translate(-16 -6) scale(0.5)"><Emblem trade={area.shop.trade}/></g>
+    } else {
+      <circle class="coin" cx="-11" r="5"/>
+    }
+    <text class="price" x="6" y="5">"{area.shop.price}"</text>
     if area.is_short() and not is_imagined {
-      <g class="short" transform="translate(22 -9)"><circle r="7"/><text y="4">"!"</text></g>
+      <g class="short" transform="translate(16 -14)"><circle r="7"/><text y="4">"!"</text></g>
     }
   </g>
 }
