@@ -24,10 +24,11 @@ test "a catchment covers its own bank's lanes and what's beside them" {
   expect outline.starts_with("M264 264h48v48h-48z") and outline.ends_with("M408 360h0")
 }
 
-test "a trade with no shop shows the one that it could have, which nobody walks to" {
+test "a trade with no shop shows the one that it could have, on the ground alone" {
   tab = open_paused()
   tab.click("Barber")
-  expect texts(tab, ".imagined .price") == ["11"] and tab.count(css(".cottage.tint-1")) == 7
+  expect texts(tab, ".imagined .price") == ["11"] and tab.count(css(".catchment.imagined")) == 1
+  expect tab.count(css(".cottage.untinted")) == 11
   expect tab.count(css(".shopper")) == 0
 }
 
@@ -143,13 +144,15 @@ test "a price tag touches no building but its own" {
   tab = open_saved(game)
   expect tab.count(css(".price-tag")) >= 2 and tab.count(css(".short")) > 0
 
-  for trade in ["Baker", "Barber"] {
-    tab.click(trade)
-    buildings = tab.bounding_boxes(css(".map .cottage, .map .storefront"))
-    shops = tab.bounding_boxes(css(".map .shop"))
-    for tag in tab.bounding_boxes(css(".price-tag")) {
-      expect buildings.count(box => box.overlaps(tag)) == 1
-      expect shops.count(box => box.overlaps(tag)) <= 1
-    }
+  buildings = tab.bounding_boxes(css(".map .cottage, .map .storefront"))
+  shops = tab.bounding_boxes(css(".map .shop"))
+  for tag in tab.bounding_boxes(css(".price-tag")) {
+    expect buildings.count(box => box.overlaps(tag)) == 1
+    expect shops.count(box => box.overlaps(tag)) == 1
   }
+
+  // An imagined shop has no building of its own.
+  tab.click("Barber")
+  on_the_lane = tab.bounding_box(css(".price-tag > rect"))
+  expect not (buildings + shops).any(box => box.overlaps(on_the_lane))
 }

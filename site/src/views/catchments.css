@@ -25,6 +25,7 @@ text { fill: #fff; font: 700 14px var(--font-sans); text-anchor: middle }
 .price-tag > rect { fill: color-mix(in srgb, var(--tint) 75%, #000); stroke: #fff; stroke-width: 1.5 }
 .price-tag.imagined > rect { fill: #fff; stroke: var(--tint); stroke-dasharray: 4 3 }
 .imagined .price { fill: #3d2d20 }
+.pointer { fill: var(--tint) }
 .emblem { color: #3d2d20 }
 .emblem :global(svg) { width: 24px; height: 24px }
 .coin { fill: #f7cf5a; stroke: #b98a1c; stroke-width: 1.5 }

@@ -2,6 +2,7 @@
 import ../catchment { Catchment }
 import ../focus
 import ../grid { Spot }
+import ../market { Shop }
 import ../session
 import ../shapes
 import ./emblem { Emblem }
@@ -71,28 +72,43 @@ view Shopper(home: Spot, shop: Spot) {
 
 pub view PriceTags() {
   for area in focus.catchments key area.shop.opened_on {
-    <PriceTag area={area} is_imagined={focus.imagined is not none}/>
+    if focus.imagined is none { <PriceTag area={area}/> } else { <ImaginedTag area={area}/> }
   }
 }
 
-// A tag hangs on its own shop's front, since any other square may have a building. An imagined one
-// may hang on another trade's shop, so it has its own trade's emblem in place of the coin.
-view PriceTag(area: Catchment, is_imagined: Bool) {
+// A tag hangs on its own shop's front, since any other square may have a building.
+view PriceTag(area: Catchment) {
   <g
-    class="price-tag tint-{area.shop.color}"
-    class.crossing={not is_imagined}
-    class.imagined={is_imagined}
+    class="price-tag crossing tint-{area.shop.color}"
     style.translate="{shapes.x(area.spot)}px {shapes.y(area.spot) + 11}px"
   >
-    <rect x="-20" y="-9" width="40" height="18" rx="9"/>
-    if is_imagined {
-      <g class="emblem" transform="translate(-16 -6) scale(0.5)"><Emblem trade={area.shop.trade}/></g>
-    } else {
-      <circle class="coin" cx="-11" r="5"/>
-    }
-    <text class="price" x="6" y="5">"{area.shop.price}"</text>
-    if area.is_short() and not is_imagined {
+    <Price shop={area.shop}><circle class="coin" cx="-11" r="5"/></Price>
+    if area.is_short() {
       <g class="short" transform="translate(16 -14)"><circle r="7"/><text y="4">"!"</text></g>
     }
   </g>
+}
+
+// The storefront may be another trade's shop, so this tag lies on the lane outside and points to it.
+view ImaginedTag(area: Catchment) {
+  lane = grid.neighbors(area.spot).first_where(spot => session.land.at(spot).is_walkable())
+    else return
+  right = grid.column(area.spot) - grid.column(lane)
+  down = grid.row(area.spot) - grid.row(lane)
+
+  <g class="price-tag imagined tint-{area.shop.color}" transform={shapes.place(lane)}>
+    <path
+      class="pointer"
+      d="M{14 * right + 7 * down} {7 * (right + down)}L{26 * right} {20 * down}L{14 * right - 7 * down} {7 * (down - right)}z"
+    />
+    <Price shop={area.shop}>
+      <g class="emblem" transform="translate(-16 -6) scale(0.5)"><Emblem trade={area.shop.trade}/></g>
+    </Price>
+  </g>
+}
+
+view Price(shop: Shop, children: view()) {
+  <rect x="-20" y="-9" width="40" height="18" rx="9"/>
+  children()
+  <text class="price" x="6" y="5">"{shop.price}"</text>
 }
