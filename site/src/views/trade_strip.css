@@ -24,6 +24,7 @@
 
 b { font-size: 0.87rem; font-weight: 600 }
 small { display: flex; align-items: center; gap: 0.15rem; color: var(--mood); font-size: 0.78rem }
+.bidding small { font-size: 0.72rem; letter-spacing: -0.02em }
 small > :global(svg) { width: 0.8rem; height: 0.8rem }
 
 .medal {

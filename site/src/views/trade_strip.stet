@@ -27,6 +27,7 @@ view TradeCard(trade: Trade) {
 
   <button
     class="plain trade {mood(@standing)}"
+    class.bidding={@standing is :buying_out(_, _, _)}
     aria-label={trade.title}
     aria-description={@standing.summary()}
     aria-pressed={focus.trade == trade}

@@ -1,4 +1,4 @@
-import test_tabs { BrowserTab }
+import test_tabs { BrowserTab, css }
 import ../blueprints
 import ../playing { click_square, open_saved, pass_days, texts }
 
@@ -13,7 +13,7 @@ test "a card counts down to a buyout, through a reload, and the shop is named an
   tab.reload()
   expect barber(tab) == "Buyout in 4 days" and texts(tab, ".day") == ["Day 8"]
   expect texts(tab, ".advice p")[0]
-    .starts_with("As things stand, Pim the baker will be bought out in 4 days, and sell up.")
+    .starts_with("As things stand, Pim the baker would be bought out in 4 days, and sell up.")
 
   click_square(tab, 8, 5)
   pass_days(tab, 2)
@@ -38,7 +38,7 @@ test "a card promises no buyout until the shop has somewhere to go" {
   click_square(tab, 8, 6)
   expect barber(tab) == "Buyout in 1 day"
   expect texts(tab, ".advice p")[0]
-    .contains("Yara the baker will be bought out in 1 day, and move.")
+    .contains("Yara the baker would be bought out in 1 day, and move.")
   click_square(tab, 0, 5)
   expect texts(tab, ".thought") == ["“A barber wants this storefront. I'm moving tomorrow.”"]
 }
@@ -55,4 +55,10 @@ test "undoing the work that broke a wait brings its count back" {
 
   pass_days(tab, 4)
   expect texts(tab, ".news .topic-sold > small") == ["Day 12"]
+}
+
+test "the longest countdown fits its card" {
+  tab = open_saved(blueprints.crowded_west_bank())
+  tab.resize(each(360, 1280), 800)
+  expect barber(tab) == "Buyout in 10 days" and not tab.overflows_horizontally(css(".bidding"))
 }
