@@ -20,7 +20,8 @@ pub type Waits = Map<Trade, Wait>
 pub data Departure { from: Spot, to: Spot?, bidder: Trade? }
   where to is not none or bidder is not none
 
-// The counts once today is added. The shops have had their price turns.
+// The counts once today is added. These are the shops at the day's end, so a trade that has just
+// opened starts again.
 pub fn waits_after(
   walks: Walks,
   shops: Shops,
@@ -38,20 +39,22 @@ pub fn waits_after(
   counted
 }
 
-// Who leaves today, if anyone does. `vacancies` are the storefronts that can be taken, and
-// `shopless` also has those whose shops have just closed.
+// Who leaves today, if anyone does. The shops have had their price turns, `vacancies` are the
+// storefronts that can be taken today, and `waits` are yesterday's.
 pub fn of_the_day(
   walks: Walks,
   shops: Shops,
+  storefronts: [Spot],
   vacancies: [Spot],
-  shopless: [Spot],
   waits: Waits,
   day: Int,
 ) -> Departure? {
   if Trade.all.any(trade => would_be_first(walks, shops, vacancies, trade, day)) { return none }
 
+  shopless = storefronts.filter(spot => not shops.has(spot))
   for trade in reverse Trade.all {
-    if waits.get(trade) == days_to_bid
+    if (waits.get(trade) else 0) + 1 >= days_to_bid
+        and lacks(shops, trade)
         and not would_be_first(walks, shops, shopless, trade, day)
         and buyout(walks, shops, vacancies, trade, day) is some(found) {
       return found
@@ -61,9 +64,11 @@ pub fn of_the_day(
   move_for_gain(walks, shops, vacancies, day)
 }
 
+fn lacks(shops: Shops, trade: Trade) -> Bool { shops.all((_, shop) => shop.trade != trade) }
+
 // Whether the town lacks this trade, and it could cover its rent in one of these storefronts.
 fn would_be_first(walks: Walks, shops: Shops, storefronts: [Spot], trade: Trade, day: Int) -> Bool {
-  shops.all((_, shop) => shop.trade != trade)
+  lacks(shops, trade)
     and storefronts.any(spot => shopkeeper.best_plan(walks, shops, spot, trade, day).covers_rent())
 }
 

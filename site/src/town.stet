@@ -132,18 +132,16 @@ pub fn Town.advance(edit self) -> ignorable Departure? {
 
   // These are listed first, so that a storefront stands empty for a day between two shops.
   vacancies = @vacancies()
+  storefronts = @land.spots_with(:storefront)
   traded = @after_trading(walks)
-  var waits = @waits_after(walks, traded)
-  leaving = @departure_after(walks, traded, waits)
-  day = @day + 1
-  shops = match leaving {
-    some(plan) => after_departure(traded, plan, day)
-    none => with_newcomer(walks, traded, vacancies, day)
+  @day += 1
+  leaving = departure.of_the_day(walks, traded, storefronts, vacancies, @waits, @day)
+  @shops = match leaving {
+    some(plan) => after_departure(traded, plan, @day)
+    none => with_newcomer(walks, traded, vacancies, @day)
   }
 
-  // A trade that has just opened starts its count again.
-  waits.retain((trade, _) => shops.all((_, shop) => shop.trade != trade))
-  self = Town { ..self, shops, waits, day }
+  @waits = departure.waits_after(walks, @shops, storefronts, @waits, @day)
   leaving
 }
 
@@ -152,19 +150,10 @@ fn Town.after_trading(self, walks: Walks) -> Shops {
   repriced(walks, survivors(walks, @shops, @day))
 }
 
-fn Town.waits_after(self, walks: Walks, traded: Shops) -> Waits {
-  departure.waits_after(walks, traded, @land.spots_with(:storefront), @waits, @day + 1)
-}
-
-fn Town.departure_after(self, walks: Walks, traded: Shops, waits: Waits) -> Departure? {
-  shopless = @land.spots_with(:storefront).filter(spot => not traded.has(spot))
-  departure.of_the_day(walks, traded, @vacancies(), shopless, waits, @day + 1)
-}
-
 // Who will leave a storefront tomorrow, if nothing is built first.
 pub fn Town.next_departure(self, walks: Walks) -> Departure? {
-  traded = @after_trading(walks)
-  @departure_after(walks, traded, @waits_after(walks, traded))
+  storefronts = @land.spots_with(:storefront)
+  departure.of_the_day(walks, @after_trading(walks), storefronts, @vacancies(), @waits, @day + 1)
 }
 
 // A shop that moves keeps its place in the order of age.
