@@ -1,4 +1,6 @@
+import random
 import ./game { Game }
+import ./random_play
 import ./valley
 
 fn headlines(game: Game) -> List<Text> {
@@ -32,4 +34,40 @@ test "two cuts on opposite banks aren't a war" {
   game.advance()
   expect game.town.shops.values().map(shop => Int(shop.price)) == [9, 8]
   expect game.gazette.stories.all(story => story.topic == :opened)
+}
+
+// On random towns, since it takes a rare day for a move to fall together with a closing.
+test "each opening, closing, move and sale is told once, as what it is" (seed: u64) {
+  set_time_limit(120s)
+  var rng = random.new(seed), game = random_play.cramped(edit rng)
+  for _ in 0..60 {
+    random_play.grow(edit game, edit rng)
+    before = copy game.town
+    leaving = before.next_departure(Walks(before.land))
+    game.advance()
+
+    var expected = List<(Text, Trade)>()
+    for spot, shop in before.shops {
+      match game.town.storefront_of(shop.opened_on) {
+        none => expected.push((if leaving?.from == spot { "sold" } else { "closed" }, shop.trade))
+        some(now) => if now != spot { expected.push(("moved", shop.trade)) }
+      }
+    }
+
+    if game.town.storefront_of(game.town.day) is some(spot) {
+      expected.push(("opened", game.town.shops[spot].trade))
+    }
+
+    told = game.gazette.stories.filter(
+      story => story.day == game.town.day and story.topic is :opened | :closed | :moved | :sold
+    )
+    expect told.size == expected.size
+    expect told.all(story => expected.has((story.topic.name, story.trade)))
+
+    for story in told {
+      rivals = game.town.spots_of(story.trade).map(spot => game.town.shops[spot].opened_on)
+      has_monopoly = story.topic == :closed and rivals is [date] and date < game.town.day
+      expect story.text.ends_with("has a monopoly.") == has_monopoly
+    }
+  }
 }
