@@ -89,10 +89,11 @@ view PriceTag(area: Catchment) {
   </g>
 }
 
-// The storefront may be another trade's shop, so this tag lies on the lane outside and points to it.
+// The storefront may be another trade's shop, so this tag lies on the lane outside and points to
+// it.
 view ImaginedTag(area: Catchment) {
-  lane = grid.neighbors(area.spot).first_where(spot => session.land.at(spot).is_walkable())
-    else return
+  lane =
+    grid.neighbors(area.spot).first_where(spot => session.land.at(spot).is_walkable()) else return
   right = grid.column(area.spot) - grid.column(lane)
   down = grid.row(area.spot) - grid.row(lane)
 
@@ -102,7 +103,9 @@ view ImaginedTag(area: Catchment) {
       d="M{14 * right + 7 * down} {7 * (right + down)}L{26 * right} {20 * down}L{14 * right - 7 * down} {7 * (down - right)}z"
     />
     <Price shop={area.shop}>
-      <g class="emblem" transform="translate(-16 -6) scale(0.5)"><Emblem trade={area.shop.trade}/></g>
+      <g class="emblem" transform="translate(-16 -6) scale(0.5)">
+        <Emblem trade={area.shop.trade}/>
+      </g>
     </Price>
   </g>
 }

@@ -58,7 +58,8 @@ pub view TownMap(edit zoom: Zoom) {
 
 // Its roof has the color of the shop where it buys. Nobody buys from one that's only imagined.
 view Home(spot: Spot) {
-  live chosen = focus.catchments.first_where(area => focus.imagined is none and area.homes.has(spot))
+  live chosen =
+    focus.catchments.first_where(area => focus.imagined is none and area.homes.has(spot))
 
   <g class="cottage {tint(@chosen?.shop.color)}" transform={shapes.place(spot)}>
     <g class="rising"><Cottage style={shapes.variety(spot, 3)}/></g>
