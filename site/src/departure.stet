@@ -3,7 +3,7 @@
 import ./grid { Spot }
 import ./market { Shop, Shops }
 import ./shopkeeper { Plan }
-import ./trade { Trade }
+import ./trade { Price, Trade }
 import ./walks { Walks }
 
 // A shop doesn't move for gain until this long after it opened or last moved.
@@ -29,8 +29,26 @@ pub fn waits_after(
   waits: Waits,
   day: Int,
 ) -> Waits {
+  claim every trade: Trade {
+    (result.get(trade) else 0)
+      == if is_wanted(walks, shops, storefronts, trade, day) {
+        min((waits.get(trade) else 0) + 1, days_to_bid)
+      } else {
+        0
+      }
+  }
+
   var counted = Waits()
-  for trade in Trade.all {
+  for done, trade in Trade.all {
+    invariant every other: Trade {
+      (counted.get(other) else 0)
+        == if Int(other) < done and is_wanted(walks, shops, storefronts, other, day) {
+          min((waits.get(other) else 0) + 1, days_to_bid)
+        } else {
+          0
+        }
+    }
+
     if would_be_first(walks, shops, storefronts, trade, day) {
       counted[trade] = min((waits.get(trade) else 0) + 1, days_to_bid)
     }
@@ -49,6 +67,11 @@ pub fn of_the_day(
   waits: Waits,
   day: Int,
 ) -> Departure? {
+  proved require market.is_oldest_first(shops)
+  proved require every spot in vacancies { not shops.has(spot) }
+  claim is_due(walks, shops, storefronts, vacancies, waits, day, result)
+  claim if result is some(plan) { is_sound(walks, shops, vacancies, plan) }
+
   if Trade.all.any(trade => would_be_first(walks, shops, vacancies, trade, day)) { return none }
 
   shopless = storefronts.filter(spot => not shops.has(spot))
@@ -64,10 +87,87 @@ pub fn of_the_day(
   move_for_gain(walks, shops, vacancies, day)
 }
 
+// The shop has somewhere to go that will pay, or else a rival will.
+pub spec fn is_sound(walks: Walks, shops: Shops, vacancies: [Spot], plan: Departure) -> Bool {
+  shops.get(plan.from) is some(shop)
+    and if plan.to is some(corner) {
+      vacancies.has(corner)
+        and market.would_take(walks, shops, plan.from, shop, corner) >= shop.trade.rent
+    } else {
+      is_spare(walks, shops, plan.from)
+    }
+}
+
+// A trade that the town lacks opens before anyone leaves, and a buyout comes before a move for
+// gain.
+pub spec fn is_due(
+  walks: Walks,
+  shops: Shops,
+  storefronts: [Spot],
+  vacancies: [Spot],
+  waits: Waits,
+  day: Int,
+  leaving: Departure?,
+) -> Bool {
+  opaque
+
+  if (any trade: Trade { is_wanted(walks, shops, vacancies, trade, day) }) {
+    return leaving is none
+  }
+
+  rarer_are_refused = every trade: Trade {
+    is_rarer = leaving?.bidder is not some(bidder) or trade.rent > bidder.rent
+    if is_rarer and may_bid(walks, shops, storefronts, waits, trade, day) {
+      is_buyout(walks, shops, vacancies, trade, day, none)
+    }
+  }
+
+  rarer_are_refused
+    and if leaving?.bidder is some(bidder) {
+      may_bid(walks, shops, storefronts, waits, bidder, day)
+        and is_buyout(walks, shops, vacancies, bidder, day, leaving)
+    } else {
+      is_move_for_gain(walks, shops, vacancies, day, leaving)
+    }
+}
+
+// Today would be its tenth day or a later one, and no storefront without a shop would do.
+spec fn may_bid(
+  walks: Walks,
+  shops: Shops,
+  storefronts: [Spot],
+  waits: Waits,
+  trade: Trade,
+  day: Int,
+) -> Bool {
+  (waits.get(trade) else 0) >= days_to_bid - 1
+    and (every _, shop in shops { shop.trade != trade })
+    and every spot in storefronts {
+      shops.has(spot) or not could_pay(walks, shops, spot, trade, day)
+    }
+}
+
+pub spec fn is_wanted(
+  walks: Walks,
+  shops: Shops,
+  storefronts: [Spot],
+  trade: Trade,
+  day: Int,
+) -> Bool {
+  (every _, shop in shops { shop.trade != trade })
+    and any spot in storefronts { could_pay(walks, shops, spot, trade, day) }
+}
+
+spec fn could_pay(walks: Walks, shops: Shops, spot: Spot, trade: Trade, day: Int) -> Bool {
+  any price: Price { shopkeeper.pays_at(walks, shops, spot, trade, day, price) }
+}
+
 fn lacks(shops: Shops, trade: Trade) -> Bool { shops.all((_, shop) => shop.trade != trade) }
 
 // Whether the town lacks this trade, and it could cover its rent in one of these storefronts.
 fn would_be_first(walks: Walks, shops: Shops, storefronts: [Spot], trade: Trade, day: Int) -> Bool {
+  claim result == is_wanted(walks, shops, storefronts, trade, day)
+
   lacks(shops, trade)
     and storefronts.any(spot => shopkeeper.best_plan(walks, shops, spot, trade, day).covers_rent())
 }
@@ -80,13 +180,36 @@ pub fn buyout(
   bidder: Trade,
   day: Int,
 ) -> Departure? {
+  proved require market.is_oldest_first(shops)
+  proved require every spot in vacancies { not shops.has(spot) }
+  claim is_buyout(walks, shops, vacancies, bidder, day, result)
+
   bids = shops.keys()
     .map(spot => shopkeeper.best_plan(walks, shops, spot, bidder, day))
     .filter(plan => plan.covers_rent())
     .sorted_by(plan => rank(plan))
-  for bid in bids {
+  prove every spot, _ in shops {
+    if could_pay(walks, shops, spot, bidder, day) {
+      any i in 0..bids.size { bids[i].spot == spot }
+    }
+  }
+
+  prove every bid in bids {
+    bid.customers == market.would_draw(walks, shops, bid.spot, bidder, bid.price, day)
+      and shopkeeper.is_best_price(walks, shops, bid.spot, bidder, day, bid.price)
+  }
+
+  for done, bid in bids {
+    invariant every i in 0..done { not gives_way(walks, shops, vacancies, bids[i].spot) }
+
     to = best_corner(walks, shops, vacancies, bid.spot)?.spot
     if to is not none or can_be_spared(walks, shops, bid.spot) {
+      prove every i in done..bids.size {
+        is_tried_first(walks, shops, bidder, day, bid.spot, bids[i].spot)
+      } by {
+        ranks_agree(walks, shops, bidder, day, bid, bids[i])
+      }
+
       return Departure { from: bid.spot, to, bidder }
     }
   }
@@ -94,9 +217,84 @@ pub fn buyout(
   none
 }
 
+// Of the shops that would give way where the bidder could cover its rent, it's the one on the best
+// storefront. That one only sells up if it has no corner to go to.
+spec fn is_buyout(
+  walks: Walks,
+  shops: Shops,
+  vacancies: [Spot],
+  bidder: Trade,
+  day: Int,
+  leaving: Departure?,
+) -> Bool {
+  none_is_passed_over = every spot, _ in shops {
+    if gives_way(walks, shops, vacancies, spot) and could_pay(walks, shops, spot, bidder, day) {
+      leaving is some(plan) and is_tried_first(walks, shops, bidder, day, plan.from, spot)
+    }
+  }
+
+  plan = leaving else return none_is_passed_over
+  none_is_passed_over
+    and plan.bidder == bidder
+    and shops.has(plan.from)
+    and could_pay(walks, shops, plan.from, bidder, day)
+    and is_best_corner(walks, shops, vacancies, plan.from, plan.to)
+    and (plan.to is not none or is_spare(walks, shops, plan.from))
+}
+
+spec fn gives_way(walks: Walks, shops: Shops, vacancies: [Spot], spot: Spot) -> Bool {
+  is_spare(walks, shops, spot) or not is_best_corner(walks, shops, vacancies, spot, none)
+}
+
+spec fn is_tried_first(
+  walks: Walks,
+  shops: Shops,
+  bidder: Trade,
+  day: Int,
+  spot: Spot,
+  other: Spot,
+) -> Bool {
+  opaque
+
+  any best: Price {
+    most = best * market.would_draw(walks, shops, spot, bidder, best, day)
+    every price: Price {
+      takings = price * market.would_draw(walks, shops, other, bidder, price, day)
+      takings < most or (takings == most and spot <= other)
+    }
+  }
+}
+
+proof fn ranks_agree(walks: Walks, shops: Shops, bidder: Trade, day: Int, bid: Plan, other: Plan) {
+  require bid.customers == market.would_draw(walks, shops, bid.spot, bidder, bid.price, day)
+  require other.customers == market.would_draw(walks, shops, other.spot, bidder, other.price, day)
+  require shopkeeper.is_best_price(walks, shops, other.spot, bidder, day, other.price)
+  require other.customers * other.price < bid.customers * bid.price
+    or (other.customers * other.price == bid.customers * bid.price and bid.spot <= other.spot)
+  claim is_tried_first(walks, shops, bidder, day, bid.spot, other.spot)
+}
+
+spec fn is_spare(walks: Walks, shops: Shops, spot: Spot) -> Bool {
+  any other, rival in shops {
+    other != spot
+      and shops.get(spot)?.trade == rival.trade
+      and market.would_take(walks, shops, spot, rival, other) >= rival.trade.rent
+  }
+}
+
 // Whether another shop of its trade would cover the rent once this one had gone.
 fn can_be_spared(walks: Walks, shops: Shops, spot: Spot) -> Bool {
+  proved require market.is_oldest_first(shops) and shops.has(spot)
+  claim result == is_spare(walks, shops, spot)
+
   rivals = rivals_of(shops, spot)
+  prove every other, rival in rivals {
+    market.customers(walks, rivals, rival.trade, :shop(other)) * rival.price
+      == market.would_take(walks, shops, spot, rival, other)
+  } by {
+    market.takings_come_true(walks, shops, rivals, spot, rival, other)
+  }
+
   rivals.any((other, _) => market.covers_rent(walks, rivals, other))
 }
 
@@ -106,6 +304,10 @@ fn rivals_of(shops: Shops, spot: Spot) -> Shops {
 
 // The oldest shop that has settled, and would take at least a fifth more at its best corner.
 fn move_for_gain(walks: Walks, shops: Shops, vacancies: [Spot], day: Int) -> Departure? {
+  proved require market.is_oldest_first(shops)
+  proved require every spot in vacancies { not shops.has(spot) }
+  claim is_move_for_gain(walks, shops, vacancies, day, result)
+
   for spot, shop in shops {
     if (shop.moved_on else shop.opened_on) > day - days_to_settle { continue }
     corner = best_corner(walks, shops, vacancies, spot) else continue
@@ -117,8 +319,41 @@ fn move_for_gain(walks: Walks, shops: Shops, vacancies: [Spot], day: Int) -> Dep
   none
 }
 
+spec fn is_move_for_gain(
+  walks: Walks,
+  shops: Shops,
+  vacancies: [Spot],
+  day: Int,
+  leaving: Departure?,
+) -> Bool {
+  plan = leaving
+    else return every spot, _ in shops { not would_gain(walks, shops, vacancies, day, spot) }
+  plan.bidder is none
+    and would_gain(walks, shops, vacancies, day, plan.from)
+    and is_best_corner(walks, shops, vacancies, plan.from, plan.to)
+    and every spot, shop in shops {
+      shop.opened_on >= shops[plan.from].opened_on
+        or not would_gain(walks, shops, vacancies, day, spot)
+    }
+}
+
+spec fn would_gain(walks: Walks, shops: Shops, vacancies: [Spot], day: Int, spot: Spot) -> Bool {
+  shop = shops.get(spot) else return false
+  now = market.customers(walks, shops, shop.trade, :shop(spot)) * shop.price
+  day - (shop.moved_on else shop.opened_on) >= days_to_settle and any corner in vacancies {
+    there = market.would_take(walks, shops, spot, shop, corner)
+    there >= shop.trade.rent and 5 * (there - now) >= now
+  }
+}
+
 // Where the shop in `from` would take most at its present price, if that covers its rent.
 fn best_corner(walks: Walks, shops: Shops, vacancies: [Spot], from: Spot) -> Plan? {
+  proved require shops.has(from) and every spot in vacancies { not shops.has(spot) }
+  claim is_best_corner(walks, shops, vacancies, from, result?.spot)
+  claim if result is some(plan) {
+    plan.takings() == market.would_take(walks, shops, from, shops[from], plan.spot)
+  }
+
   shop = shops[from]
   rivals = rivals_of(shops, from)
   budgets = walks.homes.map(
@@ -126,15 +361,49 @@ fn best_corner(walks: Walks, shops: Shops, vacancies: [Spot], from: Spot) -> Pla
   )
 
   var best: Plan? = none
-  for spot in vacancies {
+  for done, spot in vacancies {
+    invariant is_best_corner(walks, shops, vacancies[..done], from, best?.spot)
+    invariant if best is some(plan) {
+      plan.takings() == market.would_take(walks, shops, from, shop, plan.spot)
+    }
+
     customers = budgets.count(
       ((home, budget)) => walks.between(home, spot) is some(walk) and shop.price + walk <= budget
     )
+    prove every home: Spot {
+      market.would_follow(walks, shops, from, shop, spot, home)
+        == (walks.between(home, spot) is some(walk)
+          and shop.price + walk
+            <= shopkeeper.budget(walks, rivals, shop.trade, shop.opened_on, home))
+    }
+
+    prove customers
+      == walks.homes.count(home => market.would_follow(walks, shops, from, shop, spot, home))
     plan = Plan { spot, trade: shop.trade, price: shop.price, customers }
     if plan.covers_rent() and (best is not some(other) or rank(plan) < rank(other)) { best = plan }
   }
 
   best
+}
+
+// `corner` is none just when no empty storefront would cover the rent.
+spec fn is_best_corner(
+  walks: Walks,
+  shops: Shops,
+  vacancies: [Spot],
+  from: Spot,
+  corner: Spot?,
+) -> Bool {
+  shop = shops.get(from) else return false
+  best = corner else return every spot in vacancies {
+    market.would_take(walks, shops, from, shop, spot) < shop.trade.rent
+  }
+
+  most = market.would_take(walks, shops, from, shop, best)
+  vacancies.has(best) and most >= shop.trade.rent and every spot in vacancies {
+    takings = market.would_take(walks, shops, from, shop, spot)
+    takings < most or (takings == most and best <= spot)
+  }
 }
 
 // The highest takings come first. Squares are numbered row by row, so a tie goes to the upper, and

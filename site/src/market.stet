@@ -153,6 +153,64 @@ pub proof fn forecast_comes_true(
   )
 }
 
+// Whether a household would come to this shop if it stood at `spot`, and `gone` were given up.
+pub spec fn would_follow(
+  walks: Walks,
+  shops: Shops,
+  gone: Spot,
+  shop: Shop,
+  spot: Spot,
+  home: Spot,
+) -> Bool {
+  walks.between(home, spot) is some(walk)
+    and shop.price + walk <= shop.trade.pedlar_price
+    and every other, rival in shops {
+      if other != gone
+          and other != spot
+          and rival.trade == shop.trade
+          and walks.between(home, other) is some(rival_walk) {
+        shop.price + walk < rival.price + rival_walk
+          or (shop.price + walk == rival.price + rival_walk and shop.opened_on <= rival.opened_on)
+      }
+    }
+}
+
+pub spec fn would_take(walks: Walks, shops: Shops, gone: Spot, shop: Shop, spot: Spot) -> Int {
+  walks.homes.count(home => would_follow(walks, shops, gone, shop, spot, home)) * shop.price
+}
+
+// Once a storefront is given up, a shop takes just what was foreseen, whether it moved or stayed.
+pub proof fn takings_come_true(
+  walks: Walks,
+  before: Shops,
+  after: Shops,
+  gone: Spot,
+  shop: Shop,
+  spot: Spot,
+) {
+  require after.get(spot) is some(now)
+    and now.trade == shop.trade
+    and now.price == shop.price
+    and now.opened_on == shop.opened_on
+  require every other, rival in after {
+    other == spot
+      or (other != gone and before.get(other) == rival and rival.opened_on != shop.opened_on)
+  }
+
+  require every other, rival in before {
+    other == gone or rival.trade != shop.trade or after.has(other)
+  }
+
+  claim customers(walks, after, shop.trade, :shop(spot)) * shop.price
+    == would_take(walks, before, gone, shop, spot)
+
+  count_same(
+    walks.homes,
+    home => best_offer(walks, after, shop.trade, home).seller == :shop(spot),
+    home => would_follow(walks, before, gone, shop, spot, home),
+  )
+}
+
 // What the shop in this storefront takes in a day.
 pub fn takings(walks: Walks, shops: Shops, spot: Spot) -> Int {
   shop = shops.get(spot) else return 0

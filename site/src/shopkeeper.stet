@@ -108,7 +108,7 @@ pub spec fn is_next_price(
   }
 }
 
-spec fn pays_at(
+pub spec fn pays_at(
   walks: Walks,
   shops: Shops,
   spot: Spot,

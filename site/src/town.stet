@@ -8,6 +8,8 @@ import ./shopkeeper
 import ./trade { Price, Trade }
 import ./walks { Walks }
 
+part proofs/town
+
 // A shop closes when it has missed its rent this many times in the days that a landlord remembers.
 pub const fatal_misses = 5
 pub const days_remembered = 10
@@ -28,7 +30,10 @@ pub type Town {
 pub Town is Json
 
 pub fn Town.new(take land: Land) -> Town {
-  claim result.shops.size == 0 and result.day == 0 and identical(result.land, land)
+  claim result.shops.size == 0
+    and result.waits.size == 0
+    and result.day == 0
+    and identical(result.land, land)
 
   Town { land, shops: Shops(), day: 0 }
 }
@@ -60,7 +65,7 @@ pub fn Town.build(edit self, work: Work, spot: Spot) {
   claim every place, shop in old @shops { place == spot or @shops.get(place) == shop }
 
   // Only that square changes, and its shop only goes if the storefront is cleared.
-  claim @day == old @day
+  claim @day == old @day and identical(@waits, old @waits)
   claim @land.tiles == old @land.tiles.with_item_at(
     spot,
     land.outcome(work, old @land.tiles[spot]) else old @land.tiles[spot],
@@ -79,54 +84,87 @@ pub fn Town.advance(edit self) -> ignorable Departure? {
 
   // A storefront never changes hands overnight, and its price moves by one coin at most.
   claim every spot, shop in @shops {
-    if old @shops.get(spot) is some(before) {
-      is_same_shop(shop, before) and before.price - 1 <= shop.price <= before.price + 1
-    }
+    if old @shops.get(spot) is some(before) { is_a_day_on(shop, before) }
   }
 
-  // That coin is toward its best price, given what the older shops have just done. It stays put
-  // only if it's there already, or would go from covering its rent to missing it.
-  claim every spot, _ in old @shops {
-    if @shops.has(spot) { took_its_turn(Walks(@land), old @shops, @shops, spot) }
-  }
-
-  // A shop's own change of price never takes it from covering its rent to missing it.
-  claim every spot, _ in old @shops {
-    if @shops.has(spot) { did_itself_no_harm(Walks(@land), old @shops, @shops, spot) }
-  }
-
-  // A newcomer is dated today. No two shops share a date, so there's at most one.
-  claim every spot, shop in @shops { old @shops.has(spot) or shop.opened_on == @day }
-
-  // A shop opens only if the households that now choose it pay its whole rent.
+  // Nor does the price of a shop that moves. It's still the same shop, in a storefront that was
+  // empty, and the households that now choose it pay its whole rent.
   claim every spot, shop in @shops {
-    if not old @shops.has(spot) {
-      market.customers(Walks(@land), @shops, shop.trade, :shop(spot)) * shop.price
-        >= shop.trade.rent
-    }
-  }
-
-  // No empty storefront is passed over, for any trade that could cover its rent there.
-  claim any rivals: Shops {
-    are_established(rivals, @shops, @day) and every spot: Spot {
-      if @land.tiles[spot] == :storefront and not old @shops.has(spot) {
-        had_its_chance(Walks(@land), rivals, @shops, spot, @day)
+    every from, before in old @shops {
+      if before.opened_on == shop.opened_on {
+        is_a_day_on(shop, before)
+          and (from == spot
+            or (not old @shops.has(spot) and pays_its_way(Walks(@land), @shops, spot)))
       }
     }
   }
 
-  // A shop that's paying its way is never closed.
-  claim every spot, _ in old @shops {
-    if market.covers_rent(Walks(@land), old @shops, spot) { @shops.has(spot) }
-  }
-
-  // Any other closes on its fifth recent miss, and no sooner. A newcomer has a clean record.
+  // A sale is the only way that a day ends a shop that pays.
   claim every spot, before in old @shops {
-    has_paid = market.covers_rent(Walks(@land), old @shops, spot)
-    is_judged_fairly(before, has_paid, old @day, @shops.get(spot))
+    place = if result is some(plan) and plan.from == spot { plan.to } else { some(spot) }
+    if market.covers_rent(Walks(@land), old @shops, spot) and place is some(now) {
+      @shops.get(now) is some(shop) and is_same_shop(shop, before)
+    }
   }
 
-  claim every spot, shop in @shops { old @shops.has(spot) or shop.missed_on.is_empty() }
+  // The trade of a shop that leaves, sold or not, still has one that covers its rent.
+  claim if result is some(plan) {
+    old @shops.get(plan.from) is some(left) and any spot, shop in @shops {
+      shop.trade == left.trade and pays_its_way(Walks(@land), @shops, spot)
+    }
+  }
+
+  // Who leaves is by the rules of moves and buyouts, once the shops have traded.
+  claim departure.is_due(
+    Walks(@land),
+    old @after_trading(Walks(@land)),
+    @land.spots_with(:storefront),
+    old @vacancies(),
+    old @waits,
+    @day,
+    result,
+  )
+
+  claim result == old @next_departure(Walks(@land))
+
+  // It's the only event of its day. Otherwise every shop stays put, and one may open.
+  claim if result is some(plan) {
+    has_left(old @after_trading(Walks(@land)), @shops, plan, @day)
+  } else {
+    are_established(old @after_trading(Walks(@land)), @shops, @day)
+  }
+
+  // A newcomer is dated today. No two shops share a date, so there's at most one.
+  claim every spot, shop in @shops {
+    old @shops.has(spot) or result?.to == spot or (result is none and shop.opened_on == @day)
+  }
+
+  // A shop opens only if the households that now choose it pay its whole rent. Its record is clean.
+  claim every spot, _ in @shops {
+    if not old @shops.has(spot) { pays_its_way(Walks(@land), @shops, spot) }
+  }
+
+  claim every _, shop in @shops {
+    shop.opened_on < @day or (shop.missed_on.is_empty() and shop.moved_on is none)
+  }
+
+  // Unless a shop leaves, no empty storefront is passed over, for any trade that could cover its
+  // rent there.
+  claim result is not none or every spot: Spot {
+    if @land.tiles[spot] == :storefront and not old @shops.has(spot) {
+      had_its_chance(Walks(@land), old @after_trading(Walks(@land)), @shops, spot, @day)
+    }
+  }
+
+  // A trade's wait counts the day only if it's still lacking, and could have covered its rent.
+  claim every trade: Trade {
+    @days_waited(trade)
+      == if departure.is_wanted(Walks(@land), @shops, @land.spots_with(:storefront), trade, @day) {
+        min(old @days_waited(trade) + 1, departure.days_to_bid)
+      } else {
+        0
+      }
+  }
 
   walks = Walks(@land)
 
@@ -141,13 +179,57 @@ pub fn Town.advance(edit self) -> ignorable Departure? {
     none => with_newcomer(walks, traded, vacancies, @day)
   }
 
+  if leaving is some(plan) {
+    proof trade_goes_on(walks, traded, @shops, vacancies, plan, @day)
+    proof nobody_changes(old @shops, traded, @shops, plan, @day)
+  }
+
+  prove every from, before in old @shops {
+    every spot, other in old @shops { from == spot or before.opened_on != other.opened_on }
+  }
+
   @waits = departure.waits_after(walks, @shops, storefronts, @waits, @day)
   leaving
 }
 
 // The shops after the coming day's closings and price turns.
 fn Town.after_trading(self, walks: Walks) -> Shops {
-  repriced(walks, survivors(walks, @shops, @day))
+  claim market.is_oldest_first(result)
+  claim every spot, shop in result {
+    @shops.get(spot) is some(before)
+      and is_same_shop(shop, before)
+      and shop.moved_on == before.moved_on
+      and before.price - 1 <= shop.price <= before.price + 1
+      and shop.price <= shop.trade.pedlar_price
+  }
+
+  // That coin is toward its best price, given what the older shops have just done. It stays put
+  // only if it's there already, or would go from covering its rent to missing it.
+  claim every spot, _ in result { took_its_turn(walks, @shops, result, spot) }
+
+  // A shop's own change of price never takes it from covering its rent to missing it.
+  claim every spot, _ in result { did_itself_no_harm(walks, @shops, result, spot) }
+
+  // A shop that's paying its way is never closed.
+  claim every spot, _ in @shops {
+    if market.covers_rent(walks, @shops, spot) { result.has(spot) }
+  }
+
+  // Any other closes on its fifth recent miss, and no sooner.
+  claim every spot, before in @shops {
+    is_judged_fairly(before, market.covers_rent(walks, @shops, spot), @day, result.get(spot))
+  }
+
+  still_open = survivors(walks, @shops, @day)
+  adjusted = repriced(walks, still_open)
+  prove every spot, _ in still_open {
+    took_its_turn(walks, @shops, adjusted, spot)
+      and did_itself_no_harm(walks, @shops, adjusted, spot)
+  } by {
+    turn_stands(walks, @shops, still_open, adjusted, spot)
+  }
+
+  adjusted
 }
 
 // Who will leave a storefront tomorrow, if nothing is built first.
@@ -158,8 +240,33 @@ pub fn Town.next_departure(self, walks: Walks) -> Departure? {
 
 // A shop that moves keeps its place in the order of age.
 fn after_departure(shops: Shops, leaving: Departure, day: Int) -> Shops {
+  proved require market.is_oldest_first(shops) and shops.has(leaving.from)
+  proved require leaving.to is not some(corner) or not shops.has(corner)
+  claim market.is_oldest_first(result) and has_left(shops, result, leaving, day)
+
   var after = Shops()
   for spot, shop in shops {
+    invariant every place: Spot {
+      if place == leaving.to {
+        if _rest.has(leaving.from) {
+          not after.has(place)
+        } else {
+          after.get(place) == Shop { ..shops[leaving.from], moved_on: day }
+        }
+      } else if place == leaving.from or _rest.has(place) {
+        not after.has(place)
+      } else {
+        after.get(place) == shops.get(place)
+      }
+    }
+
+    invariant market.is_oldest_first(after)
+    invariant every _, done in after {
+      every next, other in shops {
+        if _rest.has(next) { done.opened_on < other.opened_on }
+      }
+    }
+
     if spot != leaving.from {
       after[spot] = shop
     } else if leaving.to is some(corner) {
@@ -203,6 +310,24 @@ pub fn Town.after_a_day(self) -> Town {
 // The date and the color also give a shopkeeper's name.
 spec fn is_same_shop(one: Shop, other: Shop) -> Bool {
   one.trade == other.trade and one.opened_on == other.opened_on and one.color == other.color
+}
+
+spec fn is_a_day_on(shop: Shop, before: Shop) -> Bool {
+  is_same_shop(shop, before) and before.price - 1 <= shop.price <= before.price + 1
+}
+
+spec fn pays_its_way(walks: Walks, shops: Shops, spot: Spot) -> Bool {
+  shops.get(spot) is some(shop)
+    and market.customers(walks, shops, shop.trade, :shop(spot)) * shop.price >= shop.trade.rent
+}
+
+// Nothing changes but where that one shop is, and the date of its last move.
+spec fn has_left(before: Shops, after: Shops, leaving: Departure, today: Int) -> Bool {
+  before.get(leaving.from) is some(was)
+    and not after.has(leaving.from)
+    and (leaving.to is not some(corner) or after.get(corner) == Shop { ..was, moved_on: today })
+    and (every spot, shop in after { spot == leaving.to or before.get(spot) == shop })
+    and every spot, _ in before { spot == leaving.from or after.has(spot) }
 }
 
 // On its turn, a shop sees those that stay open, and only the older ones have their new prices.
@@ -286,7 +411,10 @@ fn survivors(walks: Walks, shops: Shops, today: Int) -> Shops {
   proved require market.is_oldest_first(shops)
   claim market.is_oldest_first(result)
   claim every spot, shop in result {
-    shops.get(spot) is some(before) and is_same_shop(shop, before) and shop.price == before.price
+    shops.get(spot) is some(before)
+      and is_same_shop(shop, before)
+      and shop.price == before.price
+      and shop.moved_on == before.moved_on
   }
 
   claim every spot, before in shops {
@@ -331,6 +459,7 @@ fn repriced(walks: Walks, shops: Shops) -> Shops {
     shops.get(spot) is some(before)
       and is_same_shop(shop, before)
       and shop.missed_on == before.missed_on
+      and shop.moved_on == before.moved_on
       and before.price - 1 <= shop.price <= before.price + 1
       and shop.price <= max(before.price, shop.trade.pedlar_price)
   }
@@ -398,6 +527,7 @@ fn with_newcomer(walks: Walks, shops: Shops, vacancies: [Spot], day: Int) -> Sho
       or (vacancies.has(spot)
         and shop.opened_on == day
         and shop.missed_on.is_empty()
+        and shop.moved_on is none
         and shop.price <= shop.trade.pedlar_price
         and market.customers(walks, result, shop.trade, :shop(spot)) * shop.price
           >= shop.trade.rent)
