@@ -5,17 +5,20 @@ import ./market { Shops }
 import ./outlook
 import ./session
 import ./trade { Trade }
+import ./valley { Valley }
 
 // The trade whose catchments are shown.
 pub var trade = Trade.baker
 var clicked: Spot? = none
 
-// The shop that was last seen there, by the day on which it opened.
-var followed: Int? = none
+// The shop that was last seen there, by its valley and the day on which it opened.
+var followed: (Valley, Int)? = none
 
 // The building that's being inspected, for as long as it stands. The details go with a shop that
 // moves, and stay with the storefront when a shop ends.
-pub live building = if @followed is some(day) and session.town.storefront_of(day) is some(spot) {
+pub live building = if @followed is some((valley, day))
+    and valley == session.game.valley
+    and session.town.storefront_of(day) is some(spot) {
   some(spot)
 } else if @clicked is some(spot) and session.land.at(spot).is_building() {
   @clicked
@@ -31,7 +34,7 @@ task keep_up {
 
 fn look_at(spot: Spot) {
   @clicked = spot
-  @followed = session.town.shops.get(spot)?.opened_on
+  @followed = session.town.shops.get(spot).map(shop => (session.game.valley, shop.opened_on))
 }
 
 // If that trade has no shop, the map shows the best one that it could have.

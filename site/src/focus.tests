@@ -1,7 +1,9 @@
+import json
 import test_tabs { css, open_tab }
 import ./blueprints
 import ./game { Game }
 import ./playing { bridge_the_ford, click_square, open_paused, open_saved, pass_days, texts }
+import ./shelf { Shelf }
 
 with test_tabs
 
@@ -155,4 +157,15 @@ test "a price tag touches no building but its own" {
   tab.click("Barber")
   on_the_lane = tab.bounding_box(css(".price-tag > rect"))
   expect not (buildings + shops).any(box => box.overlaps(on_the_lane))
+}
+
+test "the details don't leap to a shop of the same date when another tab changes valley" {
+  tab = open_paused()
+  click_square(tab, 8, 5)
+  expect texts(tab, ".inspector h2") == ["Pim the baker"]
+
+  var shelf = Shelf()
+  shelf.put(Game(:isles))
+  tab.store(:local, "towns", json.encode(shelf))
+  expect tab.count(css(".shop")) == 1 and tab.count(css(".inspected")) == 0
 }
