@@ -9,12 +9,18 @@ It's a web page of HTML and SVG, written in Stet. **Stet's pages are experimenta
     stet prove
     stet release        # writes the site to site/dist
 
+## An open question
+
+**What should the rival ask in the second half of the ticket's case 3?** The case says 9 coins, and it asks 7. A rival opens "as today", at the price that takes most: there that's 42 from six homes at 7, against 36 from four at 9. The version before shops could move asks 7 too.
+
 ## Playing
 
 - Pick a tool, and click or drag on the map. A lane over water is a footbridge. On the keyboard, the arrows move and Enter builds, and the **?** button lists the other keys. A zoomed map pans to follow the arrows.
 - With every tool, two fingers zoom and pan the map, and do no work. A finger does nothing as it lands. If it's still alone when it lifts, or has moved more than 10 pixels on the screen, its work starts on the square where it landed. **Those 10 pixels are the limit of telling a drag from a pinch:** a second finger that comes later ends the drag, and what was built stays. One that comes sooner, even off the map, means no work until both have lifted. A touch that's interrupted before its work began does nothing.
-- Pick a trade along the top to see its catchments and prices. Click a building to see its sums.
-- Undo takes back a piece of work, and turns the calendar back to just before it.
+- Pick a trade along the top to see its catchments and prices. Click a building to see its sums. A price tag hangs on its own shop's front. For a trade with no shop, the roofs keep the pedlar's color, and the imagined tag lies on the lane and points at its storefront.
+- A shop that moves slides across the map, unless motion is reduced, and its open details follow it. A shopkeeper who will move or sell tomorrow says so.
+- A card says "Buyout in 4 days" in place of "No storefront" if some shop would give way at today's prices and with today's empty storefronts. That's ten less the days waited, and at least 1. It doesn't foresee a price war, or a rarer trade's turn. The advice names the shop once that's the commonest trade in need.
+- Undo takes back a piece of work, and turns the calendar back to just before it, with the trades' waits and the shops' moves.
 - If your last choice of pace was Pause or Next day, the page opens paused, after a reload or in a new tab, in any valley. Otherwise it opens at Play. That choice stops every open tab, and closing the charter goes on at Play only if you hadn't made it. A pause that the page makes by itself, as when it follows another tab, isn't kept.
 - No day passes by itself while the rules, the list of valleys or any other dialog is open. Closing the rules or the list goes on at the pace from before. A dialog holds its own tab's clock, and not that of another window that's playing beside it.
 - There are three valleys to win, and a meadow with no limits. Each town is saved in the browser. Several tabs show the same town, and only one runs the clock, which stops while it's hidden. A tab that has missed another's save drops its own move and catches up. A browser that's killed may lose the last minute.
@@ -35,7 +41,7 @@ The brief leaves the rest open. These choices are **proved** too:
 - People keep to lanes and bridges, and each square of them costs a coin. The walk that's charged can really be walked, and there's no shorter one.
 - A pedlar sells everything at the door, at a high fixed price. So every household always buys, and no shop asks more than he does. In a tie a shop beats the pedlar, and an older shop beats a newer one.
 - No two shops opened on the same day, and each keeps its date and its color for as long as it stands.
-- Each day the shops take turns, oldest first. Each moves one coin toward the price that would take the most, or the lowest such price. But a shop that covers its rent keeps its price if it wouldn't after that step. Both are counted at the other shops' prices on its turn, and takings that equal the rent cover it.
+- Each day the shops take turns, oldest first. Each shifts its price one coin toward the price that would take the most, or the lowest such price. But a shop that covers its rent keeps its price if it wouldn't after that step. Both are counted at the other shops' prices on its turn, and takings that equal the rent cover it.
 - So a shop's own change of price never takes it from covering its rent to missing it. A rival's can, and a price war can still ruin a shop.
 - After the closings and the price turns, only the first of these that can happen does: the rarest trade that the town lacks opens, a buyout, a move for gain, or the rival opens who would cover the rent most times over. A storefront that a shop leaves can't be taken until the next day.
 - A shop's **best corner** is the empty storefront where it would take most, provided that covers its rent. That's counted at every shop's present price, with its old storefront given up. In moves and buyouts, ties between storefronts go to the upper, then the left.
@@ -52,22 +58,23 @@ The brief leaves the rest open. These choices are **proved** too:
 ### Where the proofs stop
 
 - They reach `Game.build` and `Game.advance`, which are what the page calls, and `catchment.all_of`, which the map draws from. **Nothing about what's drawn is proved,** nor that the page passes these the right town, nor its clock, undo or storage. The compiler checks that the page's `build` passes no day.
-- They take the game's tables as given: what can be built on which ground, the rents, the pedlar's prices, the numbers of settlers and bridges, and the five, ten and seven days above. Tests check those by example.
+- They take the game's tables as given: what can be built on which ground, the rents, the pedlar's prices, the numbers of settlers and bridges, and the five, seven and ten days above. Tests check those by example.
 - They're about calls that return. Measuring the walks is proved to end without a panic, and choosing an offer not to panic. The rest of a day isn't.
 
 ### Checked as it runs
 
-A save is tested as it's read: that its shops stand in storefronts, are in order of age and ask no more than the pedlar, and that it's within its valley's limits. A town that fails is left out, and the others are kept, unless the text isn't JSON at all. The page says so and stops the clock, and its next save first sets the old text aside in the browser's storage. So lowering a limit or a pedlar's price needs a migration, and `stet check` stops such a change. Nothing else about a save's past is checked, so one that's edited by hand can make a day panic.
+A save is tested as it's read: that its shops stand in storefronts, are in order of age and ask no more than the pedlar, that no wait is counted past ten days, and that it's within its valley's limits. A town that fails is left out, and the others are kept, unless the text isn't JSON at all. The page says so and stops the clock, and its next save first sets the old text aside in the browser's storage. So lowering a limit or a pedlar's price needs a migration, and `stet check` stops such a change. Nothing else about a save's past is checked, so one that's edited by hand can make a day panic.
 
 ### Only tested
 
 - Each of the three valleys can be won, which a test shows by building a town in it.
 - Each new trade that's sustained brings its number of settlers.
 - Each trade's outlook and the price log agree with slow versions, on random towns that span the map. A trade that's "Opening soon" does open where it's shown, if nothing is built and no shop closes first. The shoppers' routes agree with a slow search.
-- What a shopkeeper says of the next price, or of closing, is what the next day brings if nothing is built first, on random towns.
-- A newcomer's color differs from its seven nearest rivals', on random towns. The advice's headline is true of the town, on random play in Two Banks.
-- The choice between two equally good corners, the names and the gazette are tested by example. So is reading a save from the first version.
-- Page tests read back the roofs, tags, tables, cards, chart, routes and news, and try interrupted drags, reloads, two tabs and a phone. After each of their events, the game on the screen has to be the shelf's latest.
+- Each day's event and each trade's wait agree with a slow model on random towns, as does the shop that a card expects to give way. The gazette tells each opening, closing, move and sale there as what it is.
+- What a shopkeeper says of the next price, or of closing, moving or selling, is what the next day brings if nothing is built first, on random towns.
+- A newcomer's color differs from its seven nearest rivals', on random towns. A shop that moves keeps its color, so it may come to match a neighbor's. The advice's headline is true of the town, on random play in Two Banks.
+- A newcomer's choice between two equally good corners, the names and the gazette's words are tested by example. So is reading a save from the first version, in which no trade has waited and no shop has moved.
+- Page tests read back the roofs, tags, tables, cards, chart, routes and news, and try interrupted drags, reloads, two tabs and a phone. After each of their events, the game on the screen has to be the shelf's latest. They see where a moving shop lands, but its slide was only checked by hand, since a test's browser skips transitions.
 - No move writes over a newer save, though two saves within a few milliseconds can still cross. No work is done out of sight.
 - No day passes by itself while the player has the town paused, on random steps in two tabs, or behind any of the dialogs.
 - Random gestures with each building tool agree with a slow model of the rule for fingers, and each tool's pinch moves the map as Look's does. Those fingers are Chromium's simulated ones.
@@ -78,11 +85,11 @@ All of it is in site/src.
 
 | | |
 |-|-|
-| The rules | `grid`, `land`, `walks`, `trade`, `market`, `shopkeeper`, `town` |
+| The rules | `grid`, `land`, `walks`, `trade`, `market`, `shopkeeper`, `departure`, `town` |
 | The game round them | `valley`, `progress`, `game`, `shelf` |
 | What's worked out for the player | `catchment`, `outlook`, `advice`, `gazette`, `price_log`, `names`, `shapes`, `sight` |
 | The page's state | `session`, `hand`, `pinch`, `focus`, `commands` |
 | The views | `app`, and views/ |
-| Why the walks are the shortest | proofs/walks |
+| Why the walks are the shortest, and a day keeps its rules | proofs/walks, proofs/town |
 
 The page uses Stet's look, icons, dialogs, toasts, tooltips, shortcuts, data table, undo, gestures and zoomable frame. It leaves out two parts that might fit. The row of trades isn't widgets/tabs, since it changes the map and two panels, and has no one panel of its own. The columns aren't extra/panes, since the map has a fixed shape and they stack on a phone.
