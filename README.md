@@ -11,14 +11,14 @@ It's a web page of HTML and SVG, written in Stet. **Stet's pages are experimenta
 
 ## An open question
 
-**What should the rival ask in the second half of the ticket's case 3?** The case says 9 coins, and it asks 7. A rival opens "as today", at the price that takes most: there that's 42 from six homes at 7, against 36 from four at 9. The version before shops could move asks 7 too.
+**May a shop that changes its price on its turn, and then moves that day, change it by another coin the same way?** The ticket's three prices would let it go from 9 to 8 on its turn, and on to 7 at its new corner. The brief says that a price changes by at most one each turn, so here it may not: that shop weighs only 8 and 9, and can ask 7 the next day. Its "present price" is the one after its turn.
 
 ## Playing
 
 - Pick a tool, and click or drag on the map. A lane over water is a footbridge. On the keyboard, the arrows move and Enter builds, and the **?** button lists the other keys. A zoomed map pans to follow the arrows.
 - With every tool, two fingers zoom and pan the map, and do no work. A finger does nothing as it lands. If it's still alone when it lifts, or has moved more than 10 pixels on the screen, its work starts on the square where it landed. **Those 10 pixels are the limit of telling a drag from a pinch:** a second finger that comes later ends the drag, and what was built stays. One that comes sooner, even off the map, means no work until both have lifted. A touch that's interrupted before its work began does nothing.
 - Pick a trade along the top to see its catchments and prices. Click a building to see its sums. A price tag hangs on its own shop's front. For a trade with no shop, the roofs keep the pedlar's color, and the imagined tag lies on the lane and points at its storefront.
-- A shop that moves slides across the map, unless motion is reduced, and its open details follow it. A shopkeeper who will move or sell tomorrow says so.
+- A shop that moves slides across the map, unless motion is reduced, and its open details follow it. A shopkeeper who will move or sell tomorrow says so, and the gazette's story of a move ends with the price at the new corner.
 - A card says "Buyout in 4 days" in place of "No storefront" if some shop would give way at today's prices and with today's empty storefronts. That's ten less the days waited, and at least 1. It doesn't foresee a price war, or a rarer trade's turn. The advice names the shop once that's the commonest trade in need.
 - Undo takes back a piece of work, and turns the calendar back to just before it, with the trades' waits and the shops' moves.
 - If your last choice of pace was Pause or Next day, the page opens paused, after a reload or in a new tab, in any valley. Otherwise it opens at Play. That choice stops every open tab, and closing the charter goes on at Play only if you hadn't made it. A pause that the page makes by itself, as when it follows another tab, isn't kept.
@@ -44,11 +44,12 @@ The brief leaves the rest open. These choices are **proved** too:
 - Each day the shops take turns, oldest first. Each shifts its price one coin toward the price that would take the most, or the lowest such price. But a shop that covers its rent keeps its price if it wouldn't after that step. Both are counted at the other shops' prices on its turn, and takings that equal the rent cover it.
 - So a shop's own change of price never takes it from covering its rent to missing it. A rival's can, and a price war can still ruin a shop.
 - After the closings and the price turns, only the first of these that can happen does: the rarest trade that the town lacks opens, a buyout, a move for gain, or the rival opens who would cover the rent most times over. A storefront that a shop leaves can't be taken until the next day.
-- A shop's **best corner** is the empty storefront where it would take most, provided that covers its rent. That's counted at every shop's present price, with its old storefront given up. In moves and buyouts, ties between storefronts go to the upper, then the left.
-- A shop **moves for gain** if its best corner would take at least a fifth more, and it last opened or moved ten or more days ago. The oldest such shop goes.
+- A shop weighs each empty storefront at its present price, a coin less and a coin more, but not at a price two coins from yesterday's. Its **best corner** is the storefront and price that would take most, provided that covers its rent. Other shops are counted at their present prices, and its old storefront is given up.
+- In moves and buyouts, ties between storefronts go to the upper, then the left. Within one storefront the present price wins, and then the lower.
+- A shop **moves for gain** if its best corner would take at least a fifth more than it takes now, and it last opened or moved ten or more days ago, counting a move in a buyout. The oldest such shop goes.
 - A trade **waits** on a day if, after the price turns, the town lacks it and it could cover its rent in some storefront, taken or not. Any other day, or its opening, starts the count again. From its tenth day in a row it **bids**, unless it could cover its rent in a storefront without a shop, even one left that day.
 - The rarest bidder goes first, and tries the storefronts where it could cover its rent, highest takings first. The shop there moves to its best corner if it has one, even for less. Otherwise it sells up, if another shop of its trade would then cover the rent. Otherwise it refuses, and the next storefront is tried, and then the next bidder.
-- A shop moves only to an empty storefront whose customers then cover its rent, and keeps its price, name, color, age and missed rents. A buyout always leaves the outbid trade with a shop that covers its rent.
+- A shop moves only to an empty storefront whose customers cover its rent at the price that it asks there, which is its best corner's from the day that it arrives. It keeps its name, color, age and missed rents. A buyout always leaves the outbid trade with a shop that covers its rent.
 - A shop closes on its fifth missed rent in ten days, and no sooner. A sale is the only way that a day ends a shop that covered its rent on it.
 - A trade is sustained when some shop of it has covered the rent on each of seven days in a row. The charter comes on the first day when all eight are sustained, and is kept.
 - The player may clear an occupied storefront, which turns its shop out. Who moves in next is still up to the shopkeepers.
