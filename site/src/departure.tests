@@ -30,7 +30,7 @@ test "a baker moves for just a fifth more, and is the same baker" {
   expect shops_on(edit game, 13) == ["baker (5, 7) at 9 takes 54"]
   expect game.town.shops[square(5, 7)] == Shop { ..baker, moved_on: 13 }
   expect game.town.vacancies() == [square(1, 6)] and game.progress.is_sustained(:baker)
-  expect news(game) == ["Yara the baker moves to a better corner."]
+  expect news(game) == ["Yara the baker moves to a better corner, asking 9 coins."]
 
   expect shops_on(edit game, 14) == ["baker (5, 7) at 8 takes 56"]
 }
@@ -84,7 +84,8 @@ test "a baker who's outbid moves even for less, and the barber opens the day aft
   var game = blueprints.street_with_a_waiting_barber()
   game.build(:storefront, square(9, 7))
   expect shops_on(edit game, 31) == ["baker (9, 7) at 9 takes 45"]
-  expect news(game) == ["Yara the baker is bought out by a barber, and moves to another corner."]
+  expect news(game)
+    == ["Yara the baker is bought out by a barber, and moves to another corner, asking 9 coins."]
   expect shops_on(edit game, 32)[1] == "barber (1, 6) at 10 takes 90"
   expect game.town.days_waited(:barber) == 0
 }

@@ -87,7 +87,8 @@ test "the details and the chart's line go with a shop that moves, and Undo bring
   expect texts(tab, ".inspector :is(h2, dt)")[..2] == ["Yara the baker", "6 homes at 9 coins"]
   expect tab.attribute(css(".inspected"), "transform") == "translate(216 312)"
   expect texts(tab, ".trade small")[0] == "Sustained"
-  expect texts(tab, ".news li > span")[0] == "Yara the baker moves to a better corner."
+  expect texts(tab, ".news li > span")[0]
+    == "Yara the baker moves to a better corner, asking 9 coins."
   expect tab.count(css(".trace")) == 1 and tab.count(css(".trace .closed")) == 0
   points = tab.attribute(css(".trace polyline"), "points") else ""
   expect points.starts_with("42,33 51,33") and points.ends_with("123,33 132,33")

@@ -57,7 +57,8 @@ pub fn Gazette.report_shops(
 
   if leaving is some(plan) {
     shop = before.shops[plan.from]
-    @print(after.day, if plan.to is none { :sold } else { :moved }, shop.trade, parting(shop, plan))
+    topic: Topic = if plan.to is none { :sold } else { :moved }
+    @print(after.day, topic, shop.trade, parting(shop, plan, after))
   }
 
   for _, shop in after.shops {
@@ -87,8 +88,10 @@ pub fn Gazette.report_progress(
 
 fn opening(shop: Shop, town: Town) -> Text {
   rivals = if town.spots_of(shop.trade).size > 1 { "another" } else { "a" }
-  "{names.keeper(shop)} sets up as {rivals} {shop.trade.noun()}, asking {shop.price.with_noun("coin", "coins")}."
+  "{names.keeper(shop)} sets up as {rivals} {shop.trade.noun()}, {asking(shop)}."
 }
+
+fn asking(shop: Shop) -> Text { "asking {shop.price.with_noun("coin", "coins")}" }
 
 fn closing(shop: Shop, after: Town) -> Text {
   text = "{names.keeper_and_trade(shop)} can't pay the rent, and closes."
@@ -99,14 +102,12 @@ fn closing(shop: Shop, after: Town) -> Text {
   }
 }
 
-fn parting(shop: Shop, leaving: Departure) -> Text {
+fn parting(shop: Shop, leaving: Departure, after: Town) -> Text {
   keeper = names.keeper_and_trade(shop)
-  bidder = leaving.bidder else return "{keeper} moves to a better corner."
-  if leaving.to is none {
-    "{keeper} is bought out by a {bidder.noun()}, and sells up."
-  } else {
-    "{keeper} is bought out by a {bidder.noun()}, and moves to another corner."
-  }
+  price = if leaving.to is some(corner) { ", {asking(after.shops[corner])}" } else { "" }
+  bidder = leaving.bidder else return "{keeper} moves to a better corner{price}."
+  answer = if leaving.to is none { "sells up" } else { "moves to another corner" }
+  "{keeper} is bought out by a {bidder.noun()}, and {answer}{price}."
 }
 
 // It's a war when two shops that the same household can reach both cut their prices on one day.

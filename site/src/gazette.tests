@@ -1,5 +1,7 @@
 import random
+import ./catchment
 import ./game { Game }
+import ./price_log { Point }
 import ./random_play
 import ./valley
 
@@ -36,6 +38,21 @@ test "two cuts on opposite banks aren't a war" {
   expect game.gazette.stories.all(story => story.topic == :opened)
 }
 
+// The story of a move, the price tag and the chart all give the price that the shop now asks.
+fn expect_one_price(game: Game, story: Story) {
+  [spot] = game.town.shops.keys().filter(spot => game.town.shops[spot].moved_on == story.day)
+    else panic("one shop moves in a day")
+  shop = game.town.shops[spot]
+  expect story.text.ends_with(
+    ", asking {shop.price} {if shop.price == 1 { "coin" } else { "coins" }}."
+  )
+
+  tags = catchment.all_of(game.town.land, Walks(game.town.land), game.town.shops, shop.trade)
+  expect tags.first_where(tag => tag.spot == spot)?.shop.price == shop.price
+  line = game.prices.lines_of(shop.trade).first_where(one => one.shop.opened_on == shop.opened_on)
+  expect line?.points.last() == Point { day: story.day, price: shop.price }
+}
+
 // On random towns, since it takes a rare day for a move to fall together with a closing.
 test "each opening, closing, move and sale is told once, as what it is" (seed: u64) {
   set_time_limit(120s)
@@ -68,6 +85,7 @@ test "each opening, closing, move and sale is told once, as what it is" (seed: u
       rivals = game.town.spots_of(story.trade).map(spot => game.town.shops[spot].opened_on)
       has_monopoly = story.topic == :closed and rivals is [date] and date < game.town.day
       expect story.text.ends_with("has a monopoly.") == has_monopoly
+      if story.topic == :moved { expect_one_price(game, story) }
     }
   }
 }
