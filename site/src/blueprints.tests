@@ -124,10 +124,18 @@ pub fn street(day: Int) -> Game {
   game
 }
 
-// On day 12, with a storefront where the baker would take just a fifth more.
+// On day 12, with a storefront where the baker would take 54 at 9 coins, and 56 at 8.
 pub fn street_with_a_better_corner() -> Game {
   var game = street(12)
   game.build(:storefront, square(5, 7))
+  game
+}
+
+// On day 12. The baker's next turn takes the price from 9 to 8, and the empty storefront would
+// take most at 7.
+pub fn street_with_a_falling_price() -> Game {
+  var game = street_with_a_better_corner()
+  build_all(edit game, :cottage, [(7, 7), (11, 5), (11, 7)])
   game
 }
 

@@ -16,8 +16,9 @@ pub type Wait = Int where 0 <= it <= days_to_bid
 // How many days in a row each trade has waited. One that isn't listed hasn't.
 pub type Waits = Map<Trade, Wait>
 
-// A shop that sells up has nowhere to go, and one that moves for gain has no bidder.
-pub data Departure { from: Spot, to: Spot?, bidder: Trade? }
+// `to` is the shop's best corner, with the price that it will ask there. A shop that sells up has
+// none, and one that moves for gain has no bidder.
+pub data Departure { from: Spot, to: Plan?, bidder: Trade? }
   where to is not none or bidder is not none
 
 // The counts once today is added. These are the shops at the day's end, so a trade that has just
@@ -58,10 +59,12 @@ pub fn waits_after(
 }
 
 // Who leaves today, if anyone does. The shops have had their price turns, `vacancies` are the
-// storefronts that can be taken today, and `waits` are yesterday's.
+// storefronts that can be taken today, and `waits` are yesterday's. `yesterday` has the shops at
+// the prices that they asked before their turns.
 pub fn of_the_day(
   walks: Walks,
   shops: Shops,
+  yesterday: Shops,
   storefronts: [Spot],
   vacancies: [Spot],
   waits: Waits,
@@ -69,8 +72,9 @@ pub fn of_the_day(
 ) -> Departure? {
   proved require market.is_oldest_first(shops)
   proved require every spot in vacancies { not shops.has(spot) }
-  claim is_due(walks, shops, storefronts, vacancies, waits, day, result)
-  claim if result is some(plan) { is_sound(walks, shops, vacancies, plan) }
+  proved require every spot, _ in shops { yesterday.has(spot) }
+  claim is_due(walks, shops, yesterday, storefronts, vacancies, waits, day, result)
+  claim if result is some(plan) { is_sound(walks, shops, yesterday, vacancies, plan) }
 
   if Trade.all.any(trade => would_be_first(walks, shops, vacancies, trade, day)) { return none }
 
@@ -79,20 +83,25 @@ pub fn of_the_day(
     if (waits.get(trade) else 0) + 1 >= days_to_bid
         and lacks(shops, trade)
         and not would_be_first(walks, shops, shopless, trade, day)
-        and buyout(walks, shops, vacancies, trade, day) is some(found) {
+        and buyout(walks, shops, yesterday, vacancies, trade, day) is some(found) {
       return found
     }
   }
 
-  move_for_gain(walks, shops, vacancies, day)
+  move_for_gain(walks, shops, yesterday, vacancies, day)
 }
 
 // The shop has somewhere to go that will pay, or else a rival will.
-pub spec fn is_sound(walks: Walks, shops: Shops, vacancies: [Spot], plan: Departure) -> Bool {
-  shops.get(plan.from) is some(shop)
+pub spec fn is_sound(
+  walks: Walks,
+  shops: Shops,
+  yesterday: Shops,
+  vacancies: [Spot],
+  plan: Departure,
+) -> Bool {
+  shops.has(plan.from)
     and if plan.to is some(corner) {
-      vacancies.has(corner)
-        and market.would_take(walks, shops, plan.from, shop, corner) >= shop.trade.rent
+      would_do(walks, shops, yesterday, vacancies, plan.from, corner.spot, corner.price)
     } else {
       is_spare(walks, shops, plan.from)
     }
@@ -103,6 +112,7 @@ pub spec fn is_sound(walks: Walks, shops: Shops, vacancies: [Spot], plan: Depart
 pub spec fn is_due(
   walks: Walks,
   shops: Shops,
+  yesterday: Shops,
   storefronts: [Spot],
   vacancies: [Spot],
   waits: Waits,
@@ -118,16 +128,16 @@ pub spec fn is_due(
   rarer_are_refused = every trade: Trade {
     is_rarer = leaving?.bidder is not some(bidder) or trade.rent > bidder.rent
     if is_rarer and may_bid(walks, shops, storefronts, waits, trade, day) {
-      is_buyout(walks, shops, vacancies, trade, day, none)
+      is_buyout(walks, shops, yesterday, vacancies, trade, day, none)
     }
   }
 
   rarer_are_refused
     and if leaving?.bidder is some(bidder) {
       may_bid(walks, shops, storefronts, waits, bidder, day)
-        and is_buyout(walks, shops, vacancies, bidder, day, leaving)
+        and is_buyout(walks, shops, yesterday, vacancies, bidder, day, leaving)
     } else {
-      is_move_for_gain(walks, shops, vacancies, day, leaving)
+      is_move_for_gain(walks, shops, yesterday, vacancies, day, leaving)
     }
 }
 
@@ -176,13 +186,15 @@ fn would_be_first(walks: Walks, shops: Shops, storefronts: [Spot], trade: Trade,
 pub fn buyout(
   walks: Walks,
   shops: Shops,
+  yesterday: Shops,
   vacancies: [Spot],
   bidder: Trade,
   day: Int,
 ) -> Departure? {
   proved require market.is_oldest_first(shops)
   proved require every spot in vacancies { not shops.has(spot) }
-  claim is_buyout(walks, shops, vacancies, bidder, day, result)
+  proved require every spot, _ in shops { yesterday.has(spot) }
+  claim is_buyout(walks, shops, yesterday, vacancies, bidder, day, result)
 
   bids = shops.keys()
     .map(spot => shopkeeper.best_plan(walks, shops, spot, bidder, day))
@@ -200,9 +212,11 @@ pub fn buyout(
   }
 
   for done, bid in bids {
-    invariant every i in 0..done { not gives_way(walks, shops, vacancies, bids[i].spot) }
+    invariant every i in 0..done {
+      not gives_way(walks, shops, yesterday, vacancies, bids[i].spot)
+    }
 
-    to = best_corner(walks, shops, vacancies, bid.spot)?.spot
+    to = best_corner(walks, shops, yesterday, vacancies, bid.spot)
     if to is not none or can_be_spared(walks, shops, bid.spot) {
       prove every i in done..bids.size {
         is_tried_first(walks, shops, bidder, day, bid.spot, bids[i].spot)
@@ -222,13 +236,15 @@ pub fn buyout(
 spec fn is_buyout(
   walks: Walks,
   shops: Shops,
+  yesterday: Shops,
   vacancies: [Spot],
   bidder: Trade,
   day: Int,
   leaving: Departure?,
 ) -> Bool {
   none_is_passed_over = every spot, _ in shops {
-    if gives_way(walks, shops, vacancies, spot) and could_pay(walks, shops, spot, bidder, day) {
+    if gives_way(walks, shops, yesterday, vacancies, spot)
+        and could_pay(walks, shops, spot, bidder, day) {
       leaving is some(plan) and is_tried_first(walks, shops, bidder, day, plan.from, spot)
     }
   }
@@ -238,12 +254,18 @@ spec fn is_buyout(
     and plan.bidder == bidder
     and shops.has(plan.from)
     and could_pay(walks, shops, plan.from, bidder, day)
-    and is_best_corner(walks, shops, vacancies, plan.from, plan.to)
+    and is_best_corner(walks, shops, yesterday, vacancies, plan.from, plan.to)
     and (plan.to is not none or is_spare(walks, shops, plan.from))
 }
 
-spec fn gives_way(walks: Walks, shops: Shops, vacancies: [Spot], spot: Spot) -> Bool {
-  is_spare(walks, shops, spot) or not is_best_corner(walks, shops, vacancies, spot, none)
+spec fn gives_way(
+  walks: Walks,
+  shops: Shops,
+  yesterday: Shops,
+  vacancies: [Spot],
+  spot: Spot,
+) -> Bool {
+  is_spare(walks, shops, spot) or not is_best_corner(walks, shops, yesterday, vacancies, spot, none)
 }
 
 spec fn is_tried_first(
@@ -303,16 +325,23 @@ fn rivals_of(shops: Shops, spot: Spot) -> Shops {
 }
 
 // The oldest shop that has settled, and would take at least a fifth more at its best corner.
-fn move_for_gain(walks: Walks, shops: Shops, vacancies: [Spot], day: Int) -> Departure? {
+fn move_for_gain(
+  walks: Walks,
+  shops: Shops,
+  yesterday: Shops,
+  vacancies: [Spot],
+  day: Int,
+) -> Departure? {
   proved require market.is_oldest_first(shops)
   proved require every spot in vacancies { not shops.has(spot) }
-  claim is_move_for_gain(walks, shops, vacancies, day, result)
+  proved require every spot, _ in shops { yesterday.has(spot) }
+  claim is_move_for_gain(walks, shops, yesterday, vacancies, day, result)
 
   for spot, shop in shops {
     if (shop.moved_on else shop.opened_on) > day - days_to_settle { continue }
-    corner = best_corner(walks, shops, vacancies, spot) else continue
+    corner = best_corner(walks, shops, yesterday, vacancies, spot) else continue
     if corner.takings() * 5 >= market.takings(walks, shops, spot) * 6 {
-      return Departure { from: spot, to: corner.spot, bidder: none }
+      return Departure { from: spot, to: corner, bidder: none }
     }
   }
 
@@ -322,88 +351,149 @@ fn move_for_gain(walks: Walks, shops: Shops, vacancies: [Spot], day: Int) -> Dep
 spec fn is_move_for_gain(
   walks: Walks,
   shops: Shops,
+  yesterday: Shops,
   vacancies: [Spot],
   day: Int,
   leaving: Departure?,
 ) -> Bool {
-  plan = leaving
-    else return every spot, _ in shops { not would_gain(walks, shops, vacancies, day, spot) }
+  plan = leaving else return every spot, _ in shops {
+    not would_gain(walks, shops, yesterday, vacancies, day, spot)
+  }
+
   plan.bidder is none
-    and would_gain(walks, shops, vacancies, day, plan.from)
-    and is_best_corner(walks, shops, vacancies, plan.from, plan.to)
+    and would_gain(walks, shops, yesterday, vacancies, day, plan.from)
+    and is_best_corner(walks, shops, yesterday, vacancies, plan.from, plan.to)
     and every spot, shop in shops {
       shop.opened_on >= shops[plan.from].opened_on
-        or not would_gain(walks, shops, vacancies, day, spot)
+        or not would_gain(walks, shops, yesterday, vacancies, day, spot)
     }
 }
 
-spec fn would_gain(walks: Walks, shops: Shops, vacancies: [Spot], day: Int, spot: Spot) -> Bool {
+spec fn would_gain(
+  walks: Walks,
+  shops: Shops,
+  yesterday: Shops,
+  vacancies: [Spot],
+  day: Int,
+  spot: Spot,
+) -> Bool {
   shop = shops.get(spot) else return false
   now = market.customers(walks, shops, shop.trade, :shop(spot)) * shop.price
   day - (shop.moved_on else shop.opened_on) >= days_to_settle and any corner in vacancies {
-    there = market.would_take(walks, shops, spot, shop, corner)
-    there >= shop.trade.rent and 5 * (there - now) >= now
+    any price: Price {
+      would_do(walks, shops, yesterday, vacancies, spot, corner, price)
+        and 5 * (takings_at(walks, shops, spot, corner, price) - now) >= now
+    }
   }
 }
 
-// Where the shop in `from` would take most at its present price, if that covers its rent.
-fn best_corner(walks: Walks, shops: Shops, vacancies: [Spot], from: Spot) -> Plan? {
+// Where the shop in `from` would take most, and at what price, if that covers its rent.
+fn best_corner(
+  walks: Walks,
+  shops: Shops,
+  yesterday: Shops,
+  vacancies: [Spot],
+  from: Spot,
+) -> Plan? {
   proved require shops.has(from) and every spot in vacancies { not shops.has(spot) }
-  claim is_best_corner(walks, shops, vacancies, from, result?.spot)
+  proved require yesterday.has(from)
+  claim is_best_corner(walks, shops, yesterday, vacancies, from, result)
   claim if result is some(plan) {
-    plan.takings() == market.would_take(walks, shops, from, shops[from], plan.spot)
+    plan.takings() == takings_at(walks, shops, from, plan.spot, plan.price)
   }
 
   shop = shops[from]
+  prices = prices_to_weigh(shop.price, yesterday[from].price)
   rivals = rivals_of(shops, from)
   budgets = walks.homes.map(
     home => (home, shopkeeper.budget(walks, rivals, shop.trade, shop.opened_on, home))
   )
 
   var best: Plan? = none
-  for done, spot in vacancies {
-    invariant is_best_corner(walks, shops, vacancies[..done], from, best?.spot)
-    invariant if best is some(plan) {
-      plan.takings() == market.would_take(walks, shops, from, shop, plan.spot)
+  for spot in vacancies {
+    for price in prices {
+      customers = budgets.count(
+        ((home, budget)) => walks.between(home, spot) is some(walk) and price + walk <= budget
+      )
+      plan = Plan { spot, trade: shop.trade, price, customers }
+      if plan.covers_rent() and (best is not some(other) or rank(plan) < rank(other)) {
+        best = plan
+      }
     }
-
-    customers = budgets.count(
-      ((home, budget)) => walks.between(home, spot) is some(walk) and shop.price + walk <= budget
-    )
-    prove every home: Spot {
-      market.would_follow(walks, shops, from, shop, spot, home)
-        == (walks.between(home, spot) is some(walk)
-          and shop.price + walk
-            <= shopkeeper.budget(walks, rivals, shop.trade, shop.opened_on, home))
-    }
-
-    prove customers
-      == walks.homes.count(home => market.would_follow(walks, shops, from, shop, spot, home))
-    plan = Plan { spot, trade: shop.trade, price: shop.price, customers }
-    if plan.covers_rent() and (best is not some(other) or rank(plan) < rank(other)) { best = plan }
   }
 
   best
 }
 
-// `corner` is none just when no empty storefront would cover the rent.
+// The earlier of these wins a tie. A shop may have changed its price on today's turn, and a move
+// mustn't make that a change of two coins.
+fn prices_to_weigh(present: Price, yesterday: Price) -> List<Price> {
+  [Int(present), present - 1, present + 1]
+    .filter(price => (price - yesterday).abs() <= 1)
+    .filter_map(price => Price.of(price))
+}
+
+// `corner` is none just when no empty storefront would cover the rent, at any price that the shop
+// may ask.
 spec fn is_best_corner(
   walks: Walks,
   shops: Shops,
+  yesterday: Shops,
   vacancies: [Spot],
   from: Spot,
-  corner: Spot?,
+  corner: Plan?,
 ) -> Bool {
-  shop = shops.get(from) else return false
-  best = corner else return every spot in vacancies {
-    market.would_take(walks, shops, from, shop, spot) < shop.trade.rent
-  }
+  shops.has(from)
+    and (corner is not some(best)
+      or would_do(walks, shops, yesterday, vacancies, from, best.spot, best.price))
+    and every spot in vacancies {
+      every price: Price {
+        if would_do(walks, shops, yesterday, vacancies, from, spot, price) {
+          corner is some(best) and is_as_good(walks, shops, from, best, spot, price)
+        }
+      }
+    }
+}
 
-  most = market.would_take(walks, shops, from, shop, best)
-  vacancies.has(best) and most >= shop.trade.rent and every spot in vacancies {
-    takings = market.would_take(walks, shops, from, shop, spot)
-    takings < most or (takings == most and best <= spot)
-  }
+// The storefront is empty, and would cover the rent at a price that's within a coin of both the
+// present one and yesterday's.
+spec fn would_do(
+  walks: Walks,
+  shops: Shops,
+  yesterday: Shops,
+  vacancies: [Spot],
+  from: Spot,
+  spot: Spot,
+  price: Price,
+) -> Bool {
+  shops.get(from) is some(shop)
+    and yesterday.get(from) is some(was)
+    and vacancies.has(spot)
+    and shop.price - 1 <= price <= shop.price + 1
+    and was.price - 1 <= price <= was.price + 1
+    and takings_at(walks, shops, from, spot, price) >= shop.trade.rent
+}
+
+// A tie goes to the upper storefront and then the left, and within one to the present price and
+// then the lower.
+spec fn is_as_good(
+  walks: Walks,
+  shops: Shops,
+  from: Spot,
+  best: Plan,
+  spot: Spot,
+  price: Price,
+) -> Bool {
+  most = takings_at(walks, shops, from, best.spot, best.price)
+  takings = takings_at(walks, shops, from, spot, price)
+  present = shops[from].price
+  if takings != most { return takings < most }
+  if best.spot != spot { return best.spot < spot }
+  best.price == present or (price != present and best.price <= price)
+}
+
+spec fn takings_at(walks: Walks, shops: Shops, from: Spot, spot: Spot, price: Price) -> Int {
+  market.would_take(walks, shops, from, Shop { ..shops[from], price }, spot)
 }
 
 // The highest takings come first. Squares are numbered row by row, so a tie goes to the upper, and

@@ -22,30 +22,105 @@ fn news(game: Game) -> List<Text> {
     .map(story => story.text)
 }
 
-test "a baker moves for just a fifth more, and is the same baker" {
+// The street on day 12, with these cottages too since day 2.
+fn street_with(cottages: [(Int, Int)]) -> Game {
+  var game = street(2)
+  build_all(edit game, :cottage, cottages)
+  run_until(edit game, 12)
+  game
+}
+
+test "a baker arrives at the price that suits the new corner, and is the same baker" {
   var game = blueprints.street_with_a_better_corner()
   baker = copy game.town.shops[square(1, 6)]
   expect shops(game) == ["baker (1, 6) at 9 takes 45"] and baker.opened_on == 3
 
-  expect shops_on(edit game, 13) == ["baker (5, 7) at 9 takes 54"]
-  expect game.town.shops[square(5, 7)] == Shop { ..baker, moved_on: 13 }
+  expect shops_on(edit game, 13) == ["baker (5, 7) at 8 takes 56"]
+  expect game.town.shops[square(5, 7)] == Shop { ..baker, price: 8, moved_on: 13 }
   expect game.town.vacancies() == [square(1, 6)] and game.progress.is_sustained(:baker)
-  expect news(game) == ["Yara the baker moves to a better corner, asking 9 coins."]
+  expect news(game) == ["Yara the baker moves to a better corner, asking 8 coins."]
 
   expect shops_on(edit game, 14) == ["baker (5, 7) at 8 takes 56"]
+}
+
+test "a baker moves for just a fifth more" {
+  var game = blueprints.street_with_a_better_corner()
+  game.build(:clear, square(10, 5))
+  expect shops(game) == ["baker (1, 6) at 9 takes 45"]
+  expect shops_on(edit game, 13) == ["baker (5, 7) at 9 takes 54"]
 }
 
 test "of two corners the left one is taken, and a rival has to wait a day for the other" {
   var game = blueprints.street_with_a_better_corner()
   game.build(:storefront, square(7, 7))
-  expect shops_on(edit game, 13) == ["baker (5, 7) at 9 takes 54"]
+  expect shops_on(edit game, 13) == ["baker (5, 7) at 8 takes 56"]
   expect shops_on(edit game, 14)[1].starts_with("baker (7, 7) at 5 ")
 }
 
 test "of two corners the upper one is taken, though it's further right" {
   var game = blueprints.street_with_a_better_corner()
   game.build(:storefront, square(7, 5))
-  expect shops_on(edit game, 13) == ["baker (7, 5) at 9 takes 54"]
+  expect shops_on(edit game, 13) == ["baker (7, 5) at 8 takes 56"]
+}
+
+test "a baker takes a corner that's only better at a coin less" {
+  var game = street_with([(9, 7)])
+  game.build(:storefront, square(4, 7))
+  expect shops(game) == ["baker (1, 6) at 9 takes 45"]
+  expect shops_on(edit game, 13) == ["baker (4, 7) at 8 takes 56"]
+}
+
+test "a baker asks a coin more where that takes most" {
+  var game = street_with([(7, 7)])
+  game.build(:storefront, square(6, 7))
+  expect shops(game) == ["baker (1, 6) at 8 takes 48"]
+  expect shops_on(edit game, 13) == ["baker (6, 7) at 9 takes 72"]
+}
+
+test "a baker keeps the present price if a coin less would only take as much" {
+  var game = street_with([(2, 7), (8, 5)])
+  game.build(:storefront, square(5, 7))
+  expect shops(game) == ["baker (1, 6) at 9 takes 54"]
+  expect shops_on(edit game, 13) == ["baker (5, 7) at 9 takes 72"]
+}
+
+test "if a coin less and a coin more take the same, the baker asks less" {
+  var game = blueprints.street_with_a_waiting_barber()
+
+  // In this hamlet four homes would pay 10, and five would pay 8.
+  game.build(:storefront, square(1, 10))
+  for column in 2..=7 { game.build(:lane, square(column, 10)) }
+  for column in [2, 3, 4, 5, 7] { game.build(:cottage, square(column, 9)) }
+  expect shops_on(edit game, 31) == ["baker (1, 10) at 8 takes 40"]
+}
+
+test "a baker who has just come down a coin doesn't come down another by moving" {
+  var game = blueprints.street_with_a_falling_price()
+  expect shops(game) == ["baker (1, 6) at 9 takes 45"]
+  expect shops_on(edit game, 13) == ["baker (5, 7) at 8 takes 64"]
+
+  // The second coin comes a day later, when a rival also takes the old storefront.
+  expect shops_on(edit game, 14) == ["baker (5, 7) at 7 takes 0", "baker (1, 6) at 3 takes 30"]
+}
+
+test "a baker who has just gone up a coin doesn't go up another by moving" {
+  var game = street_with([(7, 7)])
+  build_all(edit game, :clear, [(7, 7), (6, 5), (9, 5), (10, 5)])
+  game.build(:cottage, square(8, 5))
+  game.build(:storefront, square(5, 7))
+  expect shops(game) == ["baker (1, 6) at 8 takes 32"]
+  expect shops_on(edit game, 13) == ["baker (5, 7) at 9 takes 45"]
+  expect shops_on(edit game, 14)[0].starts_with("baker (5, 7) at 10 ")
+}
+
+test "a baker who has just come down a coin may go back up by moving" {
+  var game = street(12)
+  game.build(:cottage, square(7, 7))
+  var staying = copy game
+  expect shops_on(edit staying, 13) == ["baker (1, 6) at 8 takes 48"]
+
+  game.build(:storefront, square(6, 7))
+  expect shops_on(edit game, 13) == ["baker (6, 7) at 9 takes 72"]
 }
 
 test "a baker who opened nine days ago doesn't move" {
@@ -55,9 +130,8 @@ test "a baker who opened nine days ago doesn't move" {
 }
 
 test "a baker doesn't move for less than a fifth more" {
-  var game = street(2)
-  game.build(:cottage, square(2, 7))
-  expect shops_on(edit game, 12) == ["baker (1, 6) at 9 takes 54"]
+  var game = street_with([(2, 7)])
+  expect shops(game) == ["baker (1, 6) at 9 takes 54"]
   game.build(:storefront, square(5, 7))
 
   // A rival opens at the price that takes most. At 9 it would have four homes, and take only 36.
@@ -68,7 +142,8 @@ test "a trade that the town lacks opens before a shop can move there" {
   var game = street(12)
   build_all(edit game, :cottage, [(2, 7), (3, 7), (4, 7), (5, 7)])
   game.build(:storefront, square(6, 7))
-  corner = best_corner(Walks(game.town.land), game.town.shops, game.town.vacancies(), square(1, 6))
+  town = copy game.town
+  corner = best_corner(Walks(town.land), town.shops, town.shops, town.vacancies(), square(1, 6))
   expect corner?.takings() == 99
   expect shops_on(edit game, 13) == ["baker (1, 6) at 9 takes 81", "barber (6, 7) at 10 takes 110"]
 }
@@ -83,11 +158,18 @@ test "the only baker refuses a bid while there's no corner that would pay" {
 test "a baker who's outbid moves even for less, and the barber opens the day after" {
   var game = blueprints.street_with_a_waiting_barber()
   game.build(:storefront, square(9, 7))
-  expect shops_on(edit game, 31) == ["baker (9, 7) at 9 takes 45"]
+  expect shops_on(edit game, 31) == ["baker (9, 7) at 8 takes 56"]
   expect news(game)
-    == ["Yara the baker is bought out by a barber, and moves to another corner, asking 9 coins."]
+    == ["Yara the baker is bought out by a barber, and moves to another corner, asking 8 coins."]
   expect shops_on(edit game, 32)[1] == "barber (1, 6) at 10 takes 90"
   expect game.town.days_waited(:barber) == 0
+}
+
+test "a baker who's outbid moves to a corner that only pays at a coin less" {
+  var game = blueprints.street_with_a_waiting_barber()
+  game.build(:storefront, square(10, 7))
+  expect shops_on(edit game, 31) == ["baker (10, 7) at 8 takes 40"]
+  expect shops_on(edit game, 32) == ["baker (10, 7) at 7 takes 49", "barber (1, 6) at 10 takes 90"]
 }
 
 test "a baker who can be spared sells up on the barber's tenth day, however well he's doing" {

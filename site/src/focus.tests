@@ -84,14 +84,14 @@ test "the details and the chart's line go with a shop that moves, and Undo bring
   expect texts(tab, ".thought") == ["“I'd take more on another corner. I'm moving tomorrow.”"]
 
   pass_days(tab, 1)
-  expect texts(tab, ".inspector :is(h2, dt)")[..2] == ["Yara the baker", "6 homes at 9 coins"]
+  expect texts(tab, ".inspector :is(h2, dt)")[..2] == ["Yara the baker", "7 homes at 8 coins"]
   expect tab.attribute(css(".inspected"), "transform") == "translate(216 312)"
   expect texts(tab, ".trade small")[0] == "Sustained"
   expect texts(tab, ".news li > span")[0]
-    == "Yara the baker moves to a better corner, asking 9 coins."
+    == "Yara the baker moves to a better corner, asking 8 coins."
   expect tab.count(css(".trace")) == 1 and tab.count(css(".trace .closed")) == 0
   points = tab.attribute(css(".trace polyline"), "points") else ""
-  expect points.starts_with("42,33 51,33") and points.ends_with("123,33 132,33")
+  expect points.starts_with("42,33 51,33") and points.ends_with("123,33 132,38")
 
   tab.click("Undo")
   expect texts(tab, ".inspector h2") == ["Yara the baker"]

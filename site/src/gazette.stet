@@ -104,7 +104,7 @@ fn closing(shop: Shop, after: Town) -> Text {
 
 fn parting(shop: Shop, leaving: Departure, after: Town) -> Text {
   keeper = names.keeper_and_trade(shop)
-  price = if leaving.to is some(corner) { ", {asking(after.shops[corner])}" } else { "" }
+  price = if leaving.to is some(corner) { ", {asking(after.shops[corner.spot])}" } else { "" }
   bidder = leaving.bidder else return "{keeper} moves to a better corner{price}."
   answer = if leaving.to is none { "sells up" } else { "moves to another corner" }
   "{keeper} is bought out by a {bidder.noun()}, and {answer}{price}."

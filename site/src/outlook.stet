@@ -43,8 +43,15 @@ fn unopened(town: Town, walks: Walks, trade: Trade) -> Outlook {
 }
 
 fn shut_out(town: Town, walks: Walks, plan: Plan) -> Outlook {
-  leaving = departure.buyout(walks, town.shops, town.vacancies(), plan.trade, town.day + 1)
-    else return :needs_storefront(plan)
+  // No price turn is foreseen, so the shops are the same before it and after.
+  leaving = departure.buyout(
+    walks,
+    town.shops,
+    town.shops,
+    town.vacancies(),
+    plan.trade,
+    town.day + 1,
+  ) else return :needs_storefront(plan)
   :buying_out(plan, leaving, max(departure.days_to_bid - town.days_waited(plan.trade), 1))
 }
 

@@ -6,21 +6,29 @@ import ./market { Shop, Shops }
 import ./random_play
 import ./shopkeeper
 import ./town { Town }
-import ./trade { Trade }
+import ./trade { Price, Trade }
 import ./walks { Walks }
 
 type Event =
   | first_opens(Trade)
-  | moves_for_gain(from: Spot, to: Spot)
-  | moves_for(bidder: Trade, from: Spot, to: Spot)
+  | moves_for_gain(from: Spot, to: Spot, price: Price)
+  | moves_for(bidder: Trade, from: Spot, to: Spot, price: Price)
   | sells_to(bidder: Trade, from: Spot)
   | rival_or_nothing
 
 // What the model keeps from day to day. A shop's last move is listed under the day that it opened.
 data Memory { waited: Map<Trade, Int> = Map(), moved_on: Map<Int, Int> = Map() }
 
-// The town after the price turns. `empty` leaves out the storefronts that were left today.
-data Noon { walks: Walks, shops: Shops, storefronts: List<Spot>, empty: List<Spot>, day: Int }
+// The town after the price turns. `empty` leaves out the storefronts that were left today, and
+// `dawn` has the shops as the day began.
+data Noon {
+  walks: Walks,
+  shops: Shops,
+  dawn: Shops,
+  storefronts: List<Spot>,
+  empty: List<Spot>,
+  day: Int,
+}
 
 fn Noon.of(town: Town) -> Noon {
   walks = Walks(town.land)
@@ -32,7 +40,7 @@ fn Noon.of(town: Town) -> Noon {
 
   storefronts = town.land.spots_with(:storefront)
   empty = storefronts.filter(spot => not town.shops.has(spot))
-  Noon { walks, shops, storefronts, empty, day: town.day + 1 }
+  Noon { walks, shops, dawn: town.shops, storefronts, empty, day: town.day + 1 }
 }
 
 fn Noon.lacks(self, trade: Trade) -> Bool { not @shops.any((_, shop) => shop.trade == trade) }
@@ -49,9 +57,9 @@ fn Noon.could_take(self, trade: Trade, spot: Spot) -> Int {
 
 fn Noon.could_pay(self, trade: Trade, spot: Spot) -> Bool { @could_take(trade, spot) >= trade.rent }
 
-fn Noon.would_take(self, from: Spot, to: Spot) -> Int {
+fn Noon.would_take(self, from: Spot, to: Spot, price: Price) -> Int {
   var tried = @shops.filter((spot, _) => spot != from)
-  tried[to] = @shops[from]
+  tried[to] = Shop { ..@shops[from], price }
   market.takings(@walks, tried, to)
 }
 
@@ -62,15 +70,31 @@ fn best_first(spots: [Spot], takings: fn(Spot) -> Int) -> List<Spot> {
     .map(it => it.3)
 }
 
-fn Noon.best_corner(self, from: Spot) -> Spot? {
-  best = try best_first(@empty, to => @would_take(from, to)).first()
-  if @would_take(from, best) >= @shops[from].trade.rent { best } else { none }
+// The brief lets no price change by two coins in a day.
+fn Noon.price_at(self, from: Spot, to: Spot) -> Price {
+  present = @shops[from].price
+  var best = present
+  for price in 1..=25 {
+    if (price - present).abs() == 1
+        and (price - @dawn[from].price).abs() < 2
+        and @would_take(from, to, price) > @would_take(from, to, best) {
+      best = price
+    }
+  }
+
+  best
+}
+
+fn Noon.best_corner(self, from: Spot) -> (Spot, Price)? {
+  best = try best_first(@empty, to => @would_take(from, to, @price_at(from, to))).first()
+  price = @price_at(from, best)
+  if @would_take(from, best, price) >= @shops[from].trade.rent { (best, price) } else { none }
 }
 
 fn Noon.answer_to(self, bidder: Trade) -> Event? {
   for from in best_first(@shops.keys(), spot => @could_take(bidder, spot)) {
     if not @could_pay(bidder, from) { break }
-    if @best_corner(from) is some(to) { return :moves_for(bidder, from, to) }
+    if @best_corner(from) is some((to, price)) { return :moves_for(bidder, from, to, price) }
 
     rest = @shops.filter((spot, _) => spot != from)
     for spot, shop in rest {
@@ -87,7 +111,7 @@ fn Noon.answer_to(self, bidder: Trade) -> Event? {
 // The storefront of the shop that would give way to this trade, with the town just as it stands.
 pub fn giving_way(town: Town, bidder: Trade) -> Spot? {
   match (Noon { ..Noon.of(town), shops: town.shops }).answer_to(bidder) {
-    some(:moves_for(_, from, _)) | some(:sells_to(_, from)) => from
+    some(:moves_for(_, from, _, _)) | some(:sells_to(_, from)) => from
     else => none
   }
 }
@@ -112,9 +136,9 @@ fn Noon.event(self, edit memory: Memory) -> Event {
   for from in @shops.keys().sorted_by(spot => @shops[spot].opened_on) {
     opened_on = @shops[from].opened_on
     if @day - (memory.moved_on.get(opened_on) else opened_on) < 10 { continue }
-    to = @best_corner(from) else continue
+    (to, price) = @best_corner(from) else continue
     now = market.takings(@walks, @shops, from)
-    if 5 * (@would_take(from, to) - now) >= now { return :moves_for_gain(from, to) }
+    if 5 * (@would_take(from, to, price) - now) >= now { return :moves_for_gain(from, to, price) }
   }
 
   :rival_or_nothing
@@ -142,8 +166,8 @@ fn play(seed: u64) -> List<Event> {
         expected[spot] = game.town.shops[spot]
         memory.waited[trade] = 0
       }
-      :moves_for_gain(from, to) | :moves_for(_, from, to) => {
-        expected[to] = noon.shops[from]
+      :moves_for_gain(from, to, price) | :moves_for(_, from, to, price) => {
+        expected[to] = Shop { ..noon.shops[from], price }
         expected.swap_remove(from)
         memory.moved_on[expected[to].opened_on] = noon.day
       }
@@ -173,7 +197,7 @@ test "each day's event, and each trade's wait, is what the slow model finds" (se
 test "those random towns have moves for gain, and both kinds of buyout" {
   set_time_limit(120s)
   events = List.filled_by(12, seed => u64(seed)).flat_map(seed => play(seed))
-  expect events.any(event => event is :moves_for_gain(_, _))
-  expect events.any(event => event is :moves_for(_, _, _))
+  expect events.any(event => event is :moves_for_gain(_, _, _))
+  expect events.any(event => event is :moves_for(_, _, _, _))
   expect events.any(event => event is :sells_to(_, _))
 }

@@ -101,7 +101,7 @@ pub fn Town.advance(edit self) -> ignorable Departure? {
 
   // A sale is the only way that a day ends a shop that pays.
   claim every spot, before in old @shops {
-    place = if result is some(plan) and plan.from == spot { plan.to } else { some(spot) }
+    place = if result is some(plan) and plan.from == spot { plan.to?.spot } else { some(spot) }
     if market.covers_rent(Walks(@land), old @shops, spot) and place is some(now) {
       @shops.get(now) is some(shop) and is_same_shop(shop, before)
     }
@@ -118,6 +118,7 @@ pub fn Town.advance(edit self) -> ignorable Departure? {
   claim departure.is_due(
     Walks(@land),
     old @after_trading(Walks(@land)),
+    old @shops,
     @land.spots_with(:storefront),
     old @vacancies(),
     old @waits,
@@ -136,7 +137,7 @@ pub fn Town.advance(edit self) -> ignorable Departure? {
 
   // A newcomer is dated today. No two shops share a date, so there's at most one.
   claim every spot, shop in @shops {
-    old @shops.has(spot) or result?.to == spot or (result is none and shop.opened_on == @day)
+    old @shops.has(spot) or result?.to?.spot == spot or (result is none and shop.opened_on == @day)
   }
 
   // A shop opens only if the households that now choose it pay its whole rent. Its record is clean.
@@ -173,14 +174,14 @@ pub fn Town.advance(edit self) -> ignorable Departure? {
   storefronts = @land.spots_with(:storefront)
   traded = @after_trading(walks)
   @day += 1
-  leaving = departure.of_the_day(walks, traded, storefronts, vacancies, @waits, @day)
+  leaving = departure.of_the_day(walks, traded, @shops, storefronts, vacancies, @waits, @day)
   @shops = match leaving {
     some(plan) => after_departure(traded, plan, @day)
     none => with_newcomer(walks, traded, vacancies, @day)
   }
 
   if leaving is some(plan) {
-    proof trade_goes_on(walks, traded, @shops, vacancies, plan, @day)
+    proof trade_goes_on(walks, old @shops, traded, @shops, vacancies, plan, @day)
     proof nobody_changes(old @shops, traded, @shops, plan, @day)
   }
 
@@ -235,23 +236,31 @@ fn Town.after_trading(self, walks: Walks) -> Shops {
 // Who will leave a storefront tomorrow, if nothing is built first.
 pub fn Town.next_departure(self, walks: Walks) -> Departure? {
   storefronts = @land.spots_with(:storefront)
-  departure.of_the_day(walks, @after_trading(walks), storefronts, @vacancies(), @waits, @day + 1)
+  departure.of_the_day(
+    walks,
+    @after_trading(walks),
+    @shops,
+    storefronts,
+    @vacancies(),
+    @waits,
+    @day + 1,
+  )
 }
 
 // A shop that moves keeps its place in the order of age.
 fn after_departure(shops: Shops, leaving: Departure, day: Int) -> Shops {
   proved require market.is_oldest_first(shops) and shops.has(leaving.from)
-  proved require leaving.to is not some(corner) or not shops.has(corner)
+  proved require leaving.to is not some(corner) or not shops.has(corner.spot)
   claim market.is_oldest_first(result) and has_left(shops, result, leaving, day)
 
   var after = Shops()
   for spot, shop in shops {
     invariant every place: Spot {
-      if place == leaving.to {
+      if leaving.to is some(corner) and place == corner.spot {
         if _rest.has(leaving.from) {
           not after.has(place)
         } else {
-          after.get(place) == Shop { ..shops[leaving.from], moved_on: day }
+          after.get(place) == Shop { ..shops[leaving.from], price: corner.price, moved_on: day }
         }
       } else if place == leaving.from or _rest.has(place) {
         not after.has(place)
@@ -270,7 +279,7 @@ fn after_departure(shops: Shops, leaving: Departure, day: Int) -> Shops {
     if spot != leaving.from {
       after[spot] = shop
     } else if leaving.to is some(corner) {
-      after[corner] = Shop { ..shop, moved_on: day }
+      after[corner.spot] = Shop { ..shop, price: corner.price, moved_on: day }
     }
   }
 
@@ -321,12 +330,13 @@ spec fn pays_its_way(walks: Walks, shops: Shops, spot: Spot) -> Bool {
     and market.customers(walks, shops, shop.trade, :shop(spot)) * shop.price >= shop.trade.rent
 }
 
-// Nothing changes but where that one shop is, and the date of its last move.
+// Nothing changes but where that one shop is, its price, and the date of its last move.
 spec fn has_left(before: Shops, after: Shops, leaving: Departure, today: Int) -> Bool {
   before.get(leaving.from) is some(was)
     and not after.has(leaving.from)
-    and (leaving.to is not some(corner) or after.get(corner) == Shop { ..was, moved_on: today })
-    and (every spot, shop in after { spot == leaving.to or before.get(spot) == shop })
+    and (leaving.to is not some(corner)
+      or after.get(corner.spot) == Shop { ..was, price: corner.price, moved_on: today })
+    and (every spot, shop in after { spot == leaving.to?.spot or before.get(spot) == shop })
     and every spot, _ in before { spot == leaving.from or after.has(spot) }
 }
 

@@ -158,7 +158,13 @@ test "the shops take turns by age, and each moves a coin toward its best price, 
 
       // A shop that sells up has had its turn, but shows no price.
       now = town.storefront_of(expected[spot].opened_on) else continue
-      expect town.shops[now].price == expected[spot].price
+      if now == spot {
+        expect town.shops[now].price == expected[spot].price
+      } else {
+        // One that moves asks its new corner's price, which slow_day.tests works out.
+        expect town.shops[now].price == leaving?.to?.price
+        expect (town.shops[now].price - expected[spot].price).abs() <= 1
+      }
     }
   }
 }

@@ -31,6 +31,7 @@ proof fn turn_stands(walks: Walks, before: Shops, still_open: Shops, adjusted: S
 // A shop that has moved covers its rent, and so does a rival of one that has sold up.
 proof fn trade_goes_on(
   walks: Walks,
+  yesterday: Shops,
   before: Shops,
   after: Shops,
   vacancies: [Spot],
@@ -38,15 +39,16 @@ proof fn trade_goes_on(
   today: Int,
 ) {
   require market.is_oldest_first(before) and every spot in vacancies { not before.has(spot) }
-  require departure.is_sound(walks, before, vacancies, leaving)
+  require departure.is_sound(walks, before, yesterday, vacancies, leaving)
   require has_left(before, after, leaving, today)
-  claim if leaving.to is some(corner) { pays_its_way(walks, after, corner) }
+  claim if leaving.to is some(corner) { pays_its_way(walks, after, corner.spot) }
   claim any spot, shop in after {
     shop.trade == before[leaving.from].trade and pays_its_way(walks, after, spot)
   }
 
   if leaving.to is some(corner) {
-    market.takings_come_true(walks, before, after, leaving.from, before[leaving.from], corner)
+    spec moved = Shop { ..before[leaving.from], price: corner.price }
+    market.takings_come_true(walks, before, after, leaving.from, moved, corner.spot)
   } else {
     prove every spot, rival in after {
       market.customers(walks, after, rival.trade, :shop(spot)) * rival.price
@@ -69,12 +71,12 @@ proof fn nobody_changes(
     and every _, shop in yesterday { shop.opened_on < today }
   require every spot, shop in before { yesterday.get(spot) is some(was) and is_a_day_on(shop, was) }
   require has_left(before, after, leaving, today)
-  require leaving.to is not some(corner) or not before.has(corner)
+  require leaving.to is not some(corner) or not before.has(corner.spot)
   claim every _, shop in after { shop.opened_on < today }
   claim every spot, shop in after {
     every from, was in yesterday {
       was.opened_on != shop.opened_on
-        or (is_a_day_on(shop, was) and (from == spot or spot == leaving.to))
+        or (is_a_day_on(shop, was) and (from == spot or spot == leaving.to?.spot))
     }
   }
 }
