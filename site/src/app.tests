@@ -87,6 +87,14 @@ test "a drag that the charter interrupts doesn't go on afterward" {
   expect tab.attribute(css(".map .lanes"), "d") == lanes
 }
 
+test "the rules say how a shop prices its new corner" {
+  tab = open_paused()
+  tab.click("How it works")
+  rules = texts(tab, ".help li").join(" ")
+  expect rules.contains("asks its present price, a coin less or a coin more")
+  expect not rules.contains("keeps its name and its price")
+}
+
 test "the rules can be read, and shortcuts don't act behind them" {
   tab = open_paused()
   tab.click("How it works")

@@ -98,6 +98,33 @@ test "the details and the chart's line go with a shop that moves, and Undo bring
   expect tab.attribute(css(".inspected"), "transform") == "translate(24 264)"
 }
 
+// In the first town the move changes the price, and in the second the day's turn does. In the third
+// the move undoes the turn.
+test "on the day of a move, the tag, the details, the table, the chart and the gazette agree" {
+  var game = blueprints.street(12)
+  (cottages, storefront, homes, price): (List<(Int, Int)>, (Int, Int), Int, Int) = each(
+    ([(9, 7)], (4, 7), 7, 8),
+    ([(7, 7), (11, 5), (11, 7)], (5, 7), 8, 8),
+    ([(7, 7)], (6, 7), 8, 9),
+  )
+  blueprints.build_all(edit game, :cottage, cottages)
+  blueprints.build_all(edit game, :storefront, [storefront])
+  tab = open_saved(game)
+  click_square(tab, 0, 5)
+  expect texts(tab, ".price-tag .price") == ["9"]
+  expect texts(tab, ".thought") == ["“I'd take more on another corner. I'm moving tomorrow.”"]
+
+  pass_days(tab, 1)
+  expect texts(tab, ".price-tag .price") == ["{price}"]
+  expect texts(tab, ".inspector dt")[0] == "{homes} homes at {price} coins"
+  expect texts(tab, ".market td")[..3] == ["Yara", "{price}", "{homes}"]
+  expect texts(tab, ".news li > span")[0].ends_with("a better corner, asking {price} coins.")
+
+  // For bread, a coin is 5 up from 78.
+  points = tab.attribute(css(".trace polyline"), "points") else ""
+  expect points.ends_with("123,33 132,{78 - 5 * price}")
+}
+
 test "the details follow a shop that opened under them, and stay where it closes" {
   tab = open_saved(blueprints.street(2))
   click_square(tab, 0, 5)

@@ -46,11 +46,15 @@ view Rules() {
     </li>
     <li>
       <b>"A shop moves"</b>
-      " to an empty storefront where it would pay the rent and take at least a fifth more, if it has been in place for {days_to_settle} days. It keeps its name and its price."
+      " to an empty storefront where it would pay the rent and take at least a fifth more, if it has been in place for {days_to_settle} days. It keeps its name."
     </li>
     <li>
       <b>"A buyout"</b>
       " comes when a trade that the town lacks has had the customers, but no storefront, for {days_to_bid} days in a row. The shop in its way moves if it can pay the rent elsewhere. If it can't, it sells up, so long as another of its trade would pay the rent. Otherwise it refuses."
+    </li>
+    <li>
+      <b>"At a new corner,"</b>
+      " a shop asks its present price, a coin less or a coin more, whichever would take most. It weighs every empty storefront at all three, in a buyout too, but its price never changes by two coins in a day."
     </li>
     <li>
       <b>"One event a day:"</b>

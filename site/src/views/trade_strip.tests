@@ -43,6 +43,23 @@ test "a card promises no buyout until the shop has somewhere to go" {
   expect texts(tab, ".thought") == ["“A barber wants this storefront. I'm moving tomorrow.”"]
 }
 
+test "the card, the advice and the baker count on a corner that only pays at a coin less" {
+  tab = open_saved(blueprints.street_with_a_waiting_barber())
+  tab.click("Storefront")
+  click_square(tab, 9, 6)
+  expect barber(tab) == "Buyout in 1 day"
+  expect texts(tab, ".advice p")[0]
+    .contains("Yara the baker would be bought out in 1 day, and move.")
+  click_square(tab, 0, 5)
+  expect texts(tab, ".thought") == ["“A barber wants this storefront. I'm moving tomorrow.”"]
+
+  pass_days(tab, 1)
+  expect texts(tab, ".news .topic-moved > span")
+    == ["Yara the baker is bought out by a barber, and moves to another corner, asking 8 coins."]
+  expect texts(tab, ".price-tag .price") == ["8"]
+  expect texts(tab, ".inspector dt")[0] == "5 homes at 8 coins"
+}
+
 test "undoing the work that broke a wait brings its count back" {
   tab = open_saved(blueprints.crowded_west_bank())
   pass_days(tab, 6)
