@@ -411,11 +411,20 @@ fn best_corner(
 
   var best: Plan? = none
   for spot in vacancies {
+    limits = budgets.map(((home, budget)) => if walks.between(home, spot) is some(walk) {
+      budget - walk
+    } else {
+      0
+    })
+
     for price in prices {
-      customers = budgets.count(
-        ((home, budget)) => walks.between(home, spot) is some(walk) and price + walk <= budget
-      )
-      plan = Plan { spot, trade: shop.trade, price, customers }
+      plan = Plan {
+        spot,
+        trade: shop.trade,
+        price,
+        customers: limits.count(limit => price <= limit),
+      }
+
       if plan.covers_rent() and (best is not some(other) or rank(plan) < rank(other)) {
         best = plan
       }
