@@ -72,7 +72,7 @@ pub fn of_the_day(
 ) -> Departure? {
   proved require market.is_oldest_first(shops)
   proved require every spot in vacancies { not shops.has(spot) }
-  proved require every spot, _ in shops { yesterday.has(spot) }
+  proved require is_a_turn_on(shops, yesterday)
   claim is_due(walks, shops, yesterday, storefronts, vacancies, waits, day, result)
   claim if result is some(plan) { is_sound(walks, shops, yesterday, vacancies, plan) }
 
@@ -193,7 +193,7 @@ pub fn buyout(
 ) -> Departure? {
   proved require market.is_oldest_first(shops)
   proved require every spot in vacancies { not shops.has(spot) }
-  proved require every spot, _ in shops { yesterday.has(spot) }
+  proved require is_a_turn_on(shops, yesterday)
   claim is_buyout(walks, shops, yesterday, vacancies, bidder, day, result)
 
   bids = shops.keys()
@@ -334,7 +334,7 @@ fn move_for_gain(
 ) -> Departure? {
   proved require market.is_oldest_first(shops)
   proved require every spot in vacancies { not shops.has(spot) }
-  proved require every spot, _ in shops { yesterday.has(spot) }
+  proved require is_a_turn_on(shops, yesterday)
   claim is_move_for_gain(walks, shops, yesterday, vacancies, day, result)
 
   for spot, shop in shops {
@@ -396,50 +396,87 @@ fn best_corner(
   from: Spot,
 ) -> Plan? {
   proved require shops.has(from) and every spot in vacancies { not shops.has(spot) }
-  proved require yesterday.has(from)
+  proved require is_a_turn_on(shops, yesterday)
   claim is_best_corner(walks, shops, yesterday, vacancies, from, result)
   claim if result is some(plan) {
     plan.takings() == takings_at(walks, shops, from, plan.spot, plan.price)
   }
 
   shop = shops[from]
-  prices = prices_to_weigh(shop.price, yesterday[from].price)
   rivals = rivals_of(shops, from)
   budgets = walks.homes.map(
     home => (home, shopkeeper.budget(walks, rivals, shop.trade, shop.opened_on, home))
   )
 
   var best: Plan? = none
-  for spot in vacancies {
-    limits = budgets.map(((home, budget)) => if walks.between(home, spot) is some(walk) {
-      budget - walk
-    } else {
-      0
-    })
+  for done, spot in vacancies {
+    invariant is_best_corner(walks, shops, yesterday, vacancies[..done], from, best)
+    invariant if best is some(plan) {
+      plan.takings() == takings_at(walks, shops, from, plan.spot, plan.price)
+    }
 
-    for price in prices {
-      plan = Plan {
-        spot,
-        trade: shop.trade,
-        price,
-        customers: limits.count(limit => price <= limit),
-      }
-
-      if plan.covers_rent() and (best is not some(other) or rank(plan) < rank(other)) {
-        best = plan
+    // The most that each household would pay here, which is nothing if it can't get here.
+    limits = budgets.map(((home, budget)) => budget - (walks.between(home, spot) else budget))
+    prove every price: Price {
+      every home: Spot {
+        market.would_follow(walks, shops, from, Shop { ..shop, price }, spot, home)
+          == (walks.between(home, spot) is some(walk)
+            and price + walk <= shopkeeper.budget(walks, rivals, shop.trade, shop.opened_on, home))
       }
     }
+
+    prove every price: Price {
+      limits.count(limit => price <= limit) == walks.homes.count(
+        home => market.would_follow(walks, shops, from, Shop { ..shop, price }, spot, home)
+      )
+    }
+
+    plan = priced_for(spot, shop, yesterday[from].price, limits)
+    prove every price: Price {
+      takings_at(walks, shops, from, spot, price) == price * limits.count(limit => price <= limit)
+    }
+
+    prove plan.takings() == takings_at(walks, shops, from, spot, plan.price)
+    if plan.covers_rent() and (best is not some(other) or rank(plan) < rank(other)) { best = plan }
   }
 
   best
 }
 
-// The earlier of these wins a tie. A shop may have changed its price on today's turn, and a move
-// mustn't make that a change of two coins.
-fn prices_to_weigh(present: Price, yesterday: Price) -> List<Price> {
-  [Int(present), present - 1, present + 1]
-    .filter(price => (price - yesterday).abs() <= 1)
-    .filter_map(price => Price.of(price))
+// The best of a shop's present price, a coin less and a coin more, where the earlier wins a tie. It
+// may have changed its price on today's turn, and a move mustn't make that a change of two coins.
+fn priced_for(spot: Spot, shop: Shop, yesterday: Price, limits: [Int]) -> Plan {
+  proved require (shop.price - yesterday).abs() <= 1
+  claim result == plan_at(spot, shop.trade, result.price, limits)
+  claim (result.price - shop.price).abs() <= 1 and (result.price - yesterday).abs() <= 1
+  claim every price: Price {
+    takings = price * limits.count(limit => price <= limit)
+    wins_tie = result.price == shop.price or (price != shop.price and result.price <= price)
+    if (price - shop.price).abs() <= 1 and (price - yesterday).abs() <= 1 {
+      takings < result.takings() or (takings == result.takings() and wins_tie)
+    }
+  }
+
+  var best = plan_at(spot, shop.trade, shop.price, limits)
+  for step in [-1, 1] {
+    price = Price.of(shop.price + step) else continue
+    if (price - yesterday).abs() > 1 { continue }
+    plan = plan_at(spot, shop.trade, price, limits)
+    if plan.takings() > best.takings() { best = plan }
+  }
+
+  best
+}
+
+fn plan_at(spot: Spot, trade: Trade, price: Price, limits: [Int]) -> Plan {
+  Plan { spot, trade, price, customers: limits.count(limit => price <= limit) }
+}
+
+// Each shop's price is within a coin of yesterday's.
+pub spec fn is_a_turn_on(shops: Shops, yesterday: Shops) -> Bool {
+  every spot, shop in shops {
+    yesterday.get(spot) is some(was) and was.price - 1 <= shop.price <= was.price + 1
+  }
 }
 
 // `corner` is none just when no empty storefront would cover the rent, at any price that the shop

@@ -176,6 +176,8 @@ pub spec fn would_follow(
 }
 
 pub spec fn would_take(walks: Walks, shops: Shops, gone: Spot, shop: Shop, spot: Spot) -> Int {
+  claim shop.price <= shop.trade.pedlar_price or result == 0
+
   walks.homes.count(home => would_follow(walks, shops, gone, shop, spot, home)) * shop.price
 }
 

@@ -41,7 +41,11 @@ proof fn trade_goes_on(
   require market.is_oldest_first(before) and every spot in vacancies { not before.has(spot) }
   require departure.is_sound(walks, before, yesterday, vacancies, leaving)
   require has_left(before, after, leaving, today)
-  claim if leaving.to is some(corner) { pays_its_way(walks, after, corner.spot) }
+  claim if leaving.to is some(corner) {
+    pays_its_way(walks, after, corner.spot)
+      and corner.price <= before[leaving.from].trade.pedlar_price
+  }
+
   claim any spot, shop in after {
     shop.trade == before[leaving.from].trade and pays_its_way(walks, after, spot)
   }
@@ -71,7 +75,11 @@ proof fn nobody_changes(
     and every _, shop in yesterday { shop.opened_on < today }
   require every spot, shop in before { yesterday.get(spot) is some(was) and is_a_day_on(shop, was) }
   require has_left(before, after, leaving, today)
-  require leaving.to is not some(corner) or not before.has(corner.spot)
+  require if leaving.to is some(corner) {
+    was = yesterday[leaving.from]
+    not before.has(corner.spot) and was.price - 1 <= corner.price <= was.price + 1
+  }
+
   claim every _, shop in after { shop.opened_on < today }
   claim every spot, shop in after {
     every from, was in yesterday {
