@@ -19,7 +19,7 @@ It's a web page of HTML and SVG, written in Stet. **Stet's pages are experimenta
 - With every tool, two fingers zoom and pan the map, and do no work. A finger does nothing as it lands. If it's still alone when it lifts, or has moved more than 10 pixels on the screen, its work starts on the square where it landed. **Those 10 pixels are the limit of telling a drag from a pinch:** a second finger that comes later ends the drag, and what was built stays. One that comes sooner, even off the map, means no work until both have lifted. A touch that's interrupted before its work began does nothing.
 - Pick a trade along the top to see its catchments and prices. Click a building to see its sums. A price tag hangs on its own shop's front. For a trade with no shop, the roofs keep the pedlar's color, and the imagined tag lies on the lane and points at its storefront.
 - A shop that moves slides across the map, unless motion is reduced, and its open details follow it. A shopkeeper who will move or sell tomorrow says so, and the gazette's story of a move ends with the price at the new corner.
-- A card says "Buyout in 4 days" in place of "No storefront" if some shop would give way at today's prices and with today's empty storefronts. That's ten less the days waited, and at least 1. It doesn't foresee a price war, or a rarer trade's turn. The advice names the shop once that's the commonest trade in need.
+- A card says "Buyout in 4 days" in place of "No storefront" if some shop would give way at today's prices and with today's empty storefronts. That shop is taken to weigh today's price, a coin less and a coin more. The count is ten less the days waited, and at least 1. It doesn't foresee a price turn, or a rarer trade's bid. The advice names the shop once that's the commonest trade in need.
 - Undo takes back a piece of work, and turns the calendar back to just before it, with the trades' waits and the shops' moves.
 - If your last choice of pace was Pause or Next day, the page opens paused, after a reload or in a new tab, in any valley. Otherwise it opens at Play. That choice stops every open tab, and closing the charter goes on at Play only if you hadn't made it. A pause that the page makes by itself, as when it follows another tab, isn't kept.
 - No day passes by itself while the rules, the list of valleys or any other dialog is open. Closing the rules or the list goes on at the pace from before. A dialog holds its own tab's clock, and not that of another window that's playing beside it.
@@ -71,7 +71,8 @@ A save is tested as it's read: that its shops stand in storefronts, are in order
 - Each of the three valleys can be won, which a test shows by building a town in it.
 - Each new trade that's sustained brings its number of settlers.
 - Each trade's outlook and the price log agree with slow versions, on random towns that span the map. A trade that's "Opening soon" does open where it's shown, if nothing is built and no shop closes first. The shoppers' routes agree with a slow search.
-- Each day's event and each trade's wait agree with a slow model on random towns, as does the shop that a card expects to give way. The gazette tells each opening, closing, move and sale there as what it is.
+- Each day's event, the price of a shop that moves and each trade's wait agree with a slow model on random towns, as does the shop that a card expects to give way. The gazette tells each opening, closing, move and sale there as what it is.
+- On the day of a move, the price tag, the details, the chart and the gazette give the same price. Page tests read all four, and random towns check the gazette's story and the figures that the tag and the chart are drawn from.
 - What a shopkeeper says of the next price, or of closing, moving or selling, is what the next day brings if nothing is built first, on random towns.
 - A newcomer's color differs from its seven nearest rivals', on random towns. A shop that moves keeps its color, so it may come to match a neighbor's. The advice's headline is true of the town, on random play in Two Banks.
 - A newcomer's choice between two equally good corners, the names and the gazette's words are tested by example. So is reading a save from the first version, in which no trade has waited and no shop has moved.
