@@ -27,40 +27,57 @@ It's a web page of HTML and SVG, written in Stet. **Stet's pages are experimenta
 
 ## The rules
 
+A shop's **takings** are its customers times its price. It **covers its rent** if they're at least the rent.
+
 The brief's rules are **proved,** for every town:
 
 - **Each household buys where price plus walk is lowest.** The offer that it takes is a real one, and no shop in reach beats it, nor does the pedlar.
 - **Each household is counted once per trade,** for the seller that it chose. The households are all the cottages on the map, once each.
 - **A shop opens only if its customers cover its rent,** counting those who choose it that day at every shop's actual price.
-- **Prices are whole coins, and change by at most one each day,** whether the shop moves or not. A day never hands a storefront from one shop to another.
+- **Prices are whole coins, and change by at most one each day,** whether the shop moves or not.
 - **Building never opens a shop, changes a price or passes a day.** It changes one square, and a shop only goes if its own storefront is cleared.
-- **A catchment's homes are the customers that the market counts.** Each shop has one catchment, which covers just the ground from which it would be chosen, counting a lane's own square as a step. Its price tag is due a "!" just when it misses the rent.
+- **A shop's catchment holds just the homes that buy there,** and the ground from which a household would choose it. It carries a warning just when the shop doesn't cover its rent.
 
-The brief leaves the rest open. These choices are **proved** too:
+The brief leaves the rest open. These choices are **proved** too.
+
+**Walks and the pedlar**
 
 - People keep to lanes and bridges, and each square of them costs a coin. The walk that's charged can really be walked, and there's no shorter one.
 - A pedlar sells everything at the door, at a high fixed price. So every household always buys, and no shop asks more than he does. In a tie a shop beats the pedlar, and an older shop beats a newer one.
-- No two shops opened on the same day, and each keeps its date and its color for as long as it stands.
-- Each day the shops take turns, oldest first. Each shifts its price one coin toward the price that would take the most, or the lowest such price. But a shop that covers its rent keeps its price if it wouldn't after that step. Both are counted at the other shops' prices on its turn, and takings that equal the rent cover it.
-- So a shop's own change of price never takes it from covering its rent to missing it. A rival's can, and a price war can still ruin a shop.
-- After the closings and the price turns, only the first of these that can happen does: the rarest trade that the town lacks opens, a buyout, a move for gain, or the rival opens who would cover the rent most times over. A storefront that a shop leaves can't be taken until the next day.
+
+**A day,** in order
+
+1. Rents fall due. A shop closes on its fifth missed rent in ten days, and no sooner.
+2. The shops take their **price turns,** oldest first, each seeing the prices as they then stand. A shop shifts one coin toward the price that would take the most, or the lowest such price. But it stays put if that step would take it from covering its rent to missing it. A rival's price can still do that, so a price war can ruin a shop.
+3. There's at most one event, the first of these that can happen: a trade that the town lacks opens, rarest first; a buyout; a move for gain; or a rival opens, the one who would cover the rent most times over.
+
+A storefront that a shop leaves stays empty until the next day. No two shops open on the same day, and each keeps its opening date and its color.
+
+**Moves and buyouts**
+
+These go by prices and takings after that day's price turns, which may not be the ones that the player last saw.
+
 - A shop weighs each empty storefront at its present price, a coin less and a coin more, but not at a price two coins from yesterday's. Its **best corner** is the storefront and price that would take most, provided that covers its rent. Other shops are counted at their present prices, and its old storefront is given up.
-- In moves and buyouts, ties between storefronts go to the upper, then the left. Within one storefront the present price wins, and then the lower.
-- A shop **moves for gain** if its best corner would take at least a fifth more than it takes now, and it last opened or moved ten or more days ago, counting a move in a buyout. The oldest such shop goes.
-- A trade **waits** on a day if, after the price turns, the town lacks it and it could cover its rent in some storefront, taken or not. Any other day, or its opening, starts the count again. From its tenth day in a row it **bids**, unless it could cover its rent in a storefront without a shop, even one left that day.
-- The rarest bidder goes first, and tries the storefronts where it could cover its rent, highest takings first. The shop there moves to its best corner if it has one, even for less. Otherwise it sells up, if another shop of its trade would then cover the rent. Otherwise it refuses, and the next storefront is tried, and then the next bidder.
-- A shop moves only to an empty storefront whose customers cover its rent at the price that it asks there, which is its best corner's from the day that it arrives. It keeps its name, color, age and missed rents. A buyout always leaves the outbid trade with a shop that covers its rent.
-- A shop closes on its fifth missed rent in ten days, and no sooner. A sale is the only way that a day ends a shop that covered its rent on it.
-- A trade is sustained when some shop of it has covered the rent on each of seven days in a row. The charter comes on the first day when all eight are sustained, and is kept.
+- A shop only ever moves to its best corner, and asks that price from the day that it arrives. So it covers its rent there that day. It keeps its color, age and missed rents. It keeps its name too, which is only tested.
+- A shop **moves for gain** if its best corner would take at least a fifth more than staying would, and it has been in its storefront for ten days or more. The oldest such shop goes.
+- A trade **waits** on each day that the town lacks it and it could cover its rent in some storefront, taken or not. Any other day, or its opening, starts the count again. From its tenth day in a row it **bids,** unless it could cover its rent in a storefront without a shop, even one left that day.
+- In a **buyout,** the rarest bidder goes first, and tries the storefronts where it could cover its rent, highest takings first. The shop there moves to its best corner if it has one, even for less. Otherwise it sells up, if another shop of its trade would then cover the rent. Otherwise it refuses, and the next storefront is tried, and then the next bidder.
+- A buyout always leaves the outbid trade with a shop that covers its rent that day. Selling up is the only way that a day ends a shop that has just covered its rent.
+- Ties between storefronts go to the upper, then the left. Within one storefront the present price wins, and then the lower.
+
+**The player and the goal**
+
+- A trade is **sustained** when, on each of seven days in a row, at least one of its shops has covered the rent. The charter comes on the first day when all eight are sustained, and no later day takes it away.
 - The player may clear an occupied storefront, which turns its shop out. Who moves in next is still up to the shopkeepers.
-- Outside the meadow, there are never more cottages than settlers, or more bridges than the valley has timber for. Work within those limits, on ground that suits it, is never refused. Settlers never leave.
-- Putting a game on the shelf that's saved keeps every other valley's, and a valley that has a game there gets it back.
+- Outside the meadow, there are never more cottages than settlers, or more bridges than the valley has timber for. Work within those limits, on ground that suits it, is never refused. No day takes settlers away.
+- The game keeps a town for each valley. Changing one leaves the others alone, and going back to a valley finds its town. Writing them to the browser and reading them back is only tested.
 
 ### Where the proofs stop
 
-- They reach `Game.build` and `Game.advance`, which are what the page calls, and `catchment.all_of`, which the map draws from. **Nothing about what's drawn is proved,** nor that the page passes these the right town, nor its clock, undo or storage. The compiler checks that the page's `build` passes no day.
+- They cover a piece of building, a day and the catchments: `Game.build`, `Game.advance` and `catchment.all_of`, which are what the page calls. **Nothing about what's drawn or written on the page is proved,** including the cards, the advice and the shopkeepers' names and words. Nor is it proved that the page passes those functions the right town or square.
+- The clock, Undo and the browser's storage aren't proved either, except that the page's `build` passes no day. Undo goes back to an earlier town, so it can take away settlers or a charter.
 - They take the game's tables as given: what can be built on which ground, the rents, the pedlar's prices, the numbers of settlers and bridges, and the five, seven and ten days above. Tests check those by example.
-- They're about calls that return. Measuring the walks is proved to end without a panic, and choosing an offer not to panic. The rest of a day isn't.
+- They say what a day does if it finishes, and not that it can't stop with an error. Only measuring the walks and choosing an offer are proved never to do that.
 
 ### Checked as it runs
 
@@ -77,7 +94,8 @@ A save is tested as it's read: that its shops stand in storefronts, are in order
 - A newcomer's color differs from its seven nearest rivals', on random towns. A shop that moves keeps its color, so it may come to match a neighbor's. The advice's headline is true of the town, on random play in Two Banks.
 - A newcomer's choice between two equally good corners, the names and the gazette's words are tested by example. So is reading a save from the first version, in which no trade has waited and no shop has moved.
 - Page tests read back the roofs, tags, tables, cards, chart, routes and news, and try interrupted drags, reloads, two tabs and a phone. After each of their events, the game on the screen has to be the shelf's latest. They see where a moving shop lands, but its slide was only checked by hand, since a test's browser skips transitions.
-- No move writes over a newer save, though two saves within a few milliseconds can still cross. No work is done out of sight.
+- No move writes over a newer save, though two saves within a few milliseconds can still cross.
+- No work is done out of sight. Tests check that at the edge of a zoomed map's frame, but not at the window's edge, where it fails today (see REVIEWS.md).
 - No day passes by itself while the player has the town paused, on random steps in two tabs, or behind any of the dialogs.
 - Random gestures with each building tool agree with a slow model of the rule for fingers, and each tool's pinch moves the map as Look's does. Those fingers are Chromium's simulated ones.
 
