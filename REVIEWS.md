@@ -31,3 +31,42 @@ Each of these follows README.md as it's written. In the first three, the town is
 - **Days pass behind a dialog if another window is playing.** Bridge the ford in one window and press Play, and read the rules in a second for ten seconds. Pim has closed. An earlier ticket said that no day passes while a dialog is open.
 - **Undo can lose a charter for good.** Lay a lane, pass days until the charter comes, press Undo and reload. The days and the charter are gone, and so is Redo. Nothing asks first.
 - **A move can put two rivals of one color side by side,** so that the map doesn't show who shops where. In 46 of 60 crowded meadows with broken streets, a move left two within four steps of each other in 120 days. Some shared a name too.
+
+## 2027-01-09, a second look, at c09e647
+
+The code is as it was for the review above, so I looked elsewhere, all in the released page in Chromium. I played 10,780 days in 154 towns, with building and Undo, against a model written afresh in JavaScript. Each day's shops, prices and waits agreed, as did the price tags and the sellers' table, and no proved rule broke. I also tried blocked storage, the Back button, two windows saving at once, a killed browser, a pen, Caps Lock, paged tables and a run of 2,000 days.
+
+There are five more bugs, numbered on from the three above. The mouse, the fingers and the contrast themes were simulated, and "the finished town" is `blueprints.nearly_finished(:banks)`.
+
+### Bugs
+
+4. **One click with Clear can take a column of buildings, in a paused town.**
+   - *Input:* a new Two Banks in a window of 900 × 1300. Click the cottage at (9, 8) to see its sums, and scroll to the end of the page. Pick Clear and click that cottage again, letting the mouse slip one pixel sideways while the button is down.
+   - *Right:* only the cottage goes, as it does if its details aren't open.
+   - *Seen:* the map drops 117 pixels under the pointer, and the lane at (9, 7) and Pim's bakery at (9, 6) go too. Undo brings them back. In the finished town at 800 × 1000, the same click on (12, 9) clears the telescope maker, and at 960 × 1000 one on (9, 8) clears the cottage at (9, 6). Unlike bug 3, this needs no drag, no new rank and no day to pass.
+
+5. **A quick drag works on squares that the pointer never touched.**
+   - *Input:* the finished town at Play, on a touch screen of 390 × 800. With Clear, keep to the middle of the lane from (11, 11) up to (11, 7), and on to (15, 7), in a third of a second.
+   - *Right:* only those lanes go, as they do in a slow drag.
+   - *Seen:* now and then it cuts the corner, and clears the telescope maker at (12, 8). Of 12 drags that fast or faster, round this corner or the one at (15, 7), 2 took a shop. With the processor slowed six times, 4 of 12 did at only 10 to 15 squares a second. A straight drag strays too, and this repeats every time: in the meadow, one move of the mouse from (3, 3) to (11, 7) lays its lane by way of (8, 3), over two rows off the line.
+
+6. **A double-click in a dialog works on the town behind it.**
+   - *Input:* a new Two Banks at 1366 × 768. Pick Clear, open Valleys, and double-click the Two Banks button where it lies over (9, 6).
+   - *Right:* the valley opens as it was left. The player aimed at a button, and couldn't see the square.
+   - *Seen:* the dialog closes, and Pim's bakery is cleared and saved that way, with no notice. So it is when coming back from another valley, where it's easy to miss. A double-click on the charter's "Keep building" cleared the cottage at (12, 12) in the finished town. Double taps did no harm.
+
+7. **A tool's tip covers the next button, and swallows the click on it.**
+   - *Input:* at 1366 × 768, pick Clear. Rest the mouse on Lane for half a second, move down to the middle of Cottage, and click.
+   - *Right:* Cottage is picked.
+   - *Seen:* Lane's tip stays over the top half of Cottage while the pointer is on it, and the click does nothing. Clear is still in hand for the next click on the map. A second click on Cottage works. Cottage's tip does the same to Storefront, and Look's covers all of Undo. It happens at 1920 × 1000 too.
+
+8. **In a high-contrast theme, the chosen trade and tool lose their names.**
+   - *Input:* open the page with `forced-colors: active`, light or dark.
+   - *Right:* "Baker" and "Lane" can be read, as the other names can.
+   - *Seen:* in the light theme "Baker" is white on white, and "Lane" is white on near white. In the dark one they're black on near black.
+
+### For the owner to decide
+
+- **One cut-off cottage hides the advice's warning of a buyout.** Play the ticket's case 8, and on day 8 put a cottage at (14, 4). The advice says only "1 cottage is cut off" until Pim sells up on day 12. The card counts down, but names no shop. README.md says that the advice names it "once that's the commonest trade in need".
+- **A killed browser loses play without saying so,** as README.md allows. At Hurry, a town on day 239 came back on day 190, and one on day 65 came back on day 17.
+- **Refusals pile up over the tools on a phone.** At 390 × 664, five taps on the woods leave five copies of one notice, which cover the tools and Undo until they fade.
