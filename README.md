@@ -9,10 +9,6 @@ It's a web page of HTML and SVG, written in Stet. **Stet's pages are experimenta
     stet prove
     stet release        # writes the site to site/dist
 
-## An open question
-
-**May a shop that changes its price on its turn, and then moves that day, change it by another coin the same way?** The ticket's three prices would let it go from 9 to 8 on its turn, and on to 7 at its new corner. The brief says that a price changes by at most one each turn, so here it may not: that shop weighs only 8 and 9, and can ask 7 the next day. Its "present price" is the one after its turn.
-
 ## Playing
 
 - Pick a tool, and click or drag on the map. A lane over water is a footbridge. On the keyboard, the arrows move and Enter builds, and the **?** button lists the other keys. A zoomed map pans to follow the arrows.
@@ -57,7 +53,7 @@ A storefront that a shop leaves stays empty until the next day. No two shops ope
 
 These go by prices and takings after that day's price turns, which may not be the ones that the player last saw.
 
-- A shop weighs each empty storefront at its present price, a coin less and a coin more, but not at a price two coins from yesterday's. Its **best corner** is the storefront and price that would take most, provided that covers its rent. Other shops are counted at their present prices, and its old storefront is given up.
+- A shop weighs each empty storefront at its present price, a coin less and a coin more, but not at a price two coins from yesterday's. Its present price is the one after its turn. Its **best corner** is the storefront and price that would take most, provided that covers its rent. Other shops are counted at their present prices, and its old storefront is given up.
 - A shop only ever moves to its best corner, and asks that price from the day that it arrives. So it covers its rent there that day. It keeps its color, age and missed rents. It keeps its name too, which is only tested.
 - A shop **moves for gain** if its best corner would take at least a fifth more than staying would, and it has been in its storefront for ten days or more. The oldest such shop goes.
 - A trade **waits** on each day that the town lacks it and it could cover its rent in some storefront, taken or not. Any other day, or its opening, starts the count again. From its tenth day in a row it **bids,** unless it could cover its rent in a storefront without a shop, even one left that day.
