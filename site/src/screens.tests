@@ -1,0 +1,65 @@
+// What the page tests do in a window of a given size. A place is in pixels from the window's top
+// left corner, and all of it goes by where the browser has drawn things.
+import json
+import test_tabs { BoundingBox, BrowserTab, css, open_blank_tab }
+import ./game { Game }
+import ./playing { map }
+import ./shelf { Shelf }
+
+pub data Screen { tab: BrowserTab, width: F64, height: F64 }
+
+// The town is paused, and the page is scrolled to its top.
+pub fn open(width: Int, height: Int, game: Game = Game(:banks), is_touched: Bool = false) -> Screen {
+  var shelf = Shelf()
+  shelf.put(game)
+  tab = open_blank_tab()
+  if is_touched { tab.add_touch_screen() }
+  tab.resize(width, height)
+  tab.store(:local, "towns", json.encode(shelf))
+  tab.visit("/")
+  tab.click("Pause")
+  Screen { tab, width: F64(width), height: F64(height) }
+}
+
+// Columns and rows are counted from 1 here.
+pub fn Screen.square(self, column: Int, row: Int) -> BoundingBox {
+  drawn = @tab.bounding_box(map)
+  side = drawn.width / 18.0
+  (x, y) = (drawn.x + side * F64(column - 1), drawn.y + side * F64(row - 1))
+  BoundingBox { x, y, width: side, height: side }
+}
+
+pub fn middle(box: BoundingBox) -> (F64, F64) {
+  (box.x + box.width / 2.0, box.y + box.height / 2.0)
+}
+
+// A page scrolls by whole pixels, so the box may stick out by part of one.
+pub fn Screen.shows_all_of(self, box: BoundingBox) -> Bool {
+  box.x > -1.0 and box.x + box.width < @width + 1.0
+    and box.y > -1.0 and box.y + box.height < @height + 1.0
+}
+
+pub fn Screen.scrolled(self) -> F64 { -@tab.bounding_box(css("html")).y }
+
+pub fn Screen.point_at(self, place: (F64, F64)) {
+  @tab.point_at(css("html"), place.0, place.1 + @scrolled())
+}
+
+pub fn Screen.finger_down(self, place: (F64, F64)) {
+  @tab.finger_down(css("html"), place.0, place.1 + @scrolled())
+}
+
+pub fn Screen.finger_move(self, place: (F64, F64)) {
+  @tab.finger_move(css("html"), place.0, place.1 + @scrolled())
+}
+
+pub fn Screen.tap(self, place: (F64, F64)) {
+  @finger_down(place)
+  @tab.finger_up()
+}
+
+// Turns the wheel in the page's margin.
+pub fn Screen.scroll_by(self, pixels: F64) {
+  @point_at((2.0, @height / 2.0))
+  @tab.scroll_by(css("html"), 0.0, pixels)
+}
