@@ -1,4 +1,5 @@
 // Getting about the page by finger, when a swipe on the map would build.
+import random
 import test_tabs { BoundingBox, css }
 import ./game { Game }
 import ./playing { frame, map, stored_game }
@@ -7,21 +8,17 @@ import ./valley
 
 with test_tabs
 
-// Scrolls from somewhere that has room for a fingertip, clear of the map.
+const fingertip = 36.0
+
+// Scrolls from a place on the window's left that has room for a fingertip, clear of the map.
 fn swipe(screen: Screen, pixels: F64) {
   town = screen.tab.bounding_box(css(frame))
-  (right, bottom) = (screen.width - 20.0, screen.height - 20.0)
-  (x, y) = [(20.0, 20.0), (20.0, bottom), (right, 20.0), (right, bottom)]
-      .filter(
-        ((x, y)) => not BoundingBox {
-          x: x - 20.0,
-          y: y - 20.0,
-          width: 40.0,
-          height: 40.0,
-        }.overlaps(town)
-      )
-      .max_by(((_, y)) => (y > 20.0) == (pixels > 0.0))
-    else panic("the map fills the screen")
+  places = List
+    .filled_by(21, step => (screen.height - fingertip) * F64(step) / 20.0)
+    .map(top => BoundingBox { x: 0.0, y: top, width: fingertip, height: fingertip })
+    .filter(place => not place.overlaps(town))
+  start = if pixels > 0.0 { places.last() } else { places.first() }
+  (x, y) = middle(start else panic("the map fills the screen"))
 
   // A browser takes the first 15 pixels to tell a swipe from a tap.
   end = y - pixels - if pixels > 0.0 { 15.0 } else { -15.0 }
@@ -63,4 +60,41 @@ test "on a phone held sideways, a finger sees the whole map, bridges the ford an
   tap(screen, "Undo")
   swipe_to(screen, "Pause")
   expect stored_game(screen.tab) == Game(:banks)
+}
+
+test "with any tool, zoom and scrolling, a finger gets to each tool, Undo and Pause" {
+  set_time_limit(180s)
+  (width, height, key) =
+    each((320, 320, "l"), (380, 320, "x"), (480, 320, "c"), (844, 390, "v"), (1024, 400, "s"))
+  screen = screens.open(width, height, is_touched: true)
+  screen.tab.set_reduced_motion(true)
+  screen.tab.press(key)
+  for is_zoomed in [false, true] {
+    if is_zoomed { screen.tab.press_in(css(frame), "+") }
+    swipe_to(screen, css(if is_zoomed { ".news" } else { frame }))
+    for label in ["Lane", "Cottage", "Storefront", "Clear", "Look", "Undo"] {
+      swipe_to(screen, label)
+    }
+
+    swipe_to(screen, css(frame))
+    swipe_to(screen, "Pause")
+  }
+
+  expect stored_game(screen.tab) == Game(:banks)
+}
+
+test "on any screen, the whole map fits, and leaves room for a finger however it's scrolled" {
+  set_time_limit(180s)
+  tab = screens.open(320, 320, is_touched: true).tab
+  var rng = random.new(1)
+  for width in [320, 383, 384, 440, 480, 568, 667, 740, 844, 960, 961, 1280, 2560] {
+    for height in [320, 321 + rng.below(80), 400 + rng.below(300), 700 + rng.below(700)] {
+      tab.resize(width, height)
+      town = tab.bounding_box(css(frame))
+      expect town.height <= F64(height) and not tab.overflows_horizontally(css("html"))
+
+      // At worst, what's spare is split between the top and the bottom.
+      expect town.x >= fingertip or F64(height) - town.height >= 2.0 * fingertip
+    }
+  }
 }
