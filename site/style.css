@@ -29,6 +29,8 @@ html, body { background: var(--paper) }
 }
 
 main {
+  /* The whole map fits the window's height, and is half as wide again. */
+  --widest-map: calc(1.5 * (100svh - 1rem));
   display: grid;
   grid-template:
     "tools map aside" auto
@@ -37,7 +39,7 @@ main {
 }
 
 main > .toolbox { grid-area: tools }
-main > .stage { grid-area: map }
+main > .stage { grid-area: map; justify-self: center; width: min(100%, var(--widest-map)) }
 main > .news { grid-area: news }
 main > aside { grid-area: aside; display: grid; grid-template-columns: minmax(0, 1fr); align-content: start; gap: 0.7rem }
 
@@ -54,6 +56,11 @@ main > aside { grid-area: aside; display: grid; grid-template-columns: minmax(0,
   main { grid-template: "map" "tools" "aside" "news" 12rem / minmax(0, 1fr); gap: 0.5rem }
   main > aside { grid-template-columns: repeat(auto-fit, minmax(min(19rem, 100%), 1fr)); gap: 0.5rem }
   .inspector:has(h2) { order: -1 }
+}
+
+/* A finger on the map can't scroll, so where that might fill the window, the tools go beside it. */
+@media (max-width: 60rem) and (min-aspect-ratio: 6/5) {
+  main { grid-template: "tools map" "aside aside" "news news" 12rem / minmax(5.4rem, 1fr) minmax(0, var(--widest-map)) }
 }
 
 .panel { --background: var(--card); display: grid; grid-template-columns: minmax(0, 1fr); gap: 0.5rem; padding: 0.75rem 0.9rem; border: 1px solid var(--border); border-radius: var(--radius); background: var(--card) }

@@ -28,3 +28,9 @@
   .tool { flex: 1; justify-content: start; font-size: 0.8rem }
   .history { flex-direction: column }
 }
+
+/* Beside the map, they're in two columns if there's room. */
+@media (max-width: 60rem) and (min-aspect-ratio: 6/5) {
+  .toolbox { display: grid; grid-template-columns: repeat(auto-fit, minmax(max(4.6rem, 40%), 1fr)); align-content: start }
+  .history { flex-direction: row; align-items: center }
+}
