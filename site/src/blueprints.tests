@@ -65,12 +65,21 @@ fn marked(valley: Valley, symbols: Str) -> List<Spot> {
 }
 
 // The town on the day that its last storefront is built, eight days before it earns the charter.
-pub fn nearly_finished(valley: Valley) -> Game {
+pub fn nearly_finished(valley: Valley) -> Game { with_storefronts(valley, Trade.all.size) }
+
+// On day 33, the last before its fourth trade is sustained.
+pub fn nearly_a_busy_village() -> Game {
+  var game = with_storefronts(:banks, 4)
+  run_until(edit game, 33)
+  game
+}
+
+fn with_storefronts(valley: Valley, count: Int) -> Game {
   var game = Game(valley)
   for spot in 0..grid.size { game.build(:clear, spot) }
   for spot in marked(valley, "+=") { game.build(:lane, spot) }
 
-  for number in 1..=Trade.all.size {
+  for number in 1..=count {
     if number > 1 {
       for _ in 0..8 { game.advance() }
     }

@@ -3,7 +3,8 @@
 import json
 import test_tabs { BoundingBox, BrowserTab, css, open_blank_tab }
 import ./game { Game }
-import ./playing { map }
+import ./grid
+import ./playing { map, stored_game }
 import ./shelf { Shelf }
 
 pub data Screen { tab: BrowserTab, width: F64, height: F64 }
@@ -62,4 +63,12 @@ pub fn Screen.tap(self, place: (F64, F64)) {
 pub fn Screen.scroll_by(self, pixels: F64) {
   @point_at((2.0, @height / 2.0))
   @tab.scroll_by(css("html"), 0.0, pixels)
+}
+
+// The columns and rows of the squares that aren't as they were in `before`.
+pub fn Screen.changed_since(self, before: Game) -> List<(Int, Int)> {
+  land = stored_game(@tab).town.land
+  List.filled_by(grid.size, spot => spot)
+    .filter(spot => land.at(spot) != before.town.land.at(spot))
+    .map(spot => (spot % 18 + 1, spot / 18 + 1))
 }
