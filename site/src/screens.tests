@@ -59,11 +59,7 @@ pub fn Screen.tap(self, place: (F64, F64)) {
   @tab.finger_up()
 }
 
-// Turns the wheel in the page's margin.
-pub fn Screen.scroll_by(self, pixels: F64) {
-  @point_at((2.0, @height / 2.0))
-  @tab.scroll_by(css("html"), 0.0, pixels)
-}
+pub fn Screen.scroll_by(self, pixels: F64) { @tab.scroll_by(css("html"), 0.0, pixels) }
 
 // The columns and rows of the squares that aren't as they were in `before`.
 pub fn Screen.changed_since(self, before: Game) -> List<(Int, Int)> {
