@@ -6,6 +6,7 @@ import ./hand
 import ./session
 import ./views/advisor { Advisor }
 import ./views/charter { Charter }
+import ./views/footing { Footing }
 import ./views/inspector { Inspector }
 import ./views/market_panel { MarketPanel }
 import ./views/masthead { Masthead }
@@ -32,6 +33,7 @@ view Page() {
       </aside>
       <News/>
     </main>
+    <Footing/>
     if session.is_celebrating { <Charter/> }
     <dialog.ConfirmDialog/>
     <toasts.ToastList/>

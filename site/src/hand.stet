@@ -1,5 +1,6 @@
 // The player's hand: the tool that it holds, and what the pointer and the keys do on the map.
 import browser
+import page
 import extra/zoomable { Zoom }
 import widgets/toasts
 import ./focus
@@ -39,6 +40,9 @@ pub var cursor: Spot? = none
 var stroke: Stroke? = none
 var landing: Landing? = none
 
+// Where the map was on the screen when it was last pressed.
+var pressed_map: page.Rect? = none
+
 pub fn pick(chosen: Tool) {
   @tool = chosen
   let_go()
@@ -60,6 +64,7 @@ pub fn press(event: PointerEvent) {
   if not is_alone { return }
   spot = shapes.spot_under(event) else return
   @cursor = spot
+  @pressed_map = page.rect(".map")
   if event.touch {
     @landing = Landing { event, towns_replaced: session.towns_replaced }
   } else {
@@ -82,6 +87,9 @@ pub fn move(event: PointerEvent, zoom: Zoom) {
   @cursor = if pinch.is_under_way { none } else { spot_in_sight(event, zoom) }
   var held = @stroke else return
   if held.pointer != event.id { return }
+
+  // A map that has moved has brought other squares under the pointer, which nobody aimed at.
+  if page.rect(".map") != @pressed_map { return stop_work() }
   drag(edit held, @cursor)
   @stroke = held
 }

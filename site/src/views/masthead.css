@@ -11,3 +11,8 @@ p { margin: 0 }
   h1 { font-size: 1.35rem }
   .day { flex: 1 }
 }
+
+/* The rank has its own line wherever a longer one might need it, so that the map below stays put. */
+@media (max-width: 32rem) {
+  .standing { flex-basis: 100% }
+}
