@@ -2,6 +2,7 @@ import json
 import test_tabs { BrowserTab, css }
 import ./game { Game }
 import ./playing { bridge_the_ford, click_square, drag_over, open_paused, point_at_square, texts }
+import ./screens
 import ./shelf { Shelf }
 
 with test_tabs
@@ -109,4 +110,13 @@ test "however its town is replaced, the rest of a drag changes nothing" {
   saved = tab.stored(:local, "towns")
   for column in [12, 4] { point_at_square(tab, column, 6) }
   expect tab.stored(:local, "towns") == saved
+}
+
+test "a quick slanting drag keeps to its line" {
+  screen = screens.open(1280, 800, game: Game(:meadow))
+  drag_over(screen.tab, [(2, 2), (10, 6)])
+  expect screen.changed_since(Game(:meadow)) == [
+    (3, 3), (4, 3), (4, 4), (5, 4), (6, 4), (6, 5), (7, 5), (8, 5), (8, 6), (9, 6), (10, 6),
+    (10, 7), (11, 7),
+  ]
 }
