@@ -1,4 +1,5 @@
 import json
+import random
 import test_tabs { BrowserTab, css }
 import ./game { Game }
 import ./playing { bridge_the_ford, click_square, drag_over, open_paused, point_at_square, texts }
@@ -119,4 +120,30 @@ test "a quick slanting drag keeps to its line" {
     (3, 3), (4, 3), (4, 4), (5, 4), (6, 4), (6, 5), (7, 5), (8, 5), (8, 6), (9, 6), (10, 6),
     (10, 7), (11, 7),
   ]
+}
+
+test "wherever in their squares a drag begins and ends, it works on just the squares that it crosses" {
+  set_time_limit(120s)
+  screen = screens.open(1280, 800, game: Game(:meadow))
+  var rng = random.new(1)
+  for _ in 0..12 {
+    // These are in squares, and the meadow is all grass there.
+    (x0, y0) = (1.0 + 13.0 * rng.float(), 2.0 + 8.0 * rng.float())
+    (x1, y1) = (1.0 + 13.0 * rng.float(), 2.0 + 8.0 * rng.float())
+    screen.tab.point_at(playing.map, x0 * 48.0, y0 * 48.0)
+    screen.tab.pointer_down()
+    screen.tab.point_at(playing.map, x1 * 48.0, y1 * 48.0)
+    screen.tab.pointer_up()
+
+    var crossed = Set<(Int, Int)>()
+    for step in 0..=5000 {
+      part = F64(step) / 5000.0
+      (x, y) = (x0 + (x1 - x0) * part, y0 + (y1 - y0) * part)
+      crossed.add((x.ceil().to_int_clamped(1, 18), y.ceil().to_int_clamped(1, 12)))
+    }
+
+    changed = screen.changed_since(Game(:meadow))
+    expect changed.all(square => crossed.has(square)) and changed.size == crossed.size
+    screen.tab.press("ctrl+z")
+  }
 }
