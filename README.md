@@ -13,6 +13,7 @@ It's a web page of HTML and SVG, written in Stet. **Stet's pages are experimenta
 
 - Pick a tool, and click or drag on the map. A lane over water is a footbridge. On the keyboard, the arrows move and Enter builds, and the **?** button lists the other keys. A zoomed map pans to follow the arrows.
 - With every tool, two fingers zoom and pan the map, and do no work. A finger does nothing as it lands. If it's still alone when it lifts, or has moved more than 10 pixels on the screen, its work starts on the square where it landed. **Those 10 pixels are the limit of telling a drag from a pinch:** a second finger that comes later ends the drag, and what was built stays. One that comes sooner, even off the map, means no work until both have lifted. A touch that's interrupted before its work began does nothing.
+- A drag works on the squares that it crosses, going straight between the places that the browser reports. Through a corner it takes one of the two squares beside it, so that a lane has no gaps.
 - A drag ends if the map moves on the screen, whatever moved it, and what was built stays. A panel that shrinks at the end of the page leaves blank room until you scroll away, so that the map keeps still.
 - The whole map always fits the window. A finger on it never scrolls the page, so on any screen of at least 320 pixels each way there's room to swipe above, below or beside it. On a phone held sideways, the tools are beside it.
 - Pick a trade along the top to see its catchments and prices. Click a building to see its sums. A price tag hangs on its own shop's front. For a trade with no shop, the roofs keep the pedlar's color, and the imagined tag lies on the lane and points at its storefront.
@@ -94,6 +95,7 @@ A save is tested as it's read: that its shops stand in storefronts, are in order
 - Page tests read back the roofs, tags, tables, cards, chart, routes and news, and try interrupted drags, reloads, two tabs and a phone. After each of their events, the game on the screen has to be the shelf's latest. They see where a moving shop lands, but its slide was only checked by hand, since a test's browser skips transitions.
 - No move writes over a newer save, though two saves within a few milliseconds can still cross.
 - No work is done out of sight. Tests check that at the edge of a zoomed map's frame, but not at the window's edge, where it fails today (see REVIEWS.md).
+- Random straight drags change just the squares that they cross. A quick drag round a corner on a busy page was only checked by hand, since a test's browser reports each move by itself.
 - A map that's moved by the wheel, the window, the arrows or a longer date does no work under a mouse or a finger that's down.
 - The map fits, and leaves room for a finger, on 52 screens from 320 pixels up. On five of them, a finger swipes to each tool, Undo and Pause, zoomed in and not, and the town doesn't change.
 - No day passes by itself while the player has the town paused, on random steps in two tabs, or behind any of the dialogs.
@@ -107,7 +109,7 @@ All of it is in site/src.
 |-|-|
 | The rules | `grid`, `land`, `walks`, `trade`, `market`, `shopkeeper`, `departure`, `town` |
 | The game round them | `valley`, `progress`, `game`, `shelf` |
-| What's worked out for the player | `catchment`, `outlook`, `advice`, `gazette`, `price_log`, `names`, `shapes`, `sight` |
+| What's worked out for the player | `catchment`, `outlook`, `advice`, `gazette`, `price_log`, `names`, `shapes`, `place`, `sight` |
 | The page's state | `session`, `hand`, `pinch`, `focus`, `commands` |
 | The views | `app`, and views/ |
 | Why the walks are the shortest, and a day keeps its rules | proofs/walks, proofs/town |

@@ -37,16 +37,3 @@ pub fn neighbors(spot: Spot) -> List<Spot> {
 
   [(0, 1), (1, 0), (-1, 0), (0, -1)].filter_map(((right, down)) => shifted(spot, right, down))
 }
-
-// The squares after `from` on the way to `to`, each of which shares a side with the one before. A
-// quick drag skips squares, and this fills them in, so that a lane has no gaps.
-pub fn line(from: Spot, to: Spot) -> List<Spot> {
-  var spots = List<Spot>(), here = from
-  while here != to {
-    (right, down) = (column(to) - column(here), row(to) - row(here))
-    here += if right.abs() >= down.abs() { right.clamp(-1, 1) } else { down.clamp(-1, 1) * columns }
-    spots.push(here)
-  }
-
-  spots
-}

@@ -5,10 +5,3 @@ test "the map doesn't wrap round at its edges" {
   expect neighbors(215) == [214, 197]
   expect at(18, 0) is none and at(0, -1) is none and at(3, 2) == 39
 }
-
-test "a line is a shortest chain of neighbors" (from: Spot, to: Spot) {
-  spots = [from] + line(from, to)
-  expect spots.last() == to
-  expect spots.size - 1 == (column(to) - column(from)).abs() + (row(to) - row(from)).abs()
-  for i in 1..spots.size { expect neighbors(spots[i - 1]).has(spots[i]) }
-}

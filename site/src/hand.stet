@@ -8,8 +8,8 @@ import ./game { Refusal }
 import ./grid { Spot }
 import ./land { Work }
 import ./pinch
+import ./place { Place }
 import ./session
-import ./shapes
 import ./sight
 
 pub table Tool | label: Str   | work: Work?           | tip: Str {
@@ -24,7 +24,7 @@ pub table Tool | label: Str   | work: Work?           | tip: Str {
 data Stroke {
   work: Work,
   pointer: Int,
-  last: Spot? = none,
+  last: Place? = none,
   has_built: Bool = false,
   has_complained: Bool = false,
 }
@@ -62,13 +62,13 @@ pub fn press(event: PointerEvent) {
   }
 
   if not is_alone { return }
-  spot = shapes.spot_under(event) else return
-  @cursor = spot
+  place = place_under(event) else return
+  @cursor = place.spot
   @pressed_map = page.rect(".map")
   if event.touch {
     @landing = Landing { event, towns_replaced: session.towns_replaced }
   } else {
-    begin_stroke(spot, event.id)
+    begin_stroke(place, event.id)
   }
 }
 
@@ -84,14 +84,27 @@ fn is_second_finger(event: PointerEvent) -> Bool {
 
 pub fn move(event: PointerEvent, zoom: Zoom) {
   begin_if_dragged(event, zoom)
-  @cursor = if pinch.is_under_way { none } else { spot_in_sight(event, zoom) }
+  @cursor = if pinch.is_under_way { none } else { place_in_sight(event, zoom)?.spot }
   var held = @stroke else return
   if held.pointer != event.id { return }
 
   // A map that has moved has brought other squares under the pointer, which nobody aimed at.
   if page.rect(".map") != @pressed_map { return stop_work() }
-  drag(edit held, @cursor)
+  for step in steps_of(event) { drag(edit held, place_in_sight(step, zoom)) }
   @stroke = held
+}
+
+// A busy page hears several moves as one, and a straight line past them would cut their corners.
+fn steps_of(event: PointerEvent) -> List<PointerEvent> {
+  heard = browser.event_of(event.handle)?.as<browser.PointerEvent>() else return [event]
+  if not heard.supports("getCoalescedEvents") { return [event] }
+  steps = heard.get_coalesced_events().map(step => PointerEvent {
+    ..event,
+    x: event.x + (step.client_x - event.client_x),
+    y: event.y + (step.client_y - event.client_y),
+  })
+
+  steps + [event]
 }
 
 pub fn begin_if_dragged(event: PointerEvent, zoom: Zoom) {
@@ -101,9 +114,14 @@ pub fn begin_if_dragged(event: PointerEvent, zoom: Zoom) {
 }
 
 // A drag is followed out of the frame, where a zoomed map goes on unseen.
-fn spot_in_sight(event: PointerEvent, zoom: Zoom) -> Spot? {
+fn place_in_sight(event: PointerEvent, zoom: Zoom) -> Place? {
   is_in_sight = sight.has_point(zoom, event.x / event.width, event.y / event.height)
-  if is_in_sight { shapes.spot_under(event) } else { none }
+  if is_in_sight { place_under(event) } else { none }
+}
+
+// The event has to be the map's own, which may be any size.
+fn place_under(event: PointerEvent) -> Place? {
+  Place.at(event.x / event.width * F64(grid.columns), event.y / event.height * F64(grid.rows))
 }
 
 pub fn lift(event: PointerEvent, zoom: Zoom) {
@@ -172,7 +190,7 @@ fn nudge(right: Int, down: Int) {
 fn use_at_cursor(zoom: Zoom) {
   spot = @cursor else return nudge(0, 0)
   if not sight.has_middle_of(zoom, spot) { return }
-  begin_stroke(spot, 0)
+  begin_stroke(Place.middle_of(spot), 0)
   @stroke = none
 }
 
@@ -181,26 +199,28 @@ fn begin_landed(pointer: Int, zoom: Zoom) {
   if @landing?.event.id != pointer { return }
   landed = @landing.take() else return
   if landed.towns_replaced != session.towns_replaced { return }
-  if spot_in_sight(landed.event, zoom) is some(spot) { begin_stroke(spot, pointer) }
+  if place_in_sight(landed.event, zoom) is some(place) { begin_stroke(place, pointer) }
 }
 
-fn begin_stroke(spot: Spot, pointer: Int) {
+fn begin_stroke(place: Place, pointer: Int) {
+  spot = place.spot
   work = @tool.work else return focus.inspect(spot)
 
   // Nothing can be built on a building, so a press there inspects it.
   if work != :clear and session.land.at(spot).is_building() { focus.inspect(spot) }
 
   var begun = Stroke { work, pointer }
-  drag(edit begun, spot)
+  drag(edit begun, place)
 
   // Storefronts go down one at a time, since a slip of the hand could start a price war.
   @stroke = if work == :storefront { none } else { begun }
 }
 
-fn drag(edit held: Stroke, to: Spot?) {
+fn drag(edit held: Stroke, to: Place?) {
   from = replace(edit held.last, to)
   end = to else return
-  for spot in if from is some(start) { grid.line(start, end) } else { [end] } {
+  for place in if from is some(start) { start.way_to(end) } else { [end] } {
+    spot = place.spot
     if session.game.refusal(held.work, spot) is not some(refusal) {
       session.build(held.work, spot, held.has_built)
       held.has_built = true

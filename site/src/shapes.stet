@@ -13,13 +13,6 @@ pub fn y(spot: Spot) -> Int { middle(grid.row(spot)) }
 // Things are drawn round the origin, and this transform puts one in the middle of its square.
 pub fn place(spot: Spot) -> Text { "translate({x(spot)} {y(spot)})" }
 
-// The square under the pointer, given an event of the map's own element, which may be any size.
-pub fn spot_under(event: PointerEvent) -> Spot? {
-  column = try (event.x / event.width * F64(grid.columns)).floor().to_int()
-  row = try (event.y / event.height * F64(grid.rows)).floor().to_int()
-  grid.at(column, row)
-}
-
 // Joins the middles of neighboring squares, and fills each block of four. With a wide, round stroke
 // that makes one soft shape. If it `overflows`, it carries on past the map's edge, as a river does.
 pub fn blob(spots: [Spot], overflows: Bool = false) -> Text {
