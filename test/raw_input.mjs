@@ -1,0 +1,99 @@
+#!/usr/bin/env node
+// Gives the built page the input that a page test can't, such as a pointer outside the window.
+// It drives Chromium by its DevTools protocol. Columns and rows are counted from 1.
+import assert from "node:assert/strict";
+import { spawn } from "node:child_process";
+import { once } from "node:events";
+import { mkdtempSync, readFileSync, rmSync } from "node:fs";
+import { createServer } from "node:http";
+import { tmpdir } from "node:os";
+import { extname, join } from "node:path";
+
+const types = { ".html": "text/html", ".js": "text/javascript", ".css": "text/css", ".svg": "image/svg+xml" };
+const server = createServer((request, response) => {
+  const file = join(process.env.SITE, request.url === "/" ? "index.html" : request.url);
+  try {
+    response.setHeader("content-type", types[extname(file)] ?? "text/plain").end(readFileSync(file));
+  } catch {
+    response.writeHead(404).end();
+  }
+}).listen(process.env.PORT, "127.0.0.1");
+
+// Chromium's own sandbox won't start as root. It exits when its pipe closes.
+const profile = mkdtempSync(join(tmpdir(), "raw-input-"));
+const chromium = spawn(
+  process.env.CHROME ?? process.env.CHROME_PATH ?? "chromium",
+  ["--headless", "--remote-debugging-pipe", `--user-data-dir=${profile}`, ...(process.getuid() ? [] : ["--no-sandbox"])],
+  { stdio: ["ignore", "ignore", "ignore", "pipe", "pipe"] },
+);
+setTimeout(() => assert.fail("Chromium didn't answer in time"), 180_000).unref();
+
+const waiting = [];
+let unread = "", sessionId;
+chromium.stdio[4].setEncoding("utf8").on("data", text => {
+  const messages = (unread + text).split("\0");
+  unread = messages.pop();
+  for (const message of messages.map(JSON.parse)) waiting[message.id]?.(message);
+});
+
+async function send(method, params = {}) {
+  const { result, error } = await new Promise(resolve => {
+    chromium.stdio[3].write(JSON.stringify({ id: waiting.push(resolve) - 1, sessionId, method, params }) + "\0");
+  });
+  assert.ifError(error);
+  return result;
+}
+
+async function evaluate(expression) {
+  const answer = await send("Runtime.evaluate", { expression, awaitPromise: true, returnByValue: true });
+  assert.ifError(answer.exceptionDetails);
+  return answer.result.value;
+}
+
+const frames = () => evaluate("new Promise(done => requestAnimationFrame(() => requestAnimationFrame(done)))");
+const tiles = () => evaluate("JSON.parse(localStorage.towns.match(/\"tiles\":(\\[.*?\\])/)[1])");
+const mouse = (type, place) => send("Input.dispatchMouseEvent", { type, ...place, button: "left", clickCount: 1 });
+
+async function square(column, row) {
+  const map = await evaluate("document.querySelector('.map').getBoundingClientRect().toJSON()");
+  return { x: map.x + (map.width * (column - 0.5)) / 18, y: map.y + (map.height * (row - 0.5)) / 12 };
+}
+
+// Does the steps in a new Two Banks, paused, and returns the squares that they changed.
+async function changedBy({ width, height, tool }, steps) {
+  sessionId = undefined;
+  const { browserContextId } = await send("Target.createBrowserContext");
+  const { targetId } = await send("Target.createTarget", { url: "about:blank", browserContextId });
+  ({ sessionId } = await send("Target.attachToTarget", { targetId, flatten: true }));
+  await send("Emulation.setDeviceMetricsOverride", { width, height, deviceScaleFactor: 1, mobile: false });
+  await send("Page.navigate", { url: `http://127.0.0.1:${process.env.PORT}/` });
+
+  // Next day saves the town, once the page's script has started.
+  while (!(await evaluate("document.querySelector('[aria-label=\"Next day\"]')?.click(), 'towns' in localStorage"))) {}
+  await evaluate(`document.querySelector('[aria-label="${tool}"]').click()`);
+  await frames();
+
+  const before = await tiles();
+  await steps();
+  await frames();
+  return (await tiles()).flatMap((tile, i) => (tile === before[i] ? [] : [[(i % 18) + 1, Math.floor(i / 18) + 1]]));
+}
+
+try {
+  // The window ends in row 7, above a cottage. The lower one ends in row 5, above Pim's bakery.
+  for (const [height, cleared] of [[433, [[9, 6], [9, 7]]], [340, []]]) {
+    const changed = await changedBy({ width: 911, height, tool: "Clear" }, async () => {
+      const [start, end] = [await square(9, 4), await square(9, 10)];
+      await mouse("mousePressed", start);
+      for (let y = start.y; y < end.y; y += 6) await mouse("mouseMoved", { ...start, y });
+      await mouse("mouseReleased", end);
+    });
+    assert.deepEqual(changed, cleared, `a drag past the window's edge changed ${JSON.stringify(changed)}`);
+  }
+} finally {
+  sessionId = undefined;
+  send("Browser.close");
+  await once(chromium, "exit");
+  server.close();
+  rmSync(profile, { recursive: true, force: true, maxRetries: 10 });
+}
