@@ -5,13 +5,14 @@ A game about a village that grows into a market town. You lay lanes, cottages an
 It's a web page of HTML and SVG, written in Stet. **Stet's pages are experimental,** and this one has only been tried in Chromium.
 
     stet run --watch    # serves it at http://127.0.0.1:8080, with Node 22.15 or later
-    stet test           # some page tests need Chromium
+    stet test --scripts # the script and many page tests need Chromium
     stet prove
     stet release        # writes the site to site/dist
 
 ## Playing
 
-- Pick a tool, and click or drag on the map. A lane over water is a footbridge. On the keyboard, the arrows move and Enter builds, and the **?** button lists the other keys. A zoomed map pans to follow the arrows.
+- Pick a tool, and click or drag on the map. A lane over water is a footbridge. On the keyboard, the arrows move and Enter builds, and the **?** button lists the other keys. The page scrolls and a zoomed map pans to follow the arrows, which keep the cursor until the mouse really moves.
+- No work is done on a square that's out of the window or the map's frame, or under a notice or the zoom buttons. A pointer goes by the point that it's on, and Enter by the middle of the square.
 - With every tool, two fingers zoom and pan the map, and do no work. A finger does nothing as it lands. If it's still alone when it lifts, or has moved more than 10 pixels on the screen, its work starts on the square where it landed. **Those 10 pixels are the limit of telling a drag from a pinch:** a second finger that comes later ends the drag, and what was built stays. One that comes sooner, even off the map, means no work until both have lifted. A touch that's interrupted before its work began does nothing.
 - A drag works on the squares that it crosses, going straight between the places that the browser reports. Through a corner it takes one of the two squares beside it, so that a lane has no gaps.
 - A drag ends if the map moves on the screen, whatever moved it, and what was built stays. A panel that shrinks at the end of the page leaves blank room until you scroll away, so that the map keeps still.
@@ -94,7 +95,7 @@ A save is tested as it's read: that its shops stand in storefronts, are in order
 - A newcomer's choice between two equally good corners, the names and the gazette's words are tested by example. So is reading a save from the first version, in which no trade has waited and no shop has moved.
 - Page tests read back the roofs, tags, tables, cards, chart, routes and news, and try interrupted drags, reloads, two tabs and a phone. After each of their events, the game on the screen has to be the shelf's latest. They see where a moving shop lands, but its slide was only checked by hand, since a test's browser skips transitions.
 - No move writes over a newer save, though two saves within a few milliseconds can still cross.
-- No work is done out of sight. Tests check that at the edge of a zoomed map's frame, but not at the window's edge, where it fails today (see REVIEWS.md).
+- No work is done out of sight. Tests check that at the edge of a zoomed map's frame, at the window's edge and under a notice. A page test's pointer can't leave the window, so test/raw_input.mjs does that.
 - Random straight drags change just the squares that they cross. A quick drag round a corner on a busy page was only checked by hand, since a test's browser reports each move by itself.
 - A map that's moved by the wheel, the window, the arrows or a longer date does no work under a mouse or a finger that's down.
 - The map fits, and leaves room for a finger, on 52 screens from 320 pixels up. On five of them, a finger swipes to each tool, Undo and Pause, zoomed in and not, and the town doesn't change.

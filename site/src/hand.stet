@@ -10,7 +10,7 @@ import ./land { Work }
 import ./pinch
 import ./place { Place }
 import ./session
-import ./sight
+import ./sight { Sight }
 
 pub table Tool | label: Str   | work: Work?           | tip: Str {
   lane         | "Lane"       | some(Work.lane)       | "Drag to lay a lane. Over water it's a footbridge."
@@ -30,13 +30,16 @@ data Stroke {
 }
 
 // A finger that has landed alone, and may yet turn out to be half of a pinch.
-data Landing { event: PointerEvent, towns_replaced: Int }
+data Landing { event: PointerEvent, place: Place, towns_replaced: Int }
 
 // A finger that moves more than this many pixels of the screen is dragging.
 const drag_distance = 10.0
 
 pub var tool = Tool.lane
 pub var cursor: Spot? = none
+
+// The keys keep the cursor until the pointer really moves, though the map scrolls under it.
+var is_cursor_keyed = false
 var stroke: Stroke? = none
 var landing: Landing? = none
 
@@ -62,13 +65,15 @@ pub fn press(event: PointerEvent) {
   }
 
   if not is_alone { return }
-  place = place_under(event) else return
+  seen = Sight.now()
+  place = place_in_sight(event, seen) else return
   @cursor = place.spot
-  @pressed_map = page.rect(".map")
+  @is_cursor_keyed = false
+  @pressed_map = seen.map
   if event.touch {
-    @landing = Landing { event, towns_replaced: session.towns_replaced }
+    @landing = Landing { event, place, towns_replaced: session.towns_replaced }
   } else {
-    begin_stroke(place, event.id)
+    begin_stroke(place, event.id, seen)
   }
 }
 
@@ -82,15 +87,18 @@ fn is_second_finger(event: PointerEvent) -> Bool {
   event.touch and browser.event_of(event.handle)?.as<browser.PointerEvent>()?.is_primary == false
 }
 
-pub fn move(event: PointerEvent, zoom: Zoom) {
-  begin_if_dragged(event, zoom)
-  @cursor = if pinch.is_under_way { none } else { place_in_sight(event, zoom)?.spot }
+pub fn move(event: PointerEvent) {
+  if @is_cursor_keyed and event.dx == 0.0 and event.dy == 0.0 { return }
+  @is_cursor_keyed = false
+  begin_if_dragged(event)
+  seen = Sight.now()
+  @cursor = if pinch.is_under_way { none } else { place_in_sight(event, seen)?.spot }
   var held = @stroke else return
   if held.pointer != event.id { return }
 
   // A map that has moved has brought other squares under the pointer, which nobody aimed at.
-  if page.rect(".map") != @pressed_map { return stop_work() }
-  for step in steps_of(event) { drag(edit held, place_in_sight(step, zoom)) }
+  if seen.map != @pressed_map { return stop_work() }
+  for step in steps_of(event) { drag(edit held, place_in_sight(step, seen), seen) }
   @stroke = held
 }
 
@@ -107,25 +115,21 @@ fn steps_of(event: PointerEvent) -> List<PointerEvent> {
   steps + [event]
 }
 
-pub fn begin_if_dragged(event: PointerEvent, zoom: Zoom) {
+pub fn begin_if_dragged(event: PointerEvent) {
   from = @landing?.event else return
   moved = (event.client_x - from.client_x).hypot(event.client_y - from.client_y)
-  if moved > drag_distance { begin_landed(event.id, zoom) }
+  if moved > drag_distance { begin_landed(event.id) }
 }
 
-// A drag is followed out of the frame, where a zoomed map goes on unseen.
-fn place_in_sight(event: PointerEvent, zoom: Zoom) -> Place? {
-  is_in_sight = sight.has_point(zoom, event.x / event.width, event.y / event.height)
-  if is_in_sight { place_under(event) } else { none }
+// The event has to be the map's own. A drag is followed wherever it goes, even out of the window.
+fn place_in_sight(event: PointerEvent, seen: Sight) -> Place? {
+  (across, down) = (event.x / event.width, event.y / event.height)
+  place = try Place.at(across * F64(grid.columns), down * F64(grid.rows))
+  if seen.has(place) { place } else { none }
 }
 
-// The event has to be the map's own, which may be any size.
-fn place_under(event: PointerEvent) -> Place? {
-  Place.at(event.x / event.width * F64(grid.columns), event.y / event.height * F64(grid.rows))
-}
-
-pub fn lift(event: PointerEvent, zoom: Zoom) {
-  begin_landed(event.id, zoom)
+pub fn lift(event: PointerEvent) {
+  begin_landed(event.id)
   cancel(event)
 }
 
@@ -144,7 +148,9 @@ fn stop_work() {
   @landing = none
 }
 
-pub fn leave() { @cursor = none }
+pub fn leave() {
+  if not @is_cursor_keyed { @cursor = none }
+}
 
 // A button that's let go in another window is never reported.
 task drop_stroke {
@@ -162,13 +168,13 @@ task stop_at_dialog {
   let_go()
 }
 
-// Returns the zoom, panned to keep the cursor in sight.
+// Returns the zoom, panned to keep the cursor in its frame.
 pub fn press_key(event: KeyEvent, zoom: Zoom) -> Zoom {
   match event.key {
-    "ArrowLeft" => nudge(-1, 0)
-    "ArrowRight" => nudge(1, 0)
-    "ArrowUp" => nudge(0, -1)
-    "ArrowDown" => nudge(0, 1)
+    "ArrowLeft" => nudge(-1, 0, zoom)
+    "ArrowRight" => nudge(1, 0, zoom)
+    "ArrowUp" => nudge(0, -1, zoom)
+    "ArrowDown" => nudge(0, 1, zoom)
     "Enter" | " " => use_at_cursor(zoom)
     else => return zoom
   }
@@ -179,30 +185,29 @@ pub fn press_key(event: KeyEvent, zoom: Zoom) -> Zoom {
 }
 
 // The first key only brings the cursor up, in the middle of the map.
-fn nudge(right: Int, down: Int) {
-  @cursor = if @cursor is some(spot) {
-    grid.shifted(spot, right, down) else spot
-  } else {
-    grid.middle
-  }
+fn nudge(right: Int, down: Int, zoom: Zoom) {
+  to = if @cursor is some(spot) { grid.shifted(spot, right, down) else spot } else { grid.middle }
+  @cursor = to
+  @is_cursor_keyed = true
+  Sight.at(sight.panned_to(zoom, to)).scroll_to(to)
 }
 
 fn use_at_cursor(zoom: Zoom) {
-  spot = @cursor else return nudge(0, 0)
-  if not sight.has_middle_of(zoom, spot) { return }
-  begin_stroke(Place.middle_of(spot), 0)
+  spot = @cursor else return nudge(0, 0, zoom)
+  begin_stroke(Place.middle_of(spot), 0, Sight.at(zoom))
   @stroke = none
 }
 
-// Starts on the square where this finger landed, if that's still there to be seen.
-fn begin_landed(pointer: Int, zoom: Zoom) {
+// Starts on the square where this finger landed.
+fn begin_landed(pointer: Int) {
   if @landing?.event.id != pointer { return }
   landed = @landing.take() else return
   if landed.towns_replaced != session.towns_replaced { return }
-  if place_in_sight(landed.event, zoom) is some(place) { begin_stroke(place, pointer) }
+  begin_stroke(landed.place, pointer, Sight.now())
 }
 
-fn begin_stroke(place: Place, pointer: Int) {
+fn begin_stroke(place: Place, pointer: Int, seen: Sight) {
+  if not seen.has(place) { return }
   spot = place.spot
   work = @tool.work else return focus.inspect(spot)
 
@@ -210,17 +215,18 @@ fn begin_stroke(place: Place, pointer: Int) {
   if work != :clear and session.land.at(spot).is_building() { focus.inspect(spot) }
 
   var begun = Stroke { work, pointer }
-  drag(edit begun, place)
+  drag(edit begun, place, seen)
 
   // Storefronts go down one at a time, since a slip of the hand could start a price war.
   @stroke = if work == :storefront { none } else { begun }
 }
 
-fn drag(edit held: Stroke, to: Place?) {
+fn drag(edit held: Stroke, to: Place?, seen: Sight) {
   from = replace(edit held.last, to)
   end = to else return
   for place in if from is some(start) { start.way_to(end) } else { [end] } {
     spot = place.spot
+    if spot != end.spot and not seen.has(place) { continue }
     if session.game.refusal(held.work, spot) is not some(refusal) {
       session.build(held.work, spot, held.has_built)
       held.has_built = true

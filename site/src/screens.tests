@@ -10,7 +10,12 @@ import ./shelf { Shelf }
 pub data Screen { tab: BrowserTab, width: F64, height: F64 }
 
 // The town is paused, and the page is scrolled to its top.
-pub fn open(width: Int, height: Int, game: Game = Game(:banks), is_touched: Bool = false) -> Screen {
+pub fn open(
+  width: Int,
+  height: Int,
+  game: Game = Game(:banks),
+  is_touched: Bool = false,
+) -> Screen {
   var shelf = Shelf()
   shelf.put(game)
   tab = open_blank_tab()
@@ -36,8 +41,10 @@ pub fn middle(box: BoundingBox) -> (F64, F64) {
 
 // A page scrolls by whole pixels, so the box may stick out by part of one.
 pub fn Screen.shows_all_of(self, box: BoundingBox) -> Bool {
-  box.x > -1.0 and box.x + box.width < @width + 1.0
-    and box.y > -1.0 and box.y + box.height < @height + 1.0
+  box.x > -1.0
+    and box.x + box.width < @width + 1.0
+    and box.y > -1.0
+    and box.y + box.height < @height + 1.0
 }
 
 pub fn Screen.scrolled(self) -> F64 { -@tab.bounding_box(css("html")).y }
@@ -64,7 +71,8 @@ pub fn Screen.scroll_by(self, pixels: F64) { @tab.scroll_by(css("html"), 0.0, pi
 // The columns and rows of the squares that aren't as they were in `before`.
 pub fn Screen.changed_since(self, before: Game) -> List<(Int, Int)> {
   land = stored_game(@tab).town.land
-  List.filled_by(grid.size, spot => spot)
+  List
+    .filled_by(grid.size, spot => spot)
     .filter(spot => land.at(spot) != before.town.land.at(spot))
     .map(spot => (spot % 18 + 1, spot / 18 + 1))
 }

@@ -1,5 +1,5 @@
-// Keeps the page as long as the part that's in the window. Otherwise a panel that shrinks at the end
-// of the page would scroll it back, and drop the map under the pointer.
+// Keeps the page as long as the part that's in the window. Otherwise a panel that shrinks at the
+// end of the page would scroll it back, and drop the map under the pointer.
 import page
 
 pub view Footing() {

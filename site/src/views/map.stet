@@ -23,7 +23,7 @@ pub view TownMap(edit zoom: Zoom) {
     tabindex="0"
     on.pointerdown={hand.press(event)}
     on.pointermove={
-      hand.move(event, @zoom)
+      hand.move(event)
       @zoom = pinch.move(event, @zoom)
     }
     on.pointerleave={hand.leave()}

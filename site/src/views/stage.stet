@@ -16,8 +16,8 @@ pub view Stage() {
     class="stage"
     class.zoomed={@zoom.scale > 1.0}
     class.pinched={pinch.is_under_way}
-    on.pointermove={hand.begin_if_dragged(event, @zoom)}
-    on.pointerup={hand.lift(event, @zoom)}
+    on.pointermove={hand.begin_if_dragged(event)}
+    on.pointerup={hand.lift(event)}
     on.pointercancel={hand.cancel(event)}
   >
     <Zoomable label="Zoom and pan the map" most={sight.most_zoom} zoom={edit @zoom}>
