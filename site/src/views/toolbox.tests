@@ -1,7 +1,8 @@
-import test_tabs { BrowserTab, role, wait }
+import test_tabs { BrowserTab, css, role, wait }
 import ../game { Game }
 import ../playing { click_square }
 import ../screens { middle }
+import ../trade { Trade }
 
 with test_tabs
 
@@ -27,4 +28,58 @@ test "one click takes a tool or Undo from under the tip of the button above it" 
   }
 
   expect screen.changed_since(Game(:banks)).is_empty()
+}
+
+const with_tips = [
+  "Pause", "Play", "Hurry", "Next day", "How it works", "Lane", "Cottage", "Storefront", "Clear",
+  "Look", "Undo",
+]
+
+test "in each layout, the pointer reaches every button through every tip" {
+  set_time_limit(180s)
+  (width, height) = each((1366, 768), (390, 800), (844, 640))
+  screen = screens.open(width, height)
+  tab = screen.tab
+  click_square(tab, 9, 6)
+
+  // Redo is the other one, and is disabled.
+  expect tab.count(css("[data-tip]")) == with_tips.size + 1
+  labels = with_tips.map(label => Text(label)) + Trade.all.map(trade => Text(trade.title))
+  boxes = labels.map(label => tab.bounding_box(role(:button, label)))
+  var covered = 0
+  for owner in with_tips {
+    rest_on(tab, role(:button, owner))
+    tip = tab.bounding_box(role(:tooltip))
+    for i, box in boxes {
+      (left, right) = (max(box.x, tip.x), min(box.x + box.width, tip.x + tip.width))
+      (top, bottom) = (max(box.y, tip.y), min(box.y + box.height, tip.y + tip.height))
+      if right - left < 10.0 or bottom - top < 10.0 { continue }
+
+      // This step fails if anything but the button is at that point.
+      rest_on(tab, role(:button, owner))
+      (x, y) = ((left + right) / 2.0 - box.x, (top + bottom) / 2.0 - box.y)
+      tab.point_at(role(:button, labels[i]), x, y)
+      covered += 1
+    }
+  }
+
+  expect covered > 0
+}
+
+test "a click doesn't go through a tip to a square that it hides" {
+  screen = screens.open(1366, 768, game: Game(:meadow))
+  tab = screen.tab
+  place = middle(screen.square(2, 3))
+  screen.point_at(place)
+  tab.press_in("Cottage", "shift+tab")
+  wait(600ms)
+  expect tab.bounding_box(role(:tooltip)).overlaps(screen.square(2, 3))
+  tab.pointer_down()
+  tab.pointer_up()
+  expect screen.changed_since(Game(:meadow)).is_empty()
+
+  tab.hover(css("h1"))
+  wait(600ms)
+  click_square(tab, 1, 2)
+  expect screen.changed_since(Game(:meadow)) == [(2, 3)]
 }
