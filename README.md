@@ -12,11 +12,12 @@ It's a web page of HTML and SVG, written in Stet. **Stet's pages are experimenta
 ## Playing
 
 - Pick a tool, and click or drag on the map. A lane over water is a footbridge. On the keyboard, the arrows move and Enter builds, and the **?** button lists the other keys. The page scrolls and a zoomed map pans to follow the arrows, which keep the cursor until the mouse really moves.
-- No work is done on a square that's out of the window or the map's frame, or under a notice or the zoom buttons. A pointer goes by the point that it's on, and Enter by the middle of the square.
+- No work is done on a square that's out of the window or the map's frame, or under a notice, a tip or the zoom buttons. A pointer goes by the point that it's on, and Enter by the middle of the square.
 - With every tool, two fingers zoom and pan the map, and do no work. A finger does nothing as it lands. If it's still alone when it lifts, or has moved more than 10 pixels on the screen, its work starts on the square where it landed. **Those 10 pixels are the limit of telling a drag from a pinch:** a second finger that comes later ends the drag, and what was built stays. One that comes sooner, even off the map, means no work until both have lifted. A touch that's interrupted before its work began does nothing.
 - A drag works on the squares that it crosses, going straight between the places that the browser reports. Through a corner it takes one of the two squares beside it, so that a lane has no gaps.
 - A drag ends if the map moves on the screen, whatever moved it, and what was built stays. A panel that shrinks at the end of the page leaves blank room until you scroll away, so that the map keeps still.
 - The whole map always fits the window. A finger on it never scrolls the page, so on any screen of at least 320 pixels each way there's room to swipe above, below or beside it. On a phone held sideways, the tools are beside it.
+- A click goes through a tip to any button beneath it.
 - Pick a trade along the top to see its catchments and prices. Click a building to see its sums. A price tag hangs on its own shop's front. For a trade with no shop, the roofs keep the pedlar's color, and the imagined tag lies on the lane and points at its storefront.
 - A shop that moves slides across the map, unless motion is reduced, and its open details follow it. A shopkeeper who will move or sell tomorrow says so, and the gazette's story of a move ends with the price at the new corner.
 - A card says "Buyout in 4 days" in place of "No storefront" if some shop would give way at today's prices and with today's empty storefronts. That shop is taken to weigh today's price, a coin less and a coin more. The count is ten less the days waited, and at least 1. It doesn't foresee a price turn, or a rarer trade's bid. The advice names the shop once that's the commonest trade in need.
@@ -95,9 +96,10 @@ A save is tested as it's read: that its shops stand in storefronts, are in order
 - A newcomer's choice between two equally good corners, the names and the gazette's words are tested by example. So is reading a save from the first version, in which no trade has waited and no shop has moved.
 - Page tests read back the roofs, tags, tables, cards, chart, routes and news, and try interrupted drags, reloads, two tabs and a phone. After each of their events, the game on the screen has to be the shelf's latest. They see where a moving shop lands, but its slide was only checked by hand, since a test's browser skips transitions.
 - No move writes over a newer save, though two saves within a few milliseconds can still cross.
-- No work is done out of sight. Tests check that at the edge of a zoomed map's frame, at the window's edge and under a notice. A page test's pointer can't leave the window, so test/raw_input.mjs does that.
+- No work is done out of sight. Tests check that at the edge of a zoomed map's frame, at the window's edge and under a notice or a tip. A page test's pointer can't leave the window, so test/raw_input.mjs does that.
 - Random straight drags change just the squares that they cross. A quick drag round a corner on a busy page was only checked by hand, since a test's browser reports each move by itself.
 - A map that's moved by the wheel, the window, the arrows or a longer date does no work under a mouse or a finger that's down.
+- In three layouts, the pointer reaches the buttons that lie under each tip.
 - The map fits, and leaves room for a finger, on 52 screens from 320 pixels up. On five of them, a finger swipes to each tool, Undo and Pause, zoomed in and not, and the town doesn't change.
 - No day passes by itself while the player has the town paused, on random steps in two tabs, or behind any of the dialogs.
 - Random gestures with each building tool agree with a slow model of the rule for fingers, and each tool's pinch moves the map as Look's does. Those fingers are Chromium's simulated ones.
@@ -111,7 +113,7 @@ All of it is in site/src.
 | The rules | `grid`, `land`, `walks`, `trade`, `market`, `shopkeeper`, `departure`, `town` |
 | The game round them | `valley`, `progress`, `game`, `shelf` |
 | What's worked out for the player | `catchment`, `outlook`, `advice`, `gazette`, `price_log`, `names`, `shapes`, `place`, `sight` |
-| The page's state | `session`, `hand`, `pinch`, `focus`, `commands` |
+| The page's state | `session`, `hand`, `pinch`, `stray`, `focus`, `commands` |
 | The views | `app`, and views/ |
 | Why the walks are the shortest, and a day keeps its rules | proofs/walks, proofs/town |
 

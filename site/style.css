@@ -72,6 +72,9 @@ main > aside { grid-area: aside; display: grid; grid-template-columns: minmax(0,
 
 dialog h2 { font: 700 1.45rem/1.2 var(--font-heading) }
 
+/* A tip may lie over another button, and mustn't take its click. */
+.tip { pointer-events: none }
+
 .swatch { display: inline-block; width: 0.7em; height: 0.7em; margin-inline-end: 0.45em; border-radius: 50%; background: var(--tint, var(--thatch)) }
 .chosen { color: var(--good); font-weight: 600 }
 .behind { color: var(--bad); font-weight: 600 }

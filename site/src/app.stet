@@ -4,6 +4,7 @@ import widgets/tooltips
 import ./commands
 import ./hand
 import ./session
+import ./stray
 import ./views/advisor { Advisor }
 import ./views/charter { Charter }
 import ./views/footing { Footing }
@@ -18,6 +19,7 @@ import ./views/trade_strip { TradeStrip }
 view Page() {
   <div
     class="page"
+    on.mount={stray.listen()}
     on.keydown={commands.press_key(event)}
     on.pointerdown={hand.press_anywhere(event)}
   >
@@ -37,6 +39,6 @@ view Page() {
     if session.is_celebrating { <Charter/> }
     <dialog.ConfirmDialog/>
     <toasts.ToastList/>
-    <tooltips.Tooltips/>
+    <tooltips.Tooltips popup_class="tip"/>
   </div>
 }

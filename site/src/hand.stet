@@ -11,6 +11,7 @@ import ./pinch
 import ./place { Place }
 import ./session
 import ./sight { Sight }
+import ./stray
 
 pub table Tool | label: Str   | work: Work?           | tip: Str {
   lane         | "Lane"       | some(Work.lane)       | "Drag to lay a lane. Over water it's a footbridge."
@@ -64,7 +65,7 @@ pub fn press(event: PointerEvent) {
     pinch.press(event, is_alone)
   }
 
-  if not is_alone { return }
+  if not is_alone or stray.is_on_tip { return }
   seen = Sight.now()
   place = place_in_sight(event, seen) else return
   @cursor = place.spot

@@ -8,7 +8,7 @@ import ./place { Place }
 pub const most_zoom = 4.0
 
 // What may be drawn over the map.
-const covering = ".toast, .zoomable-buttons"
+const covering = ".toast, .tip, .zoomable-buttons"
 
 // Where things are on the screen. A zoomed map goes on unseen outside its frame.
 pub type Sight { pub readonly map: Rect, frame: Rect, view: Rect, covers: List<Rect> }
@@ -54,7 +54,7 @@ fn Sight.on_screen(self, place: Place) -> (F64, F64) {
 
 fn Sight.side(self) -> F64 { @map.width / F64(grid.columns) }
 
-fn holds(box: Rect, x: F64, y: F64) -> Bool {
+pub fn holds(box: Rect, x: F64, y: F64) -> Bool {
   box.x <= x < box.x + box.width and box.y <= y < box.y + box.height
 }
 

@@ -6,7 +6,9 @@ import ../trade { Trade }
 
 with test_tabs
 
+// A press hides a tip until the pointer has been away.
 fn rest_on(tab: BrowserTab, target: Str) {
+  tab.hover(css("h1"))
   tab.hover(target)
   wait(600ms)
   expect tab.is_visible(role(:tooltip))
