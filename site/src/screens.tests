@@ -49,16 +49,30 @@ pub fn Screen.shows_all_of(self, box: BoundingBox) -> Bool {
 
 pub fn Screen.scrolled(self) -> F64 { -@tab.bounding_box(css("html")).y }
 
+// What a pointer can reach: the front dialog with its backdrop, or else the page.
+pub fn Screen.front(self) -> Text {
+  css(["dialog.confirm", "dialog"].first_where(layer => @tab.count(css(layer)) > 0) else "html")
+}
+
+fn Screen.in_front(self, place: (F64, F64)) -> (Text, F64, F64) {
+  target = @front()
+  box = @tab.bounding_box(target)
+  (target, place.0 - box.x, place.1 - box.y)
+}
+
 pub fn Screen.point_at(self, place: (F64, F64)) {
-  @tab.point_at(css("html"), place.0, place.1 + @scrolled())
+  (target, x, y) = @in_front(place)
+  @tab.point_at(target, x, y)
 }
 
 pub fn Screen.finger_down(self, place: (F64, F64)) {
-  @tab.finger_down(css("html"), place.0, place.1 + @scrolled())
+  (target, x, y) = @in_front(place)
+  @tab.finger_down(target, x, y)
 }
 
 pub fn Screen.finger_move(self, place: (F64, F64)) {
-  @tab.finger_move(css("html"), place.0, place.1 + @scrolled())
+  (target, x, y) = @in_front(place)
+  @tab.finger_move(target, x, y)
 }
 
 pub fn Screen.tap(self, place: (F64, F64)) {
