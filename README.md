@@ -17,6 +17,7 @@ It's a web page of HTML and SVG, written in Stet. **Stet's pages are experimenta
 - A drag works on the squares that it crosses, going straight between the places that the browser reports. Through a corner it takes one of the two squares beside it, so that a lane has no gaps.
 - A drag ends if the map moves on the screen, whatever moved it, and what was built stays. A panel that shrinks at the end of the page leaves blank room until you scroll away, so that the map keeps still.
 - The whole map always fits the window. A finger on it never scrolls the page, so on any screen of at least 320 pixels each way there's room to swipe above, below or beside it. On a phone held sideways, the tools are beside it.
+- A double-click or double tap in a dialog, or on its backdrop, does nothing to the town behind it. **The limit is half a second and 30 pixels:** a press on the map that comes that soon after such a click ends, and that near it, is taken for more of the same click, and starts the half second again. A later or farther one works as ever, even if it was meant as a slow double-click.
 - A click goes through a tip to any button beneath it.
 - Pick a trade along the top to see its catchments and prices. Click a building to see its sums. A price tag hangs on its own shop's front. For a trade with no shop, the roofs keep the pedlar's color, and the imagined tag lies on the lane and points at its storefront.
 - A shop that moves slides across the map, unless motion is reduced, and its open details follow it. A shopkeeper who will move or sell tomorrow says so, and the gazette's story of a move ends with the price at the new corner.
@@ -99,6 +100,7 @@ A save is tested as it's read: that its shops stand in storefronts, are in order
 - No work is done out of sight. Tests check that at the edge of a zoomed map's frame, at the window's edge and under a notice or a tip. A page test's pointer can't leave the window, so test/raw_input.mjs does that.
 - Random straight drags change just the squares that they cross. A quick drag round a corner on a busy page was only checked by hand, since a test's browser reports each move by itself.
 - A map that's moved by the wheel, the window, the arrows or a longer date does no work under a mouse or a finger that's down.
+- Quick presses that close the rules or the list of valleys, or start a valley over, change nothing more, with each building tool, by mouse and by finger. The charter is tried with Clear.
 - In three layouts, the pointer reaches the buttons that lie under each tip.
 - The map fits, and leaves room for a finger, on 52 screens from 320 pixels up. On five of them, a finger swipes to each tool, Undo and Pause, zoomed in and not, and the town doesn't change.
 - No day passes by itself while the player has the town paused, on random steps in two tabs, or behind any of the dialogs.

@@ -65,7 +65,7 @@ pub fn press(event: PointerEvent) {
     pinch.press(event, is_alone)
   }
 
-  if not is_alone or stray.is_on_tip { return }
+  if not is_alone or stray.is_latest { return }
   seen = Sight.now()
   place = place_in_sight(event, seen) else return
   @cursor = place.spot
