@@ -98,7 +98,7 @@ A save is tested as it's read: that its shops stand in storefronts, are in order
 - Page tests read back the roofs, tags, tables, cards, chart, routes and news, and try interrupted drags, reloads, two tabs and a phone. After each of their events, the game on the screen has to be the shelf's latest. They see where a moving shop lands, but its slide was only checked by hand, since a test's browser skips transitions.
 - No move writes over a newer save, though two saves within a few milliseconds can still cross.
 - No work is done out of sight. Tests check that at the edge of a zoomed map's frame, at the window's edge and under a notice or a tip. A page test's pointer can't leave the window, so test/raw_input.mjs does that.
-- Random straight drags change just the squares that they cross. A quick drag round a corner on a busy page was only checked by hand, since a test's browser reports each move by itself.
+- Random straight drags change just the squares that they cross. test/raw_input.mjs tries a quick one round a corner, on a busy page.
 - A map that's moved by the wheel, the window, the arrows or a longer date does no work under a mouse or a finger that's down.
 - Quick presses that close the rules or the list of valleys, or start a valley over, change nothing more, with each building tool, by mouse and by finger. The charter is tried with Clear.
 - In three layouts, the pointer reaches the buttons that lie under each tip.

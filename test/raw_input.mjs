@@ -90,6 +90,17 @@ try {
     });
     assert.deepEqual(changed, cleared, `a drag past the window's edge changed ${JSON.stringify(changed)}`);
   }
+
+  // Moves that come while the page is busy reach it as one.
+  const corner = [[2, 3], [2, 4], [2, 5], [2, 6], [2, 7], [3, 7], [4, 7]];
+  const laid = await changedBy({ width: 1280, height: 800, tool: "Lane" }, async () => {
+    const [start, ...rest] = await Promise.all(corner.map(([column, row]) => square(column, row)));
+    await mouse("mousePressed", start);
+    const busy = evaluate("for (const end = Date.now() + 300; Date.now() < end; );");
+    await Promise.all([busy, ...rest.map(place => mouse("mouseMoved", place))]);
+    await mouse("mouseReleased", rest.at(-1));
+  });
+  assert.deepEqual(laid, corner, `a quick drag round a corner changed ${JSON.stringify(laid)}`);
 } finally {
   sessionId = undefined;
   send("Browser.close");
