@@ -1,6 +1,6 @@
 #!/usr/bin/env node
-// Gives the built page the input that a page test can't, such as a pointer outside the window.
-// It drives Chromium by its DevTools protocol. Columns and rows are counted from 1.
+// Gives the built page the input that a page test can't, such as a pointer outside the window or a
+// pinch that lasts. It drives Chromium by its DevTools protocol. Columns and rows are counted from 1.
 import assert from "node:assert/strict";
 import { spawn } from "node:child_process";
 import { once } from "node:events";
@@ -54,18 +54,22 @@ const frames = () => evaluate("new Promise(done => requestAnimationFrame(() => r
 const tiles = () => evaluate("JSON.parse(localStorage.towns.match(/\"tiles\":(\\[.*?\\])/)[1])");
 const mouse = (type, place) => send("Input.dispatchMouseEvent", { type, ...place, button: "left", clickCount: 1 });
 
+const touch = (type, ...places) =>
+  send("Input.dispatchTouchEvent", { type, touchPoints: places.map(([x, y], id) => ({ x, y, id })) });
+
 async function square(column, row) {
   const map = await evaluate("document.querySelector('.map').getBoundingClientRect().toJSON()");
   return { x: map.x + (map.width * (column - 0.5)) / 18, y: map.y + (map.height * (row - 0.5)) / 12 };
 }
 
 // Does the steps in a new Two Banks, paused, and returns the squares that they changed.
-async function changedBy({ width, height, tool }, steps) {
+async function changedBy({ width, height, tool, mobile = false }, steps) {
   sessionId = undefined;
   const { browserContextId } = await send("Target.createBrowserContext");
   const { targetId } = await send("Target.createTarget", { url: "about:blank", browserContextId });
   ({ sessionId } = await send("Target.attachToTarget", { targetId, flatten: true }));
-  await send("Emulation.setDeviceMetricsOverride", { width, height, deviceScaleFactor: 1, mobile: false });
+  await send("Emulation.setDeviceMetricsOverride", { width, height, deviceScaleFactor: 1, mobile });
+  await send("Emulation.setTouchEmulationEnabled", { enabled: mobile });
   await send("Page.navigate", { url: `http://127.0.0.1:${process.env.PORT}/` });
 
   // Next day saves the town, once the page's script has started.
@@ -101,6 +105,19 @@ try {
     await mouse("mouseReleased", rest.at(-1));
   });
   assert.deepEqual(laid, corner, `a quick drag round a corner changed ${JSON.stringify(laid)}`);
+
+  // The browser has magnified the page until there's nothing but map on the screen.
+  const pinched = await changedBy({ width: 844, height: 390, tool: "Lane", mobile: true }, async () => {
+    await send("Emulation.setPageScaleFactor", { pageScaleFactor: 2 });
+    await evaluate("document.querySelector('.map').scrollIntoView({ block: 'center', inline: 'center' })");
+    await frames();
+    await touch("touchStart", [20, 100], [400, 100]);
+    for (let gap = 0; gap <= 170; gap += 10) await touch("touchMove", [20 + gap, 100], [400 - gap, 100]);
+    await touch("touchEnd");
+    await frames();
+    assert.equal(await evaluate("visualViewport.scale"), 1, "a pinch on the map left the page magnified");
+  });
+  assert.deepEqual(pinched, []);
 } finally {
   sessionId = undefined;
   send("Browser.close");
