@@ -16,7 +16,7 @@ It's a web page of HTML and SVG, written in Stet. **Stet's pages are experimenta
 - With every tool, two fingers zoom and pan the map, and do no work. A finger does nothing as it lands. If it's still alone when it lifts, or has moved more than 10 pixels on the screen, its work starts on the square where it landed. **Those 10 pixels are the limit of telling a drag from a pinch:** a second finger that comes later ends the drag, and what was built stays. One that comes sooner, even off the map, means no work until both have lifted. A touch that's interrupted before its work began does nothing.
 - A drag works on the squares that it crosses, going straight between the places that the browser reports. Through a corner it takes one of the two squares beside it, so that a lane has no gaps.
 - A drag ends if the map moves on the screen, whatever moved it, and what was built stays. A panel that shrinks at the end of the page leaves blank room until you scroll away, so that the map keeps still.
-- The whole map always fits the window. A finger on it never scrolls the page, so on any screen of at least 320 pixels each way there's room to swipe above, below or beside it. On a phone held sideways, the tools are beside it.
+- The whole map always fits the window. A finger on it never scrolls the page, so on any screen of at least 320 pixels each way there's room to swipe above, below or beside it. On a phone held sideways, the tools are beside it. While the browser has the whole page magnified, two fingers on the map pan and zoom the page instead, since the map may be all that shows.
 - A double-click or double tap in a dialog, or on its backdrop, does nothing to the town behind it. **The limit is half a second and 30 pixels:** a press on the map that comes that soon after such a click ends, and that near it, is taken for more of the same click, and starts the half second again. A later or farther one works as ever, even if it was meant as a slow double-click.
 - A click goes through a tip to any button beneath it.
 - Pick a trade along the top to see its catchments and prices. Click a building to see its sums. A price tag hangs on its own shop's front. For a trade with no shop, the roofs keep the pedlar's color, and the imagined tag lies on the lane and points at its storefront.
@@ -102,7 +102,7 @@ A save is tested as it's read: that its shops stand in storefronts, are in order
 - A map that's moved by the wheel, the window, the arrows or a longer date does no work under a mouse or a finger that's down.
 - Quick presses that close the rules or the list of valleys, or start a valley over, change nothing more, with each building tool, by mouse and by finger. The charter is tried with Clear.
 - In three layouts, the pointer reaches the buttons that lie under each tip.
-- The map fits, and leaves room for a finger, on 52 screens from 320 pixels up. On five of them, a finger swipes to each tool, Undo and Pause, zoomed in and not, and the town doesn't change.
+- The map fits, and leaves room for a finger, on 52 screens from 320 pixels up. On five of them, a finger swipes to each tool, Undo and Pause, zoomed in and not, and the town doesn't change. test/raw_input.mjs pinches out of a magnified page.
 - No day passes by itself while the player has the town paused, on random steps in two tabs, or behind any of the dialogs.
 - Random gestures with each building tool agree with a slow model of the rule for fingers, and each tool's pinch moves the map as Look's does. Those fingers are Chromium's simulated ones.
 

@@ -3,6 +3,9 @@
 /* The frame leaves its glide on after a zoom button, and the map would lag behind the fingers. */
 .stage.pinched :global(.zoomable-picture) { transition: none }
 
+/* The map may be all that shows of a magnified page, so two fingers have to be able to leave it. */
+.stage.magnified :global(:is(.zoomable-frame, .zoomable-picture, .map)) { touch-action: pinch-zoom }
+
 /* The buttons would cover squares that can be built on, so they're hidden or moved below. */
 @media (min-width: 60.01rem) {
   .stage:not(.zoomed) :global(.zoomable-buttons), small { display: none }

@@ -1,4 +1,5 @@
 // The frame round the map, in which it can be zoomed and panned. That matters most on a phone.
+import browser
 import extra/zoomable { Zoom, Zoomable }
 import ../grid { Spot }
 import ../hand
@@ -10,11 +11,22 @@ import ./map { TownMap }
 
 pub view Stage() {
   var zoom = Zoom.new()
+  var is_page_magnified = false
+
+  task follow_magnification {
+    shown = window.visual_viewport else panic("the page is in a window")
+    loop {
+      // A page that's pinched back may stop a hair short of its own size.
+      @is_page_magnified = shown.scale > 1.01
+      _ = await shown.next_resize()
+    }
+  }
 
   // With Look the frame takes over a pointer that's down, so the rest of a touch is heard out here.
   <div
     class="stage"
     class.zoomed={@zoom.scale > 1.0}
+    class.magnified={@is_page_magnified}
     class.pinched={pinch.is_under_way}
     on.pointermove={hand.begin_if_dragged(event)}
     on.pointerup={hand.lift(event)}
