@@ -4,10 +4,10 @@ A game about a village that grows into a market town. You lay lanes, cottages an
 
 It's a web page of HTML and SVG, written in Stet. **Stet's pages are experimental,** and this one has only been tried in Chromium.
 
-    stet run --watch    # serves it at http://127.0.0.1:8080, with Node 22.15 or later
-    stet test --scripts # the script and many page tests need Chromium
+    stet run --watch       # serves it at http://127.0.0.1:8080, with Node 22.15 or later
+    stet test --scripts    # the page tests and the script need Chromium
     stet prove
-    stet release        # writes the site to site/dist
+    stet release           # writes the site to site/dist
 
 ## Playing
 
@@ -101,14 +101,14 @@ A save is tested as it's read: that its shops stand in storefronts, are in order
 - Random straight drags change just the squares that they cross. test/raw_input.mjs tries a quick one round a corner, on a busy page.
 - A map that's moved by the wheel, the window, the arrows or a longer date does no work under a mouse or a finger that's down.
 - Quick presses that close the rules or the list of valleys, or start a valley over, change nothing more, with each building tool, by mouse and by finger. The charter is tried with Clear.
-- In three layouts, the pointer reaches the buttons that lie under each tip.
+- In three layouts, the pointer reaches the buttons that lie under each tip but Redo's.
 - The map fits, and leaves room for a finger, on 52 screens from 320 pixels up. On five of them, a finger swipes to each tool, Undo and Pause, zoomed in and not, and the town doesn't change. test/raw_input.mjs pinches out of a magnified page.
 - No day passes by itself while the player has the town paused, on random steps in two tabs, or behind any of the dialogs.
 - Random gestures with each building tool agree with a slow model of the rule for fingers, and each tool's pinch moves the map as Look's does. Those fingers are Chromium's simulated ones.
 
 ## The code
 
-All of it is in site/src.
+All of it is in site/src, apart from the one script in test/.
 
 | | |
 |-|-|

@@ -41,6 +41,7 @@ pub var cursor: Spot? = none
 
 // The keys keep the cursor until the pointer really moves, though the map scrolls under it.
 var is_cursor_keyed = false
+
 var stroke: Stroke? = none
 var landing: Landing? = none
 
@@ -65,7 +66,7 @@ pub fn press(event: PointerEvent) {
     pinch.press(event, is_alone)
   }
 
-  if not is_alone or stray.is_latest { return }
+  if not is_alone or stray.was_aimed_elsewhere { return }
   seen = Sight.now()
   place = place_in_sight(event, seen) else return
   @cursor = place.spot

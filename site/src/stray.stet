@@ -10,10 +10,11 @@ const double_click_distance = 30.0
 
 type Aim = tip | dialog | below
 
+// What the latest press was aimed at, and where a click in a dialog has just ended.
 var latest = Aim.below
 var dialog_click: (F64, F64)? = none
 
-pub live is_latest = @latest != :below
+pub live was_aimed_elsewhere = @latest != :below
 
 // A press hides a tip or closes a dialog before the map hears of it, so this listens ahead of both.
 pub fn listen() {
