@@ -17,7 +17,8 @@ const server = createServer((request, response) => {
   } catch {
     response.writeHead(404).end();
   }
-}).listen(process.env.PORT, "127.0.0.1");
+}).listen(0, "127.0.0.1");
+await once(server, "listening");
 
 // Chromium's own sandbox won't start as root. It exits when its pipe closes.
 const profile = mkdtempSync(join(tmpdir(), "raw-input-"));
@@ -70,7 +71,7 @@ async function changedBy({ width, height, tool, mobile = false }, steps) {
   ({ sessionId } = await send("Target.attachToTarget", { targetId, flatten: true }));
   await send("Emulation.setDeviceMetricsOverride", { width, height, deviceScaleFactor: 1, mobile });
   await send("Emulation.setTouchEmulationEnabled", { enabled: mobile });
-  await send("Page.navigate", { url: `http://127.0.0.1:${process.env.PORT}/` });
+  await send("Page.navigate", { url: `http://127.0.0.1:${server.address().port}/` });
 
   // Next day saves the town, once the page's script has started.
   while (!(await evaluate("document.querySelector('[aria-label=\"Next day\"]')?.click(), 'towns' in localStorage"))) {}
