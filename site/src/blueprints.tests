@@ -7,6 +7,9 @@ import ./trade { Trade }
 import ./valley { Valley }
 import ./walks { Walks }
 
+// The first version of the page wrote this. It has Two Banks, and Crag Hollow with its charter.
+pub const first_save: Str = embed "samples/first_save.json"
+
 const two_banks = """
   TTT.T...~.h+hT..TT
   TT..hhhh~~h+h.T..T

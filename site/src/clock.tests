@@ -1,12 +1,10 @@
 // When days pass by themselves, and when they mustn't.
 import random
 import test_tabs { BrowserTab, css, open_tab, role, wait }
-import ./blueprints
+import ./blueprints { first_save }
 import ./playing { bridge_the_ford, open_paused, open_saved, pass_days, stored_game, texts }
 
 with test_tabs
-
-const first_save: Str = embed "samples/first_save.json"
 
 fn pace_shown(tab: BrowserTab) -> Text? {
   tab.attribute(css("[aria-label='Time'] [aria-pressed='true']"), "aria-label")

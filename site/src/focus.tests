@@ -1,9 +1,9 @@
-import json
 import test_tabs { css, open_tab }
 import ./blueprints
 import ./game { Game }
-import ./playing { bridge_the_ford, click_square, open_paused, open_saved, pass_days, texts }
-import ./shelf { Shelf }
+import ./playing {
+  bridge_the_ford, click_square, open_paused, open_saved, pass_days, store_game, texts,
+}
 
 with test_tabs
 
@@ -192,8 +192,6 @@ test "the details don't leap to a shop of the same date when another tab changes
   click_square(tab, 8, 5)
   expect texts(tab, ".inspector h2") == ["Pim the baker"]
 
-  var shelf = Shelf()
-  shelf.put(Game(:isles))
-  tab.store(:local, "towns", json.encode(shelf))
+  store_game(tab, Game(:isles))
   expect tab.count(css(".shop")) == 1 and tab.count(css(".inspected")) == 0
 }

@@ -1,10 +1,10 @@
-import json
 import random
 import test_tabs { BrowserTab, css }
 import ./game { Game }
-import ./playing { bridge_the_ford, click_square, drag_over, open_paused, point_at_square, texts }
+import ./playing {
+  bridge_the_ford, click_square, drag_over, open_paused, point_at_square, store_game, texts,
+}
 import ./screens
-import ./shelf { Shelf }
 
 with test_tabs
 
@@ -69,12 +69,6 @@ test "a drag ends when the player goes to another window" {
   expect texts(tab, ".stock-cottage") == ["2 to place"]
 }
 
-fn go_to_the_isles_elsewhere(tab: BrowserTab, is_heard: Bool) {
-  var saved = Shelf()
-  saved.put(Game(:isles))
-  tab.store(:local, "towns", json.encode(saved), is_heard: is_heard)
-}
-
 // The lane at column 5 is cleared, and the button is still down.
 fn begin_clearing() -> BrowserTab {
   tab = open_paused()
@@ -86,7 +80,7 @@ fn begin_clearing() -> BrowserTab {
 
 test "a drag doesn't go on to clear a shop in the town that another tab has opened" {
   tab = begin_clearing()
-  go_to_the_isles_elsewhere(tab, true)
+  store_game(tab, Game(:isles))
   point_at_square(tab, 12, 6)
   expect texts(tab, ".standing") == ["The Isles · Hamlet"]
   expect tab.count(css(".map .storefront")) == 1
@@ -99,8 +93,8 @@ test "however its town is replaced, the rest of a drag changes nothing" {
   tab = begin_clearing()
   swap = each(Swap.all)
   match swap {
-    :other_tab => go_to_the_isles_elsewhere(tab, true)
-    :unheard_tab => go_to_the_isles_elsewhere(tab, false)
+    :other_tab => store_game(tab, Game(:isles))
+    :unheard_tab => store_game(tab, Game(:isles), is_heard: false)
     :visit => for label in ["Valleys", "The Isles"] { tab.press_in(label, "enter") }
     :start_over => for label in ["Valleys", "Start this valley over", "Start over"] {
       tab.press_in(label, "enter")

@@ -13,11 +13,18 @@ pub fn open_paused() -> BrowserTab {
   tab
 }
 
-pub fn open_saved(game: Game) -> BrowserTab {
+// Saves a shelf that has only this game, as another tab would. A tab that's frozen, or busy with a
+// day, doesn't hear of it.
+pub fn store_game(tab: BrowserTab, game: Game, is_heard: Bool = true) -> ignorable Shelf {
   var shelf = Shelf()
   shelf.put(game)
+  tab.store(:local, "towns", json.encode(shelf), is_heard: is_heard)
+  shelf
+}
+
+pub fn open_saved(game: Game) -> BrowserTab {
   tab = open_blank_tab()
-  tab.store(:local, "towns", json.encode(shelf))
+  store_game(tab, game)
   tab.visit("/")
   tab.click("Pause")
   tab

@@ -1,11 +1,9 @@
 // What the page tests do in a window of a given size. A place is in pixels from the window's top
 // left corner, and all of it goes by where the browser has drawn things.
-import json
 import test_tabs { BoundingBox, BrowserTab, css, open_blank_tab }
 import ./game { Game }
 import ./grid
-import ./playing { map, stored_game }
-import ./shelf { Shelf }
+import ./playing { map, store_game, stored_game }
 
 pub data Screen { tab: BrowserTab, width: F64, height: F64 }
 
@@ -16,12 +14,10 @@ pub fn open(
   game: Game = Game(:banks),
   is_touched: Bool = false,
 ) -> Screen {
-  var shelf = Shelf()
-  shelf.put(game)
   tab = open_blank_tab()
   if is_touched { tab.add_touch_screen() }
   tab.resize(width, height)
-  tab.store(:local, "towns", json.encode(shelf))
+  store_game(tab, game)
   tab.visit("/")
   tab.click("Pause")
   Screen { tab, width: F64(width), height: F64(height) }

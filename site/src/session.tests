@@ -1,7 +1,9 @@
 import json
 import test_tabs { BrowserTab, css, open_blank_tab, open_tab, wait }
-import ./blueprints
-import ./playing { bridge_the_ford, open_paused, open_saved, pass_days, stored_shelf, texts }
+import ./blueprints { first_save }
+import ./playing {
+  bridge_the_ford, open_paused, open_saved, pass_days, store_game, stored_shelf, texts,
+}
 
 with test_tabs
 
@@ -74,13 +76,11 @@ test "two tabs share one town and one clock, and neither can undo the other's wo
   expect second.count(css(".bridge")) == 1
 }
 
-// Another tab plays on to day 30. A tab that's frozen, or busy with a day, hears nothing of it.
+// Another tab plays on to day 30, and this one hears nothing of it.
 fn save_unheard(tab: BrowserTab, valley: Valley) -> Shelf {
-  var played = Game(valley), saved = Shelf()
-  while played.town.day < 30 { played.advance() }
-  saved.put(played)
-  tab.store(:local, "towns", json.encode(saved), is_heard: false)
-  saved
+  var played = Game(valley)
+  blueprints.run_until(edit played, 30)
+  store_game(tab, played, is_heard: false)
 }
 
 test "the clock of a tab that has fallen behind doesn't erase a newer town" {
@@ -143,17 +143,13 @@ test "whatever a tab that's up to date does is saved, even after the storage has
 }
 
 test "a charter that was earned in another tab isn't celebrated again" {
-  var won = blueprints.nearly_finished(:banks), saved = Shelf()
+  var won = blueprints.nearly_finished(:banks)
   for _ in 0..8 { won.advance() }
-  saved.put(won)
   tab = open_paused()
-  tab.store(:local, "towns", json.encode(saved), is_heard: false)
+  store_game(tab, won, is_heard: false)
   pass_days(tab, 1)
   expect texts(tab, ".standing b") == ["Market town"] and tab.count(css(".charter")) == 0
 }
-
-// Crag Hollow has its charter in this save.
-const first_save: Str = embed "samples/first_save.json"
 
 fn open_with_text(saved: Str) -> BrowserTab {
   tab = open_blank_tab()

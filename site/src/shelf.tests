@@ -1,9 +1,8 @@
+import ./blueprints { first_save }
 import ./trade { Trade }
 
-// The first version of the page wrote this. A claim on a saved type is tested whenever a save is
-// read, so one that says too much would cost people their towns.
-const first_save: Str = embed "samples/first_save.json"
-
+// A claim on a saved type is tested whenever a save is read, so one that says too much would cost
+// people their towns.
 test "a save from the first version is read, with its shops in order" {
   shelf = json.decode<Shelf>(first_save)
   expect shelf.games.map(game => game.valley) == [Valley.crag, Valley.banks]

@@ -1,14 +1,12 @@
 // Fingers on the map. A place in the frame is in pixels of the screen, and one on the map is in its
 // own units, of which a square has 48.
-import json
 import random
 import test_tabs { BrowserTab, css, wait }
 import ./game { Game }
 import ./hand { Tool }
 import ./land { Work }
-import ./playing { frame, map, open_touch_screen, stored_game, texts }
+import ./playing { frame, map, open_touch_screen, store_game, stored_game, texts }
 import ./random_play
-import ./shelf { Shelf }
 
 with test_tabs
 
@@ -62,12 +60,6 @@ test "a finger's drag lays four lanes without moving the map, and one Undo takes
   expect stored_game(tab) == Game(:banks) and tab.is_disabled("Undo")
 }
 
-fn save_elsewhere(tab: BrowserTab, game: Game) {
-  var saved = Shelf()
-  saved.put(game)
-  tab.store(:local, "towns", json.encode(saved))
-}
-
 // This goes by where the browser has drawn the map.
 fn square_at(tab: BrowserTab, x: F64, y: F64) -> Int {
   (drawn, window) = (tab.bounding_box(map), tab.bounding_box(css(frame)))
@@ -98,7 +90,7 @@ test "with any tool, and however fingers come and go, only a lone one works, as 
   var rng = random.new(u64(Int(tool)))
   var expected = if tool == :clear { random_play.scattered(edit rng) } else { Game(:meadow) }
   tab = open_touch_screen()
-  save_elsewhere(tab, expected)
+  store_game(tab, expected)
   tab.click(tool.label)
 
   var down = Map<Int, (F64, F64)>(), lone: Lone? = none, works = 0
@@ -146,7 +138,7 @@ test "with any tool, and however fingers come and go, only a lone one works, as 
 test "a finger begins its work once it's more than 10 pixels from where it landed, at any zoom" {
   tab = open_touch_screen()
   tab.set_reduced_motion(true)
-  save_elsewhere(tab, Game(:meadow))
+  store_game(tab, Game(:meadow))
   tab.click("Storefront")
   for _ in 0..each(0, 2) { tab.press_in(css(frame), "+") }
 
@@ -221,7 +213,7 @@ test "however a touch is interrupted before its work began, it does nothing, and
       tab.hide()
       tab.show()
     }
-    :other_tab => save_elsewhere(tab, Game(:banks))
+    :other_tab => store_game(tab, Game(:banks))
     :rules | :valleys => {
       tab.press_in(if interruption == :rules { "How it works" } else { "Valleys" }, "enter")
       wait(100ms)
