@@ -1,5 +1,6 @@
 import random
 import ./market { Shops }
+import ./squares { pims_bakery, spot_of, tillys_bakery }
 import ./valley
 import ./land { Work }
 
@@ -96,7 +97,7 @@ test "what the advice says of a town is so, as it's pulled down and put back" (s
   for _ in 0..20 {
     (work, spot) = match rng.below(6) {
       0 | 1 => (Work.lane, Int(valley.ford))
-      2 => (Work.storefront, 98 + 2 * rng.below(2))
+      2 => (Work.storefront, Int(spot_of([pims_bakery, tillys_bakery][rng.below(2)])))
       else => (Work.cottage, Int(homes[rng.below(homes.size)]))
     }
 

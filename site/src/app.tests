@@ -76,14 +76,14 @@ test "a drag that the charter interrupts doesn't go on afterward" {
   tab = open_saved(blueprints.nearly_finished(:banks))
   pass_days(tab, 7)
   tab.click("Play")
-  point_at_square(tab, 7, 0)
+  point_at_square(tab, (8, 1))
   tab.pointer_down()
   lanes = tab.attribute(css(".map .lanes"), "d")
   wait(1500ms)
   tab.point_at(css(".charter"), 20.0, 300.0)
   tab.pointer_up()
   tab.click("Keep building")
-  point_at_square(tab, 5, 0)
+  point_at_square(tab, (6, 1))
   expect tab.attribute(css(".map .lanes"), "d") == lanes
 }
 

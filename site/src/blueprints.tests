@@ -3,6 +3,7 @@
 import ./game { Game }
 import ./grid { Spot }
 import ./land { Work }
+import ./squares { Square, spot_at, spot_of, yaras_bakery }
 import ./trade { Trade }
 import ./valley { Valley }
 import ./walks { Walks }
@@ -115,23 +116,20 @@ pub fn far_hamlet() -> Game {
   game
 }
 
-// Columns and rows are counted from 1 here, as the page announces them.
-pub fn square(column: Int, row: Int) -> Spot { (row - 1) * grid.columns + column - 1 }
-
-pub fn build_all(edit game: Game, work: Work, squares: [(Int, Int)]) {
-  for (column, row) in squares { game.build(work, square(column, row)) }
+pub fn build_all(edit game: Game, work: Work, squares: [Square]) {
+  for square in squares { game.build(work, spot_of(square)) }
 }
 
 pub fn run_until(edit game: Game, day: Int) {
   while game.town.day < day { game.advance() }
 }
 
-// A baker opens at the west end on day 3, and takes 45 from five of the seven homes.
+// Yara the baker opens at the west end on day 3, and takes 45 from five of the seven homes.
 pub fn street(day: Int) -> Game {
   var game = Game(:meadow)
-  game.build(:storefront, square(1, 6))
-  for column in 2..=12 { game.build(:lane, square(column, 6)) }
-  for column in [2, 3, 4, 5, 6, 9, 10] { game.build(:cottage, square(column, 5)) }
+  game.build(:storefront, spot_of(yaras_bakery))
+  for column in 2..=12 { game.build(:lane, spot_at(column, 6)) }
+  for column in [2, 3, 4, 5, 6, 9, 10] { game.build(:cottage, spot_at(column, 5)) }
   run_until(edit game, day)
   game
 }
@@ -139,7 +137,7 @@ pub fn street(day: Int) -> Game {
 // On day 12, with a storefront where the baker would take 54 at 9 coins, and 56 at 8.
 pub fn street_with_a_better_corner() -> Game {
   var game = street(12)
-  game.build(:storefront, square(5, 7))
+  game.build(:storefront, spot_at(5, 7))
   game
 }
 
@@ -162,7 +160,7 @@ pub fn street_with_a_waiting_barber() -> Game {
 // On day 2, with enough homes on Pim's bank for a barber, and no storefront for one.
 pub fn crowded_west_bank() -> Game {
   var game = Game(:banks)
-  game.build(:lane, square(9, 5))
+  game.build(:lane, spot_at(9, 5))
   build_all(edit game, :cottage, [(8, 5), (9, 4), (8, 8)])
   game
 }

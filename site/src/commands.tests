@@ -19,8 +19,8 @@ test "Undo takes back a bridge and the days since, and Redo brings them back" {
 test "a whole drag is one step to undo, and a refused click is none" {
   tab = open_paused()
   tab.press("c")
-  drag_over(tab, [(1, 3), (2, 3), (3, 3)])
-  click_square(tab, 9, 3)
+  drag_over(tab, [(2, 4), (3, 4), (4, 4)])
+  click_square(tab, (10, 4))
   expect texts(tab, ".stock-cottage") == ["0 to place"]
   tab.press("ctrl+z")
   expect texts(tab, ".stock-cottage") == ["3 to place"] and tab.is_disabled("Undo")
@@ -29,10 +29,10 @@ test "a whole drag is one step to undo, and a refused click is none" {
 test "an undo in the middle of a drag ends the drag" {
   tab = open_paused()
   tab.press("c")
-  point_at_square(tab, 1, 3)
+  point_at_square(tab, (2, 4))
   tab.pointer_down()
   tab.press("ctrl+z")
-  point_at_square(tab, 3, 3)
+  point_at_square(tab, (4, 4))
   tab.pointer_up()
   expect texts(tab, ".stock-cottage") == ["3 to place"]
 }

@@ -1,5 +1,6 @@
-import ./blueprints { build_all, run_until, square, street }
+import ./blueprints { build_all, run_until, street }
 import ./game { Game }
+import ./squares { Square, pims_bakery, spot_at, spot_of, yaras_bakery }
 import ./valley
 
 // Each shop, oldest first, with its square, its price and its takings.
@@ -23,7 +24,7 @@ fn news(game: Game) -> List<Text> {
 }
 
 // The street on day 12, with these cottages too since day 2.
-fn street_with(cottages: [(Int, Int)]) -> Game {
+fn street_with(cottages: [Square]) -> Game {
   var game = street(2)
   build_all(edit game, :cottage, cottages)
   run_until(edit game, 12)
@@ -32,12 +33,12 @@ fn street_with(cottages: [(Int, Int)]) -> Game {
 
 test "a baker arrives at the price that suits the new corner, and is the same baker" {
   var game = blueprints.street_with_a_better_corner()
-  baker = copy game.town.shops[square(1, 6)]
+  baker = copy game.town.shops[spot_of(yaras_bakery)]
   expect shops(game) == ["baker (1, 6) at 9 takes 45"] and baker.opened_on == 3
 
   expect shops_on(edit game, 13) == ["baker (5, 7) at 8 takes 56"]
-  expect game.town.shops[square(5, 7)] == Shop { ..baker, price: 8, moved_on: 13 }
-  expect game.town.vacancies() == [square(1, 6)] and game.progress.is_sustained(:baker)
+  expect game.town.shops[spot_at(5, 7)] == Shop { ..baker, price: 8, moved_on: 13 }
+  expect game.town.vacancies() == [spot_of(yaras_bakery)] and game.progress.is_sustained(:baker)
   expect news(game) == ["Yara the baker moves to a better corner, asking 8 coins."]
 
   expect shops_on(edit game, 14) == ["baker (5, 7) at 8 takes 56"]
@@ -45,41 +46,41 @@ test "a baker arrives at the price that suits the new corner, and is the same ba
 
 test "a baker moves for just a fifth more" {
   var game = blueprints.street_with_a_better_corner()
-  game.build(:clear, square(10, 5))
+  game.build(:clear, spot_at(10, 5))
   expect shops(game) == ["baker (1, 6) at 9 takes 45"]
   expect shops_on(edit game, 13) == ["baker (5, 7) at 9 takes 54"]
 }
 
 test "of two corners the left one is taken, and a rival has to wait a day for the other" {
   var game = blueprints.street_with_a_better_corner()
-  game.build(:storefront, square(7, 7))
+  game.build(:storefront, spot_at(7, 7))
   expect shops_on(edit game, 13) == ["baker (5, 7) at 8 takes 56"]
   expect shops_on(edit game, 14)[1].starts_with("baker (7, 7) at 5 ")
 }
 
 test "of two corners the upper one is taken, though it's further right" {
   var game = blueprints.street_with_a_better_corner()
-  game.build(:storefront, square(7, 5))
+  game.build(:storefront, spot_at(7, 5))
   expect shops_on(edit game, 13) == ["baker (7, 5) at 8 takes 56"]
 }
 
 test "a baker takes a corner that's only better at a coin less" {
   var game = street_with([(9, 7)])
-  game.build(:storefront, square(4, 7))
+  game.build(:storefront, spot_at(4, 7))
   expect shops(game) == ["baker (1, 6) at 9 takes 45"]
   expect shops_on(edit game, 13) == ["baker (4, 7) at 8 takes 56"]
 }
 
 test "a baker asks a coin more where that takes most" {
   var game = street_with([(7, 7)])
-  game.build(:storefront, square(6, 7))
+  game.build(:storefront, spot_at(6, 7))
   expect shops(game) == ["baker (1, 6) at 8 takes 48"]
   expect shops_on(edit game, 13) == ["baker (6, 7) at 9 takes 72"]
 }
 
 test "a baker keeps the present price if a coin less would only take as much" {
   var game = street_with([(2, 7), (8, 5)])
-  game.build(:storefront, square(5, 7))
+  game.build(:storefront, spot_at(5, 7))
   expect shops(game) == ["baker (1, 6) at 9 takes 54"]
   expect shops_on(edit game, 13) == ["baker (5, 7) at 9 takes 72"]
 }
@@ -88,9 +89,9 @@ test "if a coin less and a coin more take the same, the baker asks less" {
   var game = blueprints.street_with_a_waiting_barber()
 
   // In this hamlet four homes would pay 10, and five would pay 8.
-  game.build(:storefront, square(1, 10))
-  for column in 2..=7 { game.build(:lane, square(column, 10)) }
-  for column in [2, 3, 4, 5, 7] { game.build(:cottage, square(column, 9)) }
+  game.build(:storefront, spot_at(1, 10))
+  for column in 2..=7 { game.build(:lane, spot_at(column, 10)) }
+  for column in [2, 3, 4, 5, 7] { game.build(:cottage, spot_at(column, 9)) }
   expect shops_on(edit game, 31) == ["baker (1, 10) at 8 takes 40"]
 }
 
@@ -106,8 +107,8 @@ test "a baker who has just come down a coin doesn't come down another by moving"
 test "a baker who has just gone up a coin doesn't go up another by moving" {
   var game = street_with([(7, 7)])
   build_all(edit game, :clear, [(7, 7), (6, 5), (9, 5), (10, 5)])
-  game.build(:cottage, square(8, 5))
-  game.build(:storefront, square(5, 7))
+  game.build(:cottage, spot_at(8, 5))
+  game.build(:storefront, spot_at(5, 7))
   expect shops(game) == ["baker (1, 6) at 8 takes 32"]
   expect shops_on(edit game, 13) == ["baker (5, 7) at 9 takes 45"]
   expect shops_on(edit game, 14)[0].starts_with("baker (5, 7) at 10 ")
@@ -115,24 +116,24 @@ test "a baker who has just gone up a coin doesn't go up another by moving" {
 
 test "a baker who has just come down a coin may go back up by moving" {
   var game = street(12)
-  game.build(:cottage, square(7, 7))
+  game.build(:cottage, spot_at(7, 7))
   var staying = copy game
   expect shops_on(edit staying, 13) == ["baker (1, 6) at 8 takes 48"]
 
-  game.build(:storefront, square(6, 7))
+  game.build(:storefront, spot_at(6, 7))
   expect shops_on(edit game, 13) == ["baker (6, 7) at 9 takes 72"]
 }
 
 test "a baker who opened nine days ago doesn't move" {
   var game = street(11)
-  game.build(:storefront, square(5, 7))
+  game.build(:storefront, spot_at(5, 7))
   expect shops_on(edit game, 12) == ["baker (1, 6) at 9 takes 9", "baker (5, 7) at 7 takes 42"]
 }
 
 test "a baker doesn't move for less than a fifth more" {
   var game = street_with([(2, 7)])
   expect shops(game) == ["baker (1, 6) at 9 takes 54"]
-  game.build(:storefront, square(5, 7))
+  game.build(:storefront, spot_at(5, 7))
 
   // A rival opens at the price that takes most. At 9 it would have four homes, and take only 36.
   expect shops_on(edit game, 13) == ["baker (1, 6) at 9 takes 18", "baker (5, 7) at 7 takes 42"]
@@ -141,9 +142,10 @@ test "a baker doesn't move for less than a fifth more" {
 test "a trade that the town lacks opens before a shop can move there" {
   var game = street(12)
   build_all(edit game, :cottage, [(2, 7), (3, 7), (4, 7), (5, 7)])
-  game.build(:storefront, square(6, 7))
+  game.build(:storefront, spot_at(6, 7))
   town = copy game.town
-  corner = best_corner(Walks(town.land), town.shops, town.shops, town.vacancies(), square(1, 6))
+  corner =
+    best_corner(Walks(town.land), town.shops, town.shops, town.vacancies(), spot_of(yaras_bakery))
   expect corner?.takings() == 99
   expect shops_on(edit game, 13) == ["baker (1, 6) at 9 takes 81", "barber (6, 7) at 10 takes 110"]
 }
@@ -151,13 +153,13 @@ test "a trade that the town lacks opens before a shop can move there" {
 test "the only baker refuses a bid while there's no corner that would pay" {
   var game = blueprints.street_with_a_waiting_barber()
   expect shops(game) == ["baker (1, 6) at 9 takes 81"] and game.town.days_waited(:barber) == 10
-  game.build(:storefront, square(11, 7))
+  game.build(:storefront, spot_at(11, 7))
   expect shops_on(edit game, 31)[0].starts_with("baker (1, 6) at 9 ")
 }
 
 test "a baker who's outbid moves even for less, and the barber opens the day after" {
   var game = blueprints.street_with_a_waiting_barber()
-  game.build(:storefront, square(9, 7))
+  game.build(:storefront, spot_at(9, 7))
   expect shops_on(edit game, 31) == ["baker (9, 7) at 8 takes 56"]
   expect news(game)
     == ["Yara the baker is bought out by a barber, and moves to another corner, asking 8 coins."]
@@ -167,7 +169,7 @@ test "a baker who's outbid moves even for less, and the barber opens the day aft
 
 test "a baker who's outbid moves to a corner that only pays at a coin less" {
   var game = blueprints.street_with_a_waiting_barber()
-  game.build(:storefront, square(10, 7))
+  game.build(:storefront, spot_at(10, 7))
   expect shops_on(edit game, 31) == ["baker (10, 7) at 8 takes 40"]
   expect shops_on(edit game, 32) == ["baker (10, 7) at 7 takes 49", "barber (1, 6) at 10 takes 90"]
 }
@@ -197,7 +199,7 @@ test "one day without enough customers starts the count again" {
 test "a trade's opening starts its count again, even if its shop is cleared that day" {
   var game = blueprints.crowded_west_bank()
   run_until(edit game, 13)
-  game.build(:clear, square(9, 6))
+  game.build(:clear, spot_of(pims_bakery))
   expect game.town.days_waited(:barber) == 0
 }
 

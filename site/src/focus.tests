@@ -4,6 +4,7 @@ import ./game { Game }
 import ./playing {
   bridge_the_ford, click_square, open_paused, open_saved, pass_days, store_game, texts,
 }
+import ./squares { Square, pims_bakery, spot_at, yaras_bakery }
 
 with test_tabs
 
@@ -37,10 +38,10 @@ test "a trade with no shop shows the one that it could have, on the ground alone
 test "a cottage is marked until a lane reaches it" {
   tab = open_paused()
   tab.click("Cottage")
-  click_square(tab, 7, 8)
+  click_square(tab, (8, 9))
   expect tab.count(css(".cut-off")) == 1
   tab.click("Lane")
-  click_square(tab, 7, 7)
+  click_square(tab, (8, 8))
   expect tab.count(css(".cut-off")) == 0
 }
 
@@ -53,13 +54,13 @@ test "a shop that takes exactly its rent has no warning" {
   expect tab.count(css(".short, .market .behind")) == 0
 }
 
-// The Isles' last two squares of land are 211 and 212. Each of the three cottages is two steps from
-// the storefront, so the baker asks 12 and needs them all.
+// The Isles' last two squares of land are (14, 12) and (15, 12). Each of the three cottages is two
+// steps from the storefront, so the baker asks 12 and needs them all.
 fn far_corner() -> Game {
   var game = Game(:isles)
-  game.build(:storefront, 211)
-  for lane in [193, 194] { game.build(:lane, lane) }
-  for home in [176, 195, 212] { game.build(:cottage, home) }
+  game.build(:storefront, spot_at(14, 12))
+  blueprints.build_all(edit game, :lane, [(14, 11), (15, 11)])
+  blueprints.build_all(edit game, :cottage, [(15, 10), (16, 11), (15, 12)])
   game.advance()
   game
 }
@@ -71,7 +72,7 @@ test "the roofs, the table and the warning agree in the map's far corner" {
   expect texts(tab, ".tint-3 .price") == ["12"] and tab.count(css(".short, .behind")) == 0
 
   tab.click("Clear")
-  click_square(tab, 14, 11)
+  click_square(tab, (15, 12))
   expect tab.count(css(".cottage.tint-3")) == 2 and tab.count(css(".tint-3 .short")) == 1
   expect texts(tab, ".market .behind") == ["24"]
 }
@@ -79,8 +80,8 @@ test "the roofs, the table and the warning agree in the map's far corner" {
 test "the details and the chart's line go with a shop that moves, and Undo brings them back" {
   tab = open_saved(blueprints.street(12))
   tab.click("Storefront")
-  click_square(tab, 4, 6)
-  click_square(tab, 0, 5)
+  click_square(tab, (5, 7))
+  click_square(tab, yaras_bakery)
   expect texts(tab, ".thought") == ["“I'd take more on another corner. I'm moving tomorrow.”"]
 
   pass_days(tab, 1)
@@ -102,7 +103,7 @@ test "the details and the chart's line go with a shop that moves, and Undo bring
 // the move undoes the turn.
 test "on the day of a move, the tag, the details, the table, the chart and the gazette agree" {
   var game = blueprints.street(12)
-  (cottages, storefront, homes, price): (List<(Int, Int)>, (Int, Int), Int, Int) = each(
+  (cottages, storefront, homes, price): (List<Square>, Square, Int, Int) = each(
     ([(9, 7)], (4, 7), 7, 8),
     ([(7, 7), (11, 5), (11, 7)], (5, 7), 8, 8),
     ([(7, 7)], (6, 7), 8, 9),
@@ -110,7 +111,7 @@ test "on the day of a move, the tag, the details, the table, the chart and the g
   blueprints.build_all(edit game, :cottage, cottages)
   blueprints.build_all(edit game, :storefront, [storefront])
   tab = open_saved(game)
-  click_square(tab, 0, 5)
+  click_square(tab, yaras_bakery)
   expect texts(tab, ".price-tag .price") == ["9"]
   expect texts(tab, ".thought") == ["“I'd take more on another corner. I'm moving tomorrow.”"]
 
@@ -127,15 +128,15 @@ test "on the day of a move, the tag, the details, the table, the chart and the g
 
 test "the details follow a shop that opened under them, and stay where it closes" {
   tab = open_saved(blueprints.street(2))
-  click_square(tab, 0, 5)
+  click_square(tab, yaras_bakery)
   pass_days(tab, 10)
   tab.click("Storefront")
-  click_square(tab, 4, 6)
+  click_square(tab, (5, 7))
   pass_days(tab, 1)
   expect texts(tab, ".inspector h2") == ["Yara the baker"]
 
   tab.click("Clear")
-  click_square(tab, 4, 5)
+  click_square(tab, (5, 6))
   pass_days(tab, 5)
   expect texts(tab, ".inspector h2") == ["Empty storefront"]
   expect tab.attribute(css(".inspected"), "transform") == "translate(216 312)"
@@ -143,7 +144,7 @@ test "the details follow a shop that opened under them, and stay where it closes
 
 test "the details follow a move that's played in another tab" {
   tab = open_saved(blueprints.street_with_a_better_corner())
-  click_square(tab, 0, 5)
+  click_square(tab, yaras_bakery)
   pass_days(open_tab("/"), 1)
   expect texts(tab, ".day, .inspector h2") == ["Day 13", "Yara the baker"]
 }
@@ -170,7 +171,7 @@ test "a price tag touches no building but its own" {
     (3, 1), (3, 3), (2, 3), (4, 4), (5, 4), (6, 1), (6, 2), (7, 2), (8, 2), (7, 4), (8, 4),
   ])
   blueprints.run_until(edit game, 6)
-  game.build(:clear, blueprints.square(7, 3))
+  game.build(:clear, spot_at(7, 3))
   tab = open_saved(game)
   expect tab.count(css(".price-tag")) >= 2 and tab.count(css(".short")) > 0
 
@@ -189,7 +190,7 @@ test "a price tag touches no building but its own" {
 
 test "the details don't leap to a shop of the same date when another tab changes valley" {
   tab = open_paused()
-  click_square(tab, 8, 5)
+  click_square(tab, pims_bakery)
   expect texts(tab, ".inspector h2") == ["Pim the baker"]
 
   store_game(tab, Game(:isles))

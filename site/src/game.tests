@@ -1,5 +1,6 @@
 import ./blueprints
 import ./market { Shop }
+import ./squares { pims_bakery, spot_of, tillys_bakery }
 
 test "a cottage needs a settler, and clearing one frees them" {
   var game = Game(:banks)
@@ -42,7 +43,8 @@ test "the first footbridge ruins a baker, and a barber takes the storefront" {
 
   game.build(:lane, valley.ford)
   for _ in 0..20 { game.advance() }
-  expect game.town.shops[98].trade == :barber and game.town.shops[100].trade == :baker
+  expect game.town.shops[spot_of(pims_bakery)].trade == :barber
+  expect game.town.shops[spot_of(tillys_bakery)].trade == :baker
   expect game.progress.sustained_count() == 2
 }
 
@@ -145,6 +147,7 @@ test "a price war still ruins Pim" {
   var game = Game(:banks)
   game.build(:lane, valley.ford)
   var same_game = copy game
-  expect prices_over(edit same_game, 100, 6) == "8 7 6 5 4 3"
-  expect prices_over(edit game, 98, 7) == "9 10 9 8 7 6 closed" and game.town.day == 9
+  expect prices_over(edit same_game, spot_of(tillys_bakery), 6) == "8 7 6 5 4 3"
+  expect prices_over(edit game, spot_of(pims_bakery), 7) == "9 10 9 8 7 6 closed"
+  expect game.town.day == 9
 }

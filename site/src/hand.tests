@@ -2,9 +2,11 @@ import random
 import test_tabs { BrowserTab, css }
 import ./game { Game }
 import ./playing {
-  bridge_the_ford, click_square, drag_over, open_paused, point_at_square, store_game, texts,
+  bridge_the_ford, click_square, drag_over, map, open_paused, point_at_square, side, store_game,
+  texts,
 }
 import ./screens
+import ./squares { Square }
 
 with test_tabs
 
@@ -15,14 +17,14 @@ test "the keyboard builds a bridge, and doing it twice costs no more timber" {
   expect tab.count(css(".bridge")) == 1 and texts(tab, ".stock-lane") == ["2 bridges"]
 
   tab.click("Clear")
-  tab.press_in(playing.map, "space")
+  tab.press_in(map, "space")
   expect tab.count(css(".bridge")) == 0 and texts(tab, ".stock-lane") == ["3 bridges"]
 }
 
 test "a quick drag leaves no gaps, and stops building when the button is let go" {
   tab = open_paused()
-  drag_over(tab, [(6, 2), (11, 2)])
-  point_at_square(tab, 8, 0)
+  drag_over(tab, [(7, 3), (12, 3)])
+  point_at_square(tab, (9, 1))
   expect tab.count(css(".bridge")) == 1
   expect (tab.attribute(css(".lanes"), "d") else "").starts_with(
     "M312 120h48M360 120h48M408 120h48M456 120h48M504 120h48M552 120h0M264 312"
@@ -32,7 +34,7 @@ test "a quick drag leaves no gaps, and stops building when the button is let go"
 test "a drag that outruns the settlers says so once" {
   tab = open_paused()
   tab.click("Cottage")
-  drag_over(tab, [(1, 9), (4, 9), (7, 9)])
+  drag_over(tab, [(2, 10), (5, 10), (8, 10)])
   expect tab.count(css(".map .cottage")) == 14 and texts(tab, ".stock-cottage") == ["0 to place"]
   expect tab.count(css(".toast")) == 1 and tab.has_text(css(".toast"), "No settlers are waiting")
 }
@@ -40,7 +42,7 @@ test "a drag that outruns the settlers says so once" {
 test "a cottage on the river is refused, with the reason" {
   tab = open_paused()
   tab.click("Cottage")
-  click_square(tab, 9, 3)
+  click_square(tab, (10, 4))
   expect tab.count(css(".map .cottage")) == 11
   expect tab.has_text(css(".toast"), "Only a lane can cross the water.")
 }
@@ -48,32 +50,32 @@ test "a cottage on the river is refused, with the reason" {
 test "a drag puts down only one storefront" {
   tab = open_paused()
   tab.click("Storefront")
-  drag_over(tab, [(1, 9), (5, 9)])
+  drag_over(tab, [(2, 10), (6, 10)])
   expect tab.count(css(".map .storefront")) == 3
 }
 
 test "a drag that leaves the map builds nothing on its way round" {
   tab = open_paused()
-  drag_over(tab, [(6, 0), (6, -1), (11, -1), (11, 0)])
+  drag_over(tab, [(7, 1), (7, 0), (12, 0), (12, 1)])
   expect tab.count(css(".bridge")) == 0
 }
 
 test "a drag ends when the player goes to another window" {
   tab = open_paused()
   tab.click("Cottage")
-  point_at_square(tab, 1, 3)
+  point_at_square(tab, (2, 4))
   tab.pointer_down()
   tab.hide()
   tab.show()
-  point_at_square(tab, 3, 3)
+  point_at_square(tab, (4, 4))
   expect texts(tab, ".stock-cottage") == ["2 to place"]
 }
 
-// The lane at column 5 is cleared, and the button is still down.
+// The lane at (6, 7) is cleared, and the button is still down.
 fn begin_clearing() -> BrowserTab {
   tab = open_paused()
   tab.click("Clear")
-  point_at_square(tab, 5, 6)
+  point_at_square(tab, (6, 7))
   tab.pointer_down()
   tab
 }
@@ -81,7 +83,7 @@ fn begin_clearing() -> BrowserTab {
 test "a drag doesn't go on to clear a shop in the town that another tab has opened" {
   tab = begin_clearing()
   store_game(tab, Game(:isles))
-  point_at_square(tab, 12, 6)
+  point_at_square(tab, (13, 7))
   expect texts(tab, ".standing") == ["The Isles · Hamlet"]
   expect tab.count(css(".map .storefront")) == 1
 }
@@ -103,13 +105,13 @@ test "however its town is replaced, the rest of a drag changes nothing" {
   }
 
   saved = tab.stored(:local, "towns")
-  for column in [12, 4] { point_at_square(tab, column, 6) }
+  for column in [13, 5] { point_at_square(tab, (column, 7)) }
   expect tab.stored(:local, "towns") == saved
 }
 
 test "a quick slanting drag keeps to its line" {
   screen = screens.open(1280, 800, game: Game(:meadow))
-  drag_over(screen.tab, [(2, 2), (10, 6)])
+  drag_over(screen.tab, [(3, 3), (11, 7)])
   expect screen.changed_since(Game(:meadow)) == [
     (3, 3), (4, 3), (4, 4), (5, 4), (6, 4), (6, 5), (7, 5), (8, 5), (8, 6), (9, 6), (10, 6),
     (10, 7), (11, 7),
@@ -124,12 +126,12 @@ test "wherever in their squares a drag begins and ends, it works on just the squ
     // These are in squares, and the meadow is all grass there.
     (x0, y0) = (1.0 + 13.0 * rng.float(), 2.0 + 8.0 * rng.float())
     (x1, y1) = (1.0 + 13.0 * rng.float(), 2.0 + 8.0 * rng.float())
-    screen.tab.point_at(playing.map, x0 * 48.0, y0 * 48.0)
+    screen.tab.point_at(map, x0 * side, y0 * side)
     screen.tab.pointer_down()
-    screen.tab.point_at(playing.map, x1 * 48.0, y1 * 48.0)
+    screen.tab.point_at(map, x1 * side, y1 * side)
     screen.tab.pointer_up()
 
-    var crossed = Set<(Int, Int)>()
+    var crossed = Set<Square>()
     for step in 0..=5000 {
       part = F64(step) / 5000.0
       (x, y) = (x0 + (x1 - x0) * part, y0 + (y1 - y0) * part)

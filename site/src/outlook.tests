@@ -3,6 +3,7 @@ import ./grid { Spot }
 import ./market { Shop }
 import ./random_play
 import ./slow_day
+import ./squares { pims_bakery, spot_of }
 import ./valley
 
 fn outlook(game: Game, trade: Trade) -> Outlook { of(game, Walks(game.town.land), trade) }
@@ -11,8 +12,12 @@ test "a barber goes from too few customers to sustained" {
   var game = Game(:banks)
 
   // The west bank's seven households are up to four steps away, and the pedlar asks 15.
-  expect outlook(game, :barber)
-    == :needs_customers(Plan { spot: 98, trade: :barber, price: 11, customers: 7 })
+  expect outlook(game, :barber) == :needs_customers(Plan {
+    spot: spot_of(pims_bakery),
+    trade: :barber,
+    price: 11,
+    customers: 7,
+  })
 
   game.build(:lane, valley.ford)
   expect outlook(game, :barber) is :buying_out(_, _, 10)

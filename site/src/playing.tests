@@ -3,6 +3,7 @@ import json
 import test_tabs { BrowserTab, css, open_blank_tab, open_tab }
 import ./game { Game }
 import ./shelf { Shelf }
+import ./squares { Square }
 
 pub const map = "Map of the town"
 pub const frame = ".zoomable-frame"
@@ -44,21 +45,40 @@ pub fn stored_shelf(tab: BrowserTab) -> Shelf? {
 
 pub fn stored_game(tab: BrowserTab) -> Game { (stored_shelf(tab) else Shelf()).latest() }
 
-pub fn point_at_square(tab: BrowserTab, column: Int, row: Int) {
-  tab.point_at(map, F64(column * 48 + 24), F64(row * 48 + 24))
+// A square is this wide in the map's own units, whatever the zoom.
+pub const side = 48.0
+
+fn middle_in_map(square: Square) -> (F64, F64) {
+  ((F64(square.0) - 0.5) * side, (F64(square.1) - 0.5) * side)
+}
+
+pub fn point_at_square(tab: BrowserTab, square: Square) {
+  (x, y) = middle_in_map(square)
+  tab.point_at(map, x, y)
+}
+
+// `right` is how far the finger is from the square's middle, in the map's units.
+pub fn touch_square(tab: BrowserTab, square: Square, right: F64 = 0.0, finger: Int = 1) {
+  (x, y) = middle_in_map(square)
+  tab.finger_down(map, x + right, y, finger: finger)
+}
+
+pub fn slide_to_square(tab: BrowserTab, square: Square, right: F64 = 0.0, finger: Int = 1) {
+  (x, y) = middle_in_map(square)
+  tab.finger_move(map, x + right, y, finger: finger)
 }
 
 // Presses on the first square, and lets go on the last.
-pub fn drag_over(tab: BrowserTab, squares: [(Int, Int)]) {
-  for i, (column, row) in squares {
-    point_at_square(tab, column, row)
+pub fn drag_over(tab: BrowserTab, squares: [Square]) {
+  for i, square in squares {
+    point_at_square(tab, square)
     if i == 0 { tab.pointer_down() }
   }
 
   tab.pointer_up()
 }
 
-pub fn click_square(tab: BrowserTab, column: Int, row: Int) { drag_over(tab, [(column, row)]) }
+pub fn click_square(tab: BrowserTab, square: Square) { drag_over(tab, [square]) }
 
 // The cursor first appears on the ford in Two Banks, where the lane tool makes a bridge.
 pub fn bridge_the_ford(tab: BrowserTab) {

@@ -2,8 +2,9 @@ import json
 import test_tabs { BrowserTab, css, open_blank_tab, open_tab, wait }
 import ./blueprints { first_save }
 import ./playing {
-  bridge_the_ford, open_paused, open_saved, pass_days, store_game, stored_shelf, texts,
+  bridge_the_ford, map, open_paused, open_saved, pass_days, store_game, stored_shelf, texts,
 }
+import ./squares { pims_bakery, spot_of }
 
 with test_tabs
 
@@ -19,8 +20,8 @@ test "a reload brings back the town as it was" {
 
 test "a reload keeps the shops in order of age, and not of place" {
   var rebuilt = Game(:banks)
-  rebuilt.build(:clear, 98)
-  rebuilt.build(:storefront, 98)
+  rebuilt.build(:clear, spot_of(pims_bakery))
+  rebuilt.build(:storefront, spot_of(pims_bakery))
   rebuilt.advance()
   tab = open_saved(rebuilt)
   pass_days(tab, 1)
@@ -96,7 +97,7 @@ type Move = build | play | next_day | undo | redo | visit | start_over
 
 fn make_move(tab: BrowserTab, move: Move) {
   match move {
-    :build => for key in ["up", "enter"] { tab.press_in(playing.map, key) }
+    :build => for key in ["up", "enter"] { tab.press_in(map, key) }
     :play => tab.click("Play")
     :next_day => tab.click("Next day")
     :undo => tab.click("Undo")

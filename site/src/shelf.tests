@@ -1,4 +1,5 @@
 import ./blueprints { first_save }
+import ./squares { pims_bakery, spot_of, tillys_bakery }
 import ./trade { Trade }
 
 // A claim on a saved type is tested whenever a save is read, so one that says too much would cost
@@ -7,7 +8,7 @@ test "a save from the first version is read, with its shops in order" {
   shelf = json.decode<Shelf>(first_save)
   expect shelf.games.map(game => game.valley) == [Valley.crag, Valley.banks]
   expect shelf.game_in(:crag).progress.chartered_on == 66
-  expect shelf.latest().town.shops.keys() == [100, 98]
+  expect shelf.latest().town.shops.keys() == [spot_of(tillys_bakery), spot_of(pims_bakery)]
 }
 
 test "in an older save no trade has waited, and no shop has moved" {

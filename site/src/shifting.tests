@@ -2,7 +2,7 @@
 import test_tabs { css, wait }
 import ./blueprints
 import ./game { Game }
-import ./playing { frame, map, texts }
+import ./playing { click_square, frame, map, texts }
 import ./screens { Screen, middle }
 
 with test_tabs
@@ -10,7 +10,7 @@ with test_tabs
 // The details of the cottage at (9, 8) make the page longer, and the pointer is on that cottage.
 fn about_to_clear_at_the_end(width: Int, height: Int) -> Screen {
   screen = screens.open(width, height)
-  playing.click_square(screen.tab, 8, 7)
+  click_square(screen.tab, (9, 8))
   screen.scroll_by(5000.0)
   screen.tab.click("Clear")
   screen.point_at(middle(screen.square(9, 8)))

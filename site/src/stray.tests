@@ -3,8 +3,9 @@ import ./blueprints
 import ./game { Game }
 import ./grid
 import ./hand { Tool }
-import ./playing { pass_days, stored_game }
+import ./playing { bridge_the_ford, pass_days, stored_game }
 import ./screens { Screen, middle }
+import ./squares { spot_at }
 
 with test_tabs
 
@@ -42,7 +43,7 @@ test "a double-click on the charter's button leaves the cottage behind it" {
   screen = screens.open(1366, 768, game: before)
   screen.tab.click("Clear")
   pass_days(screen.tab, 8)
-  expect before.town.land.at(blueprints.square(12, 12)) == :cottage
+  expect before.town.land.at(spot_at(12, 12)) == :cottage
   double_click_over(screen, "Keep building", 12, 12)
   expect screen.changed_since(before).is_empty()
 }
@@ -111,7 +112,7 @@ test "a double-click that closes a dialog presses no button behind it" {
   set_time_limit(120s)
   screen = screens.open(1366, 768)
   tab = screen.tab
-  playing.bridge_the_ford(tab)
+  bridge_the_ford(tab)
   before = stored_game(tab)
   behind = each("Undo", "Next day", "Open Meadow")
   tab.click("Valleys")

@@ -1,12 +1,15 @@
-// Fingers on the map. A place in the frame is in pixels of the screen, and one on the map is in its
-// own units, of which a square has 48.
+// Fingers on the map. A position in the frame is in pixels of the screen.
 import random
 import test_tabs { BrowserTab, css, wait }
 import ./game { Game }
 import ./hand { Tool }
 import ./land { Work }
-import ./playing { frame, map, open_touch_screen, store_game, stored_game, texts }
+import ./playing {
+  frame, map, open_touch_screen, point_at_square, slide_to_square, store_game, stored_game, texts,
+  touch_square,
+}
 import ./random_play
+import ./squares { ford, pims_bakery, spot_at, spot_of, tillys_bakery }
 
 with test_tabs
 
@@ -18,14 +21,14 @@ test "a pinch zooms the map and changes nothing, whatever the tool and the squar
   tab = open_touch_screen()
   tab.click(tool.label)
 
-  // That's Pim's bakery, or else grass.
-  (x, y) = if tool == :clear { (408.0, 264.0) } else { (312.0, 216.0) }
-  tab.finger_down(map, x, y)
-  tab.finger_move(map, x - 3.0, y)
-  tab.finger_down(map, x + 96.0, y, finger: 2)
-  tab.finger_move(map, x + 192.0, y, finger: 2)
+  // The other square is grass.
+  (column, row) = if tool == :clear { pims_bakery } else { (7, 5) }
+  touch_square(tab, (column, row))
+  slide_to_square(tab, (column, row), right: -3.0)
+  touch_square(tab, (column + 2, row), finger: 2)
+  slide_to_square(tab, (column + 4, row), finger: 2)
   tab.finger_up(finger: 2)
-  tab.finger_move(map, x - 144.0, y)
+  slide_to_square(tab, (column - 3, row))
   tab.finger_up()
   expect stored_game(tab) == Game(:banks) and tab.is_disabled("Undo")
   expect tab.bounding_box(map).width > 1.5 * tab.bounding_box(css(frame)).width
@@ -34,12 +37,12 @@ test "a pinch zooms the map and changes nothing, whatever the tool and the squar
 test "a finger builds as it lifts, and a mouse as its button goes down" {
   tab = open_touch_screen()
   tab.click("Cottage")
-  tab.finger_down(map, 72.0, 168.0)
+  touch_square(tab, (2, 4))
   expect texts(tab, ".stock-cottage") == ["3 to place"]
   tab.finger_up()
   expect texts(tab, ".stock-cottage") == ["2 to place"]
 
-  tab.point_at(map, 120.0, 168.0)
+  point_at_square(tab, (3, 4))
   tab.pointer_down()
   expect texts(tab, ".stock-cottage") == ["1 to place"]
 }
@@ -49,12 +52,12 @@ test "a finger's drag lays four lanes without moving the map, and one Undo takes
   tab.set_reduced_motion(true)
   tab.press_in(css(frame), "+")
   before = tab.bounding_box(map)
-  tab.finger_down(map, 228.0, 216.0)
-  tab.finger_move(map, 360.0, 216.0)
+  touch_square(tab, (5, 5), right: 12.0)
+  slide_to_square(tab, (8, 5))
   tab.finger_up()
 
   var expected = Game(:banks)
-  for spot in 76..=79 { expected.build(:lane, spot) }
+  for column in 5..=8 { expected.build(:lane, spot_at(column, 5)) }
   expect stored_game(tab) == expected and tab.bounding_box(map) == before
   tab.click("Undo")
   expect stored_game(tab) == Game(:banks) and tab.is_disabled("Undo")
@@ -191,10 +194,10 @@ test "a pinch does no work when one of its fingers misses the map" {
   tab = open_touch_screen()
   tab.click("Clear")
   if misses_first { tab.finger_down(css(".news"), 50.0, 20.0, finger: 2) }
-  tab.finger_down(map, 408.0, 264.0)
+  touch_square(tab, pims_bakery)
   if not misses_first { tab.finger_down(css(".news"), 50.0, 20.0, finger: 2) }
   tab.finger_up(finger: 2)
-  tab.finger_move(map, 312.0, 264.0)
+  slide_to_square(tab, (7, 6))
   tab.finger_up()
   expect stored_game(tab) == Game(:banks)
 }
@@ -205,7 +208,7 @@ test "however a touch is interrupted before its work began, it does nothing, and
   set_time_limit(180s)
   tab = open_touch_screen()
   tab.click("Clear")
-  tab.finger_down(map, 408.0, 264.0)
+  touch_square(tab, pims_bakery)
   interruption = each(Interruption.all)
   match interruption {
     :call => tab.cancel_touch()
@@ -225,29 +228,29 @@ test "however a touch is interrupted before its work began, it does nothing, and
 
   if interruption != :call { tab.finger_up() }
   expect stored_game(tab) == Game(:banks)
-  tab.finger_down(map, 408.0, 264.0)
+  touch_square(tab, pims_bakery)
   tab.finger_up()
-  expect stored_game(tab).town.shops.keys() == [100]
+  expect stored_game(tab).town.shops.keys() == [spot_of(tillys_bakery)]
 }
 
 test "with Look a tap or a drag inspects, and with a building tool two quick taps don't zoom" {
   tab = open_touch_screen()
   tab.click("Look")
-  for (x, title) in [(408.0, "Pim the baker"), (504.0, "Tilly the baker")] {
-    tab.finger_down(map, x, 264.0)
+  for (bakery, title) in [(pims_bakery, "Pim the baker"), (tillys_bakery, "Tilly the baker")] {
+    touch_square(tab, bakery)
     expect texts(tab, ".inspector h2") != [title]
     tab.finger_up()
     expect texts(tab, ".inspector h2") == [title]
   }
 
-  tab.finger_down(map, 408.0, 264.0)
-  tab.finger_move(map, 312.0, 264.0)
+  touch_square(tab, pims_bakery)
+  slide_to_square(tab, (7, 6))
   expect texts(tab, ".inspector h2") == ["Pim the baker"]
   tab.finger_up()
 
   tab.click("Lane")
   for _ in 0..2 {
-    tab.finger_down(map, 456.0, 312.0)
+    touch_square(tab, ford)
     tab.finger_up()
   }
 
@@ -258,8 +261,8 @@ test "a finger's drag clears nothing behind a dialog" {
   (button, dialog) = each(("How it works", ".help"), ("Valleys", ".valleys"))
   tab = open_touch_screen()
   tab.click("Clear")
-  tab.finger_down(map, 552.0, 264.0)
-  tab.finger_move(map, 536.0, 264.0)
+  touch_square(tab, (12, 6))
+  slide_to_square(tab, (12, 6), right: -16.0)
   tab.press_in(button, "enter")
   tab.finger_move(css(dialog), 20.0, 200.0)
   tab.finger_up()

@@ -2,7 +2,7 @@
 import random
 import test_tabs { BoundingBox, css, wait }
 import ./game { Game }
-import ./playing { frame, map, stored_game, texts }
+import ./playing { click_square, frame, map, stored_game, texts }
 import ./screens { Screen, middle }
 
 with test_tabs
@@ -93,7 +93,7 @@ test "neither a drag nor Enter works on a square that a notice covers" {
   screen = screens.open(667, 320, game: Game(:meadow))
   tab = screen.tab
   screen.scroll_by(100.0)
-  playing.click_square(tab, 0, 1)
+  click_square(tab, (1, 2))
   notice = tab.bounding_box(css(".toast"))
   (column, row) = List
       .filled_by(12, i => (12, i + 1))

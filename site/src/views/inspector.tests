@@ -3,15 +3,16 @@ import test_tabs { css }
 import ../blueprints
 import ../playing { bridge_the_ford, click_square, map, open_paused, open_saved, pass_days, texts }
 import ../random_play
+import ../squares { ford, tillys_bakery, yaras_bakery }
 
 with test_tabs
 
 test "a cottage shows each offer in reach, and the walk that it takes" {
   tab = open_paused()
-  click_square(tab, 6, 7)
+  click_square(tab, (7, 8))
   expect texts(tab, ".inspector td") == ["Pim", "10", "3", "13", "Pedlar", "14", "0", "14"]
 
-  click_square(tab, 9, 6)
+  click_square(tab, ford)
   pass_days(tab, 2)
   expect texts(tab, ".inspector :is(h2, p)") == ["Gorse Corner", "Buys bread from Tilly."]
   expect texts(tab, ".inspector td")
@@ -50,15 +51,15 @@ test "clicking a shop shows its trade, and the details go when it's cleared" {
   tab = open_paused()
   tab.click("Florist")
   tab.click("Look")
-  click_square(tab, 10, 5)
+  click_square(tab, tillys_bakery)
   expect texts(tab, "aside h2")[1..] == ["Tilly the baker", "Who sells bread"]
   tab.click("Close details")
   expect tab.count(css(".inspected")) == 0
 
-  click_square(tab, 10, 5)
+  click_square(tab, tillys_bakery)
   expect tab.count(css(".inspected")) == 1
   tab.click("Clear")
-  click_square(tab, 10, 5)
+  click_square(tab, tillys_bakery)
   expect tab.count(css(".inspected")) == 0 and tab.count(css(".inspector h2")) == 0
 }
 
@@ -74,7 +75,7 @@ test "a shopkeeper says which way the price is going" {
 
 test "a shopkeeper who keeps a price that pays doesn't say that it's coming down" {
   tab = open_saved(blueprints.far_hamlet())
-  click_square(tab, 0, 5)
+  click_square(tab, yaras_bakery)
   pass_days(tab, 1)
   expect texts(tab, ".thought") == ["“At 4 I'd have 14 customers. I'm coming down.”"]
   pass_days(tab, 1)

@@ -4,8 +4,9 @@ import ../game { Game }
 import ../grid
 import ../playing {
   click_square, drag_over, frame, map, open_paused, open_saved, open_touch_screen, point_at_square,
-  stored_game, texts,
+  slide_to_square, stored_game, texts, touch_square,
 }
+import ../squares { ford, tillys_bakery }
 
 with test_tabs
 
@@ -18,8 +19,8 @@ test "the page fits a phone, and a finger lays a lane without moving the map" {
 
   tab.click("Zoom in")
   left = tab.bounding_box(map).x
-  tab.finger_down(map, 360.0, 216.0)
-  tab.finger_move(map, 552.0, 216.0)
+  touch_square(tab, (8, 5))
+  slide_to_square(tab, (12, 5))
   tab.finger_up()
   expect tab.count(css(".bridge")) == 1 and tab.bounding_box(map).x == left
   expect (tab.attribute(css(".lanes"), "d") else "").starts_with(
@@ -27,16 +28,16 @@ test "the page fits a phone, and a finger lays a lane without moving the map" {
   )
 
   tab.click("Look")
-  tab.finger_down(map, 360.0, 216.0)
-  tab.finger_move(map, 456.0, 216.0)
+  touch_square(tab, (8, 5))
+  slide_to_square(tab, (10, 5))
   tab.finger_up()
   expect tab.bounding_box(map).x > left
 }
 
 test "two quick clicks with a building tool don't zoom" {
   tab = open_paused()
-  click_square(tab, 9, 6)
-  click_square(tab, 9, 6)
+  click_square(tab, ford)
+  click_square(tab, ford)
   expect tab.count(css(".zoomed")) == 0 and texts(tab, ".stock-lane") == ["2 bridges"]
 }
 
@@ -45,10 +46,10 @@ test "a second finger ends a drag, and builds nothing itself" {
   tab.add_touch_screen()
   tab.visit("/")
   tab.click("Cottage")
-  tab.finger_down(map, 72.0, 168.0)
-  tab.finger_move(map, 88.0, 168.0)
-  tab.finger_down(map, 600.0, 168.0, finger: 2)
-  tab.finger_move(map, 168.0, 168.0)
+  touch_square(tab, (2, 4))
+  slide_to_square(tab, (2, 4), right: 16.0)
+  touch_square(tab, (13, 4), finger: 2)
+  slide_to_square(tab, (4, 4))
   tab.finger_up(finger: 2)
   tab.finger_up()
   expect texts(tab, ".stock-cottage") == ["2 to place"]
@@ -65,9 +66,9 @@ test "the square under the cursor is announced, and the cursor stops at the edge
 test "a second finger puts down no second storefront" {
   tab = open_touch_screen()
   tab.click("Storefront")
-  tab.finger_down(map, 72.0, 168.0)
-  tab.finger_move(map, 88.0, 168.0)
-  tab.finger_down(map, 600.0, 168.0, finger: 2)
+  touch_square(tab, (2, 4))
+  slide_to_square(tab, (2, 4), right: 16.0)
+  touch_square(tab, (13, 4), finger: 2)
   for finger in [1, 2] { tab.finger_up(finger: finger) }
   expect tab.count(css(".map .storefront")) == 3
 }
@@ -75,8 +76,8 @@ test "a second finger puts down no second storefront" {
 test "a finger that's lifted behind a dialog, or by an incoming call, isn't waited for" {
   tab = open_touch_screen()
   tab.click("Cottage")
-  tab.finger_down(map, 72.0, 168.0)
-  tab.finger_move(map, 88.0, 168.0)
+  touch_square(tab, (2, 4))
+  slide_to_square(tab, (2, 4), right: 16.0)
   if each(false, true) {
     tab.press_in("How it works", "enter")
     tab.finger_up()
@@ -85,12 +86,12 @@ test "a finger that's lifted behind a dialog, or by an incoming call, isn't wait
     tab.cancel_touch()
   }
 
-  tab.finger_down(map, 600.0, 168.0, finger: 2)
+  touch_square(tab, (13, 4), finger: 2)
   tab.finger_up(finger: 2)
   expect texts(tab, ".stock-cottage") == ["1 to place"]
 }
 
-// At four times the size, only columns 6 to 11 and rows 4 to 7 are in the frame.
+// At four times the size, only columns 7 to 12 and rows 5 to 8 are in the frame.
 fn open_zoomed() -> BrowserTab {
   tab = open_paused()
   tab.set_reduced_motion(true)
@@ -101,7 +102,7 @@ fn open_zoomed() -> BrowserTab {
 test "a drag that leaves a zoomed frame clears no cottage that's out of sight" {
   tab = open_zoomed()
   tab.click("Clear")
-  drag_over(tab, [(10, 5), (12, 5)])
+  drag_over(tab, [tillys_bakery, (13, 6)])
   expect tab.count(css(".map .cottage")) == 11
 }
 
@@ -114,7 +115,7 @@ test "the keyboard's cursor doesn't walk out of a zoomed frame" {
 test "a drag clears nothing behind the rules" {
   tab = open_paused()
   tab.click("Clear")
-  point_at_square(tab, 11, 5)
+  point_at_square(tab, (12, 6))
   tab.pointer_down()
   tab.press_in("How it works", "enter")
   tab.point_at(css(".help"), 20.0, 200.0)
@@ -169,7 +170,7 @@ test "wherever the map is zoomed and panned to, the pointer and the keys work on
 
 test "the keys keep their place when the map pans under a resting pointer" {
   tab = open_zoomed()
-  point_at_square(tab, 9, 6)
+  point_at_square(tab, ford)
   for _ in 0..6 {
     tab.press_in(map, "left")
     wait(300ms)

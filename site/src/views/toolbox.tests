@@ -2,6 +2,7 @@ import test_tabs { BrowserTab, css, role, wait }
 import ../game { Game }
 import ../playing { click_square }
 import ../screens { middle }
+import ../squares { ford }
 import ../trade { Trade }
 
 with test_tabs
@@ -19,7 +20,7 @@ test "one click takes a tool or Undo from under the tip of the button above it" 
   (width, height) = each((1366, 768), (1920, 1000))
   screen = screens.open(width, height)
   tab = screen.tab
-  click_square(tab, 9, 6)
+  click_square(tab, ford)
   tab.click("Clear")
   for (above, label) in [("Lane", "Cottage"), ("Cottage", "Storefront"), ("Look", "Undo")] {
     rest_on(tab, above)
@@ -42,7 +43,7 @@ test "in each layout, the pointer reaches every button through every tip" {
   (width, height) = each((1366, 768), (390, 800), (844, 640))
   screen = screens.open(width, height)
   tab = screen.tab
-  click_square(tab, 9, 6)
+  click_square(tab, ford)
 
   // Redo is the other one, and is disabled.
   expect tab.count(css("[data-tip]")) == with_tips.size + 1
@@ -82,6 +83,6 @@ test "a click doesn't go through a tip to a square that it hides" {
 
   tab.hover(css("h1"))
   wait(600ms)
-  click_square(tab, 1, 2)
+  click_square(tab, (2, 3))
   expect screen.changed_since(Game(:meadow)) == [(2, 3)]
 }

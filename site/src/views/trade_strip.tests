@@ -1,6 +1,7 @@
 import test_tabs { BrowserTab, css }
 import ../blueprints
 import ../playing { click_square, open_saved, pass_days, texts }
+import ../squares { pims_bakery, yaras_bakery }
 
 with test_tabs
 
@@ -15,7 +16,7 @@ test "a card counts down to a buyout, through a reload, and the shop is named an
   expect texts(tab, ".advice p")[0]
     .starts_with("As things stand, Pim the baker would be bought out in 4 days, and sell up.")
 
-  click_square(tab, 8, 5)
+  click_square(tab, pims_bakery)
   pass_days(tab, 2)
   expect texts(tab, ".thought") == ["“10 is just the right price.”"]
   pass_days(tab, 1)
@@ -31,26 +32,26 @@ test "a card promises no buyout until the shop has somewhere to go" {
   tab = open_saved(blueprints.street_with_a_waiting_barber())
   expect barber(tab) == "No storefront"
   tab.click("Storefront")
-  click_square(tab, 10, 6)
+  click_square(tab, (11, 7))
   expect barber(tab) == "No storefront"
 
   tab.click("Undo")
-  click_square(tab, 8, 6)
+  click_square(tab, (9, 7))
   expect barber(tab) == "Buyout in 1 day"
   expect texts(tab, ".advice p")[0]
     .contains("Yara the baker would be bought out in 1 day, and move.")
-  click_square(tab, 0, 5)
+  click_square(tab, yaras_bakery)
   expect texts(tab, ".thought") == ["“A barber wants this storefront. I'm moving tomorrow.”"]
 }
 
 test "the card, the advice and the baker count on a corner that only pays at a coin less" {
   tab = open_saved(blueprints.street_with_a_waiting_barber())
   tab.click("Storefront")
-  click_square(tab, 9, 6)
+  click_square(tab, (10, 7))
   expect barber(tab) == "Buyout in 1 day"
   expect texts(tab, ".advice p")[0]
     .contains("Yara the baker would be bought out in 1 day, and move.")
-  click_square(tab, 0, 5)
+  click_square(tab, yaras_bakery)
   expect texts(tab, ".thought") == ["“A barber wants this storefront. I'm moving tomorrow.”"]
 
   pass_days(tab, 1)
@@ -64,8 +65,8 @@ test "undoing the work that broke a wait brings its count back" {
   tab = open_saved(blueprints.crowded_west_bank())
   pass_days(tab, 6)
   tab.click("Clear")
-  click_square(tab, 7, 7)
-  click_square(tab, 8, 3)
+  click_square(tab, (8, 8))
+  click_square(tab, (9, 4))
   pass_days(tab, 1)
   for _ in 0..2 { tab.click("Undo") }
   expect barber(tab) == "Buyout in 4 days" and texts(tab, ".day") == ["Day 8"]
