@@ -1,6 +1,6 @@
 import test_tabs { css, open_tab, wait }
 import ./blueprints
-import ./playing { open_paused, open_saved, pass_days, point_at_square, texts }
+import ./playing { open_paused, pass_days, point_at_square, texts }
 
 with test_tabs
 
@@ -57,7 +57,7 @@ test "new settlers are announced" {
 }
 
 test "the charter is celebrated once, on the day that it's earned" {
-  tab = open_saved(blueprints.nearly_finished(:banks))
+  tab = open_paused(blueprints.nearly_finished(:banks))
   pass_days(tab, 7)
   expect tab.count(css(".charter")) == 0 and texts(tab, ".goal b") == ["7 of 8"]
   tab.click("Play")
@@ -73,7 +73,7 @@ test "the charter is celebrated once, on the day that it's earned" {
 
 test "a drag that the charter interrupts doesn't go on afterward" {
   set_time_limit(120s)
-  tab = open_saved(blueprints.nearly_finished(:banks))
+  tab = open_paused(blueprints.nearly_finished(:banks))
   pass_days(tab, 7)
   tab.click("Play")
   point_at_square(tab, (8, 1))

@@ -2,7 +2,7 @@
 import random
 import test_tabs { BrowserTab, css, open_tab, role, wait }
 import ./blueprints { first_save }
-import ./playing { bridge_the_ford, open_paused, open_saved, pass_days, stored_game, texts }
+import ./playing { bridge_the_ford, open_paused, pass_days, stored_game, texts }
 
 with test_tabs
 
@@ -94,7 +94,7 @@ test "a tab that was frozen while another was paused passes no day" {
 }
 
 test "closing the charter doesn't start a town that the player has paused" {
-  tab = open_saved(blueprints.nearly_finished(:banks))
+  tab = open_paused(blueprints.nearly_finished(:banks))
   pass_days(tab, 8)
   tab.click("Keep building")
   wait(10s)
@@ -161,7 +161,7 @@ test "at any pace, no day passes behind any dialog, and closing it goes on as be
 }
 
 test "no day passes behind the charter" {
-  tab = open_saved(blueprints.nearly_finished(:banks))
+  tab = open_paused(blueprints.nearly_finished(:banks))
   tab.click("Hurry")
   wait(1m)
   expect tab.count(css(".charter")) == 1 and texts(tab, ".day") == ["Day 66"]

@@ -1,9 +1,7 @@
 import test_tabs { css, open_tab }
 import ./blueprints
 import ./game { Game }
-import ./playing {
-  bridge_the_ford, click_square, open_paused, open_saved, pass_days, store_game, texts,
-}
+import ./playing { bridge_the_ford, click_square, open_paused, pass_days, store_game, texts }
 import ./squares { Square, pims_bakery, spot_at, yaras_bakery }
 
 with test_tabs
@@ -66,7 +64,7 @@ fn far_corner() -> Game {
 }
 
 test "the roofs, the table and the warning agree in the map's far corner" {
-  tab = open_saved(far_corner())
+  tab = open_paused(far_corner())
   expect texts(tab, ".market td")[4..8] == ["Bea", "12", "3", "36"]
   expect tab.count(css(".cottage.tint-3")) == 3 and tab.count(css(".tint-3 .shopper")) == 3
   expect texts(tab, ".tint-3 .price") == ["12"] and tab.count(css(".short, .behind")) == 0
@@ -78,7 +76,7 @@ test "the roofs, the table and the warning agree in the map's far corner" {
 }
 
 test "the details and the chart's line go with a shop that moves, and Undo brings them back" {
-  tab = open_saved(blueprints.street(12))
+  tab = open_paused(blueprints.street(12))
   tab.click("Storefront")
   click_square(tab, (5, 7))
   click_square(tab, yaras_bakery)
@@ -110,7 +108,7 @@ test "on the day of a move, the tag, the details, the table, the chart and the g
   )
   blueprints.build_all(edit game, :cottage, cottages)
   blueprints.build_all(edit game, :storefront, [storefront])
-  tab = open_saved(game)
+  tab = open_paused(game)
   click_square(tab, yaras_bakery)
   expect texts(tab, ".price-tag .price") == ["9"]
   expect texts(tab, ".thought") == ["“I'd take more on another corner. I'm moving tomorrow.”"]
@@ -127,7 +125,7 @@ test "on the day of a move, the tag, the details, the table, the chart and the g
 }
 
 test "the details follow a shop that opened under them, and stay where it closes" {
-  tab = open_saved(blueprints.street(2))
+  tab = open_paused(blueprints.street(2))
   click_square(tab, yaras_bakery)
   pass_days(tab, 10)
   tab.click("Storefront")
@@ -143,7 +141,7 @@ test "the details follow a shop that opened under them, and stay where it closes
 }
 
 test "the details follow a move that's played in another tab" {
-  tab = open_saved(blueprints.street_with_a_better_corner())
+  tab = open_paused(blueprints.street_with_a_better_corner())
   click_square(tab, yaras_bakery)
   pass_days(open_tab("/"), 1)
   expect texts(tab, ".day, .inspector h2") == ["Day 13", "Yara the baker"]
@@ -151,7 +149,7 @@ test "the details follow a move that's played in another tab" {
 
 // A test's browser takes each transition straight to its end, so the way across isn't seen here.
 test "a shop that moves ends up on its new square with its price tag, and the old one is to let" {
-  tab = open_saved(blueprints.street_with_a_better_corner())
+  tab = open_paused(blueprints.street_with_a_better_corner())
   tab.set_reduced_motion(each(false, true))
   pass_days(tab, 1)
   [left, taken] = tab.bounding_boxes(css(".storefront")) else panic("there are two storefronts")
@@ -172,7 +170,7 @@ test "a price tag touches no building but its own" {
   ])
   blueprints.run_until(edit game, 6)
   game.build(:clear, spot_at(7, 3))
-  tab = open_saved(game)
+  tab = open_paused(game)
   expect tab.count(css(".price-tag")) >= 2 and tab.count(css(".short")) > 0
 
   buildings = tab.bounding_boxes(css(".map .cottage, .map .storefront"))

@@ -2,10 +2,9 @@ import random
 import test_tabs { BrowserTab, css }
 import ./game { Game }
 import ./playing {
-  bridge_the_ford, click_square, drag_over, map, open_paused, point_at_square, side, store_game,
-  texts,
+  bridge_the_ford, changed_since, click_square, drag_over, map, open_paused, point_at_square, side,
+  store_game, texts,
 }
-import ./screens
 import ./squares { Square }
 
 with test_tabs
@@ -110,9 +109,9 @@ test "however its town is replaced, the rest of a drag changes nothing" {
 }
 
 test "a quick slanting drag keeps to its line" {
-  screen = screens.open(1280, 800, game: Game(:meadow))
-  drag_over(screen.tab, [(3, 3), (11, 7)])
-  expect screen.changed_since(Game(:meadow)) == [
+  tab = open_paused(Game(:meadow), window: (1280, 800))
+  drag_over(tab, [(3, 3), (11, 7)])
+  expect changed_since(tab, Game(:meadow)) == [
     (3, 3), (4, 3), (4, 4), (5, 4), (6, 4), (6, 5), (7, 5), (8, 5), (8, 6), (9, 6), (10, 6),
     (10, 7), (11, 7),
   ]
@@ -120,16 +119,16 @@ test "a quick slanting drag keeps to its line" {
 
 test "wherever in their squares a drag begins and ends, it works on just the squares that it crosses" {
   set_time_limit(120s)
-  screen = screens.open(1280, 800, game: Game(:meadow))
+  tab = open_paused(Game(:meadow), window: (1280, 800))
   var rng = random.new(1)
   for _ in 0..12 {
     // These are in squares, and the meadow is all grass there.
     (x0, y0) = (1.0 + 13.0 * rng.float(), 2.0 + 8.0 * rng.float())
     (x1, y1) = (1.0 + 13.0 * rng.float(), 2.0 + 8.0 * rng.float())
-    screen.tab.point_at(map, x0 * side, y0 * side)
-    screen.tab.pointer_down()
-    screen.tab.point_at(map, x1 * side, y1 * side)
-    screen.tab.pointer_up()
+    tab.point_at(map, x0 * side, y0 * side)
+    tab.pointer_down()
+    tab.point_at(map, x1 * side, y1 * side)
+    tab.pointer_up()
 
     var crossed = Set<Square>()
     for step in 0..=5000 {
@@ -138,8 +137,8 @@ test "wherever in their squares a drag begins and ends, it works on just the squ
       crossed.add((x.ceil().to_int_clamped(1, 18), y.ceil().to_int_clamped(1, 12)))
     }
 
-    changed = screen.changed_since(Game(:meadow))
+    changed = changed_since(tab, Game(:meadow))
     expect changed.all(square => crossed.has(square)) and changed.size == crossed.size
-    screen.tab.press("ctrl+z")
+    tab.press("ctrl+z")
   }
 }

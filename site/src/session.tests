@@ -1,9 +1,7 @@
 import json
 import test_tabs { BrowserTab, css, open_blank_tab, open_tab, wait }
 import ./blueprints { first_save }
-import ./playing {
-  bridge_the_ford, map, open_paused, open_saved, pass_days, store_game, stored_shelf, texts,
-}
+import ./playing { bridge_the_ford, map, open_paused, pass_days, store_game, stored_shelf, texts }
 import ./squares { pims_bakery, spot_of }
 
 with test_tabs
@@ -23,7 +21,7 @@ test "a reload keeps the shops in order of age, and not of place" {
   rebuilt.build(:clear, spot_of(pims_bakery))
   rebuilt.build(:storefront, spot_of(pims_bakery))
   rebuilt.advance()
-  tab = open_saved(rebuilt)
+  tab = open_paused(rebuilt)
   pass_days(tab, 1)
   tab.reload()
   expect texts(tab, ".day") == ["Day 4"] and texts(tab, ".price") == ["9", "10"]

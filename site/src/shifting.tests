@@ -1,49 +1,54 @@
 // A map that moves on the screen while it's being pressed.
-import test_tabs { css, wait }
+import test_tabs { BrowserTab, css, wait }
 import ./blueprints
 import ./game { Game }
-import ./playing { click_square, frame, map, texts }
-import ./screens { Screen, middle }
+import ./playing {
+  WindowSize, box_of, changed_since, click_square, frame, map, middle, open_paused, point_at,
+  scroll_page, scrolled, slide_to, tap_at, texts, touch_at,
+}
+import ./squares { Square }
 
 with test_tabs
 
-// The details of the cottage at (9, 8) make the page longer, and the pointer is on that cottage.
-fn about_to_clear_at_the_end(width: Int, height: Int) -> Screen {
-  screen = screens.open(width, height)
-  click_square(screen.tab, (9, 8))
-  screen.scroll_by(5000.0)
-  screen.tab.click("Clear")
-  screen.point_at(middle(screen.square(9, 8)))
-  screen
+const cottage: Square = (9, 8)
+
+// The cottage's details make the page longer, and the pointer is on that cottage.
+fn about_to_clear_at_the_end(window: WindowSize) -> BrowserTab {
+  tab = open_paused(window: window)
+  click_square(tab, cottage)
+  scroll_page(tab, 5000.0)
+  tab.click("Clear")
+  point_at(tab, middle(box_of(tab, cottage)))
+  tab
 }
 
 test "at the end of the page, a click that slips a pixel clears only the cottage that it's on" {
   set_time_limit(120s)
-  (width, height) = each((900, 1300), (800, 1000), (960, 1000))
-  screen = about_to_clear_at_the_end(width, height)
-  (x, y) = middle(screen.square(9, 8))
-  screen.tab.pointer_down()
-  screen.point_at((x + 1.0, y))
-  screen.tab.pointer_up()
-  expect screen.changed_since(Game(:banks)) == [(9, 8)]
+  window = each((900, 1300), (800, 1000), (960, 1000))
+  tab = about_to_clear_at_the_end(window)
+  (x, y) = middle(box_of(tab, cottage))
+  tab.pointer_down()
+  point_at(tab, (x + 1.0, y))
+  tab.pointer_up()
+  expect changed_since(tab, Game(:banks)) == [cottage]
 }
 
 test "a finger that keeps level clears only its own row, though the town gains a rank on the way" {
   set_time_limit(120s)
   before = blueprints.nearly_a_busy_village()
-  screen = screens.open(430, 800, game: before, is_touched: true)
-  (start, halfway) = (middle(screen.square(8, 12)), middle(screen.square(10, 12)))
-  end = middle(screen.square(14, 12))
-  screen.tab.click("Clear")
-  screen.tab.click("Play")
-  screen.finger_down(start)
-  screen.finger_move(halfway)
-  expect texts(screen.tab, ".standing b") == ["Village"]
+  tab = open_paused(before, window: (430, 800), is_touched: true)
+  (start, halfway) = (middle(box_of(tab, (8, 12))), middle(box_of(tab, (10, 12))))
+  end = middle(box_of(tab, (14, 12)))
+  tab.click("Clear")
+  tab.click("Play")
+  touch_at(tab, start)
+  slide_to(tab, halfway)
+  expect texts(tab, ".standing b") == ["Village"]
   wait(1300ms)
-  expect texts(screen.tab, ".standing b") == ["Busy village"]
-  screen.finger_move(end)
-  screen.tab.finger_up()
-  expect screen.changed_since(before) == [(11, 12)]
+  expect texts(tab, ".standing b") == ["Busy village"]
+  slide_to(tab, end)
+  tab.finger_up()
+  expect changed_since(tab, before) == [(11, 12)]
 }
 
 type Shift = wheel | narrower_window | pan | thousandth_day
@@ -54,25 +59,24 @@ test "whatever moves the map under a press, only the squares that were aimed at 
   (shift, press) = (each(Shift.all), each(Press.all))
   var before = Game(:meadow)
   blueprints.run_until(edit before, 999)
-  screen = screens.open(344, 700, game: before)
-  tab = screen.tab
+  tab = open_paused(before, window: (344, 700))
   tab.set_reduced_motion(true)
   if shift == :thousandth_day { tab.click("Play") }
   if shift == :pan { tab.press_in(css(frame), "+") }
   tab.focus(map)
 
   // The pointer never leaves the square at (7, 5), as that was first drawn.
-  (drawn, (x, y)) = (tab.bounding_box(map), middle(screen.square(7, 5)))
+  (drawn, (x, y)) = (tab.bounding_box(map), middle(box_of(tab, (7, 5))))
   if press == :mouse {
-    screen.point_at((x - 6.0, y))
+    point_at(tab, (x - 6.0, y))
     tab.pointer_down()
   } else {
-    screen.finger_down((x - 6.0, y))
-    if press == :sliding_finger { screen.finger_move((x + 5.0, y)) }
+    touch_at(tab, (x - 6.0, y))
+    if press == :sliding_finger { slide_to(tab, (x + 5.0, y)) }
   }
 
   match shift {
-    :wheel => screen.scroll_by(60.0)
+    :wheel => scroll_page(tab, 60.0)
     :narrower_window => tab.resize(320, 700)
     :pan => for _ in 0..3 { tab.press("up") }
     :thousandth_day => wait(1300ms)
@@ -80,27 +84,27 @@ test "whatever moves the map under a press, only the squares that were aimed at 
 
   expect tab.bounding_box(map) != drawn
   if press == :mouse {
-    screen.point_at((x + 6.0, y))
+    point_at(tab, (x + 6.0, y))
     tab.pointer_up()
   } else {
-    screen.finger_move((x + 6.0, y))
+    slide_to(tab, (x + 6.0, y))
     tab.finger_up()
   }
 
-  expect screen.changed_since(before) == [(7, 5)]
-  screen.tap(middle(screen.square(10, 6)))
-  expect screen.changed_since(before) == [(7, 5), (10, 6)]
+  expect changed_since(tab, before) == [(7, 5)]
+  tap_at(tab, middle(box_of(tab, (10, 6))))
+  expect changed_since(tab, before) == [(7, 5), (10, 6)]
 }
 
 // Otherwise the second half of a double-click would find another square.
 test "at the end of the page, the map keeps still as the panels below it shrink" {
   set_time_limit(120s)
-  screen = about_to_clear_at_the_end(900, 1300)
-  (drawn, scrolled) = (screen.tab.bounding_box(map), screen.scrolled())
-  screen.tab.double_click(css("html"))
-  expect screen.changed_since(Game(:banks)) == [(9, 8)] and screen.tab.bounding_box(map) == drawn
+  tab = about_to_clear_at_the_end((900, 1300))
+  (drawn, depth) = (tab.bounding_box(map), scrolled(tab))
+  tab.double_click(css("html"))
+  expect changed_since(tab, Game(:banks)) == [cottage] and tab.bounding_box(map) == drawn
 
   // The room that they left goes once it's out of the window.
-  for pixels in [-5000.0, 5000.0] { screen.scroll_by(pixels) }
-  expect screen.scrolled() < scrolled
+  for pixels in [-5000.0, 5000.0] { scroll_page(tab, pixels) }
+  expect scrolled(tab) < depth
 }

@@ -5,7 +5,7 @@ import ./game { Game }
 import ./hand { Tool }
 import ./land { Work }
 import ./playing {
-  frame, map, open_touch_screen, point_at_square, slide_to_square, store_game, stored_game, texts,
+  frame, map, open_paused, point_at_square, slide_to_square, store_game, stored_game, texts,
   touch_square,
 }
 import ./random_play
@@ -18,7 +18,7 @@ const building_tools = [Tool.lane, Tool.cottage, Tool.storefront, Tool.clear]
 test "a pinch zooms the map and changes nothing, whatever the tool and the square" {
   set_time_limit(120s)
   tool = each(building_tools)
-  tab = open_touch_screen()
+  tab = open_paused(is_touched: true)
   tab.click(tool.label)
 
   // The other square is grass.
@@ -35,7 +35,7 @@ test "a pinch zooms the map and changes nothing, whatever the tool and the squar
 }
 
 test "a finger builds as it lifts, and a mouse as its button goes down" {
-  tab = open_touch_screen()
+  tab = open_paused(is_touched: true)
   tab.click("Cottage")
   touch_square(tab, (2, 4))
   expect texts(tab, ".stock-cottage") == ["3 to place"]
@@ -48,7 +48,7 @@ test "a finger builds as it lifts, and a mouse as its button goes down" {
 }
 
 test "a finger's drag lays four lanes without moving the map, and one Undo takes them back" {
-  tab = open_touch_screen()
+  tab = open_paused(is_touched: true)
   tab.set_reduced_motion(true)
   tab.press_in(css(frame), "+")
   before = tab.bounding_box(map)
@@ -65,10 +65,10 @@ test "a finger's drag lays four lanes without moving the map, and one Undo takes
 
 // This goes by where the browser has drawn the map.
 fn square_at(tab: BrowserTab, x: F64, y: F64) -> Int {
-  (drawn, window) = (tab.bounding_box(map), tab.bounding_box(css(frame)))
-  side = drawn.width / 18.0
-  column = ((window.x + x - drawn.x) / side).floor().to_int_clamped(0, 17)
-  row = ((window.y + y - drawn.y) / side).floor().to_int_clamped(0, 11)
+  (drawn, edge) = (tab.bounding_box(map), tab.bounding_box(css(frame)))
+  width = drawn.width / 18.0
+  column = ((edge.x + x - drawn.x) / width).floor().to_int_clamped(0, 17)
+  row = ((edge.y + y - drawn.y) / width).floor().to_int_clamped(0, 11)
   row * 18 + column
 }
 
@@ -92,7 +92,7 @@ test "with any tool, and however fingers come and go, only a lone one works, as 
   work = tool.work else panic("these tools all work")
   var rng = random.new(u64(Int(tool)))
   var expected = if tool == :clear { random_play.scattered(edit rng) } else { Game(:meadow) }
-  tab = open_touch_screen()
+  tab = open_paused(is_touched: true)
   store_game(tab, expected)
   tab.click(tool.label)
 
@@ -139,7 +139,7 @@ test "with any tool, and however fingers come and go, only a lone one works, as 
 }
 
 test "a finger begins its work once it's more than 10 pixels from where it landed, at any zoom" {
-  tab = open_touch_screen()
+  tab = open_paused(is_touched: true)
   tab.set_reduced_motion(true)
   store_game(tab, Game(:meadow))
   tab.click("Storefront")
@@ -157,27 +157,27 @@ test "a finger begins its work once it's more than 10 pixels from where it lande
 
 // Returns where the map is drawn after each part of a pinch.
 fn pinch_with(tool: Tool) -> List<List<Int>> {
-  tab = open_touch_screen(browser: tool.name)
+  tab = open_paused(is_touched: true, browser: tool.name)
   tab.click(tool.label)
   tab.finger_down(css(frame), 300.0, 200.0)
   tab.finger_down(css(frame), 400.0, 250.0, finger: 2)
 
-  var places = List<List<Int>>()
+  var drawn = List<List<Int>>()
   for (finger, x, y) in [
     (2, 500.0, 300.0), (1, 100.0, 100.0), (1, 350.0, 250.0), (2, 780.0, 500.0),
   ] {
     tab.finger_move(css(frame), x, y, finger: finger)
-    places.push(place_of_map(tab))
+    drawn.push(map_as_drawn(tab))
   }
 
   tab.finger_up(finger: 2)
   tab.finger_move(css(frame), 300.0, 220.0)
-  places.push(place_of_map(tab))
+  drawn.push(map_as_drawn(tab))
   expect stored_game(tab) == Game(:banks) and tab.count(css(".inspected")) == 0
-  places
+  drawn
 }
 
-fn place_of_map(tab: BrowserTab) -> List<Int> {
+fn map_as_drawn(tab: BrowserTab) -> List<Int> {
   drawn = tab.bounding_box(map)
   [drawn.x, drawn.y, drawn.width].map(pixels => pixels.round().to_int_clamped(-9999, 9999))
 }
@@ -191,7 +191,7 @@ test "two fingers move the map with every tool just as they do with Look" {
 
 test "a pinch does no work when one of its fingers misses the map" {
   misses_first = each(false, true)
-  tab = open_touch_screen()
+  tab = open_paused(is_touched: true)
   tab.click("Clear")
   if misses_first { tab.finger_down(css(".news"), 50.0, 20.0, finger: 2) }
   touch_square(tab, pims_bakery)
@@ -206,7 +206,7 @@ type Interruption = call | other_window | other_tab | rules | valleys | other_to
 
 test "however a touch is interrupted before its work began, it does nothing, and the next works" {
   set_time_limit(180s)
-  tab = open_touch_screen()
+  tab = open_paused(is_touched: true)
   tab.click("Clear")
   touch_square(tab, pims_bakery)
   interruption = each(Interruption.all)
@@ -234,7 +234,7 @@ test "however a touch is interrupted before its work began, it does nothing, and
 }
 
 test "with Look a tap or a drag inspects, and with a building tool two quick taps don't zoom" {
-  tab = open_touch_screen()
+  tab = open_paused(is_touched: true)
   tab.click("Look")
   for (bakery, title) in [(pims_bakery, "Pim the baker"), (tillys_bakery, "Tilly the baker")] {
     touch_square(tab, bakery)
@@ -259,7 +259,7 @@ test "with Look a tap or a drag inspects, and with a building tool two quick tap
 
 test "a finger's drag clears nothing behind a dialog" {
   (button, dialog) = each(("How it works", ".help"), ("Valleys", ".valleys"))
-  tab = open_touch_screen()
+  tab = open_paused(is_touched: true)
   tab.click("Clear")
   touch_square(tab, (12, 6))
   slide_to_square(tab, (12, 6), right: -16.0)

@@ -1,7 +1,7 @@
 import random
 import test_tabs { css }
 import ../blueprints
-import ../playing { bridge_the_ford, click_square, map, open_paused, open_saved, pass_days, texts }
+import ../playing { bridge_the_ford, click_square, map, open_paused, pass_days, texts }
 import ../random_play
 import ../squares { ford, tillys_bakery, yaras_bakery }
 
@@ -74,7 +74,7 @@ test "a shopkeeper says which way the price is going" {
 }
 
 test "a shopkeeper who keeps a price that pays doesn't say that it's coming down" {
-  tab = open_saved(blueprints.far_hamlet())
+  tab = open_paused(blueprints.far_hamlet())
   click_square(tab, yaras_bakery)
   pass_days(tab, 1)
   expect texts(tab, ".thought") == ["“At 4 I'd have 14 customers. I'm coming down.”"]

@@ -1,10 +1,8 @@
-import random
-import test_tabs { BoundingBox, BrowserTab, css, open_blank_tab, wait }
+import test_tabs { BrowserTab, css, open_blank_tab, wait }
 import ../game { Game }
-import ../grid
 import ../playing {
-  click_square, drag_over, frame, map, open_paused, open_saved, open_touch_screen, point_at_square,
-  slide_to_square, stored_game, texts, touch_square,
+  click_square, drag_over, frame, map, open_paused, point_at_square, slide_to_square, stored_game,
+  texts, touch_square,
 }
 import ../squares { ford, tillys_bakery }
 
@@ -64,7 +62,7 @@ test "the square under the cursor is announced, and the cursor stops at the edge
 }
 
 test "a second finger puts down no second storefront" {
-  tab = open_touch_screen()
+  tab = open_paused(is_touched: true)
   tab.click("Storefront")
   touch_square(tab, (2, 4))
   slide_to_square(tab, (2, 4), right: 16.0)
@@ -74,7 +72,7 @@ test "a second finger puts down no second storefront" {
 }
 
 test "a finger that's lifted behind a dialog, or by an incoming call, isn't waited for" {
-  tab = open_touch_screen()
+  tab = open_paused(is_touched: true)
   tab.click("Cottage")
   touch_square(tab, (2, 4))
   slide_to_square(tab, (2, 4), right: 16.0)
@@ -120,52 +118,6 @@ test "a drag clears nothing behind the rules" {
   tab.press_in("How it works", "enter")
   tab.point_at(css(".help"), 20.0, 200.0)
   expect stored_game(tab) == Game(:banks)
-}
-
-// This goes by where the browser has drawn things, and knows nothing of the page's own sums.
-fn squares_in_sight(tab: BrowserTab) -> List<Int> {
-  (drawn, window) = (tab.bounding_box(map), tab.bounding_box(css(frame)))
-  side = drawn.width / 18.0
-  List.filled_by(grid.size, spot => spot).filter(spot => {
-    (x, y) = (drawn.x + side * F64(spot % 18), drawn.y + side * F64(spot / 18))
-    BoundingBox { x: x + 1.0, y: y + 1.0, width: side - 2.0, height: side - 2.0 }.overlaps(window)
-  })
-}
-
-// Returns how many squares changed.
-fn expect_work_in_sight(tab: BrowserTab, act: fn()) -> Int {
-  (seen, before) = (squares_in_sight(tab), stored_game(tab).town.land)
-  act()
-  after = stored_game(tab).town.land
-  for spot in 0..grid.size { expect seen.has(spot) or after.at(spot) == before.at(spot) }
-  seen.count(spot => after.at(spot) != before.at(spot))
-}
-
-test "wherever the map is zoomed and panned to, the pointer and the keys work only in sight" {
-  set_time_limit(180s)
-  tab = open_saved(Game(:meadow))
-  tab.set_reduced_motion(true)
-  arrows = ["left", "up", "right", "down"]
-  var rng = random.new(1), dragged = 0, keyed = 0
-  for zoom in ["+", "+", "-", "+"] {
-    tab.press_in(css(frame), zoom)
-    for (x, y) in [(-100.0, 250.0), (400.0, -100.0), (1100.0, 250.0), (400.0, 650.0)] {
-      for _ in 0..rng.below(6) { tab.press_in(css(frame), arrows[rng.below(4)]) }
-      keyed += expect_work_in_sight(tab, () => tab.press_in(map, "enter"))
-      dragged += expect_work_in_sight(tab, () => {
-        tab.point_at(css(frame), 400.0, 250.0)
-        tab.pointer_down()
-        tab.point_at(css(frame), x, y)
-        tab.pointer_up()
-      })
-
-      arrow = arrows[rng.below(4)]
-      for _ in 0..=rng.below(10) { tab.press_in(map, arrow) }
-      expect tab.bounding_box(css(".cursor")).overlaps(tab.bounding_box(css(frame)))
-    }
-  }
-
-  expect dragged > 0 and keyed > 0
 }
 
 test "the keys keep their place when the map pans under a resting pointer" {

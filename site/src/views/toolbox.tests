@@ -1,7 +1,6 @@
 import test_tabs { BrowserTab, css, role, wait }
 import ../game { Game }
-import ../playing { click_square }
-import ../screens { middle }
+import ../playing { box_of, changed_since, click_at, click_square, middle, open_paused, point_at }
 import ../squares { ford }
 import ../trade { Trade }
 
@@ -17,20 +16,17 @@ fn rest_on(tab: BrowserTab, target: Str) {
 
 test "one click takes a tool or Undo from under the tip of the button above it" {
   set_time_limit(120s)
-  (width, height) = each((1366, 768), (1920, 1000))
-  screen = screens.open(width, height)
-  tab = screen.tab
+  window = each((1366, 768), (1920, 1000))
+  tab = open_paused(window: window)
   click_square(tab, ford)
   tab.click("Clear")
   for (above, label) in [("Lane", "Cottage"), ("Cottage", "Storefront"), ("Look", "Undo")] {
     rest_on(tab, above)
-    screen.point_at(middle(tab.bounding_box(label)))
-    tab.pointer_down()
-    tab.pointer_up()
+    click_at(tab, middle(tab.bounding_box(label)))
     if label != "Undo" { expect tab.attribute(label, "aria-pressed") == "true" }
   }
 
-  expect screen.changed_since(Game(:banks)).is_empty()
+  expect changed_since(tab, Game(:banks)).is_empty()
 }
 
 const with_tips = [
@@ -40,9 +36,8 @@ const with_tips = [
 
 test "in each layout, the pointer reaches every button through every tip" {
   set_time_limit(180s)
-  (width, height) = each((1366, 768), (390, 800), (844, 640))
-  screen = screens.open(width, height)
-  tab = screen.tab
+  window = each((1366, 768), (390, 800), (844, 640))
+  tab = open_paused(window: window)
   click_square(tab, ford)
 
   // Redo is the other one, and is disabled.
@@ -70,19 +65,17 @@ test "in each layout, the pointer reaches every button through every tip" {
 }
 
 test "a click doesn't go through a tip to a square that it hides" {
-  screen = screens.open(1366, 768, game: Game(:meadow))
-  tab = screen.tab
-  place = middle(screen.square(2, 3))
-  screen.point_at(place)
+  tab = open_paused(Game(:meadow), window: (1366, 768))
+  point_at(tab, middle(box_of(tab, (2, 3))))
   tab.press_in("Cottage", "shift+tab")
   wait(600ms)
-  expect tab.bounding_box(role(:tooltip)).overlaps(screen.square(2, 3))
+  expect tab.bounding_box(role(:tooltip)).overlaps(box_of(tab, (2, 3)))
   tab.pointer_down()
   tab.pointer_up()
-  expect screen.changed_since(Game(:meadow)).is_empty()
+  expect changed_since(tab, Game(:meadow)).is_empty()
 
   tab.hover(css("h1"))
   wait(600ms)
   click_square(tab, (2, 3))
-  expect screen.changed_since(Game(:meadow)) == [(2, 3)]
+  expect changed_since(tab, Game(:meadow)) == [(2, 3)]
 }

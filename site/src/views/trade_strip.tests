@@ -1,6 +1,6 @@
 import test_tabs { BrowserTab, css }
 import ../blueprints
-import ../playing { click_square, open_saved, pass_days, texts }
+import ../playing { click_square, open_paused, pass_days, texts }
 import ../squares { pims_bakery, yaras_bakery }
 
 with test_tabs
@@ -8,7 +8,7 @@ with test_tabs
 fn barber(tab: BrowserTab) -> Text { texts(tab, ".trade small")[1] }
 
 test "a card counts down to a buyout, through a reload, and the shop is named and speaks of it" {
-  tab = open_saved(blueprints.crowded_west_bank())
+  tab = open_paused(blueprints.crowded_west_bank())
   expect barber(tab) == "Buyout in 10 days"
   pass_days(tab, 6)
   tab.reload()
@@ -29,7 +29,7 @@ test "a card counts down to a buyout, through a reload, and the shop is named an
 }
 
 test "a card promises no buyout until the shop has somewhere to go" {
-  tab = open_saved(blueprints.street_with_a_waiting_barber())
+  tab = open_paused(blueprints.street_with_a_waiting_barber())
   expect barber(tab) == "No storefront"
   tab.click("Storefront")
   click_square(tab, (11, 7))
@@ -45,7 +45,7 @@ test "a card promises no buyout until the shop has somewhere to go" {
 }
 
 test "the card, the advice and the baker count on a corner that only pays at a coin less" {
-  tab = open_saved(blueprints.street_with_a_waiting_barber())
+  tab = open_paused(blueprints.street_with_a_waiting_barber())
   tab.click("Storefront")
   click_square(tab, (10, 7))
   expect barber(tab) == "Buyout in 1 day"
@@ -62,7 +62,7 @@ test "the card, the advice and the baker count on a corner that only pays at a c
 }
 
 test "undoing the work that broke a wait brings its count back" {
-  tab = open_saved(blueprints.crowded_west_bank())
+  tab = open_paused(blueprints.crowded_west_bank())
   pass_days(tab, 6)
   tab.click("Clear")
   click_square(tab, (8, 8))
@@ -76,7 +76,7 @@ test "undoing the work that broke a wait brings its count back" {
 }
 
 test "the longest countdown fits its card" {
-  tab = open_saved(blueprints.crowded_west_bank())
+  tab = open_paused(blueprints.crowded_west_bank())
   tab.resize(each(360, 1280), 800)
   expect barber(tab) == "Buyout in 10 days" and not tab.overflows_horizontally(css(".bidding"))
 }
