@@ -1,43 +1,12 @@
 import test_tabs { css, open_tab, wait }
 import ./blueprints
-import ./playing { open_paused, pass_days, point_at_square, texts }
+import ./playing { open_paused, pass_days, texts }
 
 with test_tabs
 
 test "the first screen shows two hamlets" {
   tab = open_tab("/")
   expect tab.count(css(".cottage")) == 11 and tab.count(css(".storefront")) == 2
-}
-
-test "days pass by themselves, faster on Hurry and not at all on Pause" {
-  tab = open_tab("/")
-  wait(2500ms)
-  expect tab.texts(css(".day")) == ["Day 4"]
-  tab.click("Hurry")
-  wait(1s)
-  expect tab.texts(css(".day")) == ["Day 7"]
-  tab.click("Pause")
-  wait(1m)
-  expect tab.texts(css(".day")) == ["Day 7"]
-}
-
-test "Next day plays one day and stops the clock" {
-  tab = open_tab("/")
-  tab.click("Next day")
-  wait(1m)
-  expect tab.texts(css(".day")) == ["Day 3"] and tab.attribute("Pause", "aria-pressed") == "true"
-}
-
-test "each trade's card says what its best storefront would take" {
-  tab = open_tab("/")
-
-  // At best a shop gets the west bank's seven households, at four coins under the pedlar's price.
-  expect tab.texts(css(".trade small")) == [
-    "Paid 1 of 7 days", "77 of 90 rent", "84 of 150 rent", "91 of 210 rent", "98 of 280 rent",
-    "112 of 370 rent", "126 of 480 rent", "140 of 600 rent",
-  ]
-  expect tab.count(css(".trade .bar [style*='width: 85%']")) == 1
-  expect tab.count(css(".proving .bar [style*='width: 14%']")) == 1
 }
 
 test "the newest story is at the top of the gazette" {
@@ -69,22 +38,6 @@ test "the charter is celebrated once, on the day that it's earned" {
   wait(3s)
   expect tab.count(css(".charter")) == 0
     and texts(tab, ".standing b, .day") == ["Market town", "Day 68"]
-}
-
-test "a drag that the charter interrupts doesn't go on afterward" {
-  set_time_limit(120s)
-  tab = open_paused(blueprints.nearly_finished(:banks))
-  pass_days(tab, 7)
-  tab.click("Play")
-  point_at_square(tab, (8, 1))
-  tab.pointer_down()
-  lanes = tab.attribute(css(".map .lanes"), "d")
-  wait(1500ms)
-  tab.point_at(css(".charter"), 20.0, 300.0)
-  tab.pointer_up()
-  tab.click("Keep building")
-  point_at_square(tab, (6, 1))
-  expect tab.attribute(css(".map .lanes"), "d") == lanes
 }
 
 test "the rules say how a shop prices its new corner" {

@@ -10,6 +10,35 @@ fn pace_shown(tab: BrowserTab) -> Text? {
   tab.attribute(css("[aria-label='Time'] [aria-pressed='true']"), "aria-label")
 }
 
+test "days pass by themselves, faster on Hurry and not at all on Pause" {
+  tab = open_tab("/")
+  wait(2500ms)
+  expect tab.texts(css(".day")) == ["Day 4"]
+  tab.click("Hurry")
+  wait(1s)
+  expect tab.texts(css(".day")) == ["Day 7"]
+  tab.click("Pause")
+  wait(1m)
+  expect tab.texts(css(".day")) == ["Day 7"]
+}
+
+test "Next day plays one day and stops the clock" {
+  tab = open_tab("/")
+  tab.click("Next day")
+  wait(1m)
+  expect tab.texts(css(".day")) == ["Day 3"] and tab.attribute("Pause", "aria-pressed") == "true"
+}
+
+test "a hidden tab's town stands still" {
+  tab = open_tab("/")
+  tab.hide()
+  wait(1m)
+  expect texts(tab, ".day") == ["Day 2"]
+  tab.show()
+  wait(100ms)
+  expect texts(tab, ".day") == ["Day 3"]
+}
+
 test "a paused town is still paused after a reload and in a second tab, until Play is pressed" {
   tab = open_paused()
   bridge_the_ford(tab)

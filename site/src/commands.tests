@@ -1,7 +1,5 @@
 import test_tabs { css, wait }
-import ./playing {
-  bridge_the_ford, click_square, drag_over, open_paused, pass_days, point_at_square, texts,
-}
+import ./playing { bridge_the_ford, click_square, drag_over, open_paused, pass_days, texts }
 
 with test_tabs
 
@@ -24,17 +22,6 @@ test "a whole drag is one step to undo, and a refused click is none" {
   expect texts(tab, ".stock-cottage") == ["0 to place"]
   tab.press("ctrl+z")
   expect texts(tab, ".stock-cottage") == ["3 to place"] and tab.is_disabled("Undo")
-}
-
-test "an undo in the middle of a drag ends the drag" {
-  tab = open_paused()
-  tab.press("c")
-  point_at_square(tab, (2, 4))
-  tab.pointer_down()
-  tab.press("ctrl+z")
-  point_at_square(tab, (4, 4))
-  tab.pointer_up()
-  expect texts(tab, ".stock-cottage") == ["3 to place"]
 }
 
 test "keys pick tools and work the clock" {

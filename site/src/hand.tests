@@ -1,63 +1,13 @@
-import random
-import test_tabs { BrowserTab, css }
+// What ends a drag. A second finger is in touch.tests, and a map that moves is in shifting.tests.
+import test_tabs { BrowserTab, css, wait }
+import ./blueprints
 import ./game { Game }
 import ./playing {
-  bridge_the_ford, changed_since, click_square, drag_over, map, open_paused, point_at_square, side,
-  store_game, texts,
+  open_paused, pass_days, point_at_square, slide_to_square, store_game, stored_game, texts,
+  touch_square,
 }
-import ./squares { Square }
 
 with test_tabs
-
-test "the keyboard builds a bridge, and doing it twice costs no more timber" {
-  tab = open_paused()
-  bridge_the_ford(tab)
-  tab.press("enter")
-  expect tab.count(css(".bridge")) == 1 and texts(tab, ".stock-lane") == ["2 bridges"]
-
-  tab.click("Clear")
-  tab.press_in(map, "space")
-  expect tab.count(css(".bridge")) == 0 and texts(tab, ".stock-lane") == ["3 bridges"]
-}
-
-test "a quick drag leaves no gaps, and stops building when the button is let go" {
-  tab = open_paused()
-  drag_over(tab, [(7, 3), (12, 3)])
-  point_at_square(tab, (9, 1))
-  expect tab.count(css(".bridge")) == 1
-  expect (tab.attribute(css(".lanes"), "d") else "").starts_with(
-    "M312 120h48M360 120h48M408 120h48M456 120h48M504 120h48M552 120h0M264 312"
-  )
-}
-
-test "a drag that outruns the settlers says so once" {
-  tab = open_paused()
-  tab.click("Cottage")
-  drag_over(tab, [(2, 10), (5, 10), (8, 10)])
-  expect tab.count(css(".map .cottage")) == 14 and texts(tab, ".stock-cottage") == ["0 to place"]
-  expect tab.count(css(".toast")) == 1 and tab.has_text(css(".toast"), "No settlers are waiting")
-}
-
-test "a cottage on the river is refused, with the reason" {
-  tab = open_paused()
-  tab.click("Cottage")
-  click_square(tab, (10, 4))
-  expect tab.count(css(".map .cottage")) == 11
-  expect tab.has_text(css(".toast"), "Only a lane can cross the water.")
-}
-
-test "a drag puts down only one storefront" {
-  tab = open_paused()
-  tab.click("Storefront")
-  drag_over(tab, [(2, 10), (6, 10)])
-  expect tab.count(css(".map .storefront")) == 3
-}
-
-test "a drag that leaves the map builds nothing on its way round" {
-  tab = open_paused()
-  drag_over(tab, [(7, 1), (7, 0), (12, 0), (12, 1)])
-  expect tab.count(css(".bridge")) == 0
-}
 
 test "a drag ends when the player goes to another window" {
   tab = open_paused()
@@ -68,6 +18,55 @@ test "a drag ends when the player goes to another window" {
   tab.show()
   point_at_square(tab, (4, 4))
   expect texts(tab, ".stock-cottage") == ["2 to place"]
+}
+
+test "an undo in the middle of a drag ends the drag" {
+  tab = open_paused()
+  tab.press("c")
+  point_at_square(tab, (2, 4))
+  tab.pointer_down()
+  tab.press("ctrl+z")
+  point_at_square(tab, (4, 4))
+  tab.pointer_up()
+  expect texts(tab, ".stock-cottage") == ["3 to place"]
+}
+
+test "a drag clears nothing behind the rules" {
+  tab = open_paused()
+  tab.click("Clear")
+  point_at_square(tab, (12, 6))
+  tab.pointer_down()
+  tab.press_in("How it works", "enter")
+  tab.point_at(css(".help"), 20.0, 200.0)
+  expect stored_game(tab) == Game(:banks)
+}
+
+test "a finger's drag clears nothing behind a dialog" {
+  (button, dialog) = each(("How it works", ".help"), ("Valleys", ".valleys"))
+  tab = open_paused(is_touched: true)
+  tab.click("Clear")
+  touch_square(tab, (12, 6))
+  slide_to_square(tab, (12, 6), right: -16.0)
+  tab.press_in(button, "enter")
+  tab.finger_move(css(dialog), 20.0, 200.0)
+  tab.finger_up()
+  expect stored_game(tab) == Game(:banks)
+}
+
+test "a drag that the charter interrupts doesn't go on afterward" {
+  set_time_limit(120s)
+  tab = open_paused(blueprints.nearly_finished(:banks))
+  pass_days(tab, 7)
+  tab.click("Play")
+  point_at_square(tab, (8, 1))
+  tab.pointer_down()
+  lanes = tab.attribute(css(".map .lanes"), "d")
+  wait(1500ms)
+  tab.point_at(css(".charter"), 20.0, 300.0)
+  tab.pointer_up()
+  tab.click("Keep building")
+  point_at_square(tab, (6, 1))
+  expect tab.attribute(css(".map .lanes"), "d") == lanes
 }
 
 // The lane at (6, 7) is cleared, and the button is still down.
@@ -106,39 +105,4 @@ test "however its town is replaced, the rest of a drag changes nothing" {
   saved = tab.stored(:local, "towns")
   for column in [13, 5] { point_at_square(tab, (column, 7)) }
   expect tab.stored(:local, "towns") == saved
-}
-
-test "a quick slanting drag keeps to its line" {
-  tab = open_paused(Game(:meadow), window: (1280, 800))
-  drag_over(tab, [(3, 3), (11, 7)])
-  expect changed_since(tab, Game(:meadow)) == [
-    (3, 3), (4, 3), (4, 4), (5, 4), (6, 4), (6, 5), (7, 5), (8, 5), (8, 6), (9, 6), (10, 6),
-    (10, 7), (11, 7),
-  ]
-}
-
-test "wherever in their squares a drag begins and ends, it works on just the squares that it crosses" {
-  set_time_limit(120s)
-  tab = open_paused(Game(:meadow), window: (1280, 800))
-  var rng = random.new(1)
-  for _ in 0..12 {
-    // These are in squares, and the meadow is all grass there.
-    (x0, y0) = (1.0 + 13.0 * rng.float(), 2.0 + 8.0 * rng.float())
-    (x1, y1) = (1.0 + 13.0 * rng.float(), 2.0 + 8.0 * rng.float())
-    tab.point_at(map, x0 * side, y0 * side)
-    tab.pointer_down()
-    tab.point_at(map, x1 * side, y1 * side)
-    tab.pointer_up()
-
-    var crossed = Set<Square>()
-    for step in 0..=5000 {
-      part = F64(step) / 5000.0
-      (x, y) = (x0 + (x1 - x0) * part, y0 + (y1 - y0) * part)
-      crossed.add((x.ceil().to_int_clamped(1, 18), y.ceil().to_int_clamped(1, 12)))
-    }
-
-    changed = changed_since(tab, Game(:meadow))
-    expect changed.all(square => crossed.has(square)) and changed.size == crossed.size
-    tab.press("ctrl+z")
-  }
 }

@@ -30,6 +30,14 @@ pub fn open_paused(
   tab
 }
 
+// At four times the size, only columns 7 to 12 and rows 5 to 8 are in the frame.
+pub fn open_zoomed() -> BrowserTab {
+  tab = open_paused()
+  tab.set_reduced_motion(true)
+  for _ in 0..2 { tab.press_in(css(frame), "+") }
+  tab
+}
+
 // Saves a shelf that has only this game, as another tab would. A tab that's frozen, or busy with a
 // day, doesn't hear of it.
 pub fn store_game(tab: BrowserTab, game: Game, is_heard: Bool = true) -> ignorable Shelf {

@@ -51,16 +51,6 @@ test "a save that can't be read starts a new game" {
   expect texts(tab, ".day") == ["Day 2"]
 }
 
-test "a hidden tab's town stands still" {
-  tab = open_tab("/")
-  tab.hide()
-  wait(1m)
-  expect texts(tab, ".day") == ["Day 2"]
-  tab.show()
-  wait(100ms)
-  expect texts(tab, ".day") == ["Day 3"]
-}
-
 test "two tabs share one town and one clock, and neither can undo the other's work" {
   first = open_tab("/")
   bridge_the_ford(first)

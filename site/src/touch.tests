@@ -1,12 +1,12 @@
 // Fingers on the map. A position in the frame is in pixels of the screen.
 import random
-import test_tabs { BrowserTab, css, wait }
+import test_tabs { BrowserTab, css, open_blank_tab, wait }
 import ./game { Game }
 import ./hand { Tool }
 import ./land { Work }
 import ./playing {
-  frame, map, open_paused, point_at_square, slide_to_square, store_game, stored_game, texts,
-  touch_square,
+  click_square, frame, map, open_paused, point_at_square, slide_to_square, store_game, stored_game,
+  texts, touch_square,
 }
 import ./random_play
 import ./squares { ford, pims_bakery, spot_at, spot_of, tillys_bakery }
@@ -14,25 +14,6 @@ import ./squares { ford, pims_bakery, spot_at, spot_of, tillys_bakery }
 with test_tabs
 
 const building_tools = [Tool.lane, Tool.cottage, Tool.storefront, Tool.clear]
-
-test "a pinch zooms the map and changes nothing, whatever the tool and the square" {
-  set_time_limit(120s)
-  tool = each(building_tools)
-  tab = open_paused(is_touched: true)
-  tab.click(tool.label)
-
-  // The other square is grass.
-  (column, row) = if tool == :clear { pims_bakery } else { (7, 5) }
-  touch_square(tab, (column, row))
-  slide_to_square(tab, (column, row), right: -3.0)
-  touch_square(tab, (column + 2, row), finger: 2)
-  slide_to_square(tab, (column + 4, row), finger: 2)
-  tab.finger_up(finger: 2)
-  slide_to_square(tab, (column - 3, row))
-  tab.finger_up()
-  expect stored_game(tab) == Game(:banks) and tab.is_disabled("Undo")
-  expect tab.bounding_box(map).width > 1.5 * tab.bounding_box(css(frame)).width
-}
 
 test "a finger builds as it lifts, and a mouse as its button goes down" {
   tab = open_paused(is_touched: true)
@@ -61,6 +42,30 @@ test "a finger's drag lays four lanes without moving the map, and one Undo takes
   expect stored_game(tab) == expected and tab.bounding_box(map) == before
   tab.click("Undo")
   expect stored_game(tab) == Game(:banks) and tab.is_disabled("Undo")
+}
+
+test "the page fits a phone, and a finger lays a lane without moving the map" {
+  tab = open_blank_tab()
+  tab.add_touch_screen()
+  tab.resize(360, 740)
+  tab.visit("/")
+  expect not tab.overflows_horizontally(css("html"))
+
+  tab.click("Zoom in")
+  left = tab.bounding_box(map).x
+  touch_square(tab, (8, 5))
+  slide_to_square(tab, (12, 5))
+  tab.finger_up()
+  expect tab.count(css(".bridge")) == 1 and tab.bounding_box(map).x == left
+  expect (tab.attribute(css(".lanes"), "d") else "").starts_with(
+    "M360 216h48M408 216h48M456 216h48M504 216h48M552 216h0"
+  )
+
+  tab.click("Look")
+  touch_square(tab, (8, 5))
+  slide_to_square(tab, (10, 5))
+  tab.finger_up()
+  expect tab.bounding_box(map).x > left
 }
 
 // This goes by where the browser has drawn the map.
@@ -155,6 +160,25 @@ test "a finger begins its work once it's more than 10 pixels from where it lande
   expect stored_game(tab).town.land.spots_with(:storefront) == [square_at(tab, 398.0, 250.0)]
 }
 
+test "a pinch zooms the map and changes nothing, whatever the tool and the square" {
+  set_time_limit(120s)
+  tool = each(building_tools)
+  tab = open_paused(is_touched: true)
+  tab.click(tool.label)
+
+  // The other square is grass.
+  (column, row) = if tool == :clear { pims_bakery } else { (7, 5) }
+  touch_square(tab, (column, row))
+  slide_to_square(tab, (column, row), right: -3.0)
+  touch_square(tab, (column + 2, row), finger: 2)
+  slide_to_square(tab, (column + 4, row), finger: 2)
+  tab.finger_up(finger: 2)
+  slide_to_square(tab, (column - 3, row))
+  tab.finger_up()
+  expect stored_game(tab) == Game(:banks) and tab.is_disabled("Undo")
+  expect tab.bounding_box(map).width > 1.5 * tab.bounding_box(css(frame)).width
+}
+
 // Returns where the map is drawn after each part of a pinch.
 fn pinch_with(tool: Tool) -> List<List<Int>> {
   tab = open_paused(is_touched: true, browser: tool.name)
@@ -202,6 +226,30 @@ test "a pinch does no work when one of its fingers misses the map" {
   expect stored_game(tab) == Game(:banks)
 }
 
+test "a second finger ends a drag, and builds nothing itself" {
+  tab = open_blank_tab()
+  tab.add_touch_screen()
+  tab.visit("/")
+  tab.click("Cottage")
+  touch_square(tab, (2, 4))
+  slide_to_square(tab, (2, 4), right: 16.0)
+  touch_square(tab, (13, 4), finger: 2)
+  slide_to_square(tab, (4, 4))
+  tab.finger_up(finger: 2)
+  tab.finger_up()
+  expect texts(tab, ".stock-cottage") == ["2 to place"]
+}
+
+test "a second finger puts down no second storefront" {
+  tab = open_paused(is_touched: true)
+  tab.click("Storefront")
+  touch_square(tab, (2, 4))
+  slide_to_square(tab, (2, 4), right: 16.0)
+  touch_square(tab, (13, 4), finger: 2)
+  for finger in [1, 2] { tab.finger_up(finger: finger) }
+  expect tab.count(css(".map .storefront")) == 3
+}
+
 type Interruption = call | other_window | other_tab | rules | valleys | other_tool | undo
 
 test "however a touch is interrupted before its work began, it does nothing, and the next works" {
@@ -233,6 +281,24 @@ test "however a touch is interrupted before its work began, it does nothing, and
   expect stored_game(tab).town.shops.keys() == [spot_of(tillys_bakery)]
 }
 
+test "a finger that's lifted behind a dialog, or by an incoming call, isn't waited for" {
+  tab = open_paused(is_touched: true)
+  tab.click("Cottage")
+  touch_square(tab, (2, 4))
+  slide_to_square(tab, (2, 4), right: 16.0)
+  if each(false, true) {
+    tab.press_in("How it works", "enter")
+    tab.finger_up()
+    tab.click("Got it")
+  } else {
+    tab.cancel_touch()
+  }
+
+  touch_square(tab, (13, 4), finger: 2)
+  tab.finger_up(finger: 2)
+  expect texts(tab, ".stock-cottage") == ["1 to place"]
+}
+
 test "with Look a tap or a drag inspects, and with a building tool two quick taps don't zoom" {
   tab = open_paused(is_touched: true)
   tab.click("Look")
@@ -257,14 +323,9 @@ test "with Look a tap or a drag inspects, and with a building tool two quick tap
   expect tab.count(css(".zoomed")) == 0 and texts(tab, ".stock-lane") == ["2 bridges"]
 }
 
-test "a finger's drag clears nothing behind a dialog" {
-  (button, dialog) = each(("How it works", ".help"), ("Valleys", ".valleys"))
-  tab = open_paused(is_touched: true)
-  tab.click("Clear")
-  touch_square(tab, (12, 6))
-  slide_to_square(tab, (12, 6), right: -16.0)
-  tab.press_in(button, "enter")
-  tab.finger_move(css(dialog), 20.0, 200.0)
-  tab.finger_up()
-  expect stored_game(tab) == Game(:banks)
+test "two quick clicks with a building tool don't zoom" {
+  tab = open_paused()
+  click_square(tab, ford)
+  click_square(tab, ford)
+  expect tab.count(css(".zoomed")) == 0 and texts(tab, ".stock-lane") == ["2 bridges"]
 }

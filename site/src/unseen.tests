@@ -1,11 +1,13 @@
-// Squares that are out of the window, or under something that's drawn over the map.
+// Squares that are out of the window or the map's frame, or under something that's drawn over the
+// map.
 import random
-import test_tabs { BoundingBox, BrowserTab, css, wait }
+import test_tabs { BoundingBox, BrowserTab, css, role, wait }
 import ./game { Game }
 import ./playing {
-  WindowSize, box_in, box_of, changed_since, click_square, frame, is_all_shown, map, middle,
-  open_paused, point_at, scroll_page, scrolled, stored_game, texts,
+  WindowSize, box_in, box_of, changed_since, click_square, drag_over, frame, is_all_shown, map,
+  middle, open_paused, open_zoomed, point_at, scroll_page, scrolled, stored_game, texts,
 }
+import ./squares { tillys_bakery }
 
 with test_tabs
 
@@ -26,6 +28,19 @@ test "the arrows keep the cursor in the window, and Enter does nothing once it's
   for _ in 0..2 { tab.press("enter") }
   expect texts(tab, ".square") == ["Grass, column 11, row 1"]
   expect changed_since(tab, Game(:banks)) == [(11, 12)]
+}
+
+test "a drag that leaves a zoomed frame clears no cottage that's out of sight" {
+  tab = open_zoomed()
+  tab.click("Clear")
+  drag_over(tab, [tillys_bakery, (13, 6)])
+  expect tab.count(css(".map .cottage")) == 11
+}
+
+test "the keyboard's cursor doesn't walk out of a zoomed frame" {
+  tab = open_zoomed()
+  for _ in 0..6 { tab.press_in(map, "left") }
+  expect tab.bounding_box(css(".cursor")).overlaps(tab.bounding_box(css(frame)))
 }
 
 // Does the steps, and returns how many squares changed. Each has to have been at least partly in
@@ -86,6 +101,34 @@ test "wherever the page is scrolled to, the pointer and the keys work only in th
   expect dragged > 0
 }
 
+test "wherever the map is zoomed and panned to, the pointer and the keys work only in sight" {
+  set_time_limit(180s)
+  window = (1280, 800)
+  tab = open_paused(Game(:meadow), window: window)
+  tab.set_reduced_motion(true)
+  arrows = ["left", "up", "right", "down"]
+  var rng = random.new(1), dragged = 0, keyed = 0
+  for zoom in ["+", "+", "-", "+"] {
+    tab.press_in(css(frame), zoom)
+    for (x, y) in [(-100.0, 250.0), (400.0, -100.0), (1100.0, 250.0), (400.0, 650.0)] {
+      for _ in 0..rng.below(6) { tab.press_in(css(frame), arrows[rng.below(4)]) }
+      keyed += expect_work_in_sight(tab, window, () => tab.press_in(map, "enter"))
+      dragged += expect_work_in_sight(tab, window, () => {
+        tab.point_at(css(frame), 400.0, 250.0)
+        tab.pointer_down()
+        tab.point_at(css(frame), x, y)
+        tab.pointer_up()
+      })
+
+      arrow = arrows[rng.below(4)]
+      for _ in 0..=rng.below(10) { tab.press_in(map, arrow) }
+      expect tab.bounding_box(css(".cursor")).overlaps(tab.bounding_box(css(frame)))
+    }
+  }
+
+  expect dragged > 0 and keyed > 0
+}
+
 fn lies_within(box: BoundingBox, cover: BoundingBox) -> Bool {
   cover.x <= box.x
     and box.x + box.width <= cover.x + cover.width
@@ -116,30 +159,18 @@ test "neither a drag nor Enter works on a square that a notice covers" {
   expect changed_since(tab, Game(:meadow)).has((column, row))
 }
 
-test "wherever the map is zoomed and panned to, the pointer and the keys work only in sight" {
-  set_time_limit(180s)
-  window = (1280, 800)
-  tab = open_paused(Game(:meadow), window: window)
-  tab.set_reduced_motion(true)
-  arrows = ["left", "up", "right", "down"]
-  var rng = random.new(1), dragged = 0, keyed = 0
-  for zoom in ["+", "+", "-", "+"] {
-    tab.press_in(css(frame), zoom)
-    for (x, y) in [(-100.0, 250.0), (400.0, -100.0), (1100.0, 250.0), (400.0, 650.0)] {
-      for _ in 0..rng.below(6) { tab.press_in(css(frame), arrows[rng.below(4)]) }
-      keyed += expect_work_in_sight(tab, window, () => tab.press_in(map, "enter"))
-      dragged += expect_work_in_sight(tab, window, () => {
-        tab.point_at(css(frame), 400.0, 250.0)
-        tab.pointer_down()
-        tab.point_at(css(frame), x, y)
-        tab.pointer_up()
-      })
+test "a click doesn't go through a tip to a square that it hides" {
+  tab = open_paused(Game(:meadow), window: (1366, 768))
+  point_at(tab, middle(box_of(tab, (2, 3))))
+  tab.press_in("Cottage", "shift+tab")
+  wait(600ms)
+  expect tab.bounding_box(role(:tooltip)).overlaps(box_of(tab, (2, 3)))
+  tab.pointer_down()
+  tab.pointer_up()
+  expect changed_since(tab, Game(:meadow)).is_empty()
 
-      arrow = arrows[rng.below(4)]
-      for _ in 0..=rng.below(10) { tab.press_in(map, arrow) }
-      expect tab.bounding_box(css(".cursor")).overlaps(tab.bounding_box(css(frame)))
-    }
-  }
-
-  expect dragged > 0 and keyed > 0
+  tab.hover(css("h1"))
+  wait(600ms)
+  click_square(tab, (2, 3))
+  expect changed_since(tab, Game(:meadow)) == [(2, 3)]
 }

@@ -1,6 +1,6 @@
 import test_tabs { BrowserTab, css, role, wait }
 import ../game { Game }
-import ../playing { box_of, changed_since, click_at, click_square, middle, open_paused, point_at }
+import ../playing { changed_since, click_at, click_square, middle, open_paused }
 import ../squares { ford }
 import ../trade { Trade }
 
@@ -62,20 +62,4 @@ test "in each layout, the pointer reaches every button through every tip" {
   }
 
   expect covered > 0
-}
-
-test "a click doesn't go through a tip to a square that it hides" {
-  tab = open_paused(Game(:meadow), window: (1366, 768))
-  point_at(tab, middle(box_of(tab, (2, 3))))
-  tab.press_in("Cottage", "shift+tab")
-  wait(600ms)
-  expect tab.bounding_box(role(:tooltip)).overlaps(box_of(tab, (2, 3)))
-  tab.pointer_down()
-  tab.pointer_up()
-  expect changed_since(tab, Game(:meadow)).is_empty()
-
-  tab.hover(css("h1"))
-  wait(600ms)
-  click_square(tab, (2, 3))
-  expect changed_since(tab, Game(:meadow)) == [(2, 3)]
 }

@@ -1,9 +1,21 @@
-import test_tabs { BrowserTab, css }
+import test_tabs { BrowserTab, css, open_tab }
 import ../blueprints
 import ../playing { click_square, open_paused, pass_days, texts }
 import ../squares { pims_bakery, yaras_bakery }
 
 with test_tabs
+
+test "each trade's card says what its best storefront would take" {
+  tab = open_tab("/")
+
+  // At best a shop gets the west bank's seven households, at four coins under the pedlar's price.
+  expect tab.texts(css(".trade small")) == [
+    "Paid 1 of 7 days", "77 of 90 rent", "84 of 150 rent", "91 of 210 rent", "98 of 280 rent",
+    "112 of 370 rent", "126 of 480 rent", "140 of 600 rent",
+  ]
+  expect tab.count(css(".trade .bar [style*='width: 85%']")) == 1
+  expect tab.count(css(".proving .bar [style*='width: 14%']")) == 1
+}
 
 fn barber(tab: BrowserTab) -> Text { texts(tab, ".trade small")[1] }
 
