@@ -3,8 +3,8 @@ import test_tabs { BrowserTab, css, wait }
 import ./blueprints
 import ./game { Game }
 import ./playing {
-  open_paused, pass_days, point_at_square, slide_to_square, store_game, stored_game, texts,
-  touch_square,
+  changed_since, map, open_paused, pass_days, point_at_square, slide_to_square, store_game,
+  stored_game, texts, touch_square,
 }
 
 with test_tabs
@@ -105,4 +105,29 @@ test "however its town is replaced, the rest of a drag changes nothing" {
   saved = tab.stored(:local, "towns")
   for column in [13, 5] { point_at_square(tab, (column, 7)) }
   expect tab.stored(:local, "towns") == saved
+}
+
+test "a drag that has built nothing yet goes on in the town that another tab has saved" {
+  tab = open_paused()
+  tab.click("Clear")
+  point_at_square(tab, (4, 7))
+  tab.pointer_down()
+  store_game(tab, blueprints.crowded_west_bank())
+  point_at_square(tab, (6, 7))
+  expect changed_since(tab, blueprints.crowded_west_bank()) == [(5, 7), (6, 7)]
+}
+
+test "Enter ends a drag, but a finger that has only landed still works as it lifts" {
+  tab = open_paused(Game(:meadow), is_touched: true)
+  point_at_square(tab, (3, 4))
+  tab.pointer_down()
+  tab.press_in(map, "enter")
+  point_at_square(tab, (5, 4))
+  tab.pointer_up()
+  expect changed_since(tab, Game(:meadow)) == [(3, 4)]
+
+  touch_square(tab, (8, 4))
+  for key in ["down", "enter"] { tab.press_in(map, key) }
+  tab.finger_up()
+  expect changed_since(tab, Game(:meadow)) == [(3, 4), (8, 4), (8, 5)]
 }

@@ -1,6 +1,8 @@
 // The arrows and Enter. unseen.tests has how they keep the cursor in sight.
 import test_tabs { css, wait }
-import ./playing { bridge_the_ford, map, open_paused, open_zoomed, point_at_square, texts }
+import ./playing {
+  box_of, bridge_the_ford, frame, map, open_paused, open_zoomed, point_at_square, texts,
+}
 import ./squares { ford }
 
 with test_tabs
@@ -33,4 +35,13 @@ test "the keys keep their place when the map pans under a resting pointer" {
   }
 
   expect texts(tab, ".square") == ["Grass, column 4, row 7"]
+}
+
+test "the arrows pan a zoomed map just far enough to show the cursor's square" {
+  tab = open_zoomed()
+  for _ in 0..6 { tab.press_in(map, "left") }
+  for _ in 0..3 { tab.press("down") }
+  (square, edge) = (box_of(tab, (5, 10)), tab.bounding_box(css(frame)))
+  expect (square.x - edge.x).abs() < 0.5
+  expect (square.y + square.height - edge.y - edge.height).abs() < 0.5
 }

@@ -1,11 +1,12 @@
 // What a click or a drag builds, and what the player is told when it can't.
 import random
-import test_tabs { css }
+import test_tabs { BrowserTab, css }
 import ./game { Game }
 import ./playing {
-  changed_since, click_square, drag_over, map, open_paused, point_at_square, side, texts,
+  changed_since, click_square, drag_over, map, open_paused, point_at_square, side, stored_game,
+  texts,
 }
-import ./squares { Square }
+import ./squares { Square, spot_at }
 
 with test_tabs
 
@@ -81,4 +82,49 @@ test "a cottage on the river is refused, with the reason" {
   click_square(tab, (10, 4))
   expect tab.count(css(".map .cottage")) == 11
   expect tab.has_text(css(".toast"), "Only a lane can cross the water.")
+}
+
+// Each ends in the cross of its Dismiss button, which is left out here.
+fn notices(tab: BrowserTab) -> List<Text> {
+  texts(tab, ".toast").map(text => text.replace(" ×", ""))
+}
+
+test "a click on the wrong ground builds nothing, and is explained unless that's plain to see" {
+  (tool, square, expected): (Text, Square, List<Text>) = each(
+    ("Lane", (1, 1), ["The woods and rocks are here to stay."]),
+    ("Lane", (3, 5), ["The woods and rocks are here to stay."]),
+    ("Cottage", (6, 7), ["Build beside a lane, and not on it."]),
+    ("Lane", (6, 7), []),
+    ("Clear", (10, 4), []),
+    ("Clear", (2, 4), []),
+  )
+  tab = open_paused()
+  tab.click(tool)
+  click_square(tab, square)
+  expect notices(tab) == expected and tab.is_disabled("Undo")
+}
+
+test "a fourth footbridge is refused until one of the three is cleared" {
+  tab = open_paused()
+  for row in 3..=5 { click_square(tab, (10, row)) }
+  expect texts(tab, ".stock-lane") == ["0 bridges"] and tab.count(css(".toast")) == 0
+  click_square(tab, (10, 6))
+  expect changed_since(tab, Game(:banks)) == [(10, 3), (10, 4), (10, 5)]
+  expect notices(tab) == ["There's no timber for another footbridge. Clear one to use it again."]
+
+  for (tool, row) in [("Clear", 3), ("Lane", 6)] {
+    tab.click(tool)
+    click_square(tab, (10, row))
+  }
+
+  expect changed_since(tab, Game(:banks)) == [(10, 4), (10, 5), (10, 6)]
+}
+
+test "a right click builds nothing" {
+  tab = open_paused(Game(:meadow))
+  point_at_square(tab, (10, 7))
+  tab.right_click(map)
+  expect stored_game(tab) == Game(:meadow) and tab.is_disabled("Undo")
+  click_square(tab, (10, 7))
+  expect stored_game(tab).town.land.spots_with(:lane) == [spot_at(10, 7)]
 }

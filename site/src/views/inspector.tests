@@ -83,6 +83,24 @@ test "a shopkeeper who keeps a price that pays doesn't say that it's coming down
     == ["“I'd like to ask 4, but I'd miss the rent on the way. I'm staying at 10.”"]
 }
 
+test "a shopkeeper whom nobody can reach says so, and comes down a coin all the same" {
+  tab = open_paused()
+  tab.click("Clear")
+  click_square(tab, (11, 7))
+  tab.click("Look")
+  click_square(tab, tillys_bakery)
+  expect texts(tab, ".inspector :is(dt, dd)")
+    == ["0 homes at 9 coins", "0", "Rent", "−30", "Loss each day", "30"]
+  expect texts(tab, ".inspector p") == ["“Nobody would come at any price.”"]
+
+  pass_days(tab, 1)
+  expect texts(tab, ".inspector dt")[0] == "0 homes at 8 coins"
+  expect texts(tab, ".inspector p") == [
+    "“Nobody would come at any price.”",
+    "Missed the rent on 1 of the last 10 days. At 5 the shop closes.",
+  ]
+}
+
 test "a shopkeeper who's about to close promises no new price" {
   tab = open_paused()
   bridge_the_ford(tab)

@@ -1,6 +1,7 @@
 import test_tabs { BrowserTab, css, open_tab }
 import ../blueprints
-import ../playing { click_square, open_paused, pass_days, texts }
+import ../game { Game }
+import ../playing { click_square, drag_over, open_paused, pass_days, texts }
 import ../squares { pims_bakery, yaras_bakery }
 
 with test_tabs
@@ -15,6 +16,22 @@ test "each trade's card says what its best storefront would take" {
   ]
   expect tab.count(css(".trade .bar [style*='width: 85%']")) == 1
   expect tab.count(css(".proving .bar [style*='width: 14%']")) == 1
+}
+
+test "a home that's 14 steps away is a customer for every trade but the baker" {
+  tab = open_paused(Game(:meadow))
+  expect texts(tab, ".trade small") == List.filled(8, Text("No customers"))
+
+  tab.click("Storefront")
+  click_square(tab, (1, 6))
+  tab.click("Lane")
+  drag_over(tab, [(2, 6), (15, 6)])
+  tab.click("Cottage")
+  click_square(tab, (15, 5))
+  cards = texts(tab, ".trade small")
+  expect cards[..2] == ["No customers", "1 of 90 rent"] and cards[7] == "10 of 600 rent"
+  expect texts(tab, ".advice h2") == ["Attract a baker"]
+  expect tab.has_text(css(".advice p"), "No home is near enough to a storefront.")
 }
 
 fn barber(tab: BrowserTab) -> Text { texts(tab, ".trade small")[1] }
