@@ -143,9 +143,8 @@ test "a trade that the town lacks opens before a shop can move there" {
   var game = street(12)
   build_all(edit game, :cottage, [(2, 7), (3, 7), (4, 7), (5, 7)])
   game.build(:storefront, spot_at(6, 7))
-  town = copy game.town
-  corner =
-    best_corner(Walks(town.land), town.shops, town.shops, town.vacancies(), spot_of(yaras_bakery))
+  walks = Walks(game.town.land)
+  corner = Midday.as_things_stand(game.town, walks).best_corner(spot_of(yaras_bakery))
   expect corner?.takings() == 99
   expect shops_on(edit game, 13) == ["baker (1, 6) at 9 takes 81", "barber (6, 7) at 10 takes 110"]
 }

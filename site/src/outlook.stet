@@ -1,5 +1,5 @@
 // How each trade stands today, and what it's waiting for.
-import ./departure { Departure }
+import ./departure { Departure, Midday }
 import ./game { Game }
 import ./grid { Spot }
 import ./market
@@ -43,15 +43,9 @@ fn unopened(town: Town, walks: Walks, trade: Trade) -> Outlook {
 }
 
 fn shut_out(town: Town, walks: Walks, plan: Plan) -> Outlook {
-  // No price turn is foreseen, so the shops are the same before it and after.
-  leaving = departure.buyout(
-    walks,
-    town.shops,
-    town.shops,
-    town.vacancies(),
-    plan.trade,
-    town.day + 1,
-  ) else return :needs_storefront(plan)
+  // No price turn is foreseen.
+  leaving =
+    Midday.as_things_stand(town, walks).buyout(plan.trade) else return :needs_storefront(plan)
   :buying_out(plan, leaving, max(departure.days_to_bid - town.days_waited(plan.trade), 1))
 }
 

@@ -1,6 +1,6 @@
 // The town, and the only two things that change it: the player's work, and the passing of a day.
 import json { Json }
-import ./departure { Departure, Wait, Waits }
+import ./departure { Departure, Midday, Wait, Waits }
 import ./grid { Spot }
 import ./land { Land, Work }
 import ./market { Shop, Shops }
@@ -101,36 +101,32 @@ pub fn Town.advance(edit self) -> ignorable Departure? {
 
   // A sale is the only way that a day ends a shop that pays.
   claim every spot, before in old @shops {
-    place = if result is some(plan) and plan.from == spot { plan.to?.spot } else { some(spot) }
+    place = if result is some(leaving) and leaving.from == spot {
+      leaving.to?.spot
+    } else {
+      some(spot)
+    }
+
     if market.covers_rent(Walks(@land), old @shops, spot) and place is some(now) {
       @shops.get(now) is some(shop) and is_same_shop(shop, before)
     }
   }
 
   // The trade of a shop that leaves, sold or not, still has one that covers its rent.
-  claim if result is some(plan) {
-    old @shops.get(plan.from) is some(left) and any spot, shop in @shops {
+  claim if result is some(leaving) {
+    old @shops.get(leaving.from) is some(left) and any spot, shop in @shops {
       shop.trade == left.trade and pays_its_way(Walks(@land), @shops, spot)
     }
   }
 
   // Who leaves is by the rules of moves and buyouts, once the shops have traded.
-  claim departure.is_due(
-    Walks(@land),
-    old @after_trading(Walks(@land)),
-    old @shops,
-    @land.spots_with(:storefront),
-    old @vacancies(),
-    old @waits,
-    @day,
-    result,
-  )
+  claim (old @next_midday(Walks(@land))).is_due(result)
 
   claim result == old @next_departure(Walks(@land))
 
   // It's the only event of its day. Otherwise every shop stays put, and one may open.
-  claim if result is some(plan) {
-    has_left(old @after_trading(Walks(@land)), @shops, plan, @day)
+  claim if result is some(leaving) {
+    has_left(old @after_trading(Walks(@land)), @shops, leaving, @day)
   } else {
     are_established(old @after_trading(Walks(@land)), @shops, @day)
   }
@@ -168,30 +164,29 @@ pub fn Town.advance(edit self) -> ignorable Departure? {
   }
 
   walks = Walks(@land)
+  midday = @next_midday(walks)
+  event = midday.departure()
+  evening = match event {
+    some(leaving) => after_departure(midday.shops, leaving, midday.day)
+    none => with_newcomer(walks, midday.shops, midday.vacancies, midday.day)
+  }
 
-  // These are listed first, so that a storefront stands empty for a day between two shops.
-  vacancies = @vacancies()
-  storefronts = @land.spots_with(:storefront)
-  traded = @after_trading(walks)
+  if event is some(leaving) {
+    proof trade_goes_on(midday, evening, leaving)
+    proof nobody_changes(@shops, midday.shops, evening, leaving, midday.day)
+  }
+
+  prove every from, before in @shops {
+    every spot, other in @shops { from == spot or before.opened_on != other.opened_on }
+  }
+
+  @waits = midday.waits_after(evening)
   @day += 1
-  leaving = departure.of_the_day(walks, traded, @shops, storefronts, vacancies, @waits, @day)
-  @shops = match leaving {
-    some(plan) => after_departure(traded, plan, @day)
-    none => with_newcomer(walks, traded, vacancies, @day)
-  }
-
-  if leaving is some(plan) {
-    proof trade_goes_on(walks, old @shops, traded, @shops, vacancies, plan, @day)
-    proof nobody_changes(old @shops, traded, @shops, plan, @day)
-  }
-
-  prove every from, before in old @shops {
-    every spot, other in old @shops { from == spot or before.opened_on != other.opened_on }
-  }
-
-  @waits = departure.waits_after(walks, @shops, storefronts, @waits, @day)
-  leaving
+  @shops = evening
+  event
 }
+
+fn Town.next_midday(self, walks: Walks) -> Midday { Midday(self, walks, @after_trading(walks)) }
 
 // The shops after the coming day's closings and price turns.
 fn Town.after_trading(self, walks: Walks) -> Shops {
@@ -234,18 +229,7 @@ fn Town.after_trading(self, walks: Walks) -> Shops {
 }
 
 // Who will leave a storefront tomorrow, if nothing is built first.
-pub fn Town.next_departure(self, walks: Walks) -> Departure? {
-  storefronts = @land.spots_with(:storefront)
-  departure.of_the_day(
-    walks,
-    @after_trading(walks),
-    @shops,
-    storefronts,
-    @vacancies(),
-    @waits,
-    @day + 1,
-  )
-}
+pub fn Town.next_departure(self, walks: Walks) -> Departure? { @next_midday(walks).departure() }
 
 // A shop that moves keeps its place in the order of age.
 fn after_departure(shops: Shops, leaving: Departure, day: Int) -> Shops {

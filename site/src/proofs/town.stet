@@ -29,18 +29,12 @@ proof fn turn_stands(walks: Walks, before: Shops, still_open: Shops, adjusted: S
 }
 
 // A shop that has moved covers its rent, and so does a rival of one that has sold up.
-proof fn trade_goes_on(
-  walks: Walks,
-  yesterday: Shops,
-  before: Shops,
-  after: Shops,
-  vacancies: [Spot],
-  leaving: Departure,
-  today: Int,
-) {
-  require market.is_oldest_first(before) and every spot in vacancies { not before.has(spot) }
-  require departure.is_sound(walks, before, yesterday, vacancies, leaving)
-  require has_left(before, after, leaving, today)
+proof fn trade_goes_on(midday: Midday, after: Shops, leaving: Departure) {
+  spec walks = midday.walks
+  spec before = midday.shops
+
+  require midday.is_sound(leaving) and has_left(before, after, leaving, midday.day)
+
   claim if leaving.to is some(corner) {
     pays_its_way(walks, after, corner.spot)
       and corner.price <= before[leaving.from].trade.pedlar_price
