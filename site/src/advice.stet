@@ -104,7 +104,7 @@ fn is_crowded_out(walks: Walks, shops: Shops, spot: Spot) -> Bool {
 
 fn bid(game: Game, leaving: Departure, days_left: Int) -> Text {
   keeper = names.keeper_and_trade(game.town.shops[leaving.from])
-  answer = if leaving.to is none { "sell up" } else { "move" }
+  answer = if leaving.kind is :sells_up(_) { "sell up" } else { "move" }
   "As things stand, {keeper} would be bought out in {days_left.with_noun("day", "days")}, and {answer}. To keep that shop where it is, build another storefront in the middle."
 }
 

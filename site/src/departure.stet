@@ -19,10 +19,20 @@ pub type Wait = Int where 0 <= it <= days_to_bid
 // How many days in a row each trade has waited. One that isn't listed hasn't.
 pub type Waits = Map<Trade, Wait>
 
-// `to` is the shop's best corner, with the price that it will ask there. A shop that sells up has
-// none, and one that moves for gain has no bidder.
-pub data Departure { from: Spot, to: Plan?, bidder: Trade? }
-  where to is not none or bidder is not none
+// `to` is the shop's best corner, with the price that it will ask there.
+pub type Kind =
+  | moves_for_gain(to: Plan)
+  | moves_for_bidder(to: Plan, bidder: Trade)
+  | sells_up(bidder: Trade)
+
+pub data Departure { from: Spot, kind: Kind }
+
+pub fn Departure.to(self) -> Plan? {
+  match @kind {
+    :moves_for_gain(to) | :moves_for_bidder(to, _) => to
+    :sells_up(_) => none
+  }
+}
 
 // The middle of a day, when the shops have had their price turns and its one event is still to
 // come. `yesterday` is the town before that day began, with the prices that were asked then.
@@ -80,11 +90,14 @@ pub fn Midday.buyout(self, bidder: Trade) -> Departure? {
   for done, bid in bids {
     invariant every i in 0..done { not @gives_way(bids[i].spot) }
 
-    to = @best_corner(bid.spot)
-    if to is not none or @can_spare(bid.spot) {
-      proof later_bids_are_no_better(self, bidder, bids, done)
-      return Departure { from: bid.spot, to, bidder }
+    kind: Kind = match @best_corner(bid.spot) {
+      some(corner) => :moves_for_bidder(corner, bidder)
+      none if @can_spare(bid.spot) => :sells_up(bidder)
+      none => continue
     }
+
+    proof later_bids_are_no_better(self, bidder, bids, done)
+    return Departure { from: bid.spot, kind }
   }
 
   none
@@ -118,7 +131,7 @@ fn Midday.move_for_gain(self) -> Departure? {
     if (shop.moved_on else shop.opened_on) > @day - days_to_settle { continue }
     corner = @best_corner(spot) else continue
     if corner.takings() * 5 >= market.takings(@walks, @shops, spot) * 6 {
-      return Departure { from: spot, to: corner, bidder: none }
+      return Departure { from: spot, kind: :moves_for_gain(corner) }
     }
   }
 

@@ -31,15 +31,9 @@ fn Gazette.print(edit self, day: Int, topic: Topic, trade: Trade, text: Str) {
   @stories.truncate(stories_kept)
 }
 
-pub fn Gazette.report_shops(
-  edit self,
-  before: Town,
-  after: Town,
-  leaving: Departure?,
-  walks: Walks,
-) {
+pub fn Gazette.report_shops(edit self, before: Town, after: Town, event: Departure?, walks: Walks) {
   for spot, shop in before.shops {
-    if not after.shops.has(spot) and leaving?.from != spot {
+    if not after.shops.has(spot) and event?.from != spot {
       @print(after.day, :closed, shop.trade, closing(shop, after))
     }
   }
@@ -55,10 +49,10 @@ pub fn Gazette.report_shops(
     }
   }
 
-  if leaving is some(plan) {
-    shop = before.shops[plan.from]
-    topic: Topic = if plan.to is none { :sold } else { :moved }
-    @print(after.day, topic, shop.trade, parting(shop, plan, after))
+  if event is some(leaving) {
+    shop = before.shops[leaving.from]
+    (topic, text) = parting(shop, leaving, after)
+    @print(after.day, topic, shop.trade, text)
   }
 
   for _, shop in after.shops {
@@ -102,12 +96,17 @@ fn closing(shop: Shop, after: Town) -> Text {
   }
 }
 
-fn parting(shop: Shop, leaving: Departure, after: Town) -> Text {
+fn parting(shop: Shop, leaving: Departure, after: Town) -> (Topic, Text) {
   keeper = names.keeper_and_trade(shop)
-  price = if leaving.to is some(corner) { ", {asking(after.shops[corner.spot])}" } else { "" }
-  bidder = leaving.bidder else return "{keeper} moves to a better corner{price}."
-  answer = if leaving.to is none { "sells up" } else { "moves to another corner" }
-  "{keeper} is bought out by a {bidder.noun()}, and {answer}{price}."
+  match leaving.kind {
+    :moves_for_gain(to) =>
+      (:moved, "{keeper} moves to a better corner, {asking(after.shops[to.spot])}.")
+    :moves_for_bidder(to, bidder) => (
+      :moved,
+      "{keeper} is bought out by a {bidder.noun()}, and moves to another corner, {asking(after.shops[to.spot])}.",
+    )
+    :sells_up(bidder) => (:sold, "{keeper} is bought out by a {bidder.noun()}, and sells up.")
+  }
 }
 
 // It's a war when two shops that the same household can reach both cut their prices on one day.

@@ -1,5 +1,5 @@
-// A day's one event, worked out from the ticket's words by trying each shop in each storefront and
-// asking the households. It shares nothing with departure.stet.
+// A day's one event, worked out from README.md's "A day" and "Moves and buyouts" by trying each
+// shop in each storefront and asking the households. It shares nothing with departure.stet.
 import random
 import ./grid { Spot }
 import ./market { Shop, Shops }

@@ -102,7 +102,7 @@ pub fn Town.advance(edit self) -> ignorable Departure? {
   // A sale is the only way that a day ends a shop that pays.
   claim every spot, before in old @shops {
     place = if result is some(leaving) and leaving.from == spot {
-      leaving.to?.spot
+      leaving.to()?.spot
     } else {
       some(spot)
     }
@@ -133,7 +133,9 @@ pub fn Town.advance(edit self) -> ignorable Departure? {
 
   // A newcomer is dated today. No two shops share a date, so there's at most one.
   claim every spot, shop in @shops {
-    old @shops.has(spot) or result?.to?.spot == spot or (result is none and shop.opened_on == @day)
+    old @shops.has(spot)
+      or result?.to()?.spot == spot
+      or (result is none and shop.opened_on == @day)
   }
 
   // A shop opens only if the households that now choose it pay its whole rent. Its record is clean.
@@ -234,13 +236,13 @@ pub fn Town.next_departure(self, walks: Walks) -> Departure? { @next_midday(walk
 // A shop that moves keeps its place in the order of age.
 fn after_departure(shops: Shops, leaving: Departure, day: Int) -> Shops {
   proved require market.is_oldest_first(shops) and shops.has(leaving.from)
-  proved require leaving.to is not some(corner) or not shops.has(corner.spot)
+  proved require leaving.to() is not some(corner) or not shops.has(corner.spot)
   claim market.is_oldest_first(result) and has_left(shops, result, leaving, day)
 
   var after = Shops()
   for spot, shop in shops {
     invariant every place: Spot {
-      if leaving.to is some(corner) and place == corner.spot {
+      if leaving.to() is some(corner) and place == corner.spot {
         if _rest.has(leaving.from) {
           not after.has(place)
         } else {
@@ -262,7 +264,7 @@ fn after_departure(shops: Shops, leaving: Departure, day: Int) -> Shops {
 
     if spot != leaving.from {
       after[spot] = shop
-    } else if leaving.to is some(corner) {
+    } else if leaving.to() is some(corner) {
       after[corner.spot] = Shop { ..shop, price: corner.price, moved_on: day }
     }
   }
@@ -318,9 +320,9 @@ spec fn pays_its_way(walks: Walks, shops: Shops, spot: Spot) -> Bool {
 spec fn has_left(before: Shops, after: Shops, leaving: Departure, today: Int) -> Bool {
   before.get(leaving.from) is some(was)
     and not after.has(leaving.from)
-    and (leaving.to is not some(corner)
+    and (leaving.to() is not some(corner)
       or after.get(corner.spot) == Shop { ..was, price: corner.price, moved_on: today })
-    and (every spot, shop in after { spot == leaving.to?.spot or before.get(spot) == shop })
+    and (every spot, shop in after { spot == leaving.to()?.spot or before.get(spot) == shop })
     and every spot, _ in before { spot == leaving.from or after.has(spot) }
 }
 

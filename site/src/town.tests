@@ -104,11 +104,11 @@ fn before_the_bids(lower: Trade) -> Town {
 
 test "the rarest bidder goes first, and the next one bids if it's refused" {
   var town = before_the_bids(:baker)
-  expect town.advance() == Departure { from: 111, to: none, bidder: :stickers }
+  expect town.advance() == Departure { from: 111, kind: :sells_up(:stickers) }
 
   // The only bookseller can't be spared, and the upper street's two corners are as good.
   town = before_the_bids(:books)
-  expect town.advance() == Departure { from: 18, to: none, bidder: :barber }
+  expect town.advance() == Departure { from: 18, kind: :sells_up(:barber) }
 }
 
 test "a trade doesn't bid on the day that a storefront which would suit it is left" {
@@ -162,7 +162,7 @@ test "the shops take turns by age, and each moves a coin toward its best price, 
         expect town.shops[now].price == expected[spot].price
       } else {
         // One that moves asks its new corner's price, which slow_day.tests works out.
-        expect town.shops[now].price == leaving?.to?.price
+        expect town.shops[now].price == leaving?.to()?.price
         expect (town.shops[now].price - expected[spot].price).abs() <= 1
       }
     }

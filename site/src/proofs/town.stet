@@ -35,7 +35,7 @@ proof fn trade_goes_on(midday: Midday, after: Shops, leaving: Departure) {
 
   require midday.is_sound(leaving) and has_left(before, after, leaving, midday.day)
 
-  claim if leaving.to is some(corner) {
+  claim if leaving.to() is some(corner) {
     pays_its_way(walks, after, corner.spot)
       and corner.price <= before[leaving.from].trade.pedlar_price
   }
@@ -44,7 +44,7 @@ proof fn trade_goes_on(midday: Midday, after: Shops, leaving: Departure) {
     shop.trade == before[leaving.from].trade and pays_its_way(walks, after, spot)
   }
 
-  if leaving.to is some(corner) {
+  if leaving.to() is some(corner) {
     spec moved = Shop { ..before[leaving.from], price: corner.price }
     market.takings_come_true(walks, before, after, leaving.from, moved, corner.spot)
   } else {
@@ -69,7 +69,7 @@ proof fn nobody_changes(
     and every _, shop in yesterday { shop.opened_on < today }
   require every spot, shop in before { yesterday.get(spot) is some(was) and is_a_day_on(shop, was) }
   require has_left(before, after, leaving, today)
-  require if leaving.to is some(corner) {
+  require if leaving.to() is some(corner) {
     was = yesterday[leaving.from]
     not before.has(corner.spot) and was.price - 1 <= corner.price <= was.price + 1
   }
@@ -78,7 +78,7 @@ proof fn nobody_changes(
   claim every spot, shop in after {
     every from, was in yesterday {
       was.opened_on != shop.opened_on
-        or (is_a_day_on(shop, was) and (from == spot or spot == leaving.to?.spot))
+        or (is_a_day_on(shop, was) and (from == spot or spot == leaving.to()?.spot))
     }
   }
 }

@@ -11,12 +11,12 @@ pub spec fn Midday.is_due(self, event: Departure?) -> Bool {
   }
 
   rarer_are_refused = every trade: Trade {
-    is_rarer = event?.bidder is not some(bidder) or trade.rent > bidder.rent
+    is_rarer = event?.bidder() is not some(bidder) or trade.rent > bidder.rent
     if is_rarer and @may_bid(trade) { @is_buyout(trade, none) }
   }
 
   rarer_are_refused
-    and if event?.bidder is some(bidder) {
+    and if event?.bidder() is some(bidder) {
       @may_bid(bidder) and @is_buyout(bidder, event)
     } else {
       @is_move_for_gain(event)
@@ -26,11 +26,18 @@ pub spec fn Midday.is_due(self, event: Departure?) -> Bool {
 // The shop has somewhere to go that will pay, or else a rival will.
 pub spec fn Midday.is_sound(self, leaving: Departure) -> Bool {
   @shops.has(leaving.from)
-    and if leaving.to is some(corner) {
+    and if leaving.to() is some(corner) {
       @would_do(leaving.from, corner.spot, corner.price)
     } else {
       @is_spare(leaving.from)
     }
+}
+
+spec fn Departure.bidder(self) -> Trade? {
+  match @kind {
+    :moves_for_gain(_) => none
+    :moves_for_bidder(_, bidder) | :sells_up(bidder) => bidder
+  }
 }
 
 // Each shop's price is within a coin of yesterday's.
@@ -87,11 +94,11 @@ spec fn Midday.is_buyout(self, bidder: Trade, event: Departure?) -> Bool {
 
   leaving = event else return none_is_passed_over
   none_is_passed_over
-    and leaving.bidder == bidder
+    and leaving.bidder() == bidder
     and @shops.has(leaving.from)
     and could_pay(@walks, @shops, leaving.from, bidder, @day)
-    and @is_best_corner(leaving.from, leaving.to)
-    and (leaving.to is not none or @is_spare(leaving.from))
+    and @is_best_corner(leaving.from, leaving.to())
+    and (leaving.to() is not none or @is_spare(leaving.from))
 }
 
 spec fn Midday.gives_way(self, spot: Spot) -> Bool {
@@ -123,9 +130,9 @@ spec fn Midday.is_spare(self, spot: Spot) -> Bool {
 spec fn Midday.is_move_for_gain(self, event: Departure?) -> Bool {
   leaving = event else return every spot, _ in @shops { not @would_gain(spot) }
 
-  leaving.bidder is none
+  leaving.bidder() is none
     and @would_gain(leaving.from)
-    and @is_best_corner(leaving.from, leaving.to)
+    and @is_best_corner(leaving.from, leaving.to())
     and every spot, shop in @shops {
       shop.opened_on >= @shops[leaving.from].opened_on or not @would_gain(spot)
     }

@@ -89,7 +89,9 @@ fn thought(today: Town, walks: Walks, spot: Spot) -> Text {
 }
 
 fn farewell(leaving: Departure) -> Text {
-  bidder = leaving.bidder else return "I'd take more on another corner. I'm moving tomorrow."
-  answer = if leaving.to is none { "selling up" } else { "moving" }
-  "A {bidder.noun()} wants this storefront. I'm {answer} tomorrow."
+  match leaving.kind {
+    :moves_for_gain(_) => "I'd take more on another corner. I'm moving tomorrow."
+    :moves_for_bidder(_, bidder) => "A {bidder.noun()} wants this storefront. I'm moving tomorrow."
+    :sells_up(bidder) => "A {bidder.noun()} wants this storefront. I'm selling up tomorrow."
+  }
 }
