@@ -3,20 +3,19 @@ import fields
 import extra/data_table { column }
 import ../focus
 import ../market { Seller }
-import ../names
 import ../session
 import ./price_chart { PriceChart }
+import ./seller_label { SellerLabel }
 import ./tint { tint }
 
-// The pedlar pays no rent, and has no color.
 data SellerRow {
   id: Text,
   name: Text,
   price: Int,
   homes: Int,
   takings: Int,
-  color: Int? = none,
-  is_behind: Bool = false,
+  color: Int?,
+  is_behind: Bool,
 }
 
 SellerRow is fields.Fields
@@ -31,22 +30,16 @@ fn seller_rows() -> List<SellerRow> {
 }
 
 fn row_for(seller: Seller, homes: Int) -> SellerRow {
-  :shop(spot) = seller else {
-    price = focus.trade.pedlar_price
-    return SellerRow { id: "pedlar", name: "Pedlar", price, homes, takings: homes * price }
+  SellerLabel { id, name, color } = SellerLabel.of(seller)
+
+  // The pedlar pays no rent.
+  (price, rent) = match seller {
+    :shop(spot) => (session.town.shops[spot].price, focus.trade.rent)
+    :pedlar => (focus.trade.pedlar_price, 0)
   }
 
-  shop = session.town.shops[spot]
-  takings = homes * shop.price
-  SellerRow {
-    id: "{spot}",
-    name: names.keeper(shop),
-    price: shop.price,
-    homes,
-    takings,
-    color: shop.color,
-    is_behind: takings < shop.trade.rent,
-  }
+  takings = homes * price
+  SellerRow { id, name, price, homes, takings, color, is_behind: takings < rent }
 }
 
 pub view MarketPanel() {

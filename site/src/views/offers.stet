@@ -3,9 +3,9 @@ import fields
 import extra/data_table { column }
 import ../focus
 import ../grid { Spot }
-import ../market { Offer }
-import ../names
+import ../market { Offer, Seller }
 import ../session
+import ./seller_label { SellerLabel }
 import ./tint { tint }
 
 data OfferRow {
@@ -21,8 +21,7 @@ data OfferRow {
 OfferRow is fields.Fields
 
 // The offer that's taken comes first, and the rest follow from the cheapest.
-fn offer_rows(home: Spot) -> List<OfferRow> {
-  taken = market.best_offer(session.walks, session.town.shops, focus.trade, home)
+fn offer_rows(home: Spot, taken: Offer) -> List<OfferRow> {
   var offers = session.town.spots_of(focus.trade).filter_map(spot => {
     Offer {
       seller: :shop(spot),
@@ -38,17 +37,17 @@ fn offer_rows(home: Spot) -> List<OfferRow> {
 }
 
 fn row_for(offer: Offer, is_taken: Bool) -> OfferRow {
-  (id, name, color) = match offer.seller {
-    :shop(spot) =>
-      ("{spot}", names.keeper(session.town.shops[spot]), some(Int(session.town.shops[spot].color)))
-    :pedlar => ("pedlar", "Pedlar", none)
-  }
-
+  SellerLabel { id, name, color } = SellerLabel.of(offer.seller)
   OfferRow { id, name, price: offer.price, walk: offer.walk, total: offer.total(), color, is_taken }
 }
 
+fn in_words(seller: Seller) -> Text {
+  if seller == :pedlar { "the pedlar, at the door" } else { SellerLabel.of(seller).name }
+}
+
 pub view Offers(home: Spot) {
-  live rows = offer_rows(home)
+  live taken = market.best_offer(session.walks, session.town.shops, focus.trade, home)
+  live rows = offer_rows(home, @taken)
   live columns = [
     column("name", "Seller", sortable: false),
     column("price", "Price", sortable: false, numeric: true),
@@ -57,11 +56,7 @@ pub view Offers(home: Spot) {
   ]
   live offers = data_table.table(@rows, row => row.id, @columns)
 
-  if @rows.first() is some(taken) {
-    <p>
-      "Buys {focus.trade.goods} from {if taken.color is none { "the pedlar, at the door" } else { taken.name }}."
-    </p>
-  }
+  <p>"Buys {focus.trade.goods} from {in_words(@taken.seller)}."</p>
   <data_table.Table table={@offers} label="Offers" cards={false}>
     view cell(row, field) {
       <span class.chosen={row.is_taken}>
