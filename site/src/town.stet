@@ -77,37 +77,98 @@ pub fn Town.build(edit self, work: Work, spot: Spot) {
   @land.tiles[spot] = tile
 }
 
+// The town as `build` would leave it. A claim can't edit, so a caller's claims use this.
+pub fn Town.after_work(self, work: Work, spot: Spot) -> Town {
+  var town = copy self
+  town.build(work, spot)
+  town
+}
+
 // One turn. Shops that can't go on close, and the rest adjust their prices. Then one may open, or
 // else one may leave its storefront, and that's the result.
 pub fn Town.advance(edit self) -> ignorable Departure? {
-  claim @day == old @day + 1 and @land == old @land
+  spec measured = Walks(old @land)
+  spec traded = old @after_trading(measured)
 
-  // A storefront never changes hands overnight, and its price moves by one coin at most.
-  claim every spot, shop in @shops {
-    if old @shops.get(spot) is some(before) { is_a_day_on(shop, before) }
+  // 1. The brief's rules.
+
+  // A shop opens, or moves in, only if the households that now choose it pay its whole rent.
+  claim every spot, _ in @shops {
+    if not old @shops.has(spot) { pays_its_way(measured, @shops, spot) }
   }
 
-  // Nor does the price of a shop that moves. It's still the same shop, in a storefront that was
-  // empty, and the households that now choose it pay its whole rent.
-  claim every spot, shop in @shops {
-    every from, before in old @shops {
-      if before.opened_on == shop.opened_on {
-        is_a_day_on(shop, before)
-          and (from == spot
-            or (not old @shops.has(spot) and pays_its_way(Walks(@land), @shops, spot)))
-      }
+  // A shop's price changes by one coin at most, whether it moves or not. It's known by its date,
+  // and keeps its trade and its color.
+  claim every _, shop in @shops {
+    every _, before in old @shops {
+      if before.opened_on == shop.opened_on { is_a_day_on(shop, before) }
     }
+  }
+
+  // 2. The rest of the day, which the brief leaves open. It starts with `after_trading`, whose
+  // claims give the rules of closings and price turns.
+
+  // One day passes, and nothing is built.
+  claim @day == old @day + 1 and @land == old @land
+
+  // Who leaves is by the rules of moves and buyouts.
+  claim (old @next_midday(measured)).is_due(result)
+
+  // That's the only event of its day. Otherwise every shop stays put, and one may open.
+  claim if result is some(leaving) {
+    has_left(traded, @shops, leaving, @day)
+  } else {
+    are_established(traded, @shops, @day)
+  }
+
+  // Unless a shop leaves, no empty storefront is passed over, for any trade that could cover its
+  // rent there.
+  claim result is not none or every spot: Spot {
+    if @land.tiles[spot] == :storefront and not old @shops.has(spot) {
+      had_its_chance(measured, traded, @shops, spot, @day)
+    }
+  }
+
+  // A newcomer's record is clean.
+  claim every _, shop in @shops {
+    shop.opened_on < @day or (shop.missed_on.is_empty() and shop.moved_on is none)
+  }
+
+  // A trade's wait counts the day only if it's still lacking, and could have covered its rent.
+  claim every trade: Trade {
+    @days_waited(trade)
+      == if departure.is_wanted(measured, @shops, @land.spots_with(:storefront), trade, @day) {
+        min(old @days_waited(trade) + 1, departure.days_to_bid)
+      } else {
+        0
+      }
+  }
+
+  // 3. What follows from those. These add no rule, but would catch one that was changed for the
+  // worse.
+
+  // A storefront never changes hands overnight.
+  claim every spot, shop in @shops {
+    if old @shops.get(spot) is some(before) { is_same_shop(shop, before) }
+  }
+
+  // A shop in a storefront that was empty has moved there, or else is dated today. No two shops
+  // share a date, so there's at most one newcomer.
+  claim every spot, shop in @shops {
+    old @shops.has(spot)
+      or result?.to()?.spot == spot
+      or (result is none and shop.opened_on == @day)
   }
 
   // A sale is the only way that a day ends a shop that pays.
   claim every spot, before in old @shops {
-    place = if result is some(leaving) and leaving.from == spot {
+    ends_in = if result is some(leaving) and leaving.from == spot {
       leaving.to()?.spot
     } else {
       some(spot)
     }
 
-    if market.covers_rent(Walks(@land), old @shops, spot) and place is some(now) {
+    if market.covers_rent(measured, old @shops, spot) and ends_in is some(now) {
       @shops.get(now) is some(shop) and is_same_shop(shop, before)
     }
   }
@@ -115,55 +176,12 @@ pub fn Town.advance(edit self) -> ignorable Departure? {
   // The trade of a shop that leaves, sold or not, still has one that covers its rent.
   claim if result is some(leaving) {
     old @shops.get(leaving.from) is some(left) and any spot, shop in @shops {
-      shop.trade == left.trade and pays_its_way(Walks(@land), @shops, spot)
+      shop.trade == left.trade and pays_its_way(measured, @shops, spot)
     }
   }
 
-  // Who leaves is by the rules of moves and buyouts, once the shops have traded.
-  claim (old @next_midday(Walks(@land))).is_due(result)
-
-  claim result == old @next_departure(Walks(@land))
-
-  // It's the only event of its day. Otherwise every shop stays put, and one may open.
-  claim if result is some(leaving) {
-    has_left(old @after_trading(Walks(@land)), @shops, leaving, @day)
-  } else {
-    are_established(old @after_trading(Walks(@land)), @shops, @day)
-  }
-
-  // A newcomer is dated today. No two shops share a date, so there's at most one.
-  claim every spot, shop in @shops {
-    old @shops.has(spot)
-      or result?.to()?.spot == spot
-      or (result is none and shop.opened_on == @day)
-  }
-
-  // A shop opens only if the households that now choose it pay its whole rent. Its record is clean.
-  claim every spot, _ in @shops {
-    if not old @shops.has(spot) { pays_its_way(Walks(@land), @shops, spot) }
-  }
-
-  claim every _, shop in @shops {
-    shop.opened_on < @day or (shop.missed_on.is_empty() and shop.moved_on is none)
-  }
-
-  // Unless a shop leaves, no empty storefront is passed over, for any trade that could cover its
-  // rent there.
-  claim result is not none or every spot: Spot {
-    if @land.tiles[spot] == :storefront and not old @shops.has(spot) {
-      had_its_chance(Walks(@land), old @after_trading(Walks(@land)), @shops, spot, @day)
-    }
-  }
-
-  // A trade's wait counts the day only if it's still lacking, and could have covered its rent.
-  claim every trade: Trade {
-    @days_waited(trade)
-      == if departure.is_wanted(Walks(@land), @shops, @land.spots_with(:storefront), trade, @day) {
-        min(old @days_waited(trade) + 1, departure.days_to_bid)
-      } else {
-        0
-      }
-  }
+  // The shop that leaves is the one that was foretold.
+  claim result == old @next_departure(measured)
 
   walks = Walks(@land)
   midday = @next_midday(walks)
@@ -187,6 +205,16 @@ pub fn Town.advance(edit self) -> ignorable Departure? {
   @shops = evening
   event
 }
+
+// The town as `advance` would leave it, for a caller's claims.
+pub fn Town.after_a_day(self) -> Town {
+  var town = copy self
+  town.advance()
+  town
+}
+
+// Who will leave a storefront tomorrow, if nothing is built first.
+pub fn Town.next_departure(self, walks: Walks) -> Departure? { @next_midday(walks).departure() }
 
 fn Town.next_midday(self, walks: Walks) -> Midday { Midday(self, walks, @after_trading(walks)) }
 
@@ -229,9 +257,6 @@ fn Town.after_trading(self, walks: Walks) -> Shops {
 
   adjusted
 }
-
-// Who will leave a storefront tomorrow, if nothing is built first.
-pub fn Town.next_departure(self, walks: Walks) -> Departure? { @next_midday(walks).departure() }
 
 // A shop that moves keeps its place in the order of age.
 fn after_departure(shops: Shops, leaving: Departure, day: Int) -> Shops {
@@ -287,19 +312,6 @@ pub fn Town.seen_on_next_turn(self, walks: Walks, spot: Spot) -> Shops? {
   }
 
   seen
-}
-
-// A claim can't edit, so these two are how a caller says that it did just one of the things above.
-pub fn Town.after_work(self, work: Work, spot: Spot) -> Town {
-  var town = copy self
-  town.build(work, spot)
-  town
-}
-
-pub fn Town.after_a_day(self) -> Town {
-  var town = copy self
-  town.advance()
-  town
 }
 
 // The date and the color also give a shopkeeper's name.
