@@ -53,10 +53,10 @@ async function evaluate(expression) {
 
 const frames = () => evaluate("new Promise(done => requestAnimationFrame(() => requestAnimationFrame(done)))");
 const tiles = () => evaluate("JSON.parse(localStorage.towns.match(/\"tiles\":(\\[.*?\\])/)[1])");
-const mouse = (type, place) => send("Input.dispatchMouseEvent", { type, ...place, button: "left", clickCount: 1 });
+const mouse = (type, position) => send("Input.dispatchMouseEvent", { type, ...position, button: "left", clickCount: 1 });
 
-const touch = (type, ...places) =>
-  send("Input.dispatchTouchEvent", { type, touchPoints: places.map(([x, y], id) => ({ x, y, id })) });
+const touch = (type, ...positions) =>
+  send("Input.dispatchTouchEvent", { type, touchPoints: positions.map(([x, y], id) => ({ x, y, id })) });
 
 async function square(column, row) {
   const map = await evaluate("document.querySelector('.map').getBoundingClientRect().toJSON()");
@@ -102,7 +102,7 @@ try {
     const [start, ...rest] = await Promise.all(corner.map(([column, row]) => square(column, row)));
     await mouse("mousePressed", start);
     const busy = evaluate("for (const end = Date.now() + 300; Date.now() < end; );");
-    await Promise.all([busy, ...rest.map(place => mouse("mouseMoved", place))]);
+    await Promise.all([busy, ...rest.map(position => mouse("mouseMoved", position))]);
     await mouse("mouseReleased", rest.at(-1));
   });
   assert.deepEqual(laid, corner, `a quick drag round a corner changed ${JSON.stringify(laid)}`);

@@ -45,10 +45,10 @@ pub fn all_of(land: Land, walks: Walks, shops: Shops, trade: Trade) -> List<Catc
 
   for done, home in walks.homes {
     invariant lists_shops(found, shops, trade)
-    invariant every place, one in found {
-      one.area == [place]
+    invariant every storefront, one in found {
+      one.area == [storefront]
         and one.homes
-          == walks.homes[..done].filter(other => goes_to(walks, shops, trade, other, place))
+          == walks.homes[..done].filter(other => goes_to(walks, shops, trade, other, storefront))
     }
 
     :shop(chosen) = market.best_offer(walks, shops, trade, home).seller else continue
@@ -57,12 +57,12 @@ pub fn all_of(land: Land, walks: Walks, shops: Shops, trade: Trade) -> List<Catc
 
   for spot in 0..grid.size {
     invariant lists_shops(found, shops, trade)
-    invariant every place, one in found {
-      one.homes == walks.homes.filter(home => goes_to(walks, shops, trade, home, place))
+    invariant every storefront, one in found {
+      one.homes == walks.homes.filter(home => goes_to(walks, shops, trade, home, storefront))
         and every other: Spot {
           one.area.has(other)
-            == (other == place
-              or (other < spot and is_colored(land, walks, shops, trade, other, place)))
+            == (other == storefront
+              or (other < spot and is_colored(land, walks, shops, trade, other, storefront)))
         }
     }
 
@@ -71,10 +71,10 @@ pub fn all_of(land: Land, walks: Walks, shops: Shops, trade: Trade) -> List<Catc
     found[chosen].area.push(spot)
   }
 
-  prove every place, one in found {
-    one.homes.size == market.customers(walks, shops, trade, :shop(place))
+  prove every storefront, one in found {
+    one.homes.size == market.customers(walks, shops, trade, :shop(storefront))
   } by {
-    counts_agree(walks, shops, trade, place)
+    counts_agree(walks, shops, trade, storefront)
   }
 
   found.values()

@@ -1,4 +1,5 @@
-// Exact points of the map, and the way from one to another.
+// A Place is an exact point of the map, where a Spot is a whole square. sight.stet says where one
+// is on the screen.
 import ./grid { Spot }
 
 // `x` and `y` are in squares from the map's top left corner, and lie in `spot` or on its edge.

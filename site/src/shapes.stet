@@ -11,7 +11,7 @@ pub fn x(spot: Spot) -> Int { middle(grid.column(spot)) }
 pub fn y(spot: Spot) -> Int { middle(grid.row(spot)) }
 
 // Things are drawn round the origin, and this transform puts one in the middle of its square.
-pub fn place(spot: Spot) -> Text { "translate({x(spot)} {y(spot)})" }
+pub fn transform(spot: Spot) -> Text { "translate({x(spot)} {y(spot)})" }
 
 // Joins the middles of neighboring squares, and fills each block of four. With a wide, round stroke
 // that makes one soft shape. If it `overflows`, it carries on past the map's edge, as a river does.

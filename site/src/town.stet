@@ -61,8 +61,8 @@ pub fn Town.storefront_of(self, opened_on: Int) -> Spot? {
 // Does nothing if that work can't be done there. Clearing a storefront turns its shop out.
 pub fn Town.build(edit self, work: Work, spot: Spot) {
   // The player can't open a shop, choose its trade or set its price.
-  claim every place, shop in @shops { old @shops.get(place) == shop }
-  claim every place, shop in old @shops { place == spot or @shops.get(place) == shop }
+  claim every square, shop in @shops { old @shops.get(square) == shop }
+  claim every square, shop in old @shops { square == spot or @shops.get(square) == shop }
 
   // Only that square changes, and its shop only goes if the storefront is cleared.
   claim @day == old @day and identical(@waits, old @waits)
@@ -73,7 +73,7 @@ pub fn Town.build(edit self, work: Work, spot: Spot) {
   claim @shops.has(spot) == (old @shops.has(spot) and work != :clear)
 
   tile = land.outcome(work, @land.at(spot)) else return
-  @shops.retain((place, _) => place != spot)
+  @shops.retain((square, _) => square != spot)
   @land.tiles[spot] = tile
 }
 
@@ -266,17 +266,17 @@ fn after_departure(shops: Shops, leaving: Departure, day: Int) -> Shops {
 
   var after = Shops()
   for spot, shop in shops {
-    invariant every place: Spot {
-      if leaving.to() is some(corner) and place == corner.spot {
+    invariant every square: Spot {
+      if leaving.to() is some(corner) and square == corner.spot {
         if _rest.has(leaving.from) {
-          not after.has(place)
+          not after.has(square)
         } else {
-          after.get(place) == Shop { ..shops[leaving.from], price: corner.price, moved_on: day }
+          after.get(square) == Shop { ..shops[leaving.from], price: corner.price, moved_on: day }
         }
-      } else if place == leaving.from or _rest.has(place) {
-        not after.has(place)
+      } else if square == leaving.from or _rest.has(square) {
+        not after.has(square)
       } else {
-        after.get(place) == shops.get(place)
+        after.get(square) == shops.get(square)
       }
     }
 
@@ -307,8 +307,8 @@ pub fn Town.seen_on_next_turn(self, walks: Walks, spot: Spot) -> Shops? {
   if not still_open.has(spot) { return none }
 
   var seen = repriced(walks, still_open)
-  for place, other in still_open {
-    if other.opened_on >= shop.opened_on { seen[place] = other }
+  for storefront, other in still_open {
+    if other.opened_on >= shop.opened_on { seen[storefront] = other }
   }
 
   seen

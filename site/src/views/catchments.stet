@@ -97,7 +97,7 @@ view ImaginedTag(area: Catchment) {
   right = grid.column(area.spot) - grid.column(lane)
   down = grid.row(area.spot) - grid.row(lane)
 
-  <g class="price-tag imagined tint-{area.shop.color}" transform={shapes.place(lane)}>
+  <g class="price-tag imagined tint-{area.shop.color}" transform={shapes.transform(lane)}>
     <path
       class="pointer"
       d="M{14 * right + 7 * down} {7 * (right + down)}L{26 * right} {20 * down}L{14 * right - 7 * down} {7 * (down - right)}z"

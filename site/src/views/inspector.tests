@@ -118,7 +118,7 @@ fn expect_words_to_come_true(today: Town) {
   for spot, shop in today.shops {
     said = thought(today, walks, spot)
     now = tomorrow.storefront_of(shop.opened_on)
-    expect match now.map(place => Int(tomorrow.shops[place].price) - shop.price) {
+    expect match now.map(storefront => Int(tomorrow.shops[storefront].price) - shop.price) {
       none => said.contains(if leaving?.from == spot { "selling up" } else { "closing" })
       _ if now != spot => said.contains("moving")
       _ if said == "Nobody would come at any price." => true

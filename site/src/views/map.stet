@@ -42,7 +42,7 @@ pub view TownMap(edit zoom: Zoom) {
     if focus.building is some(spot) {
       <rect
         class="inspected"
-        transform={shapes.place(spot)}
+        transform={shapes.transform(spot)}
         x="-24"
         y="-25"
         width="48"
@@ -61,7 +61,7 @@ view Home(spot: Spot) {
   live chosen =
     focus.catchments.first_where(area => focus.imagined is none and area.homes.has(spot))
 
-  <g class="cottage {tint(@chosen?.shop.color)}" transform={shapes.place(spot)}>
+  <g class="cottage {tint(@chosen?.shop.color)}" transform={shapes.transform(spot)}>
     <g class="rising"><Cottage style={shapes.variety(spot, 3)}/></g>
     if session.walks.is_cut_off(spot) {
       <g class="cut-off" transform="translate(14 -14)"><circle r="8"/><text y="4">"?"</text></g>
@@ -70,7 +70,7 @@ view Home(spot: Spot) {
 }
 
 view Storefront(spot: Spot) {
-  <g class="storefront" transform={shapes.place(spot)}>
+  <g class="storefront" transform={shapes.transform(spot)}>
     <g class="rising"><EmptyStorefront is_let={session.town.shops.has(spot)}/></g>
   </g>
 }
@@ -88,7 +88,7 @@ view Shops() {
 }
 
 view FordHint() {
-  <g class="ford-hint" transform={shapes.place(valley.ford)}>
+  <g class="ford-hint" transform={shapes.transform(valley.ford)}>
     <circle r="17"/>
     <path d="M0 24l10 44h46a8 8 0 0 1 8 8v14a8 8 0 0 1 -8 8h-112a8 8 0 0 1 -8 -8v-14a8 8 0 0 1 8 -8h46z"/>
     <text y="88">"Lay a lane here"</text>
@@ -99,7 +99,7 @@ view FordHint() {
 view Cursor(spot: Spot) {
   live can_work = hand.tool.work is some(work) and session.game.refusal(work, spot) is none
 
-  <g class="cursor" class.can-work={@can_work} transform={shapes.place(spot)}>
+  <g class="cursor" class.can-work={@can_work} transform={shapes.transform(spot)}>
     <rect x="-23" y="-23" width="46" height="46" rx="9"/>
     if @can_work {
       <g class="ghost-piece">

@@ -23,7 +23,7 @@ pub view Ground(land: Land) {
     if shapes.variety(spot, 2) == 0 {
       <path
         class="ripple"
-        transform={shapes.place(spot)}
+        transform={shapes.transform(spot)}
         d="M-10 -3q3 -4 6 0t6 0M-2 6q3 -4 6 0t6 0"
       />
     }
@@ -79,7 +79,7 @@ fn bridge_deck(land: Land, spot: Spot) -> Text {
 
 pub view Wilds(land: Land) {
   for spot in land.spots_with(:rocks) {
-    <g transform="{shapes.place(spot)} scale({1 - 2 * shapes.variety(spot, 2)} 1)">
+    <g transform="{shapes.transform(spot)} scale({1 - 2 * shapes.variety(spot, 2)} 1)">
       <ellipse class="shadow" cy="14" rx="22" ry="6"/>
       <path class="rock" d="M-21 14l4 -18l11 -13l12 5l8 14l1 12z"/>
       <path class="rock lit" d="M-17 -4l11 -13l12 5l-7 9l-7 17h-13z"/>
@@ -87,7 +87,7 @@ pub view Wilds(land: Land) {
     </g>
   }
   for spot in land.spots_with(:woods) {
-    <g class="tree-{shapes.variety(spot, 3)}" transform={shapes.place(spot)}>
+    <g class="tree-{shapes.variety(spot, 3)}" transform={shapes.transform(spot)}>
       <ellipse class="shadow" cy="18" rx="16" ry="5"/>
       <rect class="trunk" x="-3" y="6" width="6" height="13" rx="2"/>
       if shapes.variety(spot, 3) == 0 {

@@ -17,12 +17,12 @@ pub view Thumbnail(town: Town) {
     <scenery.Lanes land={@land}/>
     <scenery.Wilds land={@land}/>
     for spot in @land.spots_with(:cottage) {
-      <g class="tint-0" transform={shapes.place(spot)}>
+      <g class="tint-0" transform={shapes.transform(spot)}>
         <Cottage style={shapes.variety(spot, 3)}/>
       </g>
     }
     for spot in @land.spots_with(:storefront) {
-      <g class="tint-3" transform={shapes.place(spot)}>
+      <g class="tint-3" transform={shapes.transform(spot)}>
         if town.shops.get(spot) is some(shop) {
           <OpenShop shop={shop}/>
         } else {
