@@ -68,7 +68,7 @@ pub fn press(event: PointerEvent) {
 
   if not is_alone or stray.was_aimed_elsewhere { return }
   seen = Sight.now()
-  place = place_in_sight(event, seen) else return
+  place = seen.place_at(event.client_x, event.client_y) else return
   @cursor = place.spot
   @is_cursor_keyed = false
   @pressed_map = seen.map
@@ -94,40 +94,33 @@ pub fn move(event: PointerEvent) {
   @is_cursor_keyed = false
   begin_if_dragged(event)
   seen = Sight.now()
-  @cursor = if pinch.is_under_way { none } else { place_in_sight(event, seen)?.spot }
+  @cursor = if pinch.is_under_way {
+    none
+  } else {
+    seen.place_at(event.client_x, event.client_y)?.spot
+  }
+
   var held = @stroke else return
   if held.pointer != event.id { return }
 
   // A map that has moved has brought other squares under the pointer, which nobody aimed at.
   if seen.map != @pressed_map { return stop_work() }
-  for step in steps_of(event) { drag(edit held, place_in_sight(step, seen), seen) }
+  for (x, y) in steps_of(event) { drag(edit held, seen.place_at(x, y), seen) }
   @stroke = held
 }
 
 // A busy page hears several moves as one, and a straight line past them would cut their corners.
-fn steps_of(event: PointerEvent) -> List<PointerEvent> {
-  heard = browser.event_of(event.handle)?.as<browser.PointerEvent>() else return [event]
-  if not heard.supports("getCoalescedEvents") { return [event] }
-  steps = heard.get_coalesced_events().map(step => PointerEvent {
-    ..event,
-    x: event.x + (step.client_x - event.client_x),
-    y: event.y + (step.client_y - event.client_y),
-  })
-
-  steps + [event]
+fn steps_of(event: PointerEvent) -> List<(F64, F64)> {
+  last = (event.client_x, event.client_y)
+  heard = browser.event_of(event.handle)?.as<browser.PointerEvent>() else return [last]
+  if not heard.supports("getCoalescedEvents") { return [last] }
+  heard.get_coalesced_events().map(step => (step.client_x, step.client_y)) + [last]
 }
 
 pub fn begin_if_dragged(event: PointerEvent) {
   from = @landing?.event else return
   moved = (event.client_x - from.client_x).hypot(event.client_y - from.client_y)
   if moved > drag_distance { begin_landed(event.id) }
-}
-
-// The event has to be the map's own. A drag is followed wherever it goes, even out of the window.
-fn place_in_sight(event: PointerEvent, seen: Sight) -> Place? {
-  (across, down) = (event.x / event.width, event.y / event.height)
-  place = try Place.at(across * F64(grid.columns), down * F64(grid.rows))
-  if seen.has(place) { place } else { none }
 }
 
 pub fn lift(event: PointerEvent) {
@@ -172,7 +165,7 @@ task stop_at_dialog {
 
 // Returns the zoom, panned to keep the cursor in its frame.
 pub fn press_key(event: KeyEvent, zoom: Zoom) -> Zoom {
-  match event.key {
+  panned = match event.key {
     "ArrowLeft" => nudge(-1, 0, zoom)
     "ArrowRight" => nudge(1, 0, zoom)
     "ArrowUp" => nudge(0, -1, zoom)
@@ -183,21 +176,26 @@ pub fn press_key(event: KeyEvent, zoom: Zoom) -> Zoom {
 
   event.prevent_default()
   event.stop_propagation()
-  if @cursor is some(spot) { sight.panned_to(zoom, spot) } else { zoom }
+  panned
 }
 
 // The first key only brings the cursor up, in the middle of the map.
-fn nudge(right: Int, down: Int, zoom: Zoom) {
+fn nudge(right: Int, down: Int, zoom: Zoom) -> Zoom {
   to = if @cursor is some(spot) { grid.shifted(spot, right, down) else spot } else { grid.middle }
   @cursor = to
   @is_cursor_keyed = true
-  Sight.at(sight.panned_to(zoom, to)).scroll_to(to)
+  seen = Sight.now()
+  panned = seen.panned_to(zoom, to)
+  seen.at(panned).scroll_to(to)
+  panned
 }
 
-fn use_at_cursor(zoom: Zoom) {
+fn use_at_cursor(zoom: Zoom) -> Zoom {
   spot = @cursor else return nudge(0, 0, zoom)
-  begin_stroke(Place.middle_of(spot), 0, Sight.at(zoom))
+  seen = Sight.now()
+  begin_stroke(Place.middle_of(spot), 0, seen.at(zoom))
   @stroke = none
+  seen.panned_to(zoom, spot)
 }
 
 // Starts on the square where this finger landed.

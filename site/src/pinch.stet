@@ -1,6 +1,5 @@
 // Zooms and pans the map while a building tool is held. The frame only does that for Look, since it
 // would also pan under a lone finger, and zoom at two quick taps.
-import page
 import extra/gestures { Motion }
 import extra/zoomable { Zoom }
 import extra/zoomable/zoom as zooming { Extent }
@@ -24,7 +23,7 @@ pub fn move(event: PointerEvent, zoom: Zoom) -> Zoom {
   motion = @pointers.move(in_window(event)) else return zoom
   if not @is_under_way or not event.touch { return zoom }
 
-  frame = page.rect(".zoomable-frame") else panic("the map is drawn in its frame")
+  frame = sight.frame()
   var moved = copy zoom
   moved.follow(
     Motion { ..motion, x: motion.x - frame.x, y: motion.y - frame.y },
@@ -39,7 +38,7 @@ pub fn lift(event: PointerEvent) { @pointers.cancel(event) }
 
 pub fn let_go() { @pointers = gestures.Pointers.new() }
 
-// An event's own place is measured from the map's corner, which a pinch moves.
+// An event's own `x` and `y` are measured from the map's corner, which a pinch moves.
 fn in_window(event: PointerEvent) -> PointerEvent {
   PointerEvent { ..event, x: event.client_x, y: event.client_y }
 }

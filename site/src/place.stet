@@ -10,6 +10,11 @@ pub fn Place.at(x: F64, y: F64) -> Place? {
   Place { spot: try grid.at(try x.floor().to_int(), try y.floor().to_int()), x, y }
 }
 
+// The top left one.
+pub fn Place.corner_of(spot: Spot) -> Place {
+  Place { spot, x: F64(grid.column(spot)), y: F64(grid.row(spot)) }
+}
+
 pub fn Place.middle_of(spot: Spot) -> Place {
   Place { spot, x: F64(grid.column(spot)) + 0.5, y: F64(grid.row(spot)) + 0.5 }
 }

@@ -1,4 +1,5 @@
-// What part of the map the player can see, and bringing a square into it.
+// Where the map lies on the screen, what part of it the player can see, and bringing a square into
+// that. Everything here is in pixels from the window's top left corner.
 import browser
 import page { Rect }
 import extra/zoomable { Zoom }
@@ -10,15 +11,23 @@ pub const most_zoom = 4.0
 // What may be drawn over the map.
 const covering = ".toast, .tip, .zoomable-buttons"
 
-// Where things are on the screen. A zoomed map goes on unseen outside its frame.
+// A zoomed map goes on unseen outside its frame.
+pub fn frame() -> Rect {
+  page.rect(".zoomable-frame") else panic("the map is drawn in its frame")
+}
+
+// That's less than the window if the browser has magnified the page, or shows a keyboard.
+pub fn viewport() -> browser.VisualViewport {
+  window.visual_viewport else panic("the page is in a window")
+}
+
 pub type Sight { pub readonly map: Rect, frame: Rect, view: Rect, covers: List<Rect> }
 
 pub fn Sight.now() -> Sight {
-  // That's less than the window if the browser has magnified the page, or shows a keyboard.
-  shown = window.visual_viewport else panic("the page is in a window")
+  shown = viewport()
   Sight {
     map: page.rect(".map") else panic("the map is drawn"),
-    frame: page.rect(".zoomable-frame") else panic("the map is drawn in its frame"),
+    frame: frame(),
     view: Rect {
       x: shown.offset_left,
       y: shown.offset_top,
@@ -33,54 +42,62 @@ pub fn Sight.now() -> Sight {
 }
 
 // As it will be once the map has glided to this zoom. The map has the same shape as its frame.
-pub fn Sight.at(zoom: Zoom) -> Sight {
-  var sight = Sight.now()
-  frame = copy sight.frame
-  (width, height) = (frame.width * zoom.scale, frame.height * zoom.scale)
-  x = frame.x + frame.width / 2.0 - width * zoom.x
-  y = frame.y + frame.height / 2.0 - height * zoom.y
-  sight.map = Rect { x, y, width, height }
-  sight
+pub fn Sight.at(self, zoom: Zoom) -> Sight {
+  (width, height) = (@frame.width * zoom.scale, @frame.height * zoom.scale)
+  x = @frame.x + @frame.width / 2.0 - width * zoom.x
+  y = @frame.y + @frame.height / 2.0 - height * zoom.y
+  Sight { ..self, map: Rect { x, y, width, height } }
+}
+
+// The width and the height of a square.
+fn Sight.sides(self) -> (F64, F64) {
+  (@map.width / F64(grid.columns), @map.height / F64(grid.rows))
+}
+
+fn Sight.on_screen(self, place: Place) -> (F64, F64) {
+  (width, height) = @sides()
+  (@map.x + place.x * width, @map.y + place.y * height)
+}
+
+// This goes the other way. It's none if the player can't see any of the map there.
+pub fn Sight.place_at(self, x: F64, y: F64) -> Place? {
+  (width, height) = @sides()
+  if @shows(x, y) { Place.at((x - @map.x) / width, (y - @map.y) / height) } else { none }
 }
 
 pub fn Sight.has(self, place: Place) -> Bool {
   (x, y) = @on_screen(place)
+  @shows(x, y)
+}
+
+fn Sight.shows(self, x: F64, y: F64) -> Bool {
   holds(@frame, x, y) and holds(@view, x, y) and not @covers.any(cover => holds(cover, x, y))
 }
-
-fn Sight.on_screen(self, place: Place) -> (F64, F64) {
-  (@map.x + place.x * @side(), @map.y + place.y * @side())
-}
-
-fn Sight.side(self) -> F64 { @map.width / F64(grid.columns) }
 
 pub fn holds(box: Rect, x: F64, y: F64) -> Bool {
   box.x <= x < box.x + box.width and box.y <= y < box.y + box.height
 }
 
+// Pans from this zoom just far enough to show the whole square.
+pub fn Sight.panned_to(self, zoom: Zoom, spot: Spot) -> Zoom {
+  settled = @at(zoom)
+  (right, down) = settled.overhang(spot, @frame)
+  Zoom.new(zoom.scale, zoom.x + right / settled.map.width, zoom.y + down / settled.map.height)
+}
+
 // Scrolls the page just far enough to show the whole square. It never scrolls sideways.
 pub fn Sight.scroll_to(self, spot: Spot) {
-  top = @on_screen(Place.middle_of(spot)).1 - @side() / 2.0
-  above = (@view.y - top).ceil()
-  below = (top + @side() - @view.y - @view.height).ceil()
-  window.scroll_by(top: max(below, 0.0) - max(above, 0.0), behavior: :instant)
+  (_, down) = @overhang(spot, @view)
+  window.scroll_by(top: if down > 0.0 { down.ceil() } else { down.floor() }, behavior: :instant)
 }
 
-// Pans just far enough to show the whole square.
-pub fn panned_to(zoom: Zoom, spot: Spot) -> Zoom {
-  Zoom.new(
-    zoom.scale,
-    pan(zoom.x, reach(zoom), grid.column(spot), grid.columns),
-    pan(zoom.y, reach(zoom), grid.row(spot), grid.rows),
-  )
+// How far a square sticks out of a box, to the right and downward. Left and up are negative.
+fn Sight.overhang(self, spot: Spot, box: Rect) -> (F64, F64) {
+  (x, y) = @on_screen(Place.corner_of(spot))
+  (width, height) = @sides()
+  (beyond(x - box.x, width, box.width), beyond(y - box.y, height, box.height))
 }
 
-// How far it is from the middle of the frame to its edge, where 1 is the whole map.
-fn reach(zoom: Zoom) -> F64 { 0.5 / zoom.scale }
-
-fn middle(index: Int, count: Int) -> F64 { (F64(index) + 0.5) / F64(count) }
-
-fn pan(from: F64, to_edge: F64, index: Int, count: Int) -> F64 {
-  slack = to_edge - 0.5 / F64(count)
-  max(middle(index, count) - slack, min(from, middle(index, count) + slack))
+fn beyond(start: F64, length: F64, room: F64) -> F64 {
+  min(start, 0.0) + max(start + length - room, 0.0)
 }

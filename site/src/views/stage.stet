@@ -14,7 +14,7 @@ pub view Stage() {
   var is_page_magnified = false
 
   task follow_magnification {
-    shown = window.visual_viewport else panic("the page is in a window")
+    shown = sight.viewport()
     loop {
       // A page that's pinched back may stop a hair short of its own size.
       @is_page_magnified = shown.scale > 1.01
