@@ -1,7 +1,8 @@
 // The keyboard's shortcuts.
 import widgets/shortcuts { Command }
-import ./hand { Tool }
+import ./hand
 import ./session
+import ./tool { Tool }
 
 pub type Order = pick(Tool) | play_or_pause | next_day | undo | redo
 

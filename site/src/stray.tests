@@ -2,12 +2,12 @@ import test_tabs { BrowserTab, css, wait }
 import ./blueprints
 import ./game { Game }
 import ./grid
-import ./hand { Tool }
 import ./playing {
   Position, box_of, bridge_the_ford, changed_since, click_at, front, middle, open_paused, pass_days,
   point_at, stored_game, tap_at,
 }
 import ./squares { Square, pims_bakery, spot_at }
+import ./tool { Tool }
 
 with test_tabs
 

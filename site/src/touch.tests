@@ -2,7 +2,6 @@
 import random
 import test_tabs { BrowserTab, css, open_blank_tab, wait }
 import ./game { Game }
-import ./hand { Tool }
 import ./land { Work }
 import ./playing {
   click_square, frame, map, open_paused, point_at_square, slide_to_square, store_game, stored_game,
@@ -10,6 +9,7 @@ import ./playing {
 }
 import ./random_play
 import ./squares { ford, pims_bakery, spot_at, spot_of, tillys_bakery }
+import ./tool { Tool }
 
 with test_tabs
 

@@ -1,9 +1,11 @@
 // The town, seen from above.
 import extra/zoomable { Zoom }
 import ../advice
+import ../cursor
 import ../focus
 import ../grid { Spot }
 import ../hand
+import ../map_keys
 import ../pinch
 import ../session
 import ../shapes
@@ -26,8 +28,8 @@ pub view TownMap(edit zoom: Zoom) {
       hand.move(event)
       @zoom = pinch.move(event, @zoom)
     }
-    on.pointerleave={hand.leave()}
-    on.keydown={@zoom = hand.press_key(event, @zoom)}
+    on.pointerleave={cursor.pointer_left()}
+    on.keydown={@zoom = map_keys.press(event, @zoom)}
     on.blur={hand.let_go()}
   >
     <scenery.Ground land={session.land}/>
@@ -52,7 +54,7 @@ pub view TownMap(edit zoom: Zoom) {
     }
     <catchments.PriceTags key={session.game.valley}/>
     if advice.suggests_ford(session.game) { <FordHint/> }
-    if hand.cursor is some(spot) { <Cursor spot={spot}/> }
+    if cursor.spot is some(spot) { <Cursor spot={spot}/> }
   </svg>
 }
 

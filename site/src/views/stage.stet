@@ -1,6 +1,7 @@
 // The frame round the map, in which it can be zoomed and panned. That matters most on a phone.
 import browser
 import extra/zoomable { Zoom, Zoomable }
+import ../cursor
 import ../grid { Spot }
 import ../hand
 import ../names
@@ -43,7 +44,7 @@ pub view Stage() {
       }
     </small>
     <p class="sr-only square" role="status">
-      if hand.cursor is some(spot) { {describe(spot)} }
+      if cursor.spot is some(spot) { {describe(spot)} }
     </p>
   </div>
 }

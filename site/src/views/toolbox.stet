@@ -1,8 +1,9 @@
 // The tools, with what's left to build with.
 import icons { Icon }
 import ../commands
-import ../hand { Tool }
+import ../hand
 import ../session
+import ../tool { Tool }
 import ./buildings { Cottage, EmptyStorefront }
 
 pub view Toolbox() {
