@@ -26,7 +26,7 @@ pub fn press_key(event: KeyEvent) {
 
 pub fn run(order: Order) {
   // A drag that went on after an undo would build with nothing in the history to take it back.
-  hand.let_go()
+  hand.forget_all_pointers()
   match order {
     :pick(tool) => hand.pick(tool)
     :play_or_pause => session.set_pace(if session.pace == :paused { :steady } else { :paused })

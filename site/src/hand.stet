@@ -1,51 +1,38 @@
-// The player's hand: the tool that it holds, and what the pointer does on the map.
-import page
-import widgets/toasts
-import ./complaint
+// The player's hand: the tool that it holds, and the one press that may work on the map. This file
+// says when that work begins and ends, and stroke.stet does it.
+import page { Rect }
 import ./cursor
-import ./focus
-import ./land { Work }
+import ./landing { Landing }
 import ./pinch
 import ./place { Place }
 import ./pointer_events
 import ./session
 import ./sight { Sight }
 import ./stray
+import ./stroke { Stroke }
 import ./tool { Tool }
 
-// One press of the pointer, and the drag that follows it. `last` is none while that's out of sight.
-data Stroke {
-  work: Work,
-  pointer: Int,
-  last: Place? = none,
-  has_built: Bool = false,
-  has_complained: Bool = false,
-}
+// A finger waits where it has landed, until it lifts or slides. A mouse or a pen drags at once.
+type Phase = landed(Landing) | dragging(Stroke)
 
-// A finger that has landed alone, and may yet turn out to be half of a pinch.
-data Landing { event: PointerEvent, place: Place, towns_replaced: Int }
-
-// A finger that moves more than this many pixels of the screen is dragging.
-const drag_distance = 10.0
+// `map` is where the map was on the screen as the pointer came down.
+data Press { pointer: Int, map: Rect, phase: Phase }
 
 pub var tool = Tool.lane
-
-var stroke: Stroke? = none
-var landing: Landing? = none
-
-// Where the map was on the screen when it was last pressed.
-var pressed_map: page.Rect? = none
+var held: Press? = none
 
 pub fn pick(chosen: Tool) {
   @tool = chosen
-  let_go()
+  forget_all_pointers()
 }
+
+// How work begins
 
 pub fn press(event: PointerEvent) {
   if event.button != 0 { return }
 
   // A second finger is a pinch or a slip, and neither should scribble on the town.
-  stop_work()
+  end_press()
   is_alone = pinch.pointer_count == 0 and not pointer_events.is_second_finger(event)
 
   // Only the Look tool lets a press through to the frame, which pans and zooms.
@@ -58,17 +45,31 @@ pub fn press(event: PointerEvent) {
   seen = Sight.now()
   place = seen.place_at(event.client_x, event.client_y) else return
   cursor.follow_pointer(place.spot)
-  @pressed_map = seen.map
-  if event.touch {
-    @landing = Landing { event, place, towns_replaced: session.towns_replaced }
+  phase: Phase = if event.touch {
+    :landed(Landing(event, place))
   } else {
-    begin_stroke(place, event.id, seen)
+    :dragging(Stroke.begin(@tool, place, seen) else return)
+  }
+
+  @held = Press { pointer: event.id, map: seen.map, phase }
+}
+
+pub fn begin_if_dragged(event: PointerEvent) {
+  if @held?.phase is some(:landed(finger)) and finger.is_dragged_by(event) {
+    begin_if_landed(event.id)
   }
 }
 
-// The map is small on a phone, so one finger of a pinch may well miss it.
-pub fn press_anywhere(event: PointerEvent) {
-  if pointer_events.is_second_finger(event) { stop_work() }
+// Starts on the square where this finger landed.
+fn begin_if_landed(pointer: Int) {
+  pressed = copy @held else return
+  :landed(finger) = pressed.phase else return
+  if pressed.pointer != pointer { return }
+
+  end_press()
+  if not session.is_showing(finger.town_number) { return }
+  begun = Stroke.begin(@tool, finger.place, Sight.now()) else return
+  @held = Press { ..pressed, phase: :dragging(begun) }
 }
 
 pub fn move(event: PointerEvent) {
@@ -77,98 +78,70 @@ pub fn move(event: PointerEvent) {
   seen = Sight.now()
   pointed = if pinch.is_under_way { none } else { seen.place_at(event.client_x, event.client_y) }
   cursor.follow_pointer(pointed?.spot)
-  var held = @stroke else return
-  if held.pointer != event.id { return }
 
-  // A map that has moved has brought other squares under the pointer, which nobody aimed at.
-  if seen.map != @pressed_map { return stop_work() }
-  for (x, y) in pointer_events.steps_of(event) { drag(edit held, seen.place_at(x, y), seen) }
-  @stroke = held
+  var pressed = @held else return
+  if pressed.pointer == event.id and edit pressed.phase is :dragging(drag) {
+    // A map that has moved has brought other squares under the pointer, which nobody aimed at.
+    if seen.map != pressed.map { return end_press() }
+    for (x, y) in pointer_events.steps_of(event) { drag.drag_to(seen.place_at(x, y), seen) }
+    @held = pressed
+  }
 }
 
-pub fn begin_if_dragged(event: PointerEvent) {
-  from = @landing?.event else return
-  moved = (event.client_x - from.client_x).hypot(event.client_y - from.client_y)
-  if moved > drag_distance { begin_landed(event.id) }
+// This is Enter's work. It has no pointer, so no drag follows.
+pub fn use_once(place: Place, seen: Sight) {
+  if @held?.phase is some(:dragging(_)) { end_press() }
+  _ = Stroke.begin(@tool, place, seen)
 }
 
+// How work ends. What was built stays, and these are all the causes:
+// - The pointer lifts (`lift`), or the browser takes it away (`forget_pointer`).
+// - Another pointer comes down on the map (`press`), or a second finger off it (`press_anywhere`).
+// - During a drag, the map moves on the screen (`move`) or Enter is pressed (`use_once`).
+// - The player picks a tool (`pick`), or uses Undo, Redo or any shortcut (`commands.run`).
+// - The map loses the focus (views/map), the window does (`watch_window`), or a dialog opens
+//   (`watch_dialogs`).
+// - Another town takes this one's place on the screen. A Landing or a Stroke keeps its town's
+//   number, and builds in no other.
+
+// The pointer is still down, and may be part of a pinch, but does no more work.
+fn end_press() { @held = none }
+
+// This pointer is no longer down.
+pub fn forget_pointer(event: PointerEvent) {
+  pinch.forget_pointer(event)
+  if @held?.pointer == event.id { end_press() }
+}
+
+// None counts as down any longer, since the page may never hear them lift.
+pub fn forget_all_pointers() {
+  pinch.forget_all_pointers()
+  end_press()
+}
+
+// A finger that has only landed does its work now.
 pub fn lift(event: PointerEvent) {
-  begin_landed(event.id)
-  cancel(event)
+  begin_if_landed(event.id)
+  forget_pointer(event)
 }
 
-pub fn cancel(event: PointerEvent) {
-  pinch.lift(event)
-  if @stroke?.pointer == event.id or @landing?.event.id == event.id { stop_work() }
-}
-
-pub fn let_go() {
-  stop_work()
-  pinch.let_go()
-}
-
-fn stop_work() {
-  @stroke = none
-  @landing = none
+// The map is small on a phone, so one finger of a pinch may well miss it.
+pub fn press_anywhere(event: PointerEvent) {
+  if pointer_events.is_second_finger(event) { end_press() }
 }
 
 // A button that's let go in another window is never reported.
-task drop_stroke {
+task watch_window {
   loop {
     await Window.wait_for(["blur"])
-    let_go()
+    forget_all_pointers()
   }
 }
 
 // A finger doesn't give the map the focus, so the map may have none to lose to a dialog.
-task stop_at_dialog {
-  run while @landing is not none or pinch.pointer_count > 0
+task watch_dialogs {
+  run while @held?.phase is some(:landed(_)) or pinch.pointer_count > 0
 
   await Window.wait_for_match(session.open_dialog)
-  let_go()
-}
-
-pub fn use_once(place: Place, seen: Sight) {
-  begin_stroke(place, 0, seen)
-  @stroke = none
-}
-
-// Starts on the square where this finger landed.
-fn begin_landed(pointer: Int) {
-  if @landing?.event.id != pointer { return }
-  landed = @landing.take() else return
-  if landed.towns_replaced != session.towns_replaced { return }
-  begin_stroke(landed.place, pointer, Sight.now())
-}
-
-fn begin_stroke(place: Place, pointer: Int, seen: Sight) {
-  if not seen.has(place) { return }
-  spot = place.spot
-  work = @tool.work else return focus.inspect(spot)
-
-  // Nothing can be built on a building, so a press there inspects it.
-  if work != :clear and session.land.at(spot).is_building() { focus.inspect(spot) }
-
-  var begun = Stroke { work, pointer }
-  drag(edit begun, place, seen)
-
-  // Storefronts go down one at a time, since a slip of the hand could start a price war.
-  @stroke = if work == :storefront { none } else { begun }
-}
-
-fn drag(edit held: Stroke, to: Place?, seen: Sight) {
-  from = replace(edit held.last, to)
-  end = to else return
-  for place in if from is some(start) { start.way_to(end) } else { [end] } {
-    spot = place.spot
-    if spot != end.spot and not seen.has(place) { continue }
-    if session.game.refusal(held.work, spot) is not some(refusal) {
-      session.build(held.work, spot, held.has_built)
-      held.has_built = true
-    } else if not held.has_complained
-        and complaint.about(held.work, refusal, from is none) is some(text) {
-      toasts.show(text, kind: :warning)
-      held.has_complained = true
-    }
-  }
+  forget_all_pointers()
 }

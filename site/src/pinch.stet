@@ -34,9 +34,9 @@ pub fn move(event: PointerEvent, zoom: Zoom) -> Zoom {
   moved
 }
 
-pub fn lift(event: PointerEvent) { @pointers.cancel(event) }
+pub fn forget_pointer(event: PointerEvent) { @pointers.cancel(event) }
 
-pub fn let_go() { @pointers = gestures.Pointers.new() }
+pub fn forget_all_pointers() { @pointers = gestures.Pointers.new() }
 
 // An event's own `x` and `y` are measured from the map's corner, which a pinch moves.
 fn in_window(event: PointerEvent) -> PointerEvent {

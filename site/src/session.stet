@@ -33,8 +33,9 @@ pub var game = @shelf.value.latest()
 pub var pace = starting_pace()
 pub var is_celebrating = false
 
-// How many times another town has taken the place of the one on the screen.
-pub var towns_replaced = 0
+// This goes up whenever another town takes the place of the one on the screen, as each save by
+// another tab does.
+pub var town_number = 0
 var is_save_damaged = finds_damage()
 var history = undo.History<Game>.new(max_steps: 200)
 
@@ -49,6 +50,9 @@ tested claim @game == @shelf.value.latest()
 
 // No clock runs while the player has the town paused.
 tested claim @pace == :paused or not @chose_pause.value
+
+// Whether the town that had this number is still the one on the screen.
+pub fn is_showing(number: Int) -> Bool { number == @town_number }
 
 fn starting_pace() -> Pace {
   if @chose_pause.value { :paused } else { :steady }
@@ -73,7 +77,7 @@ fn save() -> ignorable Bool {
 // Only one tab runs the clock, and Undo here mustn't erase what was built there.
 fn follow_other_tab() {
   @game = @shelf.value.latest()
-  @towns_replaced += 1
+  @town_number += 1
   @pace = :paused
   @is_celebrating = false
   @is_save_damaged = finds_damage()
@@ -158,9 +162,6 @@ pub fn build(work: Work, spot: Spot, continues: Bool) {
   // value.
   claim never uses Game.advance except [Game.new]
 
-  // The history goes with its town, so a drag that finds none began in some other town.
-  if continues and not @can_undo { return }
-
   if not continues { @history.record(@game) }
   @game.build(work, spot)
   save()
@@ -185,7 +186,7 @@ pub fn start_over() { switch_to(Game(@game.valley)) }
 
 fn switch_to(other: Game) {
   @game = other
-  @towns_replaced += 1
+  @town_number += 1
   @history.clear()
   save()
 }

@@ -30,7 +30,7 @@ pub view TownMap(edit zoom: Zoom) {
     }
     on.pointerleave={cursor.pointer_left()}
     on.keydown={@zoom = map_keys.press(event, @zoom)}
-    on.blur={hand.let_go()}
+    on.blur={hand.forget_all_pointers()}
   >
     <scenery.Ground land={session.land}/>
     <catchments.Areas/>

@@ -31,7 +31,7 @@ pub view Stage() {
     class.pinched={pinch.is_under_way}
     on.pointermove={hand.begin_if_dragged(event)}
     on.pointerup={hand.lift(event)}
-    on.pointercancel={hand.cancel(event)}
+    on.pointercancel={hand.forget_pointer(event)}
   >
     <Zoomable label="Zoom and pan the map" most={sight.most_zoom} zoom={edit @zoom}>
       <TownMap zoom={edit @zoom}/>
