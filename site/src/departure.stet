@@ -40,6 +40,7 @@ pub type Midday {
   pub readonly yesterday: read Town,
   pub readonly walks: read Walks,
   pub readonly shops: Shops,
+  pub readonly storefronts: List<Spot>,
   pub readonly vacancies: List<Spot>,
   pub readonly day: Int,
 }
@@ -52,9 +53,12 @@ pub fn Midday.new(yesterday: Town, walks: Walks, take shops: Shops) -> Midday {
   proved require market.is_oldest_first(shops) and is_a_turn_on(shops, yesterday.shops)
   claim identical(result.yesterday, yesterday) and identical(result.walks, walks)
   claim identical(result.shops, shops)
+  claim result.storefronts == yesterday.land.spots_with(:storefront)
   claim result.vacancies == yesterday.vacancies() and result.day == yesterday.day + 1
 
-  Midday { yesterday, walks, shops, vacancies: yesterday.vacancies(), day: yesterday.day + 1 }
+  storefronts = yesterday.land.spots_with(:storefront)
+  vacancies = storefronts.filter(spot => not yesterday.shops.has(spot))
+  Midday { yesterday, walks, shops, storefronts, vacancies, day: yesterday.day + 1 }
 }
 
 // The next day's, if no shop were to close or change its price.
@@ -69,7 +73,7 @@ pub fn Midday.departure(self) -> Departure? {
 
   if Trade.all.any(trade => would_be_first(@walks, @shops, @vacancies, trade, @day)) { return none }
 
-  shopless = @storefronts().filter(spot => not @shops.has(spot))
+  shopless = @storefronts.filter(spot => not @shops.has(spot))
   for trade in reverse Trade.all {
     if @yesterday.days_waited(trade) + 1 >= days_to_bid
         and lacks(@shops, trade)
@@ -209,21 +213,18 @@ fn Midday.rivals_of(self, spot: Spot) -> Shops {
   @shops.filter((other, rival) => other != spot and rival.trade == @shops[spot].trade)
 }
 
-fn Midday.storefronts(self) -> List<Spot> { @yesterday.land.spots_with(:storefront) }
-
 // The counts once today is added. They go by the shops at the day's end, so a trade that has just
 // opened starts again.
 pub fn Midday.waits_after(self, evening: Shops) -> Waits {
   claim every trade: Trade { (result.get(trade) else 0) == @wait_after(evening, trade) }
 
-  storefronts = @storefronts()
   var counted = Waits()
   for done, trade in Trade.all {
     invariant every other: Trade {
       (counted.get(other) else 0) == if Int(other) < done { @wait_after(evening, other) } else { 0 }
     }
 
-    if would_be_first(@walks, evening, storefronts, trade, @day) {
+    if would_be_first(@walks, evening, @storefronts, trade, @day) {
       counted[trade] = min(@yesterday.days_waited(trade) + 1, days_to_bid)
     }
   }

@@ -65,7 +65,7 @@ spec fn could_pay(walks: Walks, shops: Shops, spot: Spot, trade: Trade, day: Int
 }
 
 spec fn Midday.wait_after(self, evening: Shops, trade: Trade) -> Int {
-  if is_wanted(@walks, evening, @yesterday.land.spots_with(:storefront), trade, @day) {
+  if is_wanted(@walks, evening, @storefronts, trade, @day) {
     min(@yesterday.days_waited(trade) + 1, days_to_bid)
   } else {
     0
@@ -78,7 +78,7 @@ spec fn Midday.wait_after(self, evening: Shops, trade: Trade) -> Int {
 spec fn Midday.may_bid(self, trade: Trade) -> Bool {
   @yesterday.days_waited(trade) >= days_to_bid - 1
     and (every _, shop in @shops { shop.trade != trade })
-    and every spot in @yesterday.land.spots_with(:storefront) {
+    and every spot in @storefronts {
       @shops.has(spot) or not could_pay(@walks, @shops, spot, trade, @day)
     }
 }
