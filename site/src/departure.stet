@@ -73,17 +73,20 @@ pub fn Midday.departure(self) -> Departure? {
 
   if Trade.all.any(trade => would_be_first(@walks, @shops, @vacancies, trade, @day)) { return none }
 
-  shopless = @storefronts.filter(spot => not @shops.has(spot))
   for trade in reverse Trade.all {
-    if @yesterday.days_waited(trade) + 1 >= days_to_bid
-        and lacks(@shops, trade)
-        and not would_be_first(@walks, @shops, shopless, trade, @day)
-        and @buyout(trade) is some(leaving) {
-      return leaving
-    }
+    if @is_bidding(trade) and @buyout(trade) is some(leaving) { return leaving }
   }
 
   @move_for_gain()
+}
+
+// It has waited long enough, and no storefront without a shop would do, even one left today.
+fn Midday.is_bidding(self, trade: Trade) -> Bool {
+  claim result == @may_bid(trade)
+
+  if @yesterday.days_waited(trade) + 1 < days_to_bid or not lacks(@shops, trade) { return false }
+  shopless = @storefronts.filter(spot => not @shops.has(spot))
+  not would_be_first(@walks, @shops, shopless, trade, @day)
 }
 
 // The shop that would give way if this trade were to bid.

@@ -90,10 +90,4 @@ proof fn limits_give_takings(
           and price + walk <= shopkeeper.budget(walks, rivals, shop.trade, shop.opened_on, home))
     }
   }
-
-  prove every price: Price {
-    limits.count(limit => price <= limit) == walks.homes.count(
-      home => market.would_follow(walks, midday.shops, from, Shop { ..shop, price }, spot, home)
-    )
-  }
 }
